@@ -1,0 +1,118 @@
+// The two ways in which a sum is split to the cent. All amounts here are in cents.
+
+// Splits `amount` into `count` equal shares. The leftover cents go to the first shares, one each.
+pub fn split_equally(amount: Int, count: Size) -> List<Int> {
+  proved require amount >= 0 and count > 0
+  claim result.size == count and result.sum() == amount
+  claim every i, share in result {
+    share == amount / count + (if i < amount % count { 1 } else { 0 })
+  }
+
+  (each, leftover) = (amount / count, amount % count)
+  var shares = List<Int>()
+  for i in 0..count {
+    invariant shares.sum() == i * each + min(i, leftover)
+
+    shares.push(if i < leftover { each + 1 } else { each })
+  }
+
+  shares
+}
+
+// How far a share falls short of its exact proportion, in parts of which `whole` make a cent. It's
+// negative for a share that was rounded up.
+pub spec fn rounding_loss(amount: Int, weight: Int, whole: Int, share: Int) -> Int {
+  amount * weight - share * whole
+}
+
+// Whether each share that was rounded up would have lost more than any that wasn't, or as much
+// while coming before it.
+spec fn are_cents_in_order(losses: [Int], whole: Int) -> Bool {
+  every up in 0..losses.size {
+    every down in 0..losses.size {
+      if losses[up] < 0 and losses[down] >= 0 {
+        losses[up] + whole > losses[down] or (losses[up] + whole == losses[down] and up < down)
+      }
+    }
+  }
+}
+
+// Whether `shares` add up to `amount`, each is less than a cent from its exact proportion, and the
+// leftover cents went in the stated order.
+pub spec fn is_in_proportion(amount: Int, weights: [Int], shares: [Int]) -> Bool {
+  if shares.size != weights.size { return false }
+  whole = weights.sum()
+  losses = range_list(0, shares.size).map(i => rounding_loss(amount, weights[i], whole, shares[i]))
+  shares.sum() == amount
+    and (every loss in losses { -whole < loss < whole })
+    and are_cents_in_order(losses, whole)
+}
+
+// Splits `amount` in proportion to `weights`. Each share is rounded down, and then the leftover
+// cents go to those that lost the most by that, one each. In a tie, the earlier one comes first.
+pub fn split_in_proportion(amount: Int, weights: [Int]) -> List<Int> {
+  proved require amount >= 0 and weights.sum() > 0 and weights.all(weight => weight >= 0)
+  claim is_in_proportion(amount, weights, result)
+  claim every share in result { share >= 0 }
+
+  whole = weights.sum()
+  var (shares, losses) = round_down(amount, weights, whole)
+  leftover = amount - shares.sum()
+  for given in 0..leftover {
+    invariant shares.size == weights.size and losses.size == weights.size
+    invariant shares.sum() == amount - leftover + given
+    invariant losses.sum() == (leftover - given) * whole
+    invariant every i, loss in losses {
+      loss == rounding_loss(amount, weights[i], whole, shares[i])
+    }
+
+    invariant every loss in losses { -whole < loss < whole }
+    invariant every share in shares { share >= 0 }
+    invariant are_cents_in_order(losses, whole)
+
+    next = first_largest(losses)
+    prove losses[next] > 0
+    shares[next] += 1
+    losses[next] -= whole
+  }
+
+  shares
+}
+
+// Returns the shares, rounded down, and what each lost by that.
+fn round_down(amount: Int, weights: [Int], whole: Int) -> (List<Int>, List<Int>) {
+  proved require amount >= 0 and whole > 0 and weights.all(weight => weight >= 0)
+  claim result.0.size == weights.size and result.1.size == weights.size
+  claim result.0.sum() * whole + result.1.sum() == amount * weights.sum()
+  claim every share in result.0 { share >= 0 }
+  claim every i, loss in result.1 {
+    0 <= loss < whole and loss == rounding_loss(amount, weights[i], whole, result.0[i])
+  }
+
+  var shares = List<Int>(), losses = List<Int>()
+  for at, weight in weights {
+    invariant shares.sum() * whole + losses.sum() == amount * weights[..at].sum()
+
+    // The product of two large sums of cents doesn't fit in an Int.
+    exact = i128(amount) * i128(weight)
+    shares.push(Int(exact / i128(whole)))
+    losses.push(Int(exact % i128(whole)))
+  }
+
+  (shares, losses)
+}
+
+fn first_largest(numbers: [Int]) -> Size {
+  proved require numbers.size > 0
+  claim result < numbers.size
+  claim every i, number in numbers {
+    if i < result { number < numbers[result] } else { number <= numbers[result] }
+  }
+
+  var largest: Size = 0
+  for i, number in numbers {
+    if number > numbers[largest] { largest = i }
+  }
+
+  largest
+}
