@@ -1,0 +1,52 @@
+// The family tree. A family is a list of the people in its first generation.
+import json { Json }
+
+pub data Person {
+  key id: Int,
+  name: Text = "",
+  is_living: Bool = true,
+  children: List<Person> = [],
+}
+
+pub Person is Json
+
+// How many people are alive in the branch that starts with this person.
+pub spec fn living_members(person: Person) -> Int {
+  claim result >= 0
+
+  (if person.is_living { 1 } else { 0 }) + person.children.sum(child => living_members(child))
+}
+
+pub spec fn has_survivor(people: [Person]) -> Bool {
+  any person in people { living_members(person) > 0 }
+}
+
+// An heir is someone who's alive, and has no living ancestor in the tree.
+pub spec fn heirs_with_id(person: Person, id: Int) -> Int {
+  claim 0 <= result <= living_members(person)
+
+  if person.is_living {
+    return if person.id == id { 1 } else { 0 }
+  }
+
+  person.children.sum(child => heirs_with_id(child, id))
+}
+
+// How many shares these people's branches hold for the person with this id.
+pub spec fn times_due(people: [Person], id: Int) -> Int {
+  people.sum(person => heirs_with_id(person, id))
+}
+
+// Whether this person or any of their descendants is alive.
+pub fn Person.has_living_member(self) -> Bool {
+  claim result == (living_members(self) > 0)
+  claim terminates
+  claim never panics except ["deep recursion"]
+
+  if @is_living { return true }
+  for child in @children {
+    if child.has_living_member() { return true }
+  }
+
+  false
+}

@@ -1,0 +1,94 @@
+// One equal split of money among the branches of a family. All amounts here are in cents.
+import ./family { Person, has_survivor, living_members, times_due }
+import ./fraction { Fraction }
+import ./shares
+
+// Money on its way down the tree. It's the shares of the people in `through`, who have died, and
+// `in_line` are their children. For the first generation, `through` is empty.
+pub data Pot {
+  amount: Int,
+  part: Fraction,
+  generation: Int,
+  through: List<Person>,
+  in_line: List<Person>,
+}
+
+pub spec fn can_be_split(pot: Pot) -> Bool { pot.amount >= 0 and has_survivor(pot.in_line) }
+
+// The share of someone who has died is passed on, and isn't paid to them.
+pub data Share { person: Person, cents: Int }
+
+// A pot, split equally among the branches in line for it that have a living member.
+pub type Split { pub readonly pot: Pot, pub readonly shares: List<Share> }
+  claim @shares.size > 0 and @shares.sum(share => share.cents) == @pot.amount
+  // A branch with no living member takes no share, and every other branch takes one.
+  claim @shares.map(share => share.person) == @pot.in_line.filter(it => living_members(it) > 0)
+  claim every share in @shares { share.cents >= 0 and living_members(share.person) > 0 }
+  // The shares are equal, except that the first ones each have one of the leftover cents.
+  claim every i, share in @shares {
+    share.cents == @pot.amount / @shares.size + (if i < @pot.amount % @shares.size { 1 } else { 0 })
+  }
+
+pub fn Split.new(pot: Pot) -> Split {
+  proved require can_be_split(pot)
+  claim result.pot == pot
+
+  takers = pot.in_line.filter(person => person.has_living_member())
+  cents = shares.split_equally(pot.amount, takers.size)
+  Split {
+    pot,
+    shares: List.filled_by(takers.size, i => Share { person: takers[i], cents: cents[i] }),
+  }
+}
+
+pub spec fn paid_by(split: Split) -> Int {
+  claim result >= 0
+
+  split.shares.sum(share => if share.person.is_living { share.cents } else { 0 })
+}
+
+// What this split pays to the living.
+pub fn Split.paid(self) -> Int {
+  claim result == paid_by(self)
+
+  @shares.sum(share => if share.person.is_living { share.cents } else { 0 })
+}
+
+pub spec fn times_paid(split: Split, id: Int) -> Int {
+  split.shares.sum(share => if share.person.is_living and share.person.id == id { 1 } else { 0 })
+}
+
+// The shares of those who have died, which go on to their descendants.
+pub fn Split.unpaid(self) -> List<Share> {
+  claim every share in result { @shares.has(share) and not share.person.is_living }
+  claim paid_by(self) + result.sum(share => share.cents) == @pot.amount
+  claim every id: Int {
+    times_paid(self, id) + result.sum(share => times_due(share.person.children, id))
+      == times_due(@pot.in_line, id)
+  } by {
+    heirs_are_paid_or_below(self, id)
+  }
+
+  @shares.filter(share => not share.person.is_living)
+}
+
+proof fn heirs_are_paid_or_below(split: Split, id: Int) {
+  spec unpaid = split.shares.filter(share => not share.person.is_living)
+  claim times_paid(split, id) + unpaid.sum(share => times_due(share.person.children, id))
+    == times_due(split.pot.in_line, id)
+
+  prove times_due(split.pot.in_line.filter(it => living_members(it) > 0), id)
+    == times_due(split.pot.in_line, id)
+  prove times_due(split.shares.map(share => share.person), id)
+    == split.shares.sum(share => family.heirs_with_id(share.person, id))
+}
+
+// The part of the whole remainder that each share stands for.
+pub fn Split.part_each(self) -> Fraction { @pot.part.part(1, @shares.size) }
+
+pub fn Split.leftover_cents(self) -> Int { @pot.amount % @shares.size }
+
+// The branches that were in line, but have no living member.
+pub fn Split.passed_over(self) -> List<Person> {
+  @pot.in_line.filter(person => not person.has_living_member())
+}
