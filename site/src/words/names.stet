@@ -1,0 +1,48 @@
+// What things are called on the page, including those that were left without a name.
+import ../rules/descent { Method }
+import ../rules/entries { Class, Entry }
+import ../rules/estate { Estate }
+import ../rules/family { Person }
+
+fn or_else(name: Str, fallback: Str) -> Text {
+  if name.is_blank() { fallback } else { name.trim() }
+}
+
+pub fn of_person(person: Person) -> Text { or_else(person.name, "Unnamed person") }
+
+pub fn of_entry(entry: Entry) -> Text { or_else(entry.name, "Unnamed") }
+
+pub fn of_class(class: Class) -> Text { or_else(class.name, "Unnamed {class.kind.name}") }
+
+pub fn of_estate(estate: Estate) -> Text {
+  if estate.name.is_blank() { "The estate" } else { "Estate of {estate.name.trim()}" }
+}
+
+pub table of_method(method: Method) -> Str {
+  :by_branch     => "by branch"
+  :by_generation => "by generation"
+}
+
+// Joins names as in "Ada, Ben and Cora".
+pub fn list(names: [Text]) -> Text {
+  last = names.last() else return ""
+  if names.size == 1 { last } else { "{names[..names.size - 1].join(", ")} and {last}" }
+}
+
+pub fn of_people(people: [Person]) -> Text { list(people.map(of_person)) }
+
+// Never rounds a part up to 100% or down to 0%, since a cent short isn't paid in full.
+pub fn percent(part: Int, whole: Int) -> Text {
+  if part == whole { return "100%" }
+  if part == 0 { return "0%" }
+  tenths = (F64(part) / F64(whole) * 1000.0).round()
+  if tenths < 1.0 { return "under 0.1%" }
+  if tenths > 999.0 { return "over 99.9%" }
+  "{(tenths / 10.0).to_fixed(1)}%"
+}
+
+expect list(["Ada", "Ben", "Cora"]) == "Ada, Ben and Cora"
+expect of_person(Person { id: 1, name: " " }) == "Unnamed person"
+expect percent(2, 3) == "66.7%"
+expect percent(99_999, 100_000) == "over 99.9%"
+expect percent(1, 100_000) == "under 0.1%"

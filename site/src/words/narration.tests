@@ -1,0 +1,43 @@
+import ../rules/estate { Estate }
+import ../rules/example { example }
+import ../rules/settlement
+
+fn told(total: u32, position: Size, method: Method = :by_branch, given: Estate = example) -> Text {
+  settled = settlement.settle(given, total, method)
+  explain(settled.steps[position], settled, :dollar)
+}
+
+expect told(240_000_00, 2)
+  == "This class is due $11,730.50, and there’s $226,000.00. It’s paid in full, leaving $214,269.50."
+
+expect told(14_000_00, 2)
+  == "This class is due $11,730.50, but there’s no money left, so it receives nothing."
+
+// The exact shares of $43,000.02 are 25,671.6537, 12,835.8269 and 4,492.5394.
+expect told(96_000_00, 4)
+  == "This class is due $67,000.00, but there’s only $43,000.02, which is $23,999.98 short. "
+    + "Each gift shrinks by the same proportion, to 64.2% of what was due. Rounding down leaves "
+    + "2 cents over, for Priya, co-maintainer and Library code club, who lost the most by it."
+
+expect told(240_000_00, 5)
+  == "Every class is paid, which leaves $120,000.02 for the family. Dev’s branch has no living "
+    + "member, and takes no share. It makes 3 equal shares of $40,000.00, for Ada, Ben and Cora. "
+    + "Rounding down leaves 2 cents over, for Ada and Ben, first in the family’s order. Ben and "
+    + "Cora have died, so each of those shares will pass down its own branch."
+
+expect told(240_000_00, 6)
+  == "Ben has died, so $40,000.01 passes to Ben’s children. It all goes to Farah."
+
+expect told(240_000_00, 6, method: :by_generation)
+  == "Ben and Cora have died, so their shares make one pool of $80,000.01 for all their children. "
+    + "It makes 4 equal shares of $20,000.00, for Farah, Gus, Hana and Ivo. Rounding down leaves "
+    + "1 cent over, for Farah, first in the family’s order. Ivo has died, so that share will pass "
+    + "down."
+
+test "the last step says how the estate ended" {
+  expect told(119_999_97, 5)
+    == "The money ran out $0.01 short of the debts and gifts, so the family gets nothing."
+  expect told(119_999_98, 5) == "Nothing is owed, and nothing is left for the family."
+  expect told(120_000_00, 5, given: Estate { ..example, family: [] })
+    == "Every class is paid, but the family tree has nobody alive to take the last $0.02."
+}
