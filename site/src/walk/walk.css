@@ -1,0 +1,46 @@
+.walk {
+  display: grid;
+  grid-template: "title balance" auto "steps stage" 1fr / 20rem minmax(0, 1fr);
+  gap: 1.25rem 2rem;
+  align-items: start;
+}
+
+h1 { grid-area: title; align-self: center }
+.balance { grid-area: balance }
+aside { grid-area: steps; display: grid; gap: 1rem }
+
+.stage {
+  grid-area: stage;
+  display: grid;
+  grid-template-columns: minmax(0, 1fr);
+  gap: 0.9rem;
+  padding: 1.25rem 1.5rem 1.5rem;
+  border: 1px solid var(--border);
+  border-radius: calc(var(--radius) * 1.5);
+  background: var(--card);
+}
+.stage header { display: flex; gap: 1rem; align-items: start; justify-content: space-between }
+.stage h2 { font-size: 1.5rem; overflow-wrap: anywhere }
+.step-number { margin: 0; color: var(--tone-text); font-size: 0.8rem; font-weight: 600 }
+.stepper { display: flex; flex: none; gap: 0.5rem }
+
+/* The room for three lines keeps the picture below from jumping between steps. */
+.narration { min-height: 3lh; margin: 0; font-size: 0.98rem; line-height: 1.5; overflow-wrap: anywhere }
+
+@media (width < 62rem) {
+  .walk { grid-template: "title" "balance" "stage" "steps" / minmax(0, 1fr) }
+}
+
+@media (width < 48rem) {
+  .walk { padding-bottom: 4rem }
+  .stage { padding: 1rem }
+  .stepper {
+    position: fixed;
+    inset: auto 0 0;
+    z-index: 5;
+    padding: 0.6rem 1rem;
+    border-top: 1px solid var(--border);
+    background: var(--card);
+  }
+  .stepper button { flex: 1 }
+}

@@ -1,0 +1,49 @@
+import icons { Icon }
+import ../state/progress
+import ../state/saved
+import ../words/names
+import ../words/narration
+import ./balance { Balance }
+import ./step_list { StepList }
+import ./tone
+
+pub view Walk() {
+  <div class="walk">
+    <h1>{names.of_estate(saved.estate)}</h1>
+    <div class="balance"><Balance/></div>
+    <article class="stage {tone.of_step(progress.step)}">
+      <header>
+        <hgroup>
+          <p class="step-number">"Step {progress.position + 1} of {progress.settled.steps.size}"</p>
+          <h2>{narration.title(progress.step)}</h2>
+        </hgroup>
+        <Stepper/>
+      </header>
+      <p class="narration" role="status">
+        {narration.explain(progress.step, progress.settled, saved.estate.currency)}
+      </p>
+    </article>
+    <aside><StepList/></aside>
+  </div>
+}
+
+// The buttons aren't disabled outright at either end, since that would take the focus away.
+view Stepper() {
+  <div class="stepper">
+    <button
+      aria-keyshortcuts="ArrowLeft"
+      aria-disabled={progress.is_at_start}
+      on.click={progress.go_back()}
+    >
+      <Icon name={icons.arrow_left}/>"Back"
+    </button>
+    <button
+      class="primary"
+      aria-keyshortcuts="ArrowRight"
+      aria-disabled={progress.is_at_end}
+      on.click={progress.go_forward()}
+    >
+      "Next step"<Icon name={icons.arrow_right}/>
+    </button>
+  </div>
+}
