@@ -40,3 +40,8 @@ h1 { font-size: 1.8rem; line-height: 1.15; overflow-wrap: anywhere }
   .page { padding-inline: 1rem }
   h1 { font-size: 1.5rem }
 }
+
+.figures { --row-background: transparent }
+.figures tr:has(.total) { font-weight: 600 }
+.figures .figure { font-variant-numeric: tabular-nums }
+.figures .note { margin-inline-start: 0.35rem; color: var(--muted-foreground); font-style: italic }

@@ -29,7 +29,7 @@ button:hover { background: var(--secondary) }
 button[aria-current] { background: color-mix(in oklab, var(--tone) 16%, var(--background)) }
 .taken button { color: var(--foreground) }
 
-.dot { flex: none; width: 0.75rem; height: 0.75rem; margin-top: 0.28rem; border: 2px solid var(--tone); border-radius: 50% }
+.dot { z-index: 2; flex: none; background: var(--paper); width: 0.75rem; height: 0.75rem; margin-top: 0.28rem; border: 2px solid var(--tone); border-radius: 50% }
 .taken .dot { background: var(--tone) }
 .step-title { flex: 1; overflow-wrap: anywhere }
 .step-paid { font-variant-numeric: tabular-nums }

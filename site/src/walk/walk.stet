@@ -1,9 +1,12 @@
 import icons { Icon }
+import ../parts/figures { Figures }
 import ../state/progress
 import ../state/saved
 import ../words/names
 import ../words/narration
+import ../words/sheets
 import ./balance { Balance }
+import ./cascade { Cascade }
 import ./step_list { StepList }
 import ./tone
 
@@ -22,9 +25,21 @@ pub view Walk() {
       <p class="narration" role="status">
         {narration.explain(progress.step, progress.settled, saved.estate.currency)}
       </p>
+      <Cascade/>
+      <Working/>
     </article>
     <aside><StepList/></aside>
   </div>
+}
+
+view Working() {
+  live currency = saved.estate.currency
+
+  match progress.step {
+    :gather => <Figures label="Assets" sheet={sheets.of_assets(saved.estate.assets, @currency)}/>
+    :pay(payout) => <Figures label="Payments" sheet={sheets.of_payout(payout, @currency)}/>
+    else => {}
+  }
 }
 
 // The buttons aren't disabled outright at either end, since that would take the focus away.

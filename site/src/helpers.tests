@@ -1,0 +1,8 @@
+import test_tabs { BrowserTab, css }
+
+// Reads back the table that has this label, with " | " between the cells of each line.
+pub fn lines_of(tab: BrowserTab, label: Str) -> List<Text> {
+  width = tab.count(css("table[aria-label='{label}'] thead th"))
+  cells = tab.texts(css("table[aria-label='{label}'] tbody tr:has(.figure) > *"))
+  cells.chunks(max(width, 1)).map(line => line.join(" | "))
+}

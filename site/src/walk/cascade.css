@@ -1,0 +1,81 @@
+.cascade {
+  --gap: 1.5rem;
+  --drop: calc(7.5rem / var(--basins));
+  --depth: 6.5rem;
+  display: grid;
+  grid-auto-columns: minmax(5.5rem, 11rem);
+  grid-auto-flow: column;
+  gap: var(--gap);
+  align-items: start;
+  justify-content: safe center;
+  padding: 0.5rem 0.25rem;
+  overflow-x: auto;
+}
+
+.basin {
+  position: relative;
+  display: grid;
+  grid-template-columns: minmax(0, 1fr);
+  gap: 0;
+  margin-top: calc(var(--place) * var(--drop));
+  padding: 0;
+  background: none;
+  font-size: 0.8rem;
+  line-height: 1.3;
+  text-align: center;
+  white-space: normal;
+}
+
+.vessel {
+  position: relative;
+  display: flex;
+  height: var(--depth);
+  margin-bottom: 0.45rem;
+  overflow: hidden;
+  border: 2px solid var(--tone);
+  border-top: 0;
+  border-radius: 0 0 1.1rem 1.1rem;
+  background: color-mix(in oklab, var(--tone) 9%, transparent);
+}
+.basin:hover .vessel { background-color: color-mix(in oklab, var(--tone) 18%, transparent) }
+.short .vessel {
+  background-image: repeating-linear-gradient(135deg, transparent 0 6px, color-mix(in oklab, var(--destructive) 28%, transparent) 6px 8px);
+}
+
+.water {
+  position: absolute;
+  inset: auto 0 0;
+  background: linear-gradient(color-mix(in oklab, var(--tone) 72%, var(--card)), var(--tone));
+  transition: height var(--flow);
+}
+
+.compartment { position: relative; flex-basis: 0 }
+.compartment + .compartment { border-left: 1.5px dashed color-mix(in oklab, var(--tone-text) 55%, transparent) }
+
+/* The stream that spills over the lip of the basin before. */
+.basin::before {
+  content: "";
+  position: absolute;
+  top: calc(-1 * var(--drop));
+  left: calc(-1 * var(--gap));
+  width: calc(var(--gap) + 0.9rem);
+  height: var(--drop);
+  border: solid var(--tone);
+  border-width: 5px 6px 0 0;
+  border-top-right-radius: 100%;
+  opacity: 0.7;
+  clip-path: inset(0 100% 0 0);
+  transition: clip-path var(--flow);
+}
+.reached::before { clip-path: inset(0) }
+
+.basin-name { font-weight: 500; overflow-wrap: anywhere }
+.current .basin-name { color: var(--tone-text); font-weight: 700 }
+.caption { font-size: 0.75rem; font-variant-numeric: tabular-nums; overflow-wrap: anywhere }
+.caption:not(.danger) { color: var(--muted-foreground) }
+
+@media (width < 48rem) {
+  .cascade { --gap: 0.45rem; --depth: 4rem; --drop: calc(4rem / var(--basins)); grid-auto-columns: minmax(2.7rem, 1fr); justify-content: start; padding-inline: 0 }
+  .basin { font-size: 0.66rem }
+  .caption { display: none }
+}
