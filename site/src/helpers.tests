@@ -6,3 +6,9 @@ pub fn lines_of(tab: BrowserTab, label: Str) -> List<Text> {
   cells = tab.texts(css("table[aria-label='{label}'] tbody tr:has(.figure) > *"))
   cells.chunks(max(width, 1)).map(line => line.join(" | "))
 }
+
+// Reads back the words in each box of the family charts.
+pub fn tiles(tab: BrowserTab) -> List<Text> {
+  words = tab.texts(css(".tile text"))
+  words.chunks(3).map(tile => tile.filter(word => not word.is_empty()).join(" "))
+}

@@ -50,3 +50,7 @@ pub fn Person.has_living_member(self) -> Bool {
 
   false
 }
+
+pub fn generations(people: [Person]) -> Int {
+  people.map(person => 1 + generations(person.children)).max() else 0
+}

@@ -101,6 +101,11 @@ pub fn Settlement.balance_after(self, position: Size) -> Balance {
   balance
 }
 
+// The splits that have been made once the step at `position` has been taken.
+pub fn Settlement.splits_until(self, position: Size) -> List<Split> {
+  @steps[..position + 1].filter_map(step => if step is :divide(division) { division } else { none })
+}
+
 // The position of the first step after the classes.
 pub fn Settlement.family_position(self) -> Size { @payouts.size + 1 }
 

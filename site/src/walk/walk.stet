@@ -1,4 +1,5 @@
 import icons { Icon }
+import ../chart/family_chart { FamilyChart }
 import ../parts/figures { Figures }
 import ../state/progress
 import ../state/saved
@@ -25,11 +26,26 @@ pub view Walk() {
       <p class="narration" role="status">
         {narration.explain(progress.step, progress.settled, saved.estate.currency)}
       </p>
-      <Cascade/>
+      <Picture/>
       <Working/>
     </article>
     <aside><StepList/></aside>
   </div>
+}
+
+view Picture() {
+  live splits = progress.settled.splits_until(progress.position)
+
+  if @splits.is_empty() {
+    <Cascade/>
+  } else {
+    <FamilyChart
+      label="The family tree"
+      remainder={progress.settled.remainder}
+      splits={@splits}
+      marks_latest={not progress.is_at_end}
+    />
+  }
 }
 
 view Working() {
@@ -38,7 +54,8 @@ view Working() {
   match progress.step {
     :gather => <Figures label="Assets" sheet={sheets.of_assets(saved.estate.assets, @currency)}/>
     :pay(payout) => <Figures label="Payments" sheet={sheets.of_payout(payout, @currency)}/>
-    else => {}
+    :divide(division) => <Figures label="Shares" sheet={sheets.of_split(division, @currency)}/>
+    :finish => <Figures label="Outcome" sheet={sheets.of_outcome(progress.settled, @currency)}/>
   }
 }
 

@@ -1,5 +1,5 @@
 import test_tabs { css, open_tab }
-import ../helpers { lines_of }
+import ../helpers { lines_of, tiles }
 
 with test_tabs
 
@@ -61,4 +61,43 @@ test "the basins fill one at a time, as the estate drains" {
   ]
   expect tab.attribute(css(".for-estate .water"), "style") == "height: 89.3%;"
   expect tab.count(css(".basin.reached")) == 2
+}
+
+test "a dead heir's share passes down the tree, one split at a time" {
+  tab = open_tab("/")
+  tab.click("Step 8: Cora’s share passes down")
+  expect tiles(tab) == [
+    "Remainder $120,000.02",
+    "Ada 1/3 $40,000.01",
+    "Eli Ancestor still living",
+    "Ben 1/3 Died · $40,000.01",
+    "Farah 1/3 $40,000.01",
+    "Cora 1/3 Died · $40,000.00",
+    "Gus 1/9 $13,333.34",
+    "Hana 1/9 $13,333.33",
+    "Ivo 1/9 Died · $13,333.33",
+    "Jun Living",
+    "Kit Living",
+    "Dev Died · no share",
+  ]
+  expect tab.count(css(".ribbon")) == 7
+  expect lines_of(tab, "Shares") == [
+    "Gus includes a leftover cent | 1/9 | – | $13,333.34",
+    "Hana | 1/9 | – | $13,333.33",
+    "Ivo | 1/9 | $13,333.33 | –",
+  ]
+  expect tab.texts(css(".sum dd")) == ["$226,666.67", "$13,333.33", "$240,000.00"]
+}
+
+test "the last step accounts for the whole estate" {
+  tab = open_tab("/")
+  tab.click("Step 10: Where it all went")
+  expect lines_of(tab, "Outcome") == [
+    "Funeral and fees | $14,000.00 | – | $14,000.00",
+    "Taxes | $11,730.50 | – | $11,730.50",
+    "Other debts | $27,269.48 | – | $27,269.48",
+    "Gifts in the will | $67,000.00 | – | $67,000.00",
+    "Family | – | – | $120,000.02",
+    "Whole estate | – | – | $240,000.00",
+  ]
 }

@@ -3,6 +3,8 @@ import fields
 import ../rules/entries { Entry }
 import ../rules/estate { Currency }
 import ../rules/payouts { Payout }
+import ../rules/settlement { Settlement }
+import ../rules/split { Split }
 import ./names
 
 // The first heading is over the lines' labels, and the others are over their figures.
@@ -42,4 +44,38 @@ pub fn of_payout(payout: Payout, currency: Currency) -> Sheet {
 fn due_and_paid(due: Int, paid: Int, currency: Currency) -> List<Text> {
   short = if paid == due { "–" } else { currency.format(due - paid) }
   [currency.format(due), short, currency.format(paid)]
+}
+
+pub fn of_split(division: Split, currency: Currency) -> Sheet {
+  var lines = List<Line>()
+  for index, share in division.shares {
+    cents = currency.format(share.cents)
+    (passed, paid) = if share.person.is_living { ("–", cents) } else { (cents, "–") }
+    lines.push(Line {
+      label: names.of_person(share.person),
+      note: if index < division.leftover_cents() { leftover_note } else { "" },
+      figures: [division.part_each().text(), passed, paid],
+    })
+  }
+
+  Sheet { headings: ["Share for", "Part of remainder", "Passes down", "Paid"], lines }
+}
+
+// A line for each class and one for the family, which add up to the whole estate.
+pub fn of_outcome(settled: Settlement, currency: Currency) -> Sheet {
+  var lines = settled.payouts.map(payout => Line {
+    label: names.of_class(payout.class),
+    figures: due_and_paid(payout.asked(), payout.paid(), currency),
+  })
+
+  inherited = settled.splits.sum(division => division.paid())
+  lines.push(Line { label: "Family", figures: ["–", "–", currency.format(inherited)] })
+  if settled.unclaimed() > 0 {
+    figures: List<Text> = ["–", "–", currency.format(settled.unclaimed())]
+    lines.push(Line { label: "Left in the estate", note: "no living heir", figures })
+  }
+
+  figures: List<Text> = ["–", "–", currency.format(settled.total)]
+  lines.push(Line { label: "Whole estate", figures, is_total: true })
+  Sheet { headings: ["Went to", "Due", "Short by", "Amount"], lines }
 }
