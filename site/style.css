@@ -42,9 +42,14 @@ h1 { font-size: 1.8rem; line-height: 1.15; overflow-wrap: anywhere }
 }
 
 .figures { --row-background: transparent }
+.figures th:first-child { width: 46% }
 .figures tr:has(.total) { font-weight: 600 }
 .figures .figure { font-variant-numeric: tabular-nums }
 .figures .note { margin-inline-start: 0.35rem; color: var(--muted-foreground); font-style: italic }
 
 /* The last generation can fill the bottom right corner of a family chart. */
 .family-chart .zoomable-buttons { inset-inline: 0 auto }
+
+.method-choice { display: grid; gap: 0.35rem; color: var(--muted-foreground); font-size: 0.8rem }
+.method-choice .segmented { display: flex }
+.method-choice button { flex: 1 }

@@ -5,6 +5,10 @@ import ./split { Pot, Share, Split, can_be_split, paid_by, times_paid }
 
 pub type Method = by_branch | by_generation
 
+pub fn Method.other(self) -> Method {
+  if self == :by_branch { :by_generation } else { :by_branch }
+}
+
 // Divides `remainder` among a family. If nobody in it is alive, there are no splits.
 pub fn divide(remainder: Int, people: [Person], method: Method) -> List<Split> {
   proved require remainder >= 0

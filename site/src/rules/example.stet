@@ -40,7 +40,7 @@ pub const example = Estate {
       kind: :gifts,
       entries: [
         entry(15, "Open Parser Foundation", 40_000.00),
-        entry(16, "Priya, co-maintainer", 20_000.00),
+        entry(16, "Co-maintainer Priya", 20_000.00),
         entry(17, "Library code club", 7_000.00),
       ],
     },

@@ -1,12 +1,16 @@
 // How far the executors have stepped through the estate.
 import ../rules/descent { Method }
 import ../rules/settlement
+import ../rules/what_if { Percent }
 import ./saved
 
 pub var method = Method.by_branch
 var wanted_position: Size = 0
 
-pub live settled = settlement.settle(saved.estate, saved.total, @method)
+// What the assets are supposed to fetch, as a percentage of the values that were entered.
+pub var percent: Percent = 100
+
+pub live settled = settlement.settle(saved.estate, what_if.scale(saved.total, @percent), @method)
 
 // A change to the estate can leave fewer steps than there were.
 pub live position: Size = min(@wanted_position, @settled.last_position())
@@ -23,4 +27,20 @@ pub fn go_forward() {
 
 pub fn go_back() {
   if @position > 0 { go_to(@position - 1) }
+}
+
+// The two methods agree until the family's first step, so that's as far as a change rewinds.
+pub fn choose_method(chosen: Method) {
+  if chosen == @method { return }
+  go_to(min(@position, @settled.family_position()))
+  @method = chosen
+}
+
+pub fn suppose(chosen: Percent) { @percent = chosen }
+
+pub fn show_shortfall() {
+  suppose(what_if.percent_for_shortfall(@settled.payouts, saved.total))
+  if @settled.payouts.find_where(payout => payout.shortfall() > 0) is some(index) {
+    go_to(index + 1)
+  }
 }

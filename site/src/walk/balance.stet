@@ -10,7 +10,13 @@ pub view Balance() {
     <dl class="sum">
       <div><dt>"Paid so far"</dt><dd>{money(progress.balance.paid)}</dd></div>
       <div class="plus"><dt>"Remaining"</dt><dd>{money(progress.balance.remaining)}</dd></div>
-      <div class="equals"><dt>"Whole estate"</dt><dd>{money(@total)}</dd></div>
+      <div class="equals">
+        <dt>
+          "Whole estate"
+          if progress.percent != 100 { <b class="warning">", at {progress.percent}%"</b> }
+        </dt>
+        <dd>{money(@total)}</dd>
+      </div>
     </dl>
     <div class="bar" aria-hidden="true">
       for position, step in progress.settled.steps key position {

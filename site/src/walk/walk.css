@@ -19,6 +19,7 @@ aside { grid-area: steps; display: grid; gap: 1rem }
   border-radius: calc(var(--radius) * 1.5);
   background: var(--card);
 }
+.stage:focus { outline: none }
 .stage header { display: flex; gap: 1rem; align-items: start; justify-content: space-between }
 .stage h2 { font-size: 1.5rem; overflow-wrap: anywhere }
 .step-number { margin: 0; color: var(--tone-text); font-size: 0.8rem; font-weight: 600 }
@@ -26,6 +27,8 @@ aside { grid-area: steps; display: grid; gap: 1rem }
 
 /* The room for three lines keeps the picture below from jumping between steps. */
 .narration { min-height: 3lh; margin: 0; font-size: 0.98rem; line-height: 1.5; overflow-wrap: anywhere }
+.narration p { margin: 0 }
+.narration .row { margin-top: 0.6rem }
 
 @media (width < 62rem) {
   .walk { grid-template: "title" "balance" "stage" "steps" / minmax(0, 1fr) }

@@ -1,6 +1,7 @@
 import icons { Icon }
 import ../chart/family_chart { FamilyChart }
 import ../parts/figures { Figures }
+import ../parts/method_choice { MethodChoice }
 import ../state/progress
 import ../state/saved
 import ../words/names
@@ -10,12 +11,13 @@ import ./balance { Balance }
 import ./cascade { Cascade }
 import ./step_list { StepList }
 import ./tone
+import ./what_if_panel { WhatIf }
 
 pub view Walk() {
   <div class="walk">
     <h1>{names.of_estate(saved.estate)}</h1>
     <div class="balance"><Balance/></div>
-    <article class="stage {tone.of_step(progress.step)}">
+    <article class="stage {tone.of_step(progress.step)}" tabindex="-1">
       <header>
         <hgroup>
           <p class="step-number">"Step {progress.position + 1} of {progress.settled.steps.size}"</p>
@@ -23,13 +25,32 @@ pub view Walk() {
         </hgroup>
         <Stepper/>
       </header>
-      <p class="narration" role="status">
-        {narration.explain(progress.step, progress.settled, saved.estate.currency)}
-      </p>
+      <div class="narration">
+        <p role="status">
+          {narration.explain(progress.step, progress.settled, saved.estate.currency)}
+        </p>
+        if progress.is_at_end { <WhatNext/> }
+      </div>
       <Picture/>
       <Working/>
     </article>
-    <aside><StepList/></aside>
+    <aside>
+      <WhatIf/>
+      <MethodChoice/>
+      <StepList/>
+    </aside>
+  </div>
+}
+
+view WhatNext() {
+  live other = progress.method.other()
+
+  <div class="row">
+    if progress.position > progress.settled.family_position() {
+      <button on.click={progress.choose_method(@other)}>
+        <Icon name={icons.rewind}/>"Rewind, and divide {names.of_method(@other)}"
+      </button>
+    }
   </div>
 }
 
@@ -52,7 +73,10 @@ view Working() {
   live currency = saved.estate.currency
 
   match progress.step {
-    :gather => <Figures label="Assets" sheet={sheets.of_assets(saved.estate.assets, @currency)}/>
+    :gather => <Figures
+      label="Assets"
+      sheet={sheets.of_assets(saved.estate.assets, @currency, percent: progress.percent)}
+    />
     :pay(payout) => <Figures label="Payments" sheet={sheets.of_payout(payout, @currency)}/>
     :divide(division) => <Figures label="Shares" sheet={sheets.of_split(division, @currency)}/>
     :finish => <Figures label="Outcome" sheet={sheets.of_outcome(progress.settled, @currency)}/>

@@ -59,7 +59,7 @@ test "the basins fill one at a time, as the estate drains" {
     "$67,000.00 due",
     "Whatever is left",
   ]
-  expect tab.attribute(css(".for-estate .water"), "style") == "height: 89.3%;"
+  expect tab.attribute(css(".basin.for-estate .water"), "style") == "height: 89.3%;"
   expect tab.count(css(".basin.reached")) == 2
 }
 
@@ -100,4 +100,28 @@ test "the last step accounts for the whole estate" {
     "Family | – | – | $120,000.02",
     "Whole estate | – | – | $240,000.00",
   ]
+}
+
+test "changing the method rewinds to the family's first step" {
+  tab = open_tab("/")
+  tab.click("Step 10: Where it all went")
+  tab.click("Rewind, and divide by generation")
+  expect tab.is_visible("Step 6 of 9")
+  tab.click("Next step")
+  expect lines_of(tab, "Shares") == [
+    "Farah includes a leftover cent | 1/6 | – | $20,000.01",
+    "Gus | 1/6 | – | $20,000.00",
+    "Hana | 1/6 | – | $20,000.00",
+    "Ivo | 1/6 | $20,000.00 | –",
+  ]
+  expect tab.count(css(".pool")) == 1
+}
+
+test "choosing a method never skips ahead, and choosing it twice does nothing" {
+  tab = open_tab("/")
+  tab.click("by generation")
+  expect tab.is_visible("Step 1 of 9")
+  tab.click("Step 9: Where it all went")
+  tab.click("by generation")
+  expect tab.is_visible("Step 9 of 9")
 }

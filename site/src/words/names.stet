@@ -23,6 +23,11 @@ pub table of_method(method: Method) -> Str {
   :by_generation => "by generation"
 }
 
+pub table legal_term(method: Method) -> Str {
+  :by_branch     => "per stirpes"
+  :by_generation => "per capita at each generation"
+}
+
 // Joins names as in "Ada, Ben and Cora".
 pub fn list(names: [Text]) -> Text {
   last = names.last() else return ""

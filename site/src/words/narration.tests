@@ -17,7 +17,7 @@ expect told(14_000_00, 2)
 expect told(96_000_00, 4)
   == "This class is due $67,000.00, but there’s only $43,000.02, which is $23,999.98 short. "
     + "Each gift shrinks by the same proportion, to 64.2% of what was due. Rounding down leaves "
-    + "2 cents over, for Priya, co-maintainer and Library code club, who lost the most by it."
+    + "2 cents over, for Co-maintainer Priya and Library code club, who lost the most by it."
 
 expect told(240_000_00, 5)
   == "Every class is paid, which leaves $120,000.02 for the family. Dev’s branch has no living "

@@ -5,6 +5,7 @@ import ../rules/estate { Currency }
 import ../rules/payouts { Payout }
 import ../rules/settlement { Settlement }
 import ../rules/split { Split }
+import ../rules/what_if { Percent }
 import ./names
 
 // The first heading is over the lines' labels, and the others are over their figures.
@@ -15,14 +16,20 @@ pub Line is fields.Fields
 
 pub const leftover_note = "includes a leftover cent"
 
-pub fn of_assets(assets: [Entry], currency: Currency) -> Sheet {
-  lines = assets.map(asset => Line {
+pub fn of_assets(assets: [Entry], currency: Currency, percent: Percent = 100) -> Sheet {
+  var lines = assets.map(asset => Line {
     label: names.of_entry(asset),
     figures: [currency.format(asset.amount.units)],
   })
 
-  total = Line { label: "Total", figures: [currency.format(entries.total(assets))], is_total: true }
-  Sheet { headings: ["Asset", "Value"], lines: lines + [total] }
+  total = entries.total(assets)
+  lines.push(Line { label: "Total", figures: [currency.format(total)], is_total: true })
+  if percent != 100 {
+    supposed = currency.format(what_if.scale(total, percent))
+    lines.push(Line { label: "If they fetch {percent}%", figures: [supposed], is_total: true })
+  }
+
+  Sheet { headings: ["Asset", "Value"], lines }
 }
 
 pub fn of_payout(payout: Payout, currency: Currency) -> Sheet {

@@ -1,0 +1,49 @@
+import test_tabs { css, open_tab }
+import ../helpers { lines_of }
+
+with test_tabs
+
+const slider = "What if the assets fetch less?"
+
+test "Show me goes to where the gifts shrink" {
+  tab = open_tab("/")
+  tab.click("Show me")
+  expect tab.value(slider) == "40"
+  expect tab.texts(css(".sum dt")) == ["Paid so far", "Remaining", "Whole estate, at 40%"]
+  expect tab.texts(css(".sum dd")) == ["$96,000.00", "$0.00", "$96,000.00"]
+  expect lines_of(tab, "Payments") == [
+    "Open Parser Foundation | $40,000.00 | $14,328.35 | $25,671.65",
+    "Co-maintainer Priya includes a leftover cent | $20,000.00 | $7,164.17 | $12,835.83",
+    "Library code club includes a leftover cent | $7,000.00 | $2,507.46 | $4,492.54",
+    "Total | $67,000.00 | $23,999.98 | $43,000.02",
+  ]
+  expect tab.texts(css(".short .caption")) == ["64.2% paid"]
+  expect tab.attribute(css(".basin.for-gifts .water"), "style") == "height: 64.2%;"
+  tab.click("Back to $240,000.00")
+  expect tab.texts(css(".sum dd")) == ["$119,999.98", "$120,000.02", "$240,000.00"]
+}
+
+test "sliding down drops the family's steps, and sliding up returns to the same one" {
+  tab = open_tab("/")
+  tab.click("Step 8: Cora’s share passes down")
+  tab.type(slider, "10")
+  expect tab.is_visible("Step 6 of 6")
+  expect tab.texts(css(".step-paid")) == ["$14,000.00", "$10,000.00", "$0.00", "$0.00"]
+  expect tab.has_text(css("aside"), "The money runs out at “Taxes”.")
+  tab.type(slider, "0")
+  expect tab.texts(css(".sum dd")) == ["$0.00", "$0.00", "$0.00"]
+  tab.type(slider, "150")
+  expect tab.is_visible("Step 8 of 10")
+}
+
+test "the list of assets shows the supposed total below the real one" {
+  tab = open_tab("/")
+  tab.type(slider, "85")
+  expect lines_of(tab, "Assets")[4..] == ["Total | $240,000.00", "If they fetch 85% | $204,000.00"]
+}
+
+test "an arrow key on the slider doesn't take a step" {
+  tab = open_tab("/")
+  tab.press_in(slider, "right")
+  expect tab.is_visible("Step 1 of 10")
+}
