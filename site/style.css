@@ -36,8 +36,24 @@ h1 { font-size: 1.8rem; line-height: 1.15; overflow-wrap: anywhere }
 
 .wordmark { display: flex; gap: 0.5rem; align-items: center; color: var(--primary-text); font: 1.2rem var(--font-heading) }
 
+.screens { align-self: end; margin-bottom: -1px }
+.screens [role=tablist] { margin: 0; border: 0; box-shadow: none }
+.screens [role=tab] { height: 3.5rem }
+
+.panel {
+  min-width: 0;
+  padding: 1.25rem 1.5rem;
+  border: 1px solid var(--border);
+  border-radius: calc(var(--radius) * 1.5);
+  background: var(--card);
+}
+
 @media (width < 48rem) {
   .page { padding-inline: 1rem }
+  .panel { padding: 1rem }
+  .masthead { flex-wrap: wrap; padding-top: 0.6rem }
+  .screens { order: 1; width: 100% }
+  .screens [role=tab] { height: 2.75rem }
   h1 { font-size: 1.5rem }
 }
 

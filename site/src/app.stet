@@ -1,14 +1,19 @@
 import icons { Icon }
 import widgets/shortcuts { Command }
+import widgets/tabs
+import ./compare/compare { Compare }
 import ./state/progress
+import ./state/screens { Screen }
 import ./walk/walk { Walk }
 
 type Shortcut = back | forward
 
-const commands: List<Command<Shortcut>> = [
+const walk_commands: List<Command<Shortcut>> = [
   Command { id: :back, label: "Back", keys: "left" },
   Command { id: :forward, label: "Next step", keys: "right" },
 ]
+
+live commands: List<Command<Shortcut>> = if screens.current == :walk { walk_commands } else { [] }
 
 fn run(shortcut: Shortcut) {
   match shortcut {
@@ -20,10 +25,32 @@ fn run(shortcut: Shortcut) {
 view Page() {
   var listener = shortcuts.Listener()
 
-  <div class="page" on.keydown={if @listener.press(event, commands) is some(id) { run(id) }}>
+  <div class="page" on.keydown={if @listener.press(event, @commands) is some(id) { run(id) }}>
     <header class="masthead">
       <span class="wordmark"><Icon name={icons.scale}/>"Dividing an Estate"</span>
+      // The arrow keys move among the tabs, so they mustn't step as well.
+      <div
+        class="screens"
+        on.keydown={if event.key.starts_with("Arrow") { event.stop_propagation() }}
+      >
+        <tabs.Tabs
+          id="screens"
+          aria-label="Screens"
+          items={Screen.all}
+          selected={screens.current}
+          on.select={screens.show(value)}
+        >
+          view label(screen) { {screen.label} }
+        </tabs.Tabs>
+      </div>
     </header>
-    <main><Walk/></main>
+    <main>
+      <tabs.Panel id="screens">
+        match screens.current {
+          :walk => <Walk/>
+          :compare => <Compare/>
+        }
+      </tabs.Panel>
+    </main>
   </div>
 }

@@ -1,6 +1,6 @@
 // The family tree, with ribbons of money along the splits that have been made.
 import extra/zoomable { Zoomable }
-import ../rules/fraction { Fraction }
+import ../rules/heirs
 import ../rules/split { Split }
 import ../state/saved { money }
 import ../words/names
@@ -69,7 +69,7 @@ view Member(place: Place, splits: [Split]) {
   (person, at) = (place.person, place.at)
   name = names.of_person(person)
 
-  if share_of(person.id, splits) is some((cents, part)) {
+  if heirs.share_of(person.id, splits) is some((cents, part)) {
     if person.is_living {
       <Tile at={at} look="heir" name={name} detail={money(cents)} part={part.text()}/>
     } else {
@@ -84,16 +84,6 @@ view Member(place: Place, splits: [Split]) {
   } else {
     <Tile at={at} look="waiting" name={name} detail="Living"/>
   }
-}
-
-fn share_of(id: Int, splits: [Split]) -> (Int, Fraction)? {
-  for division in splits {
-    if division.shares.first_where(it => it.person.id == id) is some(share) {
-      return (share.cents, division.part_each())
-    }
-  }
-
-  none
 }
 
 view Tile(at: Point, look: Literal, name: Str, detail: Str, part: Str = "") {

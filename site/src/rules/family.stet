@@ -54,3 +54,6 @@ pub fn Person.has_living_member(self) -> Bool {
 pub fn generations(people: [Person]) -> Int {
   people.map(person => 1 + generations(person.children)).max() else 0
 }
+
+// This person without their descendants, which is cheap to copy.
+pub fn Person.alone(self) -> Person { Person { id: @id, name: @name, is_living: @is_living } }

@@ -11,6 +11,7 @@ var wanted_position: Size = 0
 pub var percent: Percent = 100
 
 pub live settled = settlement.settle(saved.estate, what_if.scale(saved.total, @percent), @method)
+pub live as_entered = settlement.settle(saved.estate, saved.total, @method)
 
 // A change to the estate can leave fewer steps than there were.
 pub live position: Size = min(@wanted_position, @settled.last_position())
@@ -34,6 +35,11 @@ pub fn choose_method(chosen: Method) {
   if chosen == @method { return }
   go_to(min(@position, @settled.family_position()))
   @method = chosen
+}
+
+pub fn replay_family(chosen: Method) {
+  (@method, @percent) = (chosen, 100)
+  go_to(@settled.family_position())
 }
 
 pub fn suppose(chosen: Percent) { @percent = chosen }

@@ -14,10 +14,6 @@ aside { grid-area: steps; display: grid; gap: 1rem }
   display: grid;
   grid-template-columns: minmax(0, 1fr);
   gap: 0.9rem;
-  padding: 1.25rem 1.5rem 1.5rem;
-  border: 1px solid var(--border);
-  border-radius: calc(var(--radius) * 1.5);
-  background: var(--card);
 }
 .stage:focus { outline: none }
 .stage header { display: flex; gap: 1rem; align-items: start; justify-content: space-between }
@@ -36,7 +32,6 @@ aside { grid-area: steps; display: grid; gap: 1rem }
 
 @media (width < 48rem) {
   .walk { padding-bottom: 4rem }
-  .stage { padding: 1rem }
   .stepper {
     position: fixed;
     inset: auto 0 0;

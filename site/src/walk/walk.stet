@@ -4,6 +4,7 @@ import ../parts/figures { Figures }
 import ../parts/method_choice { MethodChoice }
 import ../state/progress
 import ../state/saved
+import ../state/screens
 import ../words/names
 import ../words/narration
 import ../words/sheets
@@ -17,7 +18,7 @@ pub view Walk() {
   <div class="walk">
     <h1>{names.of_estate(saved.estate)}</h1>
     <div class="balance"><Balance/></div>
-    <article class="stage {tone.of_step(progress.step)}" tabindex="-1">
+    <article class="stage panel {tone.of_step(progress.step)}" tabindex="-1">
       <header>
         <hgroup>
           <p class="step-number">"Step {progress.position + 1} of {progress.settled.steps.size}"</p>
@@ -49,6 +50,9 @@ view WhatNext() {
     if progress.position > progress.settled.family_position() {
       <button on.click={progress.choose_method(@other)}>
         <Icon name={icons.rewind}/>"Rewind, and divide {names.of_method(@other)}"
+      </button>
+      <button on.click={screens.show(:compare)}>
+        <Icon name={icons.columns_2}/>"See both side by side"
       </button>
     }
   </div>

@@ -41,3 +41,14 @@ test "the last step says how the estate ended" {
   expect told(120_000_00, 5, given: Estate { ..example, family: [] })
     == "Every class is paid, but the family tree has nobody alive to take the last $0.02."
 }
+
+test "the verdict tells a real difference from one of leftover cents" {
+  a = Person { id: 1, is_living: false, children: [Person { id: 2 }, Person { id: 3 }] }
+  b = Person { id: 4, is_living: false, children: [Person { id: 5 }, Person { id: 6 }] }
+  expect verdict(heirs.compare(400, [a, b]), 400, :dollar)
+    == "For this family, the two methods agree to the cent."
+  expect verdict(heirs.compare(402, [a, b]), 402, :dollar)
+    == "For this family, the two methods differ only in who gets the leftover cents."
+  expect verdict(heirs.compare(0, [a, b]), 0, :dollar)
+    == "Nothing is left for the family, so the method changes no payment."
+}

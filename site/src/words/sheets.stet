@@ -2,6 +2,7 @@
 import fields
 import ../rules/entries { Entry }
 import ../rules/estate { Currency }
+import ../rules/heirs { Comparison, Inheritance }
 import ../rules/payouts { Payout }
 import ../rules/settlement { Settlement }
 import ../rules/split { Split }
@@ -85,4 +86,39 @@ pub fn of_outcome(settled: Settlement, currency: Currency) -> Sheet {
   figures: List<Text> = ["–", "–", currency.format(settled.total)]
   lines.push(Line { label: "Whole estate", figures, is_total: true })
   Sheet { headings: ["Went to", "Due", "Short by", "Amount"], lines }
+}
+
+pub fn of_comparison(compared: [Comparison], currency: Currency) -> Sheet {
+  var lines = compared.map(it => Line {
+    label: names.of_person(it.by_branch.heir),
+    note: line_of_descent(it.by_branch),
+    figures: [
+      currency.format(it.by_branch.cents),
+      currency.format(it.by_generation.cents),
+      signed(it.difference(), currency),
+    ],
+  })
+
+  totals = [compared.sum(it => it.by_branch.cents), compared.sum(it => it.by_generation.cents)]
+  lines.push(Line {
+    label: "Total",
+    figures: totals.map(it => currency.format(it)) + ["–"],
+    is_total: true,
+  })
+
+  Sheet { headings: ["Heir", "By branch", "By generation", "Difference"], lines }
+}
+
+fn line_of_descent(inheritance: Inheritance) -> Text {
+  if inheritance.parent is some(parent) { "child of {names.of_person(parent)}" } else { "" }
+}
+
+fn signed(cents: Int, currency: Currency) -> Text {
+  if cents == 0 {
+    "–"
+  } else if cents > 0 {
+    "+{currency.format(cents)}"
+  } else {
+    currency.format(cents)
+  }
 }

@@ -1,0 +1,62 @@
+import ../chart/family_chart { FamilyChart }
+import ../parts/figures { Figures }
+import ../rules/descent { Method }
+import ../rules/heirs
+import ../state/progress
+import ../state/saved
+import ../state/screens
+import ../words/names
+import ../words/narration
+import ../words/sheets
+
+// Both methods side by side, for the figures as they were entered.
+pub view Compare() {
+  live remainder = progress.as_entered.remainder
+  live compared = heirs.compare(@remainder, saved.estate.family)
+
+  <div class="compare">
+    <hgroup>
+      <h1>"By branch, or by generation?"</h1>
+      <p class="verdict">{narration.verdict(@compared, @remainder, saved.estate.currency)}</p>
+      if progress.percent != 100 {
+        <p class="warning">
+          "This uses the values that you entered, and not the what-if of {progress.percent}%."
+        </p>
+      }
+    </hgroup>
+    if not @compared.is_empty() {
+      <div class="methods">
+        for method in Method.all { <MethodCard method={method} remainder={@remainder}/> }
+      </div>
+      <div class="panel">
+        <Figures label="Comparison" sheet={sheets.of_comparison(@compared, saved.estate.currency)}/>
+      </div>
+    }
+  </div>
+}
+
+view MethodCard(method: Method, remainder: Int) {
+  live name = names.of_method(method)
+
+  fn replay() {
+    progress.replay_family(method)
+    screens.show(:walk)
+  }
+
+  <section class="panel">
+    <header>
+      <h2>"Divided {@name} " <small>{names.legal_term(method)}</small></h2>
+      if remainder > 0 {
+        <button class="small" aria-label="Step through it {@name}" on.click={replay()}>
+          "Step through it"
+        </button>
+      }
+    </header>
+    <p>{narration.rule_of(method)}</p>
+    <FamilyChart
+      label="The family tree, divided {@name}"
+      remainder={remainder}
+      splits={descent.divide(remainder, saved.estate.family, method)}
+    />
+  </section>
+}

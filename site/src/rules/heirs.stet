@@ -1,0 +1,58 @@
+// What each heir ends up with. All amounts here are in cents.
+import ./family { Person }
+import ./fraction { Fraction }
+import ./split { Split }
+import ./descent
+
+pub data Inheritance { heir: Person, parent: Person?, cents: Int, part: Fraction }
+
+// The shares that `splits` pay to the living, in the order of the family tree.
+pub fn inheritances(
+  people: [Person],
+  splits: [Split],
+  parent: Person? = none,
+) -> List<Inheritance> {
+  var found = List<Inheritance>()
+  for person in people {
+    (cents, part) = share_of(person.id, splits) else continue
+    if person.is_living {
+      found.push(Inheritance { heir: person.alone(), parent, cents, part })
+    } else {
+      found += inheritances(person.children, splits, parent: person.alone())
+    }
+  }
+
+  found
+}
+
+// The share that's set aside for someone, whether it's paid to them or passes down.
+pub fn share_of(id: Int, splits: [Split]) -> (Int, Fraction)? {
+  for division in splits {
+    if division.shares.first_where(it => it.person.id == id) is some(share) {
+      return (share.cents, division.part_each())
+    }
+  }
+
+  none
+}
+
+// One heir's share under each method.
+pub data Comparison { by_branch: Inheritance, by_generation: Inheritance }
+
+// How much more the heir gets by generation.
+pub fn Comparison.difference(self) -> Int { @by_generation.cents - @by_branch.cents }
+
+// Whether the heir's exact part differs, so that it isn't just a matter of leftover cents.
+pub fn Comparison.matters(self) -> Bool { @by_branch.part != @by_generation.part }
+
+// Both methods have the same heirs, so the two lists line up.
+pub fn compare(remainder: Int, people: [Person]) -> List<Comparison> {
+  require remainder >= 0
+
+  by_branch = inheritances(people, descent.divide(remainder, people, :by_branch))
+  by_generation = inheritances(people, descent.divide(remainder, people, :by_generation))
+  List.filled_by(by_branch.size, i => Comparison {
+    by_branch: by_branch[i],
+    by_generation: by_generation[i],
+  })
+}

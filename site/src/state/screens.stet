@@ -1,0 +1,9 @@
+// Which of the page's screens is showing.
+pub table Screen | label: Str {
+  walk           | "Step through"
+  compare        | "Compare"
+}
+
+pub var current = Screen.walk
+
+pub fn show(screen: Screen) { @current = screen }
