@@ -26,3 +26,38 @@ pub data Estate {
 }
 
 pub Estate is Json
+
+// These limits keep every total and every exact fraction within an Int.
+pub const most_items = 500
+pub const most_generations = 8
+
+fn Estate.ids(self) -> List<Int> {
+  @assets.map(asset => asset.id)
+    + @classes.flat_map(class => [class.id] + class.entries.map(entry => entry.id))
+    + family.everyone(@family).map(person => person.id)
+}
+
+// Whether it's within the limits, and no two things in it have the same id.
+pub fn Estate.is_well_formed(self) -> Bool {
+  ids = @ids()
+  ids.size <= most_items
+    and Set.of(ids).size == ids.size
+    and family.generations(@family) <= most_generations
+}
+
+pub fn Estate.unused_id(self) -> Int {
+  used = Set.of(@ids())
+  var id = 1
+  while used.has(id) { id += 1 }
+  id
+}
+
+// Reads an estate that was saved in the browser or in a file.
+pub fn read(text: Str) -> Estate? {
+  found = try json.try_decode<Estate>(text)
+  if found.is_well_formed() { found } else { none }
+}
+
+pub fn write(given: Estate) -> Text {
+  json.encode_deep(given) catch _ { panic("a well-formed estate has few generations") }
+}

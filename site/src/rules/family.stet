@@ -57,3 +57,17 @@ pub fn generations(people: [Person]) -> Int {
 
 // This person without their descendants, which is cheap to copy.
 pub fn Person.alone(self) -> Person { Person { id: @id, name: @name, is_living: @is_living } }
+
+// Lists each person alone, with parents before their children.
+pub fn everyone(people: [Person]) -> List<Person> {
+  people.flat_map(person => [person.alone()] + everyone(person.children))
+}
+
+pub fn find(people: [Person], id: Int) -> Person? {
+  for person in people {
+    if person.id == id { return person }
+    if find(person.children, id) is some(found) { return found }
+  }
+
+  none
+}

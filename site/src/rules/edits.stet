@@ -1,0 +1,124 @@
+// The changes that can be made to an estate. One that names something which has gone does nothing.
+import ./entries { Amount, Class, Entry, Kind }
+import ./estate { Currency, Estate }
+import ./family { Person }
+
+// A `class` of none stands for the assets, a `parent` of none for the first generation, and a
+// `before` of none for the end of the list.
+pub type Edit =
+  | rename_estate(Text)
+  | set_currency(Currency)
+  | add_entry(id: Int, class: Int?)
+  | set_amount(id: Int, amount: Amount)
+  | move_entry(id: Int, class: Int, before: Int?)
+  | add_class(id: Int, kind: Kind)
+  | set_kind(id: Int, kind: Kind)
+  | move_class(id: Int, before: Int?)
+  | add_person(id: Int, parent: Int?)
+  | set_living(id: Int, is_living: Bool)
+  | move_person(id: Int, parent: Int?, before: Int?)
+  | rename(id: Int, name: Text)
+  | remove(id: Int)
+
+// Returns none if the change would take the estate past its limits.
+pub fn apply(given: Estate, change: Edit) -> Estate? {
+  var changed = given
+  match change {
+    :rename_estate(name) => changed.name = name
+    :set_currency(currency) => changed.currency = currency
+    :add_entry(id, class) => insert_entry(edit changed, Entry { id }, class, none)
+    :set_amount(id, amount) => change_entry(edit changed, id, it => it.amount = amount)
+    :move_entry(id, class, before) => move_entry(edit changed, id, class, before)
+    :add_class(id, kind) => changed.classes.push(Class { id, kind })
+    :set_kind(id, kind) => change_class(edit changed, id, it => it.kind = kind)
+    :move_class(id, before) => move_class(edit changed.classes, id, before)
+    :add_person(id, parent) => insert_person(edit changed.family, Person { id }, parent, none)
+    :set_living(id, is_living) =>
+      change_person(edit changed.family, id, it => it.is_living = is_living)
+    :move_person(id, parent, before) => move_person(edit changed.family, id, parent, before)
+    :rename(id, name) => rename(edit changed, id, name)
+    :remove(id) => remove(edit changed, id)
+  }
+
+  if changed.is_well_formed() { changed } else { none }
+}
+
+fn rename(edit given: Estate, id: Int, name: Str) {
+  change_entry(edit given, id, it => it.name = name)
+  change_class(edit given, id, it => it.name = name)
+  change_person(edit given.family, id, it => it.name = name)
+}
+
+fn remove(edit given: Estate, id: Int) {
+  given.assets.retain(it => it.id != id)
+  given.classes.retain(it => it.id != id)
+  for edit class in given.classes { class.entries.retain(it => it.id != id) }
+  remove_person(edit given.family, id)
+}
+
+fn change_entry(edit given: Estate, id: Int, change: fn(edit Entry)) {
+  if edit given.assets.first_where(it => it.id == id) is some(asset) { change(edit asset) }
+  for edit class in given.classes {
+    if edit class.entries.first_where(it => it.id == id) is some(entry) { change(edit entry) }
+  }
+}
+
+fn change_class(edit given: Estate, id: Int, change: fn(edit Class)) {
+  if edit given.classes.first_where(it => it.id == id) is some(class) { change(edit class) }
+}
+
+fn insert_entry(edit given: Estate, entry: Entry, class: Int?, before: Int?) {
+  id = class else return given.assets.push(entry)
+  change_class(edit given, id, it => {
+    it.entries.insert(
+      it.entries.find_where(other => other.id == before) else it.entries.size,
+      entry,
+    )
+  })
+}
+
+fn move_entry(edit given: Estate, id: Int, class: Int, before: Int?) {
+  owed = given.classes.flat_map(it => it.entries)
+  entry = owed.first_where(it => it.id == id) else return
+  if not given.classes.any(it => it.id == class) { return }
+  remove(edit given, id)
+  insert_entry(edit given, entry, class, before)
+}
+
+fn move_class(edit classes: List<Class>, id: Int, before: Int?) {
+  moved = classes.remove(classes.find_where(it => it.id == id) else return)
+  classes.insert(classes.find_where(it => it.id == before) else classes.size, moved)
+}
+
+fn change_person(edit people: List<Person>, id: Int, change: fn(edit Person)) {
+  for edit person in people {
+    if person.id == id {
+      change(edit person)
+    } else {
+      change_person(edit person.children, id, change)
+    }
+  }
+}
+
+fn remove_person(edit people: List<Person>, id: Int) {
+  people.retain(person => person.id != id)
+  for edit person in people { remove_person(edit person.children, id) }
+}
+
+fn insert_person(edit people: List<Person>, person: Person, parent: Int?, before: Int?) {
+  match parent {
+    some(id) =>
+      change_person(edit people, id, it => insert_person(edit it.children, person, none, before))
+    none => people.insert(people.find_where(it => it.id == before) else people.size, person)
+  }
+}
+
+// Nobody can be moved into their own branch, since that branch moves with them.
+fn move_person(edit people: List<Person>, id: Int, parent: Int?, before: Int?) {
+  moved = family.find(people, id) else return
+  var rest = people
+  remove_person(edit rest, id)
+  if parent is some(parent_id) and family.find(rest, parent_id) is none { return }
+  insert_person(edit rest, moved, parent, before)
+  people = rest
+}
