@@ -69,3 +69,8 @@ h1 { font-size: 1.8rem; line-height: 1.15; overflow-wrap: anywhere }
 .method-choice { display: grid; gap: 0.35rem; color: var(--muted-foreground); font-size: 0.8rem }
 .method-choice .segmented { display: flex }
 .method-choice button { flex: 1 }
+
+.entry-list { display: grid; grid-template-columns: minmax(0, 1fr); gap: 0.4rem; outline: none }
+.entry-list p { margin: 0 }
+.entry-list > footer { display: flex; gap: 0.5rem; align-items: center; justify-content: space-between }
+.subtotal { padding-inline-end: 3.15rem; font-weight: 600; font-variant-numeric: tabular-nums }

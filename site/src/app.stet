@@ -1,24 +1,35 @@
 import icons { Icon }
 import widgets/shortcuts { Command }
 import widgets/tabs
+import widgets/toasts
+import widgets/tooltips
 import ./compare/compare { Compare }
+import ./entry/entry { Entry }
 import ./state/progress
+import ./state/saved
 import ./state/screens { Screen }
 import ./walk/walk { Walk }
 
-type Shortcut = back | forward
+type Shortcut = back | forward | undo | redo
 
-const walk_commands: List<Command<Shortcut>> = [
-  Command { id: :back, label: "Back", keys: "left" },
-  Command { id: :forward, label: "Next step", keys: "right" },
-]
-
-live commands: List<Command<Shortcut>> = if screens.current == :walk { walk_commands } else { [] }
+live commands: List<Command<Shortcut>> = match screens.current {
+  :entry => [
+    Command { id: :undo, label: "Undo", keys: "mod+z" },
+    Command { id: :redo, label: "Redo", keys: "mod+shift+z" },
+  ]
+  :walk => [
+    Command { id: :back, label: "Back", keys: "left" },
+    Command { id: :forward, label: "Next step", keys: "right" },
+  ]
+  else => []
+}
 
 fn run(shortcut: Shortcut) {
   match shortcut {
     :back => progress.go_back()
     :forward => progress.go_forward()
+    :undo => saved.undo_change()
+    :redo => saved.redo_change()
   }
 }
 
@@ -26,7 +37,7 @@ view Page() {
   var listener = shortcuts.Listener()
 
   <div class="page" on.keydown={if @listener.press(event, @commands) is some(id) { run(id) }}>
-    <header class="masthead">
+    <header id="top" class="masthead">
       <span class="wordmark"><Icon name={icons.scale}/>"Dividing an Estate"</span>
       // The arrow keys move among the tabs, so they mustn't step as well.
       <div
@@ -47,10 +58,13 @@ view Page() {
     <main>
       <tabs.Panel id="screens">
         match screens.current {
+          :entry => <Entry/>
           :walk => <Walk/>
           :compare => <Compare/>
         }
       </tabs.Panel>
     </main>
+    <toasts.ToastList/>
+    <tooltips.Tooltips/>
   </div>
 }

@@ -1,4 +1,4 @@
-import test_tabs { BrowserTab, css }
+import test_tabs { BrowserTab, css, open_tab }
 
 // Reads back the table that has this label, with " | " between the cells of each line.
 pub fn lines_of(tab: BrowserTab, label: Str) -> List<Text> {
@@ -11,4 +11,16 @@ pub fn lines_of(tab: BrowserTab, label: Str) -> List<Text> {
 pub fn tiles(tab: BrowserTab) -> List<Text> {
   words = tab.texts(css(".tile text"))
   words.chunks(3).map(tile => tile.filter(word => not word.is_empty()).join(" "))
+}
+
+pub fn open_entry() -> BrowserTab {
+  tab = open_tab("/")
+  tab.click("Enter")
+  tab
+}
+
+// Types in a field, and presses Enter so that it's saved.
+pub fn fill(tab: BrowserTab, target: Str, text: Str) {
+  tab.type(target, text)
+  tab.press("enter")
 }

@@ -37,6 +37,8 @@ pub fn choose_method(chosen: Method) {
   @method = chosen
 }
 
+pub fn start_over() { (@wanted_position, @percent) = (0, 100) }
+
 pub fn replay_family(chosen: Method) {
   (@method, @percent) = (chosen, 100)
   go_to(@settled.family_position())

@@ -1,0 +1,69 @@
+// The screen on which the estate is entered.
+import icons { Icon }
+import ../rules/estate { Currency }
+import ../state/progress
+import ../state/saved
+import ../state/screens
+import ./assets { Assets }
+
+pub view Entry() {
+  fn step_through() {
+    progress.start_over()
+    screens.show(:walk)
+  }
+
+  <div class="entry">
+    <Toolbar/>
+    <Part title="Whose estate" hint="Everything that you enter stays in this browser.">
+      <Particulars/>
+    </Part>
+    <Part title="Assets" hint="List what the estate can pay out, at what you expect it to fetch.">
+      <Assets/>
+    </Part>
+    <footer>
+      <button class="primary" on.click={step_through()}>
+        "Step through this estate"<Icon name={icons.arrow_right}/>
+      </button>
+    </footer>
+  </div>
+}
+
+view Toolbar() {
+  <header class="toolbar">
+    <h1>"Enter the estate"</h1>
+    <button class="ghost" aria-disabled={not saved.can_undo} on.click={saved.undo_change()}>
+      <Icon name={icons.undo_2}/><span class="tool-name">"Undo"</span>
+    </button>
+    <button class="ghost" aria-disabled={not saved.can_redo} on.click={saved.redo_change()}>
+      <Icon name={icons.redo_2}/><span class="tool-name">"Redo"</span>
+    </button>
+  </header>
+}
+
+view Part(title: Str, hint: Str, children: view()) {
+  <section class="part">
+    <hgroup><h2>{title}</h2><p>{hint}</p></hgroup>
+    <div class="part-body">children()</div>
+  </section>
+}
+
+view Particulars() {
+  <div class="panel particulars">
+    <label>
+      "Name of the person who died"
+      <input
+        id="estate-name"
+        autocomplete="off"
+        maxlength="80"
+        value={saved.estate.name}
+        on.change={saved.change(:rename_estate(value.trim()))}
+      />
+    </label>
+    <label>
+      "Currency"
+      <select value={saved.estate.currency} on.change={saved.change(:set_currency(value))}>
+        for currency in Currency.all { <option value={currency.name}>{currency.label}</option> }
+      </select>
+    </label>
+  </div>
+}

@@ -1,0 +1,13 @@
+.entry-row {
+  display: grid;
+  flex: 1;
+  grid-template-columns: minmax(0, 1fr) 11rem auto;
+  gap: 0.2rem 0.5rem;
+  align-items: center;
+}
+.entry-row .input input { min-width: 0; font-variant-numeric: tabular-nums; text-align: end }
+.entry-row small { grid-column: 1 / -1; overflow-wrap: anywhere }
+
+@media (width < 48rem) {
+  .entry-row { grid-template-columns: minmax(0, 1fr) 8rem auto; column-gap: 0.25rem }
+}

@@ -1,0 +1,96 @@
+// The fields and buttons that the parts of the entry screen share.
+import icons { Icon }
+import widgets/toasts
+import ../rules/entries { Entry }
+import ../state/saved
+import ../words/amounts
+import ../words/names
+
+pub fn focus_name(id: Int) { Window.focus("name-{id}") }
+
+pub view NameField(id: Int, name: Str, ...input) {
+  <input
+    id="name-{id}"
+    autocomplete="off"
+    maxlength="80"
+    value={name}
+    on.change={saved.change(:rename(id, value.trim()))}
+    ...
+  />
+}
+
+// `noun` is what the entry is, such as "asset".
+pub view EntryRow(entry: Entry, noun: Str, placeholder: Str) {
+  var refused: Text? = none
+  live name = names.of_entry(entry)
+
+  fn set_amount(typed: Str) {
+    match amounts.read(typed) {
+      some(amount) => {
+        @refused = none
+        saved.change(:set_amount(entry.id, amount))
+      }
+      none => @refused = typed
+    }
+  }
+
+  <div class="entry-row">
+    <NameField
+      id={entry.id}
+      name={entry.name}
+      aria-label="Name of {noun}"
+      placeholder={placeholder}
+    />
+    <span class="input">
+      <span class="muted">{saved.estate.currency.symbol}</span>
+      <input
+        aria-label="Amount for {@name}"
+        inputmode="decimal"
+        autocomplete="off"
+        placeholder="0.00"
+        value={amounts.write(entry.amount)}
+        on.change={set_amount(value)}
+      />
+    </span>
+    <RemoveButton id={entry.id} what={@name}/>
+    if @refused is some(typed) {
+      <small class="danger" role="alert">
+        "“{typed}” wasn’t saved. Write an amount such as 1,250.50, from zero to under a trillion."
+      </small>
+    }
+  </div>
+}
+
+pub view RemoveButton(id: Int, what: Str) {
+  <button
+    class="ghost icon"
+    aria-label="Remove {what}"
+    data-tip="Remove"
+    on.click={remove(id, what)}
+  >
+    <Icon name={icons.trash_2}/>
+  </button>
+}
+
+pub action remove(id: Int, what: Text) {
+  overlap if running
+
+  saved.change(:remove(id))
+  after = saved.estate
+  if not await toasts.show_with_button("Removed {what}.", "Put back") { return }
+  if saved.estate == after {
+    saved.undo_change()
+  } else {
+    toasts.show("The estate has changed since then, so use Undo to go back a change at a time.")
+  }
+}
+
+// Adds to a class, or to the assets if `class` is none.
+pub view AddEntryButton(class: Int?, children: view(), ...button) {
+  fn add() {
+    id = saved.estate.unused_id()
+    if saved.change(:add_entry(id, class)) { focus_name(id) }
+  }
+
+  <button class="ghost small" on.click={add()} ...><Icon name={icons.plus}/>children()</button>
+}

@@ -1,0 +1,47 @@
+// Amounts as people type them.
+import ../rules/entries { Amount, Money }
+
+// Reads "1250", "$1,250.5" or a blank, which is zero. It won't guess at "12,50" or "1.250", since a
+// wrong guess would be off by a factor of a hundred or a thousand.
+pub fn read(typed: Str) -> Amount? {
+  trimmed = typed.trim()
+  if trimmed.is_empty() { return 0 }
+  number = (trimmed.strip_prefix("$") else trimmed.strip_prefix("€") else trimmed).trim()
+  (whole, after_point) = number.cut('.')
+  cents = after_point else ""
+  if not is_grouped(whole) or not are_digits(cents) or cents.size > 2 { return none }
+  if whole.is_empty() and cents.is_empty() { return none }
+  units = try "{whole.replace(",", "")}{cents.pad_end(2, fill: '0')}".to_int()
+  Amount.of(Money.units(units))
+}
+
+fn are_digits(text: Str) -> Bool { text.bytes.all(byte => byte.is_digit()) }
+
+// Whether these are digits, with no commas or one before each group of three.
+fn is_grouped(whole: Str) -> Bool {
+  groups = whole.split(',').list()
+  if not groups.all(group => are_digits(group)) { return false }
+  groups.size == 1
+    or (1 <= groups[0].size <= 3
+      and not groups[0].starts_with("0")
+      and groups[1..].all(group => group.size == 3))
+}
+
+// Zero is left blank, so that there's nothing to delete before typing.
+pub fn write(amount: Amount) -> Text {
+  if amount == 0 { return "" }
+  "{(amount.units / 100).with_commas()}.{(amount.units % 100).zero_pad(2)}"
+}
+
+expect read(" $1,250.5 ") == 1_250.50
+expect read("€.07") == 0.07
+expect read("12.") == 12.00
+
+expect read(each("12,50", "1.250", "0,250", "1,2345", "-5", "+5", "1e3", "$", ".", "1.2.3", "ten"))
+  is none
+
+expect read(each("1000000000000", "99999999999999999999999")) is none
+
+test "an amount reads back as it's written" (amount: Amount) {
+  expect read(write(amount)) == amount
+}
