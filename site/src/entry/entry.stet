@@ -5,6 +5,7 @@ import ../state/progress
 import ../state/saved
 import ../state/screens
 import ./assets { Assets }
+import ./classes { Classes, PaymentOrder }
 
 pub view Entry() {
   fn step_through() {
@@ -19,6 +20,18 @@ pub view Entry() {
     </Part>
     <Part title="Assets" hint="List what the estate can pay out, at what you expect it to fetch.">
       <Assets/>
+    </Part>
+    <Part
+      title="Debts and gifts"
+      hint="Put those that rank equally in one class. If a class can’t be paid in full, everything in it shrinks by the same proportion."
+    >
+      <Classes/>
+    </Part>
+    <Part
+      title="Order of payment"
+      hint="Drag the classes into the order that you’ve been advised to use. No class gets anything until those above it are paid in full."
+    >
+      <PaymentOrder/>
     </Part>
     <footer>
       <button class="primary" on.click={step_through()}>

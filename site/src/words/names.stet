@@ -1,6 +1,6 @@
 // What things are called on the page, including those that were left without a name.
 import ../rules/descent { Method }
-import ../rules/entries { Class, Entry }
+import ../rules/entries { Class, Entry, Kind }
 import ../rules/estate { Estate }
 import ../rules/family { Person }
 
@@ -16,6 +16,11 @@ pub fn of_class(class: Class) -> Text { or_else(class.name, "Unnamed {class.kind
 
 pub fn of_estate(estate: Estate) -> Text {
   if estate.name.is_blank() { "The estate" } else { "Estate of {estate.name.trim()}" }
+}
+
+pub table of_one(kind: Kind) -> Str {
+  :debts => "debt"
+  :gifts => "gift"
 }
 
 pub table of_method(method: Method) -> Str {

@@ -58,11 +58,10 @@ fn paying(payout: Payout, currency: Currency) -> List<Text> {
     ]
   }
 
-  noun = if payout.class.kind == :gifts { "gift" } else { "debt" }
   [
     "This class is due {asked}, but there’s only {available},",
     "which is {currency.format(payout.shortfall())} short.",
-    "Each {noun} shrinks by the same proportion,",
+    "Each {names.of_one(payout.class.kind)} shrinks by the same proportion,",
     "to {names.percent(payout.paid(), payout.asked())} of what was due.",
     leftover_of_class(payout),
   ]
