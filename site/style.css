@@ -18,6 +18,8 @@
 .for-gifts { --tone: light-dark(#d9a03c, #cf9a3e); --tone-text: light-dark(#855a08, #e8bf73) }
 .for-family { --tone: light-dark(#3f9682, #48a690); --tone-text: light-dark(#1e6354, #86d3c0) }
 
+/* A field that takes the focus is scrolled clear of the bars that stay in view. */
+html { scroll-padding-block: 4rem }
 body { background: var(--paper) }
 h1, h2, h3 { margin: 0; font-family: var(--font-heading); font-weight: 500; letter-spacing: 0 }
 h1 { font-size: 1.8rem; line-height: 1.15; overflow-wrap: anywhere }

@@ -6,6 +6,7 @@ import ../state/saved
 import ../state/screens
 import ./assets { Assets }
 import ./classes { Classes, PaymentOrder }
+import ./relatives { Relatives }
 
 pub view Entry() {
   fn step_through() {
@@ -32,6 +33,12 @@ pub view Entry() {
       hint="Drag the classes into the order that you’ve been advised to use. No class gets anything until those above it are paid in full."
     >
       <PaymentOrder/>
+    </Part>
+    <Part
+      title="Family"
+      hint="Begin with the children, or whoever you’ve been advised inherits first, and include those who have died. Leftover cents go from the top down, so drag people into the order that you want."
+    >
+      <Relatives/>
     </Part>
     <footer>
       <button class="primary" on.click={step_through()}>
