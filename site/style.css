@@ -78,3 +78,10 @@ h1 { font-size: 1.8rem; line-height: 1.15; overflow-wrap: anywhere }
 .subtotal { padding-inline-end: 3.15rem; font-weight: 600; font-variant-numeric: tabular-nums }
 .class-card .sortable { gap: 0.4rem; min-height: 2rem }
 .class-card .sortable-row { padding: 0; border: 0 }
+
+@media print {
+  body { background: none }
+  .page { max-width: none; padding: 0; font-size: 10pt }
+  .masthead { display: none }
+  .figures :is(td, th) { height: auto; padding-block: 0.25rem }
+}

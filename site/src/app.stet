@@ -8,6 +8,7 @@ import ./entry/entry { Entry }
 import ./state/progress
 import ./state/saved
 import ./state/screens { Screen }
+import ./statement/statement { Statement }
 import ./walk/walk { Walk }
 
 type Shortcut = back | forward | undo | redo
@@ -61,6 +62,7 @@ view Page() {
           :entry => <Entry/>
           :walk => <Walk/>
           :compare => <Compare/>
+          :statement => <Statement/>
         }
       </tabs.Panel>
     </main>

@@ -1,5 +1,6 @@
 import ../chart/family_chart { FamilyChart }
 import ../parts/figures { Figures }
+import ../parts/what_if_notice { WhatIfNotice }
 import ../rules/descent { Method }
 import ../rules/heirs
 import ../state/progress
@@ -18,11 +19,7 @@ pub view Compare() {
     <hgroup>
       <h1>"By branch, or by generation?"</h1>
       <p class="verdict">{narration.verdict(@compared, @remainder, saved.estate.currency)}</p>
-      if progress.percent != 100 {
-        <p class="warning">
-          "This uses the values that you entered, and not the what-if of {progress.percent}%."
-        </p>
-      }
+      <WhatIfNotice/>
     </hgroup>
     if not @compared.is_empty() {
       <div class="methods">

@@ -42,8 +42,13 @@ pub data Comparison { by_branch: Inheritance, by_generation: Inheritance }
 // How much more the heir gets by generation.
 pub fn Comparison.difference(self) -> Int { @by_generation.cents - @by_branch.cents }
 
-// Whether the heir's exact part differs, so that it isn't just a matter of leftover cents.
-pub fn Comparison.matters(self) -> Bool { @by_branch.part != @by_generation.part }
+// Whether the heir gets a different amount, and not just because of leftover cents.
+pub fn Comparison.matters(self) -> Bool {
+  @difference() != 0 and @by_branch.part != @by_generation.part
+}
+
+// How much changes hands if one method is used in place of the other.
+pub fn moved(compared: [Comparison]) -> Int { compared.sum(it => max(it.difference(), 0)) }
 
 // Both methods have the same heirs, so the two lists line up.
 pub fn compare(remainder: Int, people: [Person]) -> List<Comparison> {

@@ -3,6 +3,7 @@ pub table Screen | label: Str {
   entry          | "Enter"
   walk           | "Step through"
   compare        | "Compare"
+  statement      | "Statement"
 }
 
 pub var current = Screen.walk

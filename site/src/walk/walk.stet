@@ -55,6 +55,9 @@ view WhatNext() {
         <Icon name={icons.columns_2}/>"See both side by side"
       </button>
     }
+    <button on.click={screens.show(:statement)}>
+      <Icon name={icons.file_text}/>"See the statement"
+    </button>
   </div>
 }
 

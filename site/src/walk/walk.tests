@@ -97,8 +97,8 @@ test "the last step accounts for the whole estate" {
     "Taxes | $11,730.50 | – | $11,730.50",
     "Other debts | $27,269.48 | – | $27,269.48",
     "Gifts in the will | $67,000.00 | – | $67,000.00",
-    "Family | – | – | $120,000.02",
-    "Whole estate | – | – | $240,000.00",
+    "Family |  |  | $120,000.02",
+    "Whole estate |  |  | $240,000.00",
   ]
 }
 

@@ -167,7 +167,7 @@ pub fn verdict(compared: [Comparison], remainder: Int, currency: Currency) -> Te
     return "Nothing is left for the family, so the method changes no payment."
   }
 
-  affected = compared.filter(it => it.matters() and it.difference() != 0)
+  affected = compared.filter(it => it.matters())
   if affected.is_empty() {
     if compared.all(it => it.difference() == 0) {
       return "For this family, the two methods agree to the cent."
@@ -176,7 +176,7 @@ pub fn verdict(compared: [Comparison], remainder: Int, currency: Currency) -> Te
     return "For this family, the two methods differ only in who gets the leftover cents."
   }
 
-  moved = currency.format(compared.sum(it => max(it.difference(), 0)))
+  moved = currency.format(heirs.moved(compared))
   losers = affected.filter(it => it.difference() < 0).map(it => it.by_branch.heir)
   gainers = affected.filter(it => it.difference() > 0).map(it => it.by_branch.heir)
   "The choice moves {moved} of the family’s {currency.format(remainder)}."

@@ -77,13 +77,13 @@ pub fn of_outcome(settled: Settlement, currency: Currency) -> Sheet {
   })
 
   inherited = settled.splits.sum(division => division.paid())
-  lines.push(Line { label: "Family", figures: ["–", "–", currency.format(inherited)] })
+  lines.push(Line { label: "Family", figures: ["", "", currency.format(inherited)] })
   if settled.unclaimed() > 0 {
-    figures: List<Text> = ["–", "–", currency.format(settled.unclaimed())]
+    figures: List<Text> = ["", "", currency.format(settled.unclaimed())]
     lines.push(Line { label: "Left in the estate", note: "no living heir", figures })
   }
 
-  figures: List<Text> = ["–", "–", currency.format(settled.total)]
+  figures: List<Text> = ["", "", currency.format(settled.total)]
   lines.push(Line { label: "Whole estate", figures, is_total: true })
   Sheet { headings: ["Went to", "Due", "Short by", "Amount"], lines }
 }
@@ -107,6 +107,18 @@ pub fn of_comparison(compared: [Comparison], currency: Currency) -> Sheet {
   })
 
   Sheet { headings: ["Heir", "By branch", "By generation", "Difference"], lines }
+}
+
+pub fn of_heirs(inheritances: [Inheritance], currency: Currency) -> Sheet {
+  var lines = inheritances.map(it => Line {
+    label: names.of_person(it.heir),
+    note: line_of_descent(it),
+    figures: [it.part.text(), currency.format(it.cents)],
+  })
+
+  total = currency.format(inheritances.sum(it => it.cents))
+  lines.push(Line { label: "Total", figures: ["all", total], is_total: true })
+  Sheet { headings: ["Heir", "Part of remainder", "Paid"], lines }
 }
 
 fn line_of_descent(inheritance: Inheritance) -> Text {

@@ -1,0 +1,60 @@
+import test_tabs { css, open_tab }
+import ../helpers { fill, lines_of, open_entry }
+
+with test_tabs
+
+test "the statement lists each heir's share by the chosen method" {
+  tab = open_tab("/")
+  tab.click("Statement")
+  expect lines_of(tab, "Heirs")[1] == "Farah child of Ben | 1/3 | $40,000.01"
+  tab.click("by generation")
+  expect tab.is_visible("The family, by generation (per capita at each generation)")
+  expect lines_of(tab, "Heirs") == [
+    "Ada | 1/3 | $40,000.01",
+    "Farah child of Ben | 1/6 | $20,000.01",
+    "Gus child of Cora | 1/6 | $20,000.00",
+    "Hana child of Cora | 1/6 | $20,000.00",
+    "Jun child of Ivo | 1/12 | $10,000.00",
+    "Kit child of Ivo | 1/12 | $10,000.00",
+    "Total | all | $120,000.02",
+  ]
+}
+
+test "the statement is of the whole estate as entered, whatever the step or the what-if" {
+  tab = open_tab("/")
+  tab.click("Show me")
+  tab.click("Statement")
+  expect tab.texts(css(".reconciliation"))
+    == ["Paid $240,000.00 + remaining $0.00 = estate $240,000.00"]
+  expect lines_of(tab, "Gifts in the will").last() == "Total | $67,000.00 | – | $67,000.00"
+}
+
+test "an estate that can't pay its debts says so" {
+  tab = open_entry()
+  tab.click("Remove Apartment, net of sale costs")
+  fill(tab, "Amount for Savings", "26,615.61")
+  tab.click("Statement")
+
+  // There's $13,634.74 for the third class, which is exactly half of what it's due.
+  expect lines_of(tab, "Summary") == [
+    "Funeral and fees | $14,000.00 | – | $14,000.00",
+    "Taxes | $11,730.50 | – | $11,730.50",
+    "Other debts | $27,269.48 | $13,634.74 | $13,634.74",
+    "Gifts in the will | $67,000.00 | $67,000.00 | $0.00",
+    "Family |  |  | $0.00",
+    "Whole estate |  |  | $39,365.24",
+  ]
+  expect lines_of(tab, "Other debts")[1] == "Credit card | $4,112.86 | $2,056.43 | $2,056.43"
+  expect tab.count(css(".family table")) == 0
+  expect tab.texts(css(".questions li"))[0]
+    == "Debts of $13,634.74 go unpaid. What must we do before we pay anyone?"
+}
+
+test "a printout has the statement, and none of the controls" {
+  tab = open_tab("/")
+  tab.click("Statement")
+  expect tab.is_visible("Print the statement") and tab.is_visible("Compare")
+  tab.set_printing(true)
+  expect not tab.is_visible("Print the statement") and not tab.is_visible("Compare")
+  expect tab.is_visible("Provisional statement · a made-up example")
+}

@@ -1,0 +1,62 @@
+// Things in an estate's figures that the executors should raise with their lawyer.
+import unicode
+import ../rules/entries { Class }
+import ../rules/estate { Currency, Estate }
+import ../rules/family { Person }
+import ../rules/heirs
+import ../rules/settlement { Settlement }
+import ./names
+
+pub fn for_lawyer(given: Estate, settled: Settlement) -> List<Text> {
+  asked = [
+    shortfall(settled, given.currency),
+    gift_before_debt(given.classes),
+    gifts_to_the_dead(given),
+    method(given, settled),
+    no_heir(settled, given.currency),
+  ]
+  asked.filter_map(question => question)
+    + ["Is this the right order of payment, and is anyone missing, such as a spouse?"]
+}
+
+fn shortfall(settled: Settlement, currency: Currency) -> Text? {
+  short = settled.payouts.filter(payout => payout.shortfall() > 0)
+  debts = short.filter(payout => payout.class.kind == :debts).sum(payout => payout.shortfall())
+  if debts > 0 {
+    return "Debts of {currency.format(debts)} go unpaid. What must we do before we pay anyone?"
+  }
+
+  gifts = short.sum(payout => payout.shortfall())
+  if gifts == 0 { return none }
+  "The gifts fall {currency.format(gifts)} short. Does the will say which to reduce first?"
+}
+
+fn gift_before_debt(classes: [Class]) -> Text? {
+  owed = classes.filter(class => entries.total(class.entries) > 0)
+  first_gift = try owed.find_where(class => class.kind == :gifts)
+  debt = try owed[first_gift..].first_where(class => class.kind == :debts)
+  "“{names.of_class(owed[first_gift])}” is paid before “{names.of_class(debt)}”. May a gift come before a debt?"
+}
+
+fn gifts_to_the_dead(given: Estate) -> Text? {
+  gifts = given.classes.filter(class => class.kind == :gifts).flat_map(class => class.entries)
+  named = Set.of(gifts.map(gift => unicode.name_key(gift.name)))
+  dead = family.everyone(given.family).filter(person => {
+    not person.is_living and not person.name.is_blank() and named.has(unicode.name_key(person.name))
+  })
+
+  if dead.is_empty() { return none }
+  "A gift to someone who has died ({names.of_people(dead)}) is treated here like any other. Does it lapse, or pass to their family?"
+}
+
+fn method(given: Estate, settled: Settlement) -> Text? {
+  compared = heirs.compare(settled.remainder, given.family)
+  if not compared.any(it => it.matters()) { return none }
+  moved = given.currency.format(heirs.moved(compared))
+  "Dividing {names.of_method(settled.method.other())} instead would move {moved} between the heirs. Which method applies?"
+}
+
+fn no_heir(settled: Settlement, currency: Currency) -> Text? {
+  if settled.unclaimed() == 0 { return none }
+  "Nobody in the family tree is alive. Who takes the remaining {currency.format(settled.unclaimed())}?"
+}

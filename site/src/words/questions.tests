@@ -1,0 +1,35 @@
+import ../rules/edits { Edit }
+import ../rules/example { example }
+import ../rules/settlement
+
+// The questions, apart from the last, which is always asked.
+fn raised(total: u32, changes: [Edit]) -> List<Text> {
+  var given = example
+  for change in changes {
+    given = edits.apply(given, change) else panic("it was refused")
+  }
+
+  all = for_lawyer(given, settlement.settle(given, total, :by_branch))
+  all[..all.size - 1]
+}
+
+expect raised(240_000_00, []) == [
+  "Dividing by generation instead would move $20,000.00 between the heirs. Which method applies?",
+]
+
+expect raised(240_000_00, [:set_living(20, true)]).is_empty()
+
+expect raised(100_000_00, [])
+  == ["The gifts fall $19,999.98 short. Does the will say which to reduce first?"]
+
+expect raised(100_000_00, [:move_class(14, 10)]) == [
+  "Debts of $19,999.98 go unpaid. What must we do before we pay anyone?",
+  "“Gifts in the will” is paid before “Other debts”. May a gift come before a debt?",
+]
+
+expect raised(119_999_98, [:rename(16, "DEV"), :rename(17, "Ada"), :rename(11, "Ben")]) == [
+  "A gift to someone who has died (Dev) is treated here like any other. Does it lapse, or pass to their family?",
+]
+
+expect raised(120_000_00, [:remove(18), :remove(20), :remove(22)])
+  == ["Nobody in the family tree is alive. Who takes the remaining $0.02?"]
