@@ -38,6 +38,8 @@ h1 { font-size: 1.8rem; line-height: 1.15; overflow-wrap: anywhere }
 
 .wordmark { display: flex; gap: 0.5rem; align-items: center; color: var(--primary-text); font: 1.2rem var(--font-heading) }
 
+.unreadable { margin: 0 0 1.25rem }
+
 .screens { align-self: end; margin-bottom: -1px }
 .screens [role=tablist] { margin: 0; border: 0; box-shadow: none }
 .screens [role=tab] { height: 3.5rem }

@@ -1,4 +1,5 @@
 import icons { Icon }
+import widgets/dialog
 import widgets/shortcuts { Command }
 import widgets/tabs
 import widgets/toasts
@@ -57,6 +58,11 @@ view Page() {
       </div>
     </header>
     <main>
+      if saved.is_unreadable {
+        <p class="alert warning unreadable" role="alert">
+          "The estate that was saved in this browser can’t be read, so the example is showing in its place."
+        </p>
+      }
       <tabs.Panel id="screens">
         match screens.current {
           :entry => <Entry/>
@@ -66,6 +72,7 @@ view Page() {
         }
       </tabs.Panel>
     </main>
+    <dialog.ConfirmDialog/>
     <toasts.ToastList/>
     <tooltips.Tooltips/>
   </div>

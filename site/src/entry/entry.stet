@@ -1,6 +1,8 @@
 // The screen on which the estate is entered.
 import icons { Icon }
+import uploads
 import ../rules/estate { Currency }
+import ../state/estate_files
 import ../state/progress
 import ../state/saved
 import ../state/screens
@@ -16,8 +18,12 @@ pub view Entry() {
 
   <div class="entry">
     <Toolbar/>
-    <Part title="Whose estate" hint="Everything that you enter stays in this browser.">
+    <Part
+      title="Whose estate"
+      hint="What you enter is kept in this browser, and is sent nowhere. To share it with another executor, save it to a file."
+    >
       <Particulars/>
+      <FileButtons/>
     </Part>
     <Part title="Assets" hint="List what the estate can pay out, at what you expect it to fetch.">
       <Assets/>
@@ -85,5 +91,26 @@ view Particulars() {
         for currency in Currency.all { <option value={currency.name}>{currency.label}</option> }
       </select>
     </label>
+  </div>
+}
+
+view FileButtons() {
+  <div class="row">
+    <button on.click={estate_files.start_blank()}>
+      <Icon name={icons.file_plus}/>"Start a blank estate"
+    </button>
+    <button on.click={estate_files.download()}>
+      <Icon name={icons.download}/>"Save to a file"
+    </button>
+    <uploads.FileButton
+      accept=".json,application/json"
+      multiple={false}
+      on.files={for file in value { estate_files.open(file) }}
+    >
+      <Icon name={icons.folder_open}/>"Open a file"
+    </uploads.FileButton>
+    if not saved.is_example {
+      <button class="ghost" on.click={estate_files.show_example()}>"Bring back the example"</button>
+    }
   </div>
 }

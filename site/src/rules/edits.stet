@@ -108,9 +108,13 @@ fn remove_person(edit people: List<Person>, id: Int) {
 fn insert_person(edit people: List<Person>, person: Person, parent: Int?, before: Int?) {
   match parent {
     some(id) =>
-      change_person(edit people, id, it => insert_person(edit it.children, person, none, before))
-    none => people.insert(people.find_where(it => it.id == before) else people.size, person)
+      change_person(edit people, id, it => insert_sibling(edit it.children, person, before))
+    none => insert_sibling(edit people, person, before)
   }
+}
+
+fn insert_sibling(edit siblings: List<Person>, person: Person, before: Int?) {
+  siblings.insert(siblings.find_where(it => it.id == before) else siblings.size, person)
 }
 
 // Nobody can be moved into their own branch, since that branch moves with them.

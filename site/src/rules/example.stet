@@ -1,4 +1,4 @@
-// The made-up estate that the page opens with.
+// The made-up estate that the page opens with, and the blank one that people start their own from.
 import ./entries { Amount, Class, Entry }
 import ./estate { Estate }
 import ./family { Person }
@@ -55,6 +55,17 @@ pub const example = Estate {
     ]),
     dead(28, "Dev"),
   ],
+}
+
+pub const blank = Estate {
+  assets: [Entry { id: 1 }],
+  classes: [
+    Class { id: 2, name: "Funeral and fees", kind: :debts },
+    Class { id: 3, name: "Taxes", kind: :debts },
+    Class { id: 4, name: "Other debts", kind: :debts },
+    Class { id: 5, name: "Gifts in the will", kind: :gifts },
+  ],
+  family: [],
 }
 
 fn entry(id: Int, name: Str, amount: Amount) -> Entry { Entry { id, name, amount } }

@@ -5,7 +5,8 @@
   align-items: start;
 }
 
-h1 { grid-area: title; align-self: center }
+.title { grid-area: title; align-self: center }
+.title p { margin-top: 0.2rem; color: var(--muted-foreground) }
 .balance { grid-area: balance }
 aside { grid-area: steps; display: grid; gap: 1rem }
 

@@ -2,6 +2,7 @@ import icons { Icon }
 import ../chart/family_chart { FamilyChart }
 import ../parts/figures { Figures }
 import ../parts/method_choice { MethodChoice }
+import ../state/estate_files
 import ../state/progress
 import ../state/saved
 import ../state/screens
@@ -16,7 +17,17 @@ import ./what_if_panel { WhatIf }
 
 pub view Walk() {
   <div class="walk">
-    <h1>{names.of_estate(saved.estate)}</h1>
+    <hgroup class="title">
+      <h1>{names.of_estate(saved.estate)}</h1>
+      if saved.is_example {
+        <p>
+          "A made-up example. "
+          <button class="link" on.click={estate_files.start_blank()}>
+            "Enter your own estate"
+          </button>
+        </p>
+      }
+    </hgroup>
     <div class="balance"><Balance/></div>
     <article class="stage panel {tone.of_step(progress.step)}" tabindex="-1">
       <header>
