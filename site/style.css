@@ -62,13 +62,21 @@ h1 { font-size: 1.8rem; line-height: 1.15; overflow-wrap: anywhere }
 }
 
 .figures { --row-background: transparent }
-.figures th:first-child { width: 46% }
+/* The columns widen to fit, so that a figure is never cut short. */
+.figures table { table-layout: auto }
+.figures :is(td, th) { max-width: none; overflow-wrap: anywhere }
+.figures thead th:first-child { width: 46% }
 .figures tr:has(.total) { font-weight: 600 }
 .figures .figure { font-variant-numeric: tabular-nums }
 .figures .note { margin-inline-start: 0.35rem; color: var(--muted-foreground); font-style: italic }
 
 /* The last generation can fill the bottom right corner of a family chart. */
 .family-chart .zoomable-buttons { inset-inline: 0 auto }
+
+@media (width < 48rem) {
+  .family-chart { margin-inline: -0.6rem }
+  .family-chart .zoomable-buttons { position: static; justify-content: end; margin-top: 0.4rem }
+}
 
 .method-choice { display: grid; gap: 0.35rem; color: var(--muted-foreground); font-size: 0.8rem }
 .method-choice .segmented { display: flex }
@@ -79,6 +87,7 @@ h1 { font-size: 1.8rem; line-height: 1.15; overflow-wrap: anywhere }
 .entry-list > footer { display: flex; gap: 0.5rem; align-items: center; justify-content: space-between }
 .subtotal { padding-inline-end: 3.15rem; font-weight: 600; font-variant-numeric: tabular-nums }
 .class-card .sortable { gap: 0.4rem; min-height: 2rem }
+.class-card .sortable:not(:has(li))::before { content: "Nothing in this class yet."; padding: 0.35rem 0 0 3rem; color: var(--muted-foreground) }
 .class-card .sortable-row { padding: 0; border: 0 }
 
 @media print {

@@ -5,7 +5,7 @@ import widgets/tabs
 import widgets/toasts
 import widgets/tooltips
 import ./compare/compare { Compare }
-import ./entry/entry { Entry }
+import ./entry/entry { EntryScreen }
 import ./state/progress
 import ./state/saved
 import ./state/screens { Screen }
@@ -65,7 +65,7 @@ view Page() {
       }
       <tabs.Panel id="screens">
         match screens.current {
-          :entry => <Entry/>
+          :entry => <EntryScreen/>
           :walk => <Walk/>
           :compare => <Compare/>
           :statement => <Statement/>

@@ -1,4 +1,4 @@
-svg { display: block; width: 100%; max-height: 44rem; font-size: 13px }
+svg { display: block; width: 100%; font-size: 13px }
 path { fill: none }
 
 .kinship { stroke: var(--input); stroke-width: 1; opacity: 0.55 }

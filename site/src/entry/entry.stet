@@ -10,7 +10,7 @@ import ./assets { Assets }
 import ./classes { Classes, PaymentOrder }
 import ./relatives { Relatives }
 
-pub view Entry() {
+pub view EntryScreen() {
   fn step_through() {
     progress.start_over()
     screens.show(:walk)
@@ -109,8 +109,8 @@ view FileButtons() {
     >
       <Icon name={icons.folder_open}/>"Open a file"
     </uploads.FileButton>
-    if not saved.is_example {
-      <button class="ghost" on.click={estate_files.show_example()}>"Bring back the example"</button>
-    }
+    <button class="ghost" aria-disabled={saved.is_example} on.click={estate_files.show_example()}>
+      "Bring back the example"
+    </button>
   </div>
 }

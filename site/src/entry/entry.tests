@@ -19,11 +19,21 @@ test "a new asset takes the focus, is counted, and outlasts a reload" {
 test "what isn't an amount is refused with a reason, and the old amount stays" {
   tab = open_entry()
   fill(tab, "Amount for Savings", "12,50")
-  expect tab.has_text(css(".entry-row [role=alert]"), "“12,50” wasn’t saved.")
+  expect tab.has_text(css(".toast"), "“12,50” wasn’t saved for Savings.")
   expect tab.value("Amount for Savings") == "41,250.37"
   fill(tab, "Amount for Savings", "")
-  expect tab.count(css(".entry-row [role=alert]")) == 0
+  expect tab.count(css(".toast")) == 1
   expect tab.texts(css(assets_total)) == ["$198,749.63"]
+}
+
+test "a refused amount doesn't make the next click miss, and is reported on the next screen" {
+  tab = open_entry()
+  tab.type("Amount for Savings", "lots")
+  tab.click("Remove Sponsorship balance")
+  tab.type("Amount for Hospital", "-1")
+  tab.click("Statement")
+  expect tab.has_text(css(".toasts"), "“-1” wasn’t saved for Hospital.")
+  expect lines_of(tab, "Assets").last() == "Total | $231,085.80"
 }
 
 test "an amount that's still being typed counts when the person moves on" {

@@ -6,8 +6,8 @@
   align-items: center;
 }
 .entry-row .input input { min-width: 0; font-variant-numeric: tabular-nums; text-align: end }
-.entry-row small { grid-column: 1 / -1; overflow-wrap: anywhere }
 
 @media (width < 48rem) {
-  .entry-row { grid-template-columns: minmax(0, 1fr) 8rem auto; column-gap: 0.25rem }
+  .entry-row { grid-template-columns: minmax(0, 1fr) auto; margin-bottom: 0.5rem }
+  .entry-row > input { grid-column: 1 / -1 }
 }

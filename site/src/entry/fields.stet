@@ -21,17 +21,17 @@ pub view NameField(id: Int, name: Str, ...input) {
 
 // `noun` is what the entry is, such as "asset".
 pub view EntryRow(entry: Entry, noun: Str, placeholder: Str) {
-  var refused: Text? = none
   live name = names.of_entry(entry)
 
+  // The refusal is a toast, so that it moves nothing and is still seen if the screen changes.
   fn set_amount(typed: Str) {
-    match amounts.read(typed) {
-      some(amount) => {
-        @refused = none
-        saved.change(:set_amount(entry.id, amount))
-      }
-      none => @refused = typed
+    amount = amounts.read(typed) else {
+      advice = "Write an amount such as 1,250.50, from zero to under a trillion."
+      toasts.show("“{typed}” wasn’t saved for {@name}. {advice}", kind: :error, duration: 12s)
+      return
     }
+
+    saved.change(:set_amount(entry.id, amount))
   }
 
   <div class="entry-row">
@@ -53,11 +53,6 @@ pub view EntryRow(entry: Entry, noun: Str, placeholder: Str) {
       />
     </span>
     <RemoveButton id={entry.id} what={@name}/>
-    if @refused is some(typed) {
-      <small class="danger" role="alert">
-        "“{typed}” wasn’t saved. Write an amount such as 1,250.50, from zero to under a trillion."
-      </small>
-    }
   </div>
 }
 

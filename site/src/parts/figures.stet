@@ -10,9 +10,12 @@ pub view Figures(label: Str, sheet: Sheet) {
   live rows =
     List.filled_by(sheet.lines.size, i => NumberedLine { number: i, line: sheet.lines[i] })
   live columns = List.filled_by(sheet.headings.size, i => column(i, sheet.headings[i]))
-  live table = data_table.table(@rows, row => "{row.number}", @columns, is_paged: false)
 
-  <data_table.Table table={@table} label={label} class="figures">
+  // It's one page with every line on it, since a table that isn't paged draws only those in view.
+  live all_lines = data_table.Query { page_size: max(sheet.lines.size, 1) }
+  live table = data_table.table(@rows, row => "{row.number}", @columns, query: @all_lines)
+
+  <data_table.Table table={@table} label={label} cards={sheet.headings.size > 2} class="figures">
     view cell(row, field) {
       line = row.line
       match field.to_int() {

@@ -1,9 +1,9 @@
 .cascade {
-  --gap: 1.5rem;
+  --gap: min(1.5rem, 9rem / var(--basins));
   --drop: calc(7.5rem / var(--basins));
   --depth: 6.5rem;
   display: grid;
-  grid-auto-columns: minmax(5.5rem, 11rem);
+  grid-auto-columns: minmax(4.5rem, 11rem);
   grid-auto-flow: column;
   gap: var(--gap);
   align-items: start;

@@ -42,7 +42,9 @@ view ClassBasin(position: Size, payout: Payout) {
     is_reached={@is_taken and payout.available > 0}
     is_short={@is_taken and payout.shortfall() > 0}
   >
-    if not @is_taken {
+    if payout.asked() == 0 {
+      <span class="caption">"Nothing due"</span>
+    } else if not @is_taken {
       <span class="caption">"{money(payout.asked())} due"</span>
     } else if payout.shortfall() > 0 {
       <span class="caption danger">"{names.percent(@paid, payout.asked())} paid"</span>

@@ -5,7 +5,7 @@ import ../words/narration
 import ./tone
 
 // Every step, with what those that have been taken paid. A click goes forward or rewinds to one.
-pub view StepList() {
+pub view StepList(on.choose) {
   <ol aria-label="Steps">
     for position, step in progress.settled.steps key position {
       is_taken = position <= progress.position
@@ -14,7 +14,10 @@ pub view StepList() {
           class="plain"
           aria-label="Step {position + 1}: {narration.title(step)}"
           aria-current={if position == progress.position { "step" } else { none }}
-          on.click={progress.go_to(position)}
+          on.click={
+            progress.go_to(position)
+            on.choose()
+          }
         >
           <span class="dot"></span>
           <span class="step-title">{narration.title(step)}</span>

@@ -1,13 +1,14 @@
 .walk {
   display: grid;
-  grid-template: "title balance" auto "steps stage" 1fr / 20rem minmax(0, 1fr);
+  grid-template: "title balance" auto "what-if stage" auto "steps stage" 1fr / 20rem minmax(0, 1fr);
   gap: 1.25rem 2rem;
   align-items: start;
 }
 
 .title { grid-area: title; align-self: center }
 .title p { margin-top: 0.2rem; color: var(--muted-foreground) }
-.balance { grid-area: balance }
+.balance { grid-area: balance; align-self: end }
+.what-if { grid-area: what-if }
 aside { grid-area: steps; display: grid; gap: 1rem }
 
 .stage {
@@ -25,10 +26,10 @@ aside { grid-area: steps; display: grid; gap: 1rem }
 /* The room for three lines keeps the picture below from jumping between steps. */
 .narration { min-height: 3lh; margin: 0; font-size: 0.98rem; line-height: 1.5; overflow-wrap: anywhere }
 .narration p { margin: 0 }
-.narration .row { margin-top: 0.6rem }
+.narration .row { margin-top: 0.6rem; font-size: 0.875rem }
 
 @media (width < 62rem) {
-  .walk { grid-template: "title" "balance" "stage" "steps" / minmax(0, 1fr) }
+  .walk { grid-template: "title" "what-if" "balance" "stage" "steps" / minmax(0, 1fr); row-gap: 1rem }
 }
 
 @media (width < 48rem) {

@@ -30,7 +30,7 @@ pub view Walk() {
     </hgroup>
     <div class="balance"><Balance/></div>
     <article class="stage panel {tone.of_step(progress.step)}" tabindex="-1">
-      <header>
+      <header id="step-heading">
         <hgroup>
           <p class="step-number">"Step {progress.position + 1} of {progress.settled.steps.size}"</p>
           <h2>{narration.title(progress.step)}</h2>
@@ -46,10 +46,10 @@ pub view Walk() {
       <Picture/>
       <Working/>
     </article>
+    <div class="what-if"><WhatIf/></div>
     <aside>
-      <WhatIf/>
       <MethodChoice/>
-      <StepList/>
+      <StepList on.choose={Window.scroll_into_view("step-heading")}/>
     </aside>
   </div>
 }

@@ -29,7 +29,7 @@ test "sliding down drops the family's steps, and sliding up returns to the same 
   tab.type(slider, "10")
   expect tab.is_visible("Step 6 of 6")
   expect tab.texts(css(".step-paid")) == ["$14,000.00", "$10,000.00", "$0.00", "$0.00"]
-  expect tab.has_text(css("aside"), "The money runs out at “Taxes”.")
+  expect tab.has_text(css(".what-if"), "The money runs out at “Taxes”.")
   tab.type(slider, "0")
   expect tab.texts(css(".sum dd")) == ["$0.00", "$0.00", "$0.00"]
   tab.type(slider, "150")
