@@ -1,9 +1,11 @@
 // Passing the remainder down the family tree, one split at a time. All amounts here are in cents.
+import json { Json }
 import ./family { Person, has_survivor, living_members, times_due }
 import ./fraction
 import ./split { Pot, Share, Split, can_be_split, paid_by, times_paid }
 
 pub type Method = by_branch | by_generation
+pub Method is Json
 
 pub fn Method.other(self) -> Method {
   if self == :by_branch { :by_generation } else { :by_branch }

@@ -1,10 +1,13 @@
 // How far the executors have stepped through the estate.
+import storage
 import ../rules/descent { Method }
 import ../rules/settlement
 import ../rules/what_if { Percent }
 import ./saved
 
-pub var method = Method.by_branch
+live saved_method = storage.slot("method", Method.by_branch)
+pub live method = @saved_method.value
+
 var wanted_position: Size = 0
 
 // What the assets are supposed to fetch, as a percentage of the values that were entered.
@@ -34,13 +37,14 @@ pub fn go_back() {
 pub fn choose_method(chosen: Method) {
   if chosen == @method { return }
   go_to(min(@position, @settled.family_position()))
-  @method = chosen
+  @saved_method.set(chosen)
 }
 
 pub fn start_over() { (@wanted_position, @percent) = (0, 100) }
 
 pub fn replay_family(chosen: Method) {
-  (@method, @percent) = (chosen, 100)
+  @saved_method.set(chosen)
+  @percent = 100
   go_to(@settled.family_position())
 }
 

@@ -58,3 +58,11 @@ test "a printout has the statement, and none of the controls" {
   expect not tab.is_visible("Print the statement") and not tab.is_visible("Compare")
   expect tab.is_visible("Provisional statement · a made-up example")
 }
+
+test "the chosen method outlasts a reload" {
+  tab = open_tab("/")
+  tab.click("by generation")
+  tab.reload()
+  tab.click("Statement")
+  expect lines_of(tab, "Heirs")[1] == "Farah child of Ben | 1/6 | $20,000.01"
+}
