@@ -3,6 +3,7 @@ import ../parts/figures { Figures }
 import ../parts/what_if_notice { WhatIfNotice }
 import ../rules/descent { Method }
 import ../rules/heirs
+import ../rules/settlement
 import ../state/progress
 import ../state/saved
 import ../state/screens
@@ -23,7 +24,7 @@ pub view Compare() {
     </hgroup>
     if not @compared.is_empty() {
       <div class="methods">
-        for method in Method.all { <MethodCard method={method} remainder={@remainder}/> }
+        for method in Method.all { <MethodCard method={method}/> }
       </div>
       <div class="panel">
         <Figures label="Comparison" sheet={sheets.of_comparison(@compared, saved.estate.currency)}/>
@@ -32,7 +33,8 @@ pub view Compare() {
   </div>
 }
 
-view MethodCard(method: Method, remainder: Int) {
+view MethodCard(method: Method) {
+  live settled = settlement.settle(saved.estate, saved.total, method)
   live name = names.of_method(method)
 
   fn replay() {
@@ -43,7 +45,7 @@ view MethodCard(method: Method, remainder: Int) {
   <section class="panel">
     <header>
       <h2>"Divided {@name} " <small>{names.legal_term(method)}</small></h2>
-      if remainder > 0 {
+      if @settled.remainder > 0 {
         <button class="small" aria-label="Step through it {@name}" on.click={replay()}>
           "Step through it"
         </button>
@@ -52,8 +54,8 @@ view MethodCard(method: Method, remainder: Int) {
     <p>{narration.rule_of(method)}</p>
     <FamilyChart
       label="The family tree, divided {@name}"
-      remainder={remainder}
-      splits={descent.divide(remainder, saved.estate.family, method)}
+      remainder={@settled.remainder}
+      splits={@settled.splits}
     />
   </section>
 }
