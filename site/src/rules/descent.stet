@@ -40,6 +40,7 @@ fn pass_down(pot: Pot, method: Method) -> List<Split> {
   spec top = first
   var splits: List<Split> = [first]
   for at, next in pots {
+    // The pots so far have been paid out in full, and their heirs have had one share each.
     invariant splits.sum(paid_by) == paid_by(top) + pots[..at].sum(it => it.amount)
     invariant every id: Int {
       splits.sum(it => times_paid(it, id))

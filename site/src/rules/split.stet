@@ -72,6 +72,7 @@ pub fn Split.unpaid(self) -> List<Share> {
   @shares.filter(share => not share.person.is_living)
 }
 
+// Leaving out the branches that have no living member leaves out no heir.
 proof fn heirs_are_paid_or_below(split: Split, id: Int) {
   spec unpaid = split.shares.filter(share => not share.person.is_living)
   claim times_paid(split, id) + unpaid.sum(share => times_due(share.person.children, id))
@@ -79,8 +80,6 @@ proof fn heirs_are_paid_or_below(split: Split, id: Int) {
 
   prove times_due(split.pot.in_line.filter(it => living_members(it) > 0), id)
     == times_due(split.pot.in_line, id)
-  prove times_due(split.shares.map(share => share.person), id)
-    == split.shares.sum(share => family.heirs_with_id(share.person, id))
 }
 
 // The part of the whole remainder that each share stands for.
