@@ -48,3 +48,12 @@ test "removing a class takes its entries with it" {
   expect tab.texts(css(".order-row > :last-child"))
     == ["$14,000.00", "$11,730.50", "$67,000.00", "$147,269.50"]
 }
+
+test "a class can be changed from debts to gifts" {
+  tab = open_entry()
+  tab.type("Kind of Taxes", "Gifts")
+  expect tab.is_visible("Add a gift to Taxes")
+  tab.click("Statement")
+  expect tab.texts(css(".questions li"))[0]
+    == "“Taxes” is paid before “Other debts”. May a gift come before a debt?"
+}

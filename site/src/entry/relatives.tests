@@ -62,6 +62,7 @@ test "with every living branch removed, the remainder stays in the estate" {
   tab.click("Step through this estate")
   tab.click("Step 6: Where it all went")
   expect tab.texts(css(".sum dd")) == ["$119,999.98", "$120,000.02", "$240,000.00"]
+  expect tab.texts(css(".basin.for-family .caption")) == ["$0.00"]
   expect lines_of(tab, "Outcome")[4..6]
     == ["Family |  |  | $0.00", "Left in the estate no living heir |  |  | $120,000.02"]
   tab.click("Compare")

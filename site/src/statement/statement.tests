@@ -66,3 +66,16 @@ test "the chosen method outlasts a reload" {
   tab.click("Statement")
   expect lines_of(tab, "Heirs")[1] == "Farah child of Ben | 1/6 | $20,000.01"
 }
+
+test "the statement explains each class, each split and the method that it used" {
+  tab = open_tab("/")
+  tab.click("Statement")
+  tab.click("by generation")
+  expect tab.is_visible(
+    "This class is due $11,730.50, and there’s $226,000.00. It’s paid in full, leaving $214,269.50."
+  )
+  expect tab.texts(css(".family li")).last()
+    == "Ivo has died, so $20,000.00 passes to Ivo’s children. It makes 2 equal shares of "
+      + "$10,000.00, for Jun and Kit."
+  expect tab.has_text(css("article"), "are pooled for all of their children alike")
+}

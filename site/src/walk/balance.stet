@@ -23,7 +23,7 @@ pub view Balance() {
         paid = if position <= progress.position { step.paid() } else { 0 }
         <span
           class={tone.of_step(step)}
-          style.width="{F64(paid) * 100.0 / F64(max(@total, 1))}%"
+          style.width="{(F64(paid) * 100.0 / F64(max(@total, 1))).round_to(2)}%"
         ></span>
       }
     </div>

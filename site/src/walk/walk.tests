@@ -125,3 +125,20 @@ test "choosing a method never skips ahead, and choosing it twice does nothing" {
   tab.click("by generation")
   expect tab.is_visible("Step 9 of 9")
 }
+
+test "the bar has a stretch for each step that's been taken, as wide as its part of the estate" {
+  tab = open_tab("/")
+  tab.click("Step 3: Taxes")
+  widths = [2, 3, 4].map(n => tab.attribute(css(".bar span:nth-child({n})"), "style") else "")
+  expect widths == ["width: 5.83%;", "width: 4.89%;", "width: 0%;"]
+}
+
+test "a ribbon is as thick as its part of the remainder" {
+  tab = open_tab("/")
+  tab.click("by generation")
+  tab.click("Step 8: Ivo’s share passes down")
+
+  // The whole remainder is 38 thick, and Jun and Kit each have a twelfth.
+  thickness = tab.attribute(css("g:not(.earlier) > .ribbon:first-child"), "stroke-width")
+  expect thickness?.to_float()?.to_fixed(2) == "3.17"
+}

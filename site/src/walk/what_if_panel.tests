@@ -7,6 +7,7 @@ const slider = "What if the assets fetch less?"
 
 test "Show me goes to where the gifts shrink" {
   tab = open_tab("/")
+  expect tab.has_text(css(".what-if"), "Below $119,999.98, “Gifts in the will” falls short.")
   tab.click("Show me")
   expect tab.value(slider) == "40"
   expect tab.texts(css(".sum dt")) == ["Paid so far", "Remaining", "Whole estate, at 40%"]
@@ -19,6 +20,7 @@ test "Show me goes to where the gifts shrink" {
   ]
   expect tab.texts(css(".short .caption")) == ["64.2% paid"]
   expect tab.attribute(css(".basin.for-gifts .water"), "style") == "height: 64.2%;"
+  expect tab.attribute(css(".short .compartment:last-child"), "style") == "flex-grow: 700000;"
   tab.click("Back to $240,000.00")
   expect tab.texts(css(".sum dd")) == ["$119,999.98", "$120,000.02", "$240,000.00"]
 }
