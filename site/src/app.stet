@@ -60,7 +60,8 @@ view Page() {
     <main>
       if saved.is_unreadable {
         <p class="alert warning unreadable" role="alert">
-          "The estate that was saved in this browser can’t be read, so the example is showing in its place."
+          "The estate that was saved in this browser can’t be read, so the example is showing "
+          "in its place."
         </p>
       }
       <tabs.Panel id="screens">

@@ -4,7 +4,7 @@ import extra/sortable { Sortable }
 import ../rules/entries { Class, Entry, Kind }
 import ../state/progress
 import ../state/saved { money }
-import ../walk/tone
+import ../parts/tone
 import ../words/names
 import ./fields { AddEntryButton, EntryRow, NameField, RemoveButton }
 

@@ -20,7 +20,10 @@ pub view EntryScreen() {
     <Toolbar/>
     <Part
       title="Whose estate"
-      hint="What you enter is kept in this browser, and is sent nowhere. To share it with another executor, save it to a file."
+      hint={
+        "What you enter is kept in this browser, and is sent nowhere. To share it with "
+          + "another executor, save it to a file."
+      }
     >
       <Particulars/>
       <FileButtons/>
@@ -30,19 +33,29 @@ pub view EntryScreen() {
     </Part>
     <Part
       title="Debts and gifts"
-      hint="Put those that rank equally in one class. If a class can’t be paid in full, everything in it shrinks by the same proportion."
+      hint={
+        "Put those that rank equally in one class. If a class can’t be paid in full, "
+          + "everything in it shrinks by the same proportion."
+      }
     >
       <Classes/>
     </Part>
     <Part
       title="Order of payment"
-      hint="Drag the classes into the order that you’ve been advised to use. No class gets anything until those above it are paid in full."
+      hint={
+        "Drag the classes into the order that you’ve been advised to use. No class gets "
+          + "anything until those above it are paid in full."
+      }
     >
       <PaymentOrder/>
     </Part>
     <Part
       title="Family"
-      hint="Begin with the children, or whoever you’ve been advised inherits first, and include those who have died. Leftover cents go from the top down, so drag people into the order that you want."
+      hint={
+        "Begin with the children, or whoever you’ve been advised inherits first, and include "
+          + "those who have died. Leftover cents go from the top down, so drag people into the "
+          + "order that you want."
+      }
     >
       <Relatives/>
     </Part>

@@ -24,7 +24,7 @@ pub fn divide(remainder: Int, people: [Person], method: Method) -> List<Split> {
   }
 
   if not people.any(person => person.has_living_member()) { return [] }
-  pot = Pot { amount: remainder, part: fraction.whole, generation: 1, through: [], in_line: people }
+  pot = Pot { amount: remainder, part: fraction.whole, through: [], in_line: people }
   pass_down(pot, method)
 }
 
@@ -105,7 +105,6 @@ fn pool(previous: Split, unpaid: [Share]) -> Pot {
   Pot {
     amount: unpaid.sum(share => share.cents),
     part: previous.pot.part.part(unpaid.size, previous.shares.size),
-    generation: previous.pot.generation + 1,
     through: unpaid.map(share => share.person),
     in_line: unpaid.flat_map(share => share.person.children),
   }

@@ -106,7 +106,6 @@ test "both methods match a model that follows each heir's line" (
       line = lines.first_where(it => it.last() == share.person.id) else panic("not an heir")
       part = model_part(lines, line, method)
       expect (F64(step.part_each().top) / F64(step.part_each().bottom) - part).abs() < 1e-12
-      expect step.pot.generation == line.size
 
       // A pool can carry the rounding of one generation into the next.
       cents_allowed = if method == :by_branch { 1 } else { line.size }

@@ -3,7 +3,7 @@ import json { Json }
 
 pub type Money = Decimal(2)
 
-// The limit keeps the sum of any list that a browser could hold within an Int of cents.
+// With the limit on an estate's size, this keeps every sum of cents within an Int.
 pub type Amount = Money where 0 <= it <= 999_999_999_999.99, "must be from 0 to 999,999,999,999.99"
 
 // An asset, a debt or a gift.

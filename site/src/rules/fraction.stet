@@ -3,7 +3,6 @@
 pub type Fraction { pub readonly top: Int, pub readonly bottom: Int }
 
 pub const whole = Fraction { top: 1, bottom: 1 }
-pub const nothing = Fraction { top: 0, bottom: 1 }
 
 // Returns `count` out of `shares` equal parts of this fraction, in lowest terms.
 pub fn Fraction.part(self, count: Int, shares: Int) -> Fraction {
@@ -13,7 +12,7 @@ pub fn Fraction.part(self, count: Int, shares: Int) -> Fraction {
 }
 
 pub fn Fraction.text(self) -> Text {
-  if @top == 0 { "none" } else if @top == @bottom { "all" } else { "{@top}/{@bottom}" }
+  if @top == @bottom { "all" } else { "{@top}/{@bottom}" }
 }
 
 fn greatest_common_divisor(a: Int, b: Int) -> Int {
@@ -22,4 +21,3 @@ fn greatest_common_divisor(a: Int, b: Int) -> Int {
 
 expect whole.part(2, 3).part(1, 4).text() == "1/6"
 expect whole.part(3, 3).text() == "all"
-expect whole.part(0, 3) == nothing

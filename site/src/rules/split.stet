@@ -5,13 +5,7 @@ import ./shares
 
 // Money on its way down the tree. It's the shares of the people in `through`, who have died, and
 // `in_line` are their children. For the first generation, `through` is empty.
-pub data Pot {
-  amount: Int,
-  part: Fraction,
-  generation: Int,
-  through: List<Person>,
-  in_line: List<Person>,
-}
+pub data Pot { amount: Int, part: Fraction, through: List<Person>, in_line: List<Person> }
 
 pub spec fn can_be_split(pot: Pot) -> Bool { pot.amount >= 0 and has_survivor(pot.in_line) }
 

@@ -50,7 +50,8 @@ fn replace_with(next: Estate) -> Bool {
   if saved.estate != next and not saved.is_example and saved.estate != example.blank {
     is_sure = await dialog.confirm(
       "Replace what you’ve entered?",
-      detail: "This browser keeps one estate at a time. To keep this one too, save it to a file first.",
+      detail: "This browser keeps one estate at a time. To keep this one too, save it to a file "
+        + "first.",
       accept: "Replace it",
       is_destructive: true,
     )

@@ -8,6 +8,9 @@ import ../rules/estate as estates
 import ../rules/estate { Estate }
 import ../rules/example { example }
 
+const limits = "An estate can have up to {estates.most_items} lines and people, "
+  + "in {estates.most_generations} generations."
+
 var history = undo.History<Estate>.new(max_steps: 200)
 
 // Undoing past another tab's change would erase it.
@@ -32,10 +35,7 @@ pub fn money(cents: Int) -> Text { @estate.currency.format(cents) }
 pub fn change(wanted: Edit) -> ignorable Bool {
   @slot.read_again()
   changed = edits.apply(@estate, wanted) else {
-    toasts.show(
-      "An estate can have up to {estates.most_items} lines and people, in {estates.most_generations} generations.",
-      kind: :warning,
-    )
+    toasts.show(limits, kind: :warning)
     return false
   }
 

@@ -59,7 +59,8 @@ view Heading() {
     <h2>"Summary"</h2>
     <Figures label="Summary" sheet={sheets.of_outcome(@settled, saved.estate.currency)}/>
     <p class="reconciliation">
-      "Paid {money(@balance.paid)} + remaining {money(@balance.remaining)} = estate {money(@settled.total)}"
+      "Paid {money(@balance.paid)} + remaining {money(@balance.remaining)} "
+      "= estate {money(@settled.total)}"
     </p>
   </section>
 }
@@ -115,14 +116,18 @@ view Workings() {
     <h2>"How this was worked out"</h2>
     <ul>
       <li>
-        "No class receives anything until the earlier ones are paid in full. Every gift is treated as a sum of money, and no tax or interest is added."
+        "No class receives anything until the earlier ones are paid in full. Every gift is "
+        "treated as a sum of money, and no tax or interest is added."
       </li>
       <li>
-        "In a class that falls short, each payment is reduced in proportion and rounded down. The leftover cents go one each to those who lost the most by rounding, and in a tie to whoever is listed first."
+        "In a class that falls short, each payment is reduced in proportion and rounded down. "
+        "The leftover cents go one each to those who lost the most by rounding, and in a tie to "
+        "whoever is listed first."
       </li>
       <li>"{narration.rule_of(progress.method)} A branch with no living member takes no share."</li>
       <li>
-        "At each split in the family, the shares are rounded down, and the leftover cents go one each in the order of the family tree, from the top."
+        "At each split in the family, the shares are rounded down, and the leftover cents go "
+        "one each in the order of the family tree, from the top."
       </li>
     </ul>
   </section>

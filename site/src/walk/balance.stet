@@ -1,6 +1,6 @@
 import ../state/progress
 import ../state/saved { money }
-import ./tone
+import ../parts/tone
 
 // The sum that holds at every step, and a bar of the estate that fills as it's paid out.
 pub view Balance() {

@@ -3,7 +3,7 @@ import ../rules/payouts { Payout }
 import ../state/progress
 import ../state/saved { money }
 import ../words/names
-import ./tone
+import ../parts/tone
 
 pub view Cascade() {
   live settled = progress.settled

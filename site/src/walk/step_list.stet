@@ -2,7 +2,7 @@ import ../rules/settlement { Step }
 import ../state/progress
 import ../state/saved { money }
 import ../words/narration
-import ./tone
+import ../parts/tone
 
 // Every step, with what those that have been taken paid. A click goes forward or rewinds to one.
 pub view StepList(on.choose) {

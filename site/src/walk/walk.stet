@@ -12,7 +12,7 @@ import ../words/sheets
 import ./balance { Balance }
 import ./cascade { Cascade }
 import ./step_list { StepList }
-import ./tone
+import ../parts/tone
 import ./what_if_panel { WhatIf }
 
 pub view Walk() {

@@ -152,8 +152,10 @@ fn finishing(settled: Settlement, currency: Currency) -> List<Text> {
 
 pub fn rule_of(method: Method) -> Text {
   match method {
-    :by_branch => "Each branch gets an equal share. The share of someone who has died goes to their own children, so cousins can get different amounts."
-    :by_generation => "The shares of those in a generation who have died are pooled for all of their children alike, so cousins who inherit get the same."
+    :by_branch => "Each branch gets an equal share. The share of someone who has died goes to "
+      + "their own children, so cousins can get different amounts."
+    :by_generation => "The shares of those in a generation who have died are pooled for all of "
+      + "their children alike, so cousins who inherit get the same."
   }
 }
 

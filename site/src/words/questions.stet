@@ -35,7 +35,8 @@ fn gift_before_debt(classes: [Class]) -> Text? {
   owed = classes.filter(class => entries.total(class.entries) > 0)
   first_gift = try owed.find_where(class => class.kind == :gifts)
   debt = try owed[first_gift..].first_where(class => class.kind == :debts)
-  "“{names.of_class(owed[first_gift])}” is paid before “{names.of_class(debt)}”. May a gift come before a debt?"
+  "“{names.of_class(owed[first_gift])}” is paid before “{names.of_class(debt)}”. "
+    + "May a gift come before a debt?"
 }
 
 fn gifts_to_the_dead(given: Estate) -> Text? {
@@ -46,17 +47,20 @@ fn gifts_to_the_dead(given: Estate) -> Text? {
   })
 
   if dead.is_empty() { return none }
-  "A gift to someone who has died ({names.of_people(dead)}) is treated here like any other. Does it lapse, or pass to their family?"
+  "A gift to someone who has died ({names.of_people(dead)}) is treated here like any other. "
+    + "Does it lapse, or pass to their family?"
 }
 
 fn method(given: Estate, settled: Settlement) -> Text? {
   compared = heirs.compare(settled.remainder, given.family)
   if not compared.any(it => it.matters()) { return none }
   moved = given.currency.format(heirs.moved(compared))
-  "Dividing {names.of_method(settled.method.other())} instead would move {moved} between the heirs. Which method applies?"
+  "Dividing {names.of_method(settled.method.other())} instead would move {moved} "
+    + "between the heirs. Which method applies?"
 }
 
 fn no_heir(settled: Settlement, currency: Currency) -> Text? {
   if settled.unclaimed() == 0 { return none }
-  "Nobody in the family tree is alive. Who takes the remaining {currency.format(settled.unclaimed())}?"
+  "Nobody in the family tree is alive. "
+    + "Who takes the remaining {currency.format(settled.unclaimed())}?"
 }
