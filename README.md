@@ -64,7 +64,8 @@ The claims are in site/src/rules, and hold for every calculation that finishes.
   says. Nobody gets more than they're due, or less than nothing.
 - **The family.** At each split, just the branches in line that have a living member take a share,
   and the shares are equal but for the leftover cents of rule 5. By either method, each heir gets
-  exactly one share, nobody else gets any, and the shares add up to the remainder.
+  exactly one share, nobody else gets any, and if there are heirs, their shares add up to the
+  remainder.
 
 ## What's only tested
 
