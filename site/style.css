@@ -20,7 +20,7 @@
 
 /* A field that takes the focus is scrolled clear of the bars that stay in view. */
 html { scroll-padding-block: 4rem }
-body { background: var(--paper) }
+html, body { background: var(--paper) }
 h1, h2, h3 { margin: 0; font-family: var(--font-heading); font-weight: 500; letter-spacing: 0 }
 h1 { font-size: 1.8rem; line-height: 1.15; overflow-wrap: anywhere }
 
@@ -91,7 +91,7 @@ h1 { font-size: 1.8rem; line-height: 1.15; overflow-wrap: anywhere }
 .class-card .sortable-row { padding: 0; border: 0 }
 
 @media print {
-  body { background: none }
+  html, body { background: none }
   .page { max-width: none; padding: 0; font-size: 10pt }
   .masthead { display: none }
   .figures :is(td, th) { height: auto; padding-block: 0.25rem }
