@@ -1,7 +1,9 @@
-import test_tabs { css, open_tab }
-import ./helpers { lines_of }
+import test_server { TestRequest, TestResponse, text_response }
+import test_tabs { becomes_true, css, open_tab, wait }
+import ./helpers { fill, lines_of, open_entry }
 import ./rules/entries { Entry }
 import ./rules/estate { Estate }
+import ./rules/example
 import ./rules/family { Person }
 
 with test_tabs
@@ -38,4 +40,38 @@ test "clicking and typing at random never breaks the page" {
   tab = open_tab("/")
   tab.click(each("Enter", "Step through", "Compare", "Statement"))
   tab.run_random_steps(50)
+}
+
+// Stands in for the page's own site and every other, and notes what it's asked for.
+type Eavesdropper { heard: List<Text> = [] }
+
+Eavesdropper is Server {
+  fn handle(edit self, request: TestRequest) -> TestResponse? {
+    @heard.push("{request.method} {request.path}")
+    text_response(404, "")
+  }
+}
+
+test "nothing is sent while an estate is entered, saved, opened and read"
+    with Server = Eavesdropper {} {
+  tab = open_entry()
+  fill(tab, "Name of the person who died", "Sam Reyes")
+  fill(tab, "Amount for Savings", "7.77")
+  tab.click("Save to a file")
+  tab.add_file("theirs.json", "application/json", estate.write(example.blank))
+  tab.type(css("input[type=file]"), "theirs.json")
+  expect becomes_true(5s, () => tab.is_visible("Replace it"))
+  tab.click("Replace it")
+  tab.click("Undo")
+  for screen in ["Step through", "Compare", "Statement"] { tab.click(screen) }
+  tab.click("Print the statement")
+  expect tab.texts(css("h1")) == ["Estate of Sam Reyes"]
+
+  // A page can also send after a delay, or as it's left.
+  wait(10m)
+  tab.hide()
+  tab.reload()
+  expect tab.address() == "/"
+  tab.close()
+  expect Server.heard == []
 }
