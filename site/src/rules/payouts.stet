@@ -24,10 +24,25 @@ pub fn Payout.asked(self) -> Int { @due.sum() }
 
 pub fn Payout.paid(self) -> Int { @payments.sum() }
 
-pub fn Payout.shortfall(self) -> Int { @asked() - @paid() }
+pub fn Payout.shortfall(self) -> Int {
+  claim result == max(@due.sum() - @available, 0)
+
+  @asked() - @paid()
+}
 
 // Whether the entry at `index` got one of the leftover cents of a class that was reduced.
 pub fn Payout.has_leftover_cent(self, index: Size) -> Bool {
+  require index < @due.size
+  spec whole = @due.sum()
+
+  // It's true of just those who got a cent more than their proportion rounded down.
+  claim if whole <= @available {
+    not result
+  } else {
+    @payments[index] == @available * @due[index] / whole + (if result { 1 } else { 0 })
+  }
+
+  proof shares.is_rounded_up_or_down(@available, @due, @payments, index)
   i128(@payments[index]) * i128(@asked()) > i128(@due[index]) * i128(@paid())
 }
 

@@ -48,6 +48,20 @@ pub spec fn is_in_proportion(amount: Int, weights: [Int], shares: [Int]) -> Bool
     and are_cents_in_order(losses, whole)
 }
 
+// A share in proportion is its exact proportion rounded down, or one cent more.
+pub proof fn is_rounded_up_or_down(amount: Int, weights: [Int], shares: [Int], i: Size) {
+  require amount >= 0 and i < weights.size and weights[i] >= 0
+  claim if is_in_proportion(amount, weights, shares) {
+    loss = rounding_loss(amount, weights[i], weights.sum(), shares[i])
+    shares[i] == amount * weights[i] / weights.sum() + (if loss < 0 { 1 } else { 0 })
+  }
+
+  if not is_in_proportion(amount, weights, shares) { return }
+  whole = weights.sum()
+  losses = range_list(0, shares.size).map(k => rounding_loss(amount, weights[k], whole, shares[k]))
+  prove -whole < losses[i] < whole
+}
+
 // Splits `amount` in proportion to `weights`. Each share is rounded down, and then the leftover
 // cents go to those that lost the most by that, one each. In a tie, the earlier one comes first.
 pub fn split_in_proportion(amount: Int, weights: [Int]) -> List<Int> {

@@ -79,9 +79,17 @@ proof fn heirs_are_paid_or_below(split: Split, id: Int) {
 // The part of the whole remainder that each share stands for.
 pub fn Split.part_each(self) -> Fraction { @pot.part.part(1, @shares.size) }
 
-pub fn Split.leftover_cents(self) -> Int { @pot.amount % @shares.size }
+// How many of the shares, from the first on, have a leftover cent.
+pub fn Split.leftover_cents(self) -> Int {
+  claim 0 <= result < @shares.size
+  claim every i, share in @shares { (share.cents > @pot.amount / @shares.size) == (i < result) }
+
+  @pot.amount % @shares.size
+}
 
 // The branches that were in line, but have no living member.
 pub fn Split.passed_over(self) -> List<Person> {
+  claim result == @pot.in_line.filter(person => living_members(person) == 0)
+
   @pot.in_line.filter(person => not person.has_living_member())
 }
