@@ -2,6 +2,7 @@
 import json { Json }
 import ./family { Person, has_survivor, living_members, times_due }
 import ./fraction
+import ./methods { is_made_of, shares_of_the_dead }
 import ./split { Pot, Share, Split, can_be_split, paid_by, times_paid }
 
 pub type Method = by_branch | by_generation
@@ -14,6 +15,7 @@ pub fn Method.other(self) -> Method {
 // Divides `remainder` among a family. If nobody in it is alive, there are no splits.
 pub fn divide(remainder: Int, people: [Person], method: Method) -> List<Split> {
   proved require remainder >= 0
+  claim methods.is_division(remainder, people, method, result)
 
   // If anyone is alive, every cent ends up with someone who is.
   claim if has_survivor(people) { result.sum(paid_by) == remainder } else { result.is_empty() }
@@ -30,6 +32,7 @@ pub fn divide(remainder: Int, people: [Person], method: Method) -> List<Split> {
 
 fn pass_down(pot: Pot, method: Method) -> List<Split> {
   proved require can_be_split(pot)
+  claim result.size > 0 and result[0].pot == pot and methods.are_called_for(method, result)
   claim result.sum(paid_by) == pot.amount
   claim every id: Int {
     result.sum(it => times_paid(it, id)) == times_due(pot.in_line, id)
@@ -47,6 +50,16 @@ fn pass_down(pot: Pot, method: Method) -> List<Split> {
         == times_paid(top, id) + pots[..at].sum(it => times_due(it.in_line, id))
     }
 
+    // They've also been split by the method. Only the first split has shares that are still
+    // waiting.
+    invariant splits.size > 0 and splits[0] == top
+    invariant every done in pots[..at] { splits.any(it => it.pot == done) }
+    invariant match method {
+      :by_branch => methods.every_pot_comes_down(splits)
+        and every earlier in splits[1..] { methods.passes_shares_down(earlier, splits) }
+      :by_generation => if at == 0 { splits == [top] } else { methods.are_pooled_in_turn(splits) }
+    }
+
     splits += pass_down(next, method)
   }
 
@@ -56,6 +69,17 @@ fn pass_down(pot: Pot, method: Method) -> List<Split> {
 // The two methods differ only here. By branch, the share of each person who has died stays with
 // their own children. By generation, those shares are pooled for all of their children alike.
 fn pots_after(previous: Split, method: Method) -> List<Pot> {
+  spec dead = shares_of_the_dead(previous)
+  claim match method {
+    :by_branch => result.size == dead.size
+      and every i, pot in result { is_made_of(pot, previous, [dead[i]]) }
+    :by_generation => if dead.size == 0 {
+      result.size == 0
+    } else {
+      result.size == 1 and is_made_of(result[0], previous, dead)
+    }
+  }
+
   claim paid_by(previous) + result.sum(pot => pot.amount) == previous.pot.amount
   claim every pot in result { can_be_split(pot) }
   claim every id: Int {
@@ -75,11 +99,10 @@ spec fn can_be_passed_on(share: Share) -> Bool {
 }
 
 fn one_pot_each(previous: Split, unpaid: [Share]) -> List<Pot> {
+  proved require unpaid.size <= previous.shares.size
   proved require every share in unpaid { can_be_passed_on(share) }
   claim result.size == unpaid.size
-  claim every i, pot in result {
-    pot.amount == unpaid[i].cents and pot.in_line == unpaid[i].person.children and can_be_split(pot)
-  }
+  claim every i, pot in result { is_made_of(pot, previous, [unpaid[i]]) and can_be_split(pot) }
 
   claim result.sum(pot => pot.amount) == unpaid.sum(share => share.cents)
   claim every id: Int {
@@ -94,9 +117,9 @@ fn one_pot_each(previous: Split, unpaid: [Share]) -> List<Pot> {
 
 // Puts shares together, for the children of those who had them.
 fn pool(previous: Split, unpaid: [Share]) -> Pot {
-  proved require unpaid.size > 0 and every share in unpaid { can_be_passed_on(share) }
-  claim result.amount == unpaid.sum(share => share.cents) and can_be_split(result)
-  claim result.in_line == unpaid.flat_map(share => share.person.children)
+  proved require 0 < unpaid.size <= previous.shares.size
+  proved require every share in unpaid { can_be_passed_on(share) }
+  claim is_made_of(result, previous, unpaid) and can_be_split(result)
   claim every id: Int {
     times_due(result.in_line, id) == unpaid.sum(share => times_due(share.person.children, id))
   }

@@ -1,11 +1,20 @@
 // An exact part of the remainder. It's shown beside the cents, and no payment is worked out from
 // it.
 pub type Fraction { pub readonly top: Int, pub readonly bottom: Int }
+  claim 0 < @top <= @bottom
 
 pub const whole = Fraction { top: 1, bottom: 1 }
 
+// Whether this is exactly `count` out of `shares` equal parts of `larger`.
+pub spec fn Fraction.is_part_of(self, larger: Fraction, count: Int, shares: Int) -> Bool {
+  @top * (larger.bottom * shares) == @bottom * (larger.top * count)
+}
+
 // Returns `count` out of `shares` equal parts of this fraction, in lowest terms.
 pub fn Fraction.part(self, count: Int, shares: Int) -> Fraction {
+  proved require 0 < count <= shares
+  claim result.is_part_of(self, count, shares)
+
   (top, bottom) = (@top * count, @bottom * shares)
   divisor = greatest_common_divisor(top, bottom)
   Fraction { top: top / divisor, bottom: bottom / divisor }
@@ -16,6 +25,9 @@ pub fn Fraction.text(self) -> Text {
 }
 
 fn greatest_common_divisor(a: Int, b: Int) -> Int {
+  proved require a > 0 and b >= 0
+  claim result > 0 and a % result == 0 and b % result == 0
+
   if b == 0 { a } else { greatest_common_divisor(b, a % b) }
 }
 

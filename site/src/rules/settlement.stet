@@ -2,6 +2,7 @@
 import ./descent { Method }
 import ./estate { Estate }
 import ./family { has_survivor, times_due }
+import ./methods
 import ./payouts { Payout, total_paid }
 import ./split { Split, paid_by, times_paid }
 
@@ -58,6 +59,8 @@ spec fn are_the_steps(steps: [Step], classes: [Payout], splits: [Split]) -> Bool
 pub fn settle(given: Estate, total: Int, method: Method) -> Settlement {
   require total >= 0
   claim result.total == total and payouts.are_paid_in_turn(total, given.classes, result.payouts)
+  claim result.method == method
+  claim methods.is_division(result.remainder, given.family, method, result.splits)
 
   // If anyone in the family is alive, the steps pay out the whole estate.
   claim if has_survivor(given.family) { result.steps.sum(paid_in) == total }

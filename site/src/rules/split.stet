@@ -77,7 +77,11 @@ proof fn heirs_are_paid_or_below(split: Split, id: Int) {
 }
 
 // The part of the whole remainder that each share stands for.
-pub fn Split.part_each(self) -> Fraction { @pot.part.part(1, @shares.size) }
+pub fn Split.part_each(self) -> Fraction {
+  claim result.is_part_of(@pot.part, 1, @shares.size)
+
+  @pot.part.part(1, @shares.size)
+}
 
 // How many of the shares, from the first on, have a leftover cent.
 pub fn Split.leftover_cents(self) -> Int {
