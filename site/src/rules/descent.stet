@@ -1,9 +1,9 @@
 // Passing the remainder down the family tree, one split at a time. All amounts here are in cents.
 import json { Json }
-import ./family { Person, has_survivor, living_members, times_due }
+import ./family { Person, has_survivor, living_members, times_due, times_sharing }
 import ./fraction
 import ./methods { is_made_of, shares_of_the_dead }
-import ./split { Pot, Share, Split, can_be_split, paid_by, times_paid }
+import ./split { Pot, Share, Split, can_be_split, paid_by, times_paid, times_set_aside }
 
 pub type Method = by_branch | by_generation
 pub Method is Json
@@ -25,6 +25,11 @@ pub fn divide(remainder: Int, people: [Person], method: Method) -> List<Split> {
     result.sum(it => times_paid(it, id)) == times_due(people, id)
   }
 
+  // One share is set aside for each heir and each of their ancestors, and for nobody else.
+  claim every id: Int {
+    result.sum(it => times_set_aside(it, id)) == times_sharing(people, id)
+  }
+
   if not people.any(person => person.has_living_member()) { return [] }
   pot = Pot { amount: remainder, part: fraction.whole, through: [], in_line: people }
   pass_down(pot, method)
@@ -38,6 +43,10 @@ fn pass_down(pot: Pot, method: Method) -> List<Split> {
     result.sum(it => times_paid(it, id)) == times_due(pot.in_line, id)
   }
 
+  claim every id: Int {
+    result.sum(it => times_set_aside(it, id)) == times_sharing(pot.in_line, id)
+  }
+
   first = Split(pot)
   pots = pots_after(first, method)
   spec top = first
@@ -48,6 +57,11 @@ fn pass_down(pot: Pot, method: Method) -> List<Split> {
     invariant every id: Int {
       splits.sum(it => times_paid(it, id))
         == times_paid(top, id) + pots[..at].sum(it => times_due(it.in_line, id))
+    }
+
+    invariant every id: Int {
+      splits.sum(it => times_set_aside(it, id))
+        == times_set_aside(top, id) + pots[..at].sum(it => times_sharing(it.in_line, id))
     }
 
     // They've also been split by the method. Only the first split has shares that are still
@@ -87,6 +101,11 @@ fn pots_after(previous: Split, method: Method) -> List<Pot> {
       == times_due(previous.pot.in_line, id)
   }
 
+  claim every id: Int {
+    times_set_aside(previous, id) + result.sum(pot => times_sharing(pot.in_line, id))
+      == times_sharing(previous.pot.in_line, id)
+  }
+
   unpaid = previous.unpaid()
   match method {
     :by_branch => one_pot_each(previous, unpaid)
@@ -110,6 +129,11 @@ fn one_pot_each(previous: Split, unpaid: [Share]) -> List<Pot> {
       == unpaid.sum(share => times_due(share.person.children, id))
   }
 
+  claim every id: Int {
+    result.sum(pot => times_sharing(pot.in_line, id))
+      == unpaid.sum(share => times_sharing(share.person.children, id))
+  }
+
   var pots = List<Pot>()
   for share in unpaid { pots.push(pool(previous, [share])) }
   pots
@@ -122,6 +146,11 @@ fn pool(previous: Split, unpaid: [Share]) -> Pot {
   claim is_made_of(result, previous, unpaid) and can_be_split(result)
   claim every id: Int {
     times_due(result.in_line, id) == unpaid.sum(share => times_due(share.person.children, id))
+  }
+
+  claim every id: Int {
+    times_sharing(result.in_line, id)
+      == unpaid.sum(share => times_sharing(share.person.children, id))
   }
 
   prove has_survivor(unpaid[0].person.children)

@@ -37,6 +37,35 @@ pub spec fn times_due(people: [Person], id: Int) -> Int {
   people.sum(person => heirs_with_id(person, id))
 }
 
+// A share is set aside for each heir, and for each ancestor that it passes through on its way.
+pub spec fn sharers_with_id(person: Person, id: Int) -> Int {
+  claim heirs_with_id(person, id) <= result <= members_with_id(person, id)
+
+  if living_members(person) == 0 { return 0 }
+  below = if person.is_living {
+    0
+  } else {
+    person.children.sum(child => sharers_with_id(child, id))
+  }
+
+  (if person.id == id { 1 } else { 0 }) + below
+}
+
+// How many shares are set aside in these people's branches for the person with this id.
+pub spec fn times_sharing(people: [Person], id: Int) -> Int {
+  people.sum(person => sharers_with_id(person, id))
+}
+
+pub spec fn members_with_id(person: Person, id: Int) -> Int {
+  claim result >= 0
+
+  (if person.id == id { 1 } else { 0 }) + person.children.sum(child => members_with_id(child, id))
+}
+
+pub spec fn has_distinct_ids(people: [Person]) -> Bool {
+  every id: Int { people.sum(person => members_with_id(person, id)) <= 1 }
+}
+
 // Whether this person or any of their descendants is alive.
 pub fn Person.has_living_member(self) -> Bool {
   claim result == (living_members(self) > 0)

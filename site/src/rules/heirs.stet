@@ -1,7 +1,7 @@
 // What each heir ends up with. All amounts here are in cents.
 import ./family { Person }
 import ./fraction { Fraction }
-import ./split { Split }
+import ./split { Split, times_set_aside }
 import ./descent
 
 pub data Inheritance { heir: Person, parent: Person?, cents: Int, part: Fraction }
@@ -25,8 +25,21 @@ pub fn inheritances(
   found
 }
 
+// Whether one of the splits has a share of these cents and this part for the person with this id.
+spec fn is_set_aside(id: Int, cents: Int, part: Fraction, splits: [Split]) -> Bool {
+  any division in splits {
+    part.is_part_of(division.pot.part, 1, division.shares.size)
+      and any share in division.shares { share.person.id == id and share.cents == cents }
+  }
+}
+
 // The share that's set aside for someone, whether it's paid to them or passes down.
 pub fn share_of(id: Int, splits: [Split]) -> (Int, Fraction)? {
+  claim match result {
+    some((cents, part)) => is_set_aside(id, cents, part, splits)
+    none => splits.sum(it => times_set_aside(it, id)) == 0
+  }
+
   for division in splits {
     if division.shares.first_where(it => it.person.id == id) is some(share) {
       return (share.cents, division.part_each())

@@ -1,5 +1,5 @@
 // One equal split of money among the branches of a family. All amounts here are in cents.
-import ./family { Person, has_survivor, living_members, times_due }
+import ./family { Person, has_survivor, living_members, times_due, times_sharing }
 import ./fraction { Fraction }
 import ./shares
 
@@ -52,6 +52,13 @@ pub spec fn times_paid(split: Split, id: Int) -> Int {
   split.shares.sum(share => if share.person.is_living and share.person.id == id { 1 } else { 0 })
 }
 
+// How many shares this split sets aside for the person with this id, whether they're alive or not.
+pub spec fn times_set_aside(split: Split, id: Int) -> Int {
+  claim result >= times_paid(split, id)
+
+  split.shares.sum(share => if share.person.id == id { 1 } else { 0 })
+}
+
 // The shares of those who have died, which go on to their descendants.
 pub fn Split.unpaid(self) -> List<Share> {
   claim every share in result { @shares.has(share) and not share.person.is_living }
@@ -61,6 +68,13 @@ pub fn Split.unpaid(self) -> List<Share> {
       == times_due(@pot.in_line, id)
   } by {
     heirs_are_paid_or_below(self, id)
+  }
+
+  claim every id: Int {
+    times_set_aside(self, id) + result.sum(share => times_sharing(share.person.children, id))
+      == times_sharing(@pot.in_line, id)
+  } by {
+    sharers_are_here_or_below(self, id)
   }
 
   @shares.filter(share => not share.person.is_living)
@@ -74,6 +88,15 @@ proof fn heirs_are_paid_or_below(split: Split, id: Int) {
 
   prove times_due(split.pot.in_line.filter(it => living_members(it) > 0), id)
     == times_due(split.pot.in_line, id)
+}
+
+proof fn sharers_are_here_or_below(split: Split, id: Int) {
+  spec unpaid = split.shares.filter(share => not share.person.is_living)
+  claim times_set_aside(split, id) + unpaid.sum(share => times_sharing(share.person.children, id))
+    == times_sharing(split.pot.in_line, id)
+
+  prove times_sharing(split.pot.in_line.filter(it => living_members(it) > 0), id)
+    == times_sharing(split.pot.in_line, id)
 }
 
 // The part of the whole remainder that each share stands for.
