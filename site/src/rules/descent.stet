@@ -20,32 +20,27 @@ pub fn divide(remainder: Int, people: [Person], method: Method) -> List<Split> {
   // If anyone is alive, every cent ends up with someone who is.
   claim if has_survivor(people) { result.sum(paid_by) == remainder } else { result.is_empty() }
 
-  // Each heir gets exactly one share, and nobody else gets any.
-  claim every id: Int {
-    result.sum(it => times_paid(it, id)) == times_due(people, id)
-  }
-
-  // One share is set aside for each heir and each of their ancestors, and for nobody else.
-  claim every id: Int {
-    result.sum(it => times_set_aside(it, id)) == times_sharing(people, id)
-  }
+  claim reach_each_person_once(result, people)
 
   if not people.any(person => person.has_living_member()) { return [] }
   pot = Pot { amount: remainder, part: fraction.whole, through: [], in_line: people }
   pass_down(pot, method)
 }
 
+// Each heir is paid exactly one share, and nobody else is paid any. One is also set aside for each
+// ancestor that it passes through, and for nobody else.
+pub spec fn reach_each_person_once(splits: [Split], people: [Person]) -> Bool {
+  every id: Int {
+    splits.sum(it => times_paid(it, id)) == times_due(people, id)
+      and splits.sum(it => times_set_aside(it, id)) == times_sharing(people, id)
+  }
+}
+
 fn pass_down(pot: Pot, method: Method) -> List<Split> {
   proved require can_be_split(pot)
   claim result.size > 0 and result[0].pot == pot and methods.are_called_for(method, result)
   claim result.sum(paid_by) == pot.amount
-  claim every id: Int {
-    result.sum(it => times_paid(it, id)) == times_due(pot.in_line, id)
-  }
-
-  claim every id: Int {
-    result.sum(it => times_set_aside(it, id)) == times_sharing(pot.in_line, id)
-  }
+  claim reach_each_person_once(result, pot.in_line)
 
   first = Split(pot)
   pots = pots_after(first, method)

@@ -37,6 +37,15 @@ pub spec fn times_due(people: [Person], id: Int) -> Int {
   people.sum(person => heirs_with_id(person, id))
 }
 
+// The heirs among these people and their descendants, in the order of the tree, each with their
+// parent.
+pub spec fn heirs_among(people: [Person], parent: Person?) -> [(Person, Person?)] {
+  people.flat_map(person => {
+    alone = Person { ..person, children: [] }
+    if person.is_living { [(alone, parent)] } else { heirs_among(person.children, alone) }
+  })
+}
+
 // A share is set aside for each heir, and for each ancestor that it passes through on its way.
 pub spec fn sharers_with_id(person: Person, id: Int) -> Int {
   claim heirs_with_id(person, id) <= result <= members_with_id(person, id)

@@ -1,36 +1,49 @@
 // What each heir ends up with. All amounts here are in cents.
-import ./family { Person }
+import ./family { Person, has_distinct_ids, heirs_among }
 import ./fraction { Fraction }
 import ./split { Split, times_set_aside }
 import ./descent
+import ./heir_table { has_every_share, is_set_aside, is_table_for, is_table_of }
 
 pub data Inheritance { heir: Person, parent: Person?, cents: Int, part: Fraction }
 
 // The shares that `splits` pay to the living, in the order of the family tree.
-pub fn inheritances(
-  people: [Person],
-  splits: [Split],
-  parent: Person? = none,
-) -> List<Inheritance> {
+pub fn inheritances(people: [Person], splits: [Split]) -> List<Inheritance> {
+  claim if has_distinct_ids(people) and descent.reach_each_person_once(splits, people) {
+    is_table_of(result, people, splits)
+  }
+
+  found = inheritances_below(none, people, splits)
+  proof heir_table.shares_make_a_table(found, people, splits)
+  found
+}
+
+fn inheritances_below(parent: Person?, people: [Person], splits: [Split]) -> List<Inheritance> {
+  claim every it in result { is_set_aside(it.heir.id, it.cents, it.part, splits) }
+  claim if has_every_share(people, splits) {
+    result.map(it => (it.heir, it.parent)) == heirs_among(people, parent)
+  }
+
   var found = List<Inheritance>()
-  for person in people {
+  for at, person in people {
+    invariant if has_every_share(people, splits) {
+      found.map(it => (it.heir, it.parent)) == heirs_among(people[..at], parent)
+    }
+
+    proof heir_table.no_heirs_in_an_ended_branch(person)
+    prove if has_every_share(people, splits) and not person.is_living {
+      has_every_share(person.children, splits)
+    }
+
     (cents, part) = share_of(person.id, splits) else continue
     if person.is_living {
       found.push(Inheritance { heir: person.alone(), parent, cents, part })
     } else {
-      found += inheritances(person.children, splits, parent: person.alone())
+      found += inheritances_below(person.alone(), person.children, splits)
     }
   }
 
   found
-}
-
-// Whether one of the splits has a share of these cents and this part for the person with this id.
-spec fn is_set_aside(id: Int, cents: Int, part: Fraction, splits: [Split]) -> Bool {
-  any division in splits {
-    part.is_part_of(division.pot.part, 1, division.shares.size)
-      and any share in division.shares { share.person.id == id and share.cents == cents }
-  }
 }
 
 // The share that's set aside for someone, whether it's paid to them or passes down.
@@ -66,6 +79,13 @@ pub fn moved(compared: [Comparison]) -> Int { compared.sum(it => max(it.differen
 // Both methods have the same heirs, so the two lists line up.
 pub fn compare(remainder: Int, people: [Person]) -> List<Comparison> {
   require remainder >= 0
+  claim if has_distinct_ids(people) {
+    is_table_for(result.map(it => it.by_branch), remainder, people, :by_branch)
+      and is_table_for(result.map(it => it.by_generation), remainder, people, :by_generation)
+  }
+
+  // No line sets one heir's share beside another's.
+  claim every it in result { it.by_branch.heir == it.by_generation.heir }
 
   by_branch = inheritances(people, descent.divide(remainder, people, :by_branch))
   by_generation = inheritances(people, descent.divide(remainder, people, :by_generation))

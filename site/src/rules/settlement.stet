@@ -1,10 +1,10 @@
 // A whole estate, settled step by step. All amounts here are in cents.
 import ./descent { Method }
 import ./estate { Estate }
-import ./family { has_survivor, times_due }
+import ./family { has_survivor }
 import ./methods
 import ./payouts { Payout, total_paid }
-import ./split { Split, paid_by, times_paid }
+import ./split { Split, paid_by }
 
 pub type Step = gather | pay(Payout) | divide(Split) | finish
 
@@ -64,9 +64,7 @@ pub fn settle(given: Estate, total: Int, method: Method) -> Settlement {
 
   // If anyone in the family is alive, the steps pay out the whole estate.
   claim if has_survivor(given.family) { result.steps.sum(paid_in) == total }
-  claim every id: Int {
-    result.splits.sum(it => times_paid(it, id)) == times_due(given.family, id)
-  }
+  claim descent.reach_each_person_once(result.splits, given.family)
 
   (paid, remainder) = payouts.pay_in_order(total, given.classes)
   splits = descent.divide(remainder, given.family, method)

@@ -49,6 +49,8 @@ pub fn Split.paid(self) -> Int {
 }
 
 pub spec fn times_paid(split: Split, id: Int) -> Int {
+  claim result >= 0
+
   split.shares.sum(share => if share.person.is_living and share.person.id == id { 1 } else { 0 })
 }
 
