@@ -22,6 +22,8 @@ pub type Edit =
 
 // Returns none if the change would take the estate past its limits.
 pub fn apply(given: Estate, change: Edit) -> Estate? {
+  claim if result is some(accepted) { family.has_distinct_ids(accepted.family) }
+
   var changed = given
   match change {
     :rename_estate(name) => changed.name = name

@@ -32,6 +32,10 @@ pub const most_items = 500
 pub const most_generations = 8
 
 fn Estate.ids(self) -> List<Int> {
+  claim every id: Int {
+    result.count_of(id) >= @family.sum(person => family.members_with_id(person, id))
+  }
+
   @assets.map(asset => asset.id)
     + @classes.flat_map(class => [class.id] + class.entries.map(entry => entry.id))
     + family.everyone(@family).map(person => person.id)
@@ -39,6 +43,9 @@ fn Estate.ids(self) -> List<Int> {
 
 // Whether it's within the limits, and no two things in it have the same id.
 pub fn Estate.is_well_formed(self) -> Bool {
+  // The heirs' figures are looked up by id.
+  claim if result { family.has_distinct_ids(@family) }
+
   ids = @ids()
   ids.size <= most_items
     and Set.of(ids).size == ids.size
@@ -54,6 +61,8 @@ pub fn Estate.unused_id(self) -> Int {
 
 // Reads an estate that was saved in the browser or in a file.
 pub fn read(text: Str) -> Estate? {
+  claim if result is some(accepted) { family.has_distinct_ids(accepted.family) }
+
   found = try json.try_decode<Estate>(text)
   if found.is_well_formed() { found } else { none }
 }

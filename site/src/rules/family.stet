@@ -98,6 +98,10 @@ pub fn Person.alone(self) -> Person { Person { id: @id, name: @name, is_living: 
 
 // Lists each person alone, with parents before their children.
 pub fn everyone(people: [Person]) -> List<Person> {
+  claim every id: Int {
+    result.count(person => person.id == id) == people.sum(person => members_with_id(person, id))
+  }
+
   people.flat_map(person => [person.alone()] + everyone(person.children))
 }
 

@@ -2,7 +2,9 @@
 import ./family { Person, has_distinct_ids, heirs_among }
 import ./fraction { Fraction }
 import ./split { Split, times_set_aside }
-import ./descent
+import ./descent { Method }
+import ./estate { Estate }
+import ./settlement
 import ./heir_table { has_every_share, is_set_aside, is_table_for, is_table_of }
 
 pub data Inheritance { heir: Person, parent: Person?, cents: Int, part: Fraction }
@@ -16,6 +18,16 @@ pub fn inheritances(people: [Person], splits: [Split]) -> List<Inheritance> {
   found = inheritances_below(none, people, splits)
   proof heir_table.shares_make_a_table(found, people, splits)
   found
+}
+
+// The statement settles the estate, and then lists the heirs from its splits.
+pub proof fn the_statement_is_right(given: Estate, total: Int, method: Method) {
+  require total >= 0 and has_distinct_ids(given.family)
+  claim if settlement.settle(given, total, method) returns settled {
+    if inheritances(given.family, settled.splits) returns lines {
+      is_table_for(lines, settled.remainder, given.family, method)
+    }
+  }
 }
 
 fn inheritances_below(parent: Person?, people: [Person], splits: [Split]) -> List<Inheritance> {
@@ -74,7 +86,15 @@ pub fn Comparison.matters(self) -> Bool {
 }
 
 // How much changes hands if one method is used in place of the other.
-pub fn moved(compared: [Comparison]) -> Int { compared.sum(it => max(it.difference(), 0)) }
+pub fn moved(compared: [Comparison]) -> Int {
+  // It's all that the gainers gain. If both columns have the same total, the others lose as much.
+  claim result == compared.sum(it => max(it.by_generation.cents - it.by_branch.cents, 0))
+  claim if compared.sum(it => it.by_branch.cents) == compared.sum(it => it.by_generation.cents) {
+    result == compared.sum(it => max(it.by_branch.cents - it.by_generation.cents, 0))
+  }
+
+  compared.sum(it => max(it.difference(), 0))
+}
 
 // Both methods have the same heirs, so the two lists line up.
 pub fn compare(remainder: Int, people: [Person]) -> List<Comparison> {

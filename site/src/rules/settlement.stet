@@ -64,6 +64,7 @@ pub fn settle(given: Estate, total: Int, method: Method) -> Settlement {
 
   // If anyone in the family is alive, the steps pay out the whole estate.
   claim if has_survivor(given.family) { result.steps.sum(paid_in) == total }
+  claim result.unclaimed() == (if has_survivor(given.family) { 0 } else { result.remainder })
   claim descent.reach_each_person_once(result.splits, given.family)
 
   (paid, remainder) = payouts.pay_in_order(total, given.classes)
@@ -117,5 +118,8 @@ pub fn Settlement.asked(self) -> Int { @payouts.sum(payout => payout.asked()) }
 
 // The remainder, if there's nobody alive to take it.
 pub fn Settlement.unclaimed(self) -> Int {
+  // The summary's lines for the classes, the family and what's left add up to the estate.
+  claim total_paid(@payouts) + @splits.sum(paid_by) + result == @total
+
   if @splits.is_empty() { @remainder } else { 0 }
 }
