@@ -5,6 +5,7 @@ import ./rules/entries { Entry }
 import ./rules/estate { Estate }
 import ./rules/example
 import ./rules/family { Person }
+import ./rules/largest { widest_and_deepest }
 
 with test_tabs
 
@@ -33,6 +34,29 @@ test "the largest estate is exact to the cent, and is printed in full" {
   // 19,999,999,999,999,800 cents is 300 times 66,666,666,666,666.
   expect heirs[299] == "Heir 299 | 1/300 | $666,666,666,666.66"
   expect heirs[300] == "Total | all | $199,999,999,999,998.00"
+}
+
+test "the widest and deepest family has exact figures on every screen" {
+  set_time_limit(120s)
+  tab = open_tab("/")
+  tab.store(:local, "estate", estate.write(widest_and_deepest(5)))
+  tab.click("by generation")
+  tab.click(css("button[aria-label^='Step 9: Pool']"))
+  expect lines_of(tab, "Shares").last() == "Person 8.63 | 78125/229076266243104 | – | $341.04"
+
+  tab.click("Compare")
+  expect lines_of(tab, "Comparison").reversed()[..2] == [
+    "Total | $999,999,999,999.99 | $999,999,999,999.99 | –",
+    "Person 8.63 child of Person 7.63 | $0.00 | $341.04 | +$341.04",
+  ]
+
+  tab.click("Statement")
+  heirs = lines_of(tab, "Heirs")
+  expect heirs.size == 499 - 7 * 5 + 1
+  expect heirs.reversed()[..2] == [
+    "Total | all | $999,999,999,999.99",
+    "Person 8.63 child of Person 7.63 | 78125/229076266243104 | $341.04",
+  ]
 }
 
 test "clicking and typing at random never breaks the page" {

@@ -1,0 +1,92 @@
+// The estates at the limits, where the sums and the fractions are largest. They're built from the
+// limits themselves, so these tests try the new extremes if one is raised.
+import ./descent { Method }
+import ./entries { Amount, Class, Entry }
+import ./estate { Estate, most_generations, most_items }
+import ./family { Person }
+import ./heirs
+import ./settlement { settle }
+import ./what_if
+
+const most_amount: Amount = 999_999_999_999.99
+
+// One asset, and all the people that there's room for. A fraction's bottom is at most the product
+// of the generations' sizes, which is largest when they're as even as they are here.
+pub fn widest_and_deepest(dead_in_each: Size) -> Estate {
+  var below = List<Person>()
+  for generation in reverse 0..most_generations {
+    size = (most_items - 1 + generation) / most_generations
+    var people = List.filled_by(size, i => Person {
+      id: (generation + 1) * most_items + i,
+      name: "Person {generation + 1}.{i + 1}",
+    })
+
+    // The last few have died. Each of those has one child, and the very last has all the rest.
+    if not below.is_empty() {
+      for i, edit parent in people[size - dead_in_each..] {
+        parent.is_living = false
+        parent.children = if i < dead_in_each - 1 { below[i..i + 1] } else { below[i..] }
+      }
+    }
+
+    below = people
+  }
+
+  Estate { assets: largest_entries(0, 1), classes: [], family: below }
+}
+
+fn largest_entries(first_id: Int, count: Size) -> List<Entry> {
+  List.filled_by(count, i => Entry { id: first_id + i, amount: most_amount })
+}
+
+// The first and the last heir of the last generation, each as "part cents".
+fn youngest(given: Estate, method: Method) -> List<Text> {
+  expect given.is_well_formed()
+  settled = settle(given, entries.total(given.assets), method)
+  lines = heirs.inheritances(given.family, settled.splits)
+  ["Person 8.1", "Person 8.63"].map(name => {
+    line = lines.first_where(it => it.heir.name == name) else panic("they're an heir")
+    "{line.part.text()} {line.cents}"
+  })
+}
+
+// The generations have 62, 62, 62, 62, 62, 63, 63 and 63 people, and 27 cents reach the last.
+test "the smallest fraction that the limits allow is exact" {
+  expect youngest(widest_and_deepest(1), each(Method.by_branch, Method.by_generation))
+    == ["1/229076266243104 1", "1/229076266243104 0"]
+}
+
+// Five shares are pooled seven times, and five has no factor in common with 62 or 63.
+test "a pooled fraction that never cancels is exact" {
+  expect youngest(widest_and_deepest(5), :by_generation)
+    == ["78125/229076266243104 34105", "78125/229076266243104 34104"]
+}
+
+test "the most assets, at the highest what-if, are added up exactly" {
+  given = Estate { assets: largest_entries(0, most_items), classes: [], family: [] }
+  expect given.is_well_formed()
+  settled =
+    settle(given, what_if.scale(entries.total(given.assets), what_if.most_percent), :by_branch)
+  expect settled.balance_after(settled.last_position()).remaining == 749_999_999_999_992_50
+}
+
+test "the most debts are reduced exactly by the most assets that fall short of them" {
+  debts = largest_entries(most_items, most_items / 2)
+  given = Estate {
+    assets: largest_entries(0, debts.size - 1),
+    classes: [Class { id: -1, kind: :debts, entries: debts }],
+    family: [],
+  }
+
+  // Each of 250 is due 99,999,999,999,999 cents, and 249/250 of that is 99,599,999,999,999.004.
+  expect given.is_well_formed()
+  total = entries.total(given.assets)
+  payout = settle(given, total, :by_branch).payouts[0]
+  expect payout.payments == [995_999_999_999_99 + 1] + List.filled(249, 995_999_999_999_99)
+  expect payout.has_leftover_cent(0) and not payout.has_leftover_cent(1)
+  expect what_if.percent_for_shortfall([payout], total) == 66
+}
+
+test "no amount is larger than the one that these tests use" {
+  expect Amount.of(most_amount + 0.01) is none
+}
