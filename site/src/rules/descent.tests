@@ -1,3 +1,5 @@
+import random
+
 fn living(name: Str, children: List<Person> = []) -> Person { Person { id: 0, name, children } }
 
 fn dead(name: Str, children: List<Person> = []) -> Person {
@@ -93,19 +95,16 @@ fn model_part(lines: [List<Int>], line: [Int], method: Method) -> F64 {
   part
 }
 
-test "both methods match a model that follows each heir's line" (
-  remainder: u32,
-  choices: List<(u8, u8)>,
-  method: Method,
-) {
-  relatives = relatives_from(choices)
+fn expect_the_model(remainder: Int, relatives: [Relative], method: Method) {
   lines = heirs_lines(relatives)
   var paid = List<Int>()
   for step in divide(remainder, tree_of(relatives, none), method) {
     for share in step.shares.filter(it => it.person.is_living) {
       line = lines.first_where(it => it.last() == share.person.id) else panic("not an heir")
       part = model_part(lines, line, method)
-      expect (F64(step.part_each().top) / F64(step.part_each().bottom) - part).abs() < 1e-12
+
+      // The error is relative, since a part can be far smaller than any fixed allowance.
+      expect (F64(step.part_each().top) / F64(step.part_each().bottom) - part).abs() < part * 1e-12
 
       // A pool can carry the rounding of one generation into the next.
       cents_allowed = if method == :by_branch { 1 } else { line.size }
@@ -115,4 +114,43 @@ test "both methods match a model that follows each heir's line" (
   }
 
   expect paid.sorted() == lines.filter_map(line => line.last())
+}
+
+test "both methods match a model that follows each heir's line" (
+  remainder: u32,
+  choices: List<(u8, u8)>,
+  method: Method,
+) {
+  expect_the_model(remainder, relatives_from(choices), method)
+}
+
+// Eight generations of up to 62 people. Anyone may have died, and a child's parent is nearly
+// always one who has, so that the money goes all the way down.
+fn wide_and_deep(seed: u64) -> List<Relative> {
+  var rng = random.new(seed), relatives = List<Relative>(), parents: List<Int?> = [none]
+  for _ in 0..8 {
+    (size, most_dead) = (1 + rng.below(62), 1 + rng.below(12))
+    var next_parents = List<Int?>()
+    for place in 0..size {
+      is_living = place > 0 and rng.below(size) >= most_dead
+      if not is_living or rng.below(62) == 0 { next_parents.push(relatives.size) }
+      relatives.push(Relative {
+        parent: parents[if place == 0 { 0 } else { rng.below(parents.size) }],
+        is_living,
+      })
+    }
+
+    parents = next_parents
+  }
+
+  relatives
+}
+
+test "they match it for families that are both wide and deep" (
+  remainder: u32,
+  seed: u64,
+  method: Method,
+) {
+  set_time_limit(120s)
+  expect_the_model(remainder, wide_and_deep(seed), method)
 }

@@ -71,3 +71,17 @@ test "damaged text isn't read as an estate" {
   expect estate.read(saved.replace("8400.00", "-8400.00")) is none
   expect estate.read(saved.replace(`"id":2,`, `"id":1,`)) is none
 }
+
+fn saved_with_generations(count: Size) -> Text {
+  var people = ""
+  for id in 0..count { people.add("\{\"id\":{id},\"children\":[") }
+  `{"assets":[],"classes":[],"family":[` + people + "]}".repeat(count + 1)
+}
+
+test "a file that's past the limits isn't read as an estate" {
+  expect estate.read(saved_with_generations(8)) is not none
+  expect estate.read(saved_with_generations(each(9, 20_000))) is none
+
+  crowded = Estate { assets: List.filled_by(501, id => Entry { id }), classes: [], family: [] }
+  expect estate.read(estate.write(crowded)) is none
+}

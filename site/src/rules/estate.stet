@@ -1,6 +1,6 @@
 // All that the executors enter about an estate.
 import json { Json }
-import ./entries { Class, Entry }
+import ./entries { Class, Entry, Money }
 import ./family { Person }
 
 pub table Currency | symbol: Str | label: Str {
@@ -15,6 +15,11 @@ pub fn Currency.format(self, cents: Int) -> Text {
 
 expect Currency.dollar.format(123_456_705) == "$1,234,567.05"
 expect Currency.euro.format(-5) == "−€0.05"
+
+test "a printed amount has every digit of its cents" (cents: Size, currency: Currency) {
+  digits = currency.format(cents).replace(currency.symbol, "").replace(",", "")
+  expect Money.read(digits)?.units == cents
+}
 
 // `classes` is in the order of payment.
 pub data Estate {

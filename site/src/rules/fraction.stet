@@ -33,3 +33,14 @@ fn greatest_common_divisor(a: Int, b: Int) -> Int {
 
 expect whole.part(2, 3).part(1, 4).text() == "1/6"
 expect whole.part(3, 3).text() == "all"
+
+// Compare takes two parts to be the same only if they're written alike.
+test "a part is in lowest terms" {
+  first = whole.part(each(1, 2, 3, 4), each(4, 6, 9))
+  for shares in 1..=12 {
+    for count in 1..=shares {
+      part = first.part(count, shares)
+      for divisor in 2..=part.top { expect part.top % divisor != 0 or part.bottom % divisor != 0 }
+    }
+  }
+}
