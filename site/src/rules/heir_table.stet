@@ -85,8 +85,6 @@ pub proof fn shares_make_a_table(lines: [Inheritance], people: [Person], splits:
       if share.person.is_living { times_listed(lines, share.person.id) == 1 }
     } by {
       prove 1 <= times_paid(division, share.person.id)
-      prove times_paid(division, share.person.id)
-        <= splits.sum(it => times_paid(it, share.person.id))
     }
 
     each_payment_has_one_line(division, lines)
@@ -129,8 +127,6 @@ proof fn the_only_share_is_paid(line: Inheritance, splits: [Split]) {
   place =
     shares.find_where(share => share.person.id == id and share.cents == line.cents) else return
   sum_without(splits, at, it => times_set_aside(it, id))
-  sum_without(splits, at, it => times_paid(it, id))
-  sum_without(splits, at, it => paid_to(it, id))
   prove every other in splits.without(at) { times_set_aside(other, id) == 0 }
   prove every other in splits.without(at) { times_paid(other, id) == 0 and paid_to(other, id) == 0 }
   prove times_paid(splits[at], id) == 1 and times_set_aside(splits[at], id) == 1
