@@ -1,5 +1,8 @@
 import test_tabs { css, open_tab }
 import ../helpers { fill, lines_of, open_entry }
+import ../rules/estate { Estate }
+import ../rules/example { example }
+import ../rules/family { Person }
 
 with test_tabs
 
@@ -27,6 +30,24 @@ test "the statement is of the whole estate as entered, whatever the step or the 
   expect tab.texts(css(".reconciliation"))
     == ["Paid $240,000.00 + remaining $0.00 = estate $240,000.00"]
   expect lines_of(tab, "Gifts in the will").last() == "Total | $67,000.00 | – | $67,000.00"
+  expect lines_of(tab, "Heirs").last() == "Total | all | $120,000.02"
+  expect tab.texts(css(".questions li"))[0]
+    == "Dividing by generation instead would move $20,000.00 between the heirs. Which method applies?"
+}
+
+test "with nobody alive, the statement shows the remainder as remaining, and lists no heirs" {
+  tab = open_tab("/")
+  tab.store(:local, "estate", estate.write(Estate {
+    ..example,
+    family: [Person { id: 18, is_living: false }],
+  }))
+
+  tab.click("Statement")
+  expect tab.texts(css(".reconciliation"))
+    == ["Paid $119,999.98 + remaining $120,000.02 = estate $240,000.00"]
+  expect tab.count(css(".family table")) == 0
+  expect tab.texts(css(".family p"))
+    == ["Every class is paid, but the family tree has nobody alive to take the last $120,000.02."]
 }
 
 test "an estate that can't pay its debts says so" {

@@ -52,3 +52,33 @@ test "the verdict tells a real difference from one of leftover cents" {
   expect verdict(heirs.compare(0, [a, b]), 0, :dollar)
     == "Nothing is left for the family, so the method changes no payment."
 }
+
+fn dead_parent(id: Int, children: [Str]) -> Person {
+  Person {
+    id,
+    is_living: false,
+    children: List.filled_by(children.size, i => Person { id: id + 1 + i, name: children[i] }),
+  }
+}
+
+// Bea and Bob have a sixth by either method, but Bob gains a cent in one order, and Bea loses one
+// in the other.
+test "the verdict doesn't name someone whose only difference is a leftover cent" {
+  (a, b, c) = (
+    dead_parent(10, ["Al"]),
+    dead_parent(20, ["Bea", "Bob"]),
+    dead_parent(30, ["Cal", "Cat", "Cy"]),
+  )
+  named =
+    "Dividing by branch gives more to Al. Dividing by generation gives more to Cal, Cat and Cy."
+  expect verdict(heirs.compare(604, [a, b, c]), 604, :dollar)
+    == "The choice moves $1.01 of the family’s $6.04. {named}"
+  expect verdict(heirs.compare(603, [a, c, b]), 603, :dollar)
+    == "The choice moves $1.01 of the family’s $6.03. {named}"
+}
+
+test "every branch that's passed over is named" {
+  family = example.family + [Person { id: 29, name: "Eve", is_living: false }]
+  expect told(240_000_00, 5, given: Estate { ..example, family })
+    .contains("The branches of Dev and Eve have no living members, and take no share.")
+}
