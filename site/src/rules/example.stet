@@ -68,6 +68,9 @@ pub const blank = Estate {
   family: [],
 }
 
+// These two reach the page without being read or edited, which is where the others are checked.
+expect example.is_well_formed() and blank.is_well_formed()
+
 fn entry(id: Int, name: Str, amount: Amount) -> Entry { Entry { id, name, amount } }
 
 fn living(id: Int, name: Str, children: List<Person> = []) -> Person {

@@ -41,12 +41,14 @@ pub spec fn is_set_aside(id: Int, cents: Int, part: Fraction, splits: [Split]) -
   }
 }
 
+// Whether there's a share to look up for each heir, and for each ancestor on the way to them.
 pub spec fn has_every_share(people: [Person], splits: [Split]) -> Bool {
   every id: Int {
     times_sharing(people, id) <= splits.sum(it => times_set_aside(it, id))
   }
 }
 
+// If no two people have the same id, looking up each heir's share by id finds every payment once.
 pub proof fn shares_make_a_table(lines: [Inheritance], people: [Person], splits: [Split]) {
   require every line in lines { is_set_aside(line.heir.id, line.cents, line.part, splits) }
   require if has_every_share(people, splits) {
@@ -120,6 +122,7 @@ proof fn the_only_share_is_paid(line: Inheritance, splits: [Split]) {
 
   claim line.cents == splits.sum(it => paid_to(it, id))
 
+  // Take that share out, and no other has this id.
   at = splits.find_where(
     it => it.shares.any(share => share.person.id == id and share.cents == line.cents)
   ) else return

@@ -20,8 +20,8 @@ pub fn inheritances(people: [Person], splits: [Split]) -> List<Inheritance> {
   found
 }
 
-// The statement settles the estate, and then lists the heirs from its splits.
-pub proof fn the_statement_is_right(given: Estate, total: Int, method: Method) {
+// These are the two calls that the statement makes for its table of heirs.
+pub proof fn settled_heirs_make_a_table(given: Estate, total: Int, method: Method) {
   require total >= 0 and has_distinct_ids(given.family)
   claim if settlement.settle(given, total, method) returns settled {
     if inheritances(given.family, settled.splits) returns lines {
