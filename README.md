@@ -8,7 +8,7 @@ It's written in Stet, whose pages are experimental and have been tried mostly in
 server. What you enter stays in your browser, unless you save it to a file.
 
     stet run --watch    # serves the page, and needs Node 22.15 or later
-    stet test           # most of the page tests need Chromium
+    stet test --scripts # most of the page tests need Chromium
     stet prove
 
 ## Using it
@@ -47,6 +47,9 @@ Each is a point of law that differs from place to place, so here is what the pag
 5. Each split in the family is equal, rounded down, and its leftover cents go one each from the top
    of the tree. Since that's done at every split, the two methods can differ by leftover cents even
    where an heir's exact fraction is the same.
+6. By branch, the share of someone who has died is split among their own children. By generation,
+   it goes into one pool with those of the others in their generation who have died.
+7. What's entered is sent nowhere, not even to the page's own site.
 
 An amount is from zero to 999,999,999,999.99, in dollars or euros. An estate has up to 500 assets,
 classes, debts, gifts and people in all, in up to 8 generations.
@@ -66,21 +69,53 @@ The claims are in site/src/rules, and hold for every calculation that finishes.
   and the shares are equal but for the leftover cents of rule 5. By either method, each heir gets
   exactly one share, nobody else gets any, and if there are heirs, their shares add up to the
   remainder.
+- **The two methods.** The first split is of the whole remainder, among the first generation. By
+  branch, the share of each person who has died is the very sum that's split among their own
+  children, and each later split is of one such share. By generation, each later split is of the
+  sum of all such shares in the one before, among all of those people's children, until none is
+  left. Each share's fraction is exactly its part of the fraction that was split.
+- **The heirs' tables.** The figures for Statement, and for each column of Compare, have one line
+  for each heir, in the order of the tree and with the right parent. A line has the cents and the
+  fraction of that heir's share by that method, and if there are heirs, the lines add up to the
+  remainder. What Compare says is moved is all that some heirs gain, and all that the others lose.
+- **Leftover cents.** In a class or a split, those who are marked as getting one are just those who
+  get a cent more than their share rounded down.
+
+The proofs stop at figures. Turning those into text, and giving each screen the right ones, is only
+tested. The heirs' tables also rely on no two people having the same id. That's checked whenever an
+estate is read or changed, and it's proved that none which breaks it is accepted.
+
+## What the build checks
+
+Rule 7 isn't a claim. The limits in package.stet stop the page from building if its Stet code makes
+a request, loads a picture, has a link, sets a cookie or talks to another window. They have to list
+the page's own site, which Stet requires of every page.
+
+They don't cover style sheets, JavaScript, or what Stet's sortable lists and tree view do with the
+document. So a page test also listens for any request while an estate is entered, saved, opened and
+printed, and test/sends_nothing.sh looks for code that could send in the built site. The browser
+still fetches the page itself, and tries again if that fails.
 
 ## What's only tested
 
-- That each method gives each heir the right fraction from top to bottom. That's compared with an
-  independent model on generated families, and with cases worked by hand.
-- That the limits above keep the arithmetic from overflowing. If it did, it would stop with an error
-  and not give a wrong figure.
-- All that's drawn or said: the tables, pictures, sentences, comparison, questions and statement.
-  Page tests read them back, and compare them with figures worked by hand.
+- That the limits above keep the arithmetic from overflowing. The tests have the most assets, the
+  most debts, and 499 people in eight even generations, where the fractions are largest. If it did
+  overflow, it would stop with an error and not give a wrong figure.
+- That fractions are in lowest terms, which Compare relies on to tell a real difference from one of
+  leftover cents.
+- That rounding at each split leaves an heir less than a cent from their exact fraction by branch,
+  and less than a cent for each generation by generation. That and the fractions are compared with
+  an independent model, on generated families that include wide and deep ones.
+- All that's drawn or said: the tables' text, pictures, sentences, questions and statement. Tests
+  read them back, and compare them with figures worked by hand.
 - Reading typed amounts, the what-if's scaling, editing, Undo, storage, files and two tabs at once.
+  That includes accepting an estate that's within the limits, and refusing one that isn't.
 
 ## The code
 
 In site/src, rules/ has the arithmetic and words/ turns it into sentences and tables. Neither knows
-about the page. state/ has the vars, and the other folders have the views.
+about the page. state/ has the vars, and the other folders have the views. In rules/, methods.stet
+and heir_table.stet define the terms that the claims use, and aren't built into the page.
 
 It uses Stet's look, icons, data tables, sortable lists, tree view, zoomable frame, file button,
 tabs, dialog, toasts, tooltips, shortcuts and undo history. These parts were left out:
