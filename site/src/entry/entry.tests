@@ -67,6 +67,16 @@ test "Put back restores what was removed, and never undoes a later change" {
   expect tab.texts(css(assets_total)) == ["$189,835.63"]
 }
 
+test "Put back restores what was removed after a change that was reversed by hand" {
+  tab = open_entry()
+  tab.click("Remove Savings")
+  tab.type("Kind of Taxes", "Gifts")
+  tab.type("Kind of Taxes", "Debts")
+  tab.click("Put back")
+  expect tab.texts(css(assets_total)) == ["$240,000.00"]
+  expect tab.is_visible("Add a debt to Taxes")
+}
+
 test "two tabs keep each other's changes, and Undo can't erase the other's" {
   (first, second) = (open_entry(), open_entry())
   second.type("Amount for Sponsorship balance", "0.20")
