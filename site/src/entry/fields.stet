@@ -70,11 +70,12 @@ pub view RemoveButton(id: Int, what: Str) {
 pub action remove(id: Int, what: Text) {
   overlap if running
 
+  before = saved.newest()
   saved.change(:remove(id))
   after = saved.estate
   if not await toasts.show_with_button("Removed {what}.", "Put back") { return }
-  if saved.estate == after {
-    saved.undo_change()
+  if saved.newest() == after {
+    saved.replace(before)
   } else {
     toasts.show("The estate has changed since then, so use Undo to go back a change at a time.")
   }

@@ -31,10 +31,15 @@ pub live can_redo = @history.can_redo()
 
 pub fn money(cents: Int) -> Text { @estate.currency.format(cents) }
 
+// The estate, with any change by another tab that this one hasn't heard of yet.
+pub fn newest() -> Estate {
+  @slot.read_again()
+  @estate
+}
+
 // Returns false, and says why, if the estate has no room for the change.
 pub fn change(wanted: Edit) -> ignorable Bool {
-  @slot.read_again()
-  changed = edits.apply(@estate, wanted) else {
+  changed = edits.apply(newest(), wanted) else {
     toasts.show(limits, kind: :warning)
     return false
   }

@@ -1,5 +1,5 @@
 import test_tabs { BrowserTab, css }
-import ../helpers { fill, open_entry }
+import ../helpers { open_entry }
 
 with test_tabs
 
@@ -22,11 +22,9 @@ fn carry_out(tab: BrowserTab, step: Meanwhile) {
   }
 }
 
-test "whatever happens meanwhile, Put back restores just what was removed, or says that it can't" (
-  first: Meanwhile,
-  second: Meanwhile,
-) {
+test "whatever happens meanwhile, Put back restores just what was removed, or says that it can't" {
   set_time_limit(120s)
+  (first, second) = (each(Meanwhile.all), each(Meanwhile.all))
   tab = open_entry()
   tab.click("Remove Savings")
   removed = kept(tab)
