@@ -86,3 +86,10 @@ test "two tabs keep each other's changes, and Undo can't erase the other's" {
   expect first.texts(css(assets_total)) == ["$189,836.00"]
   expect second.texts(css(assets_total)) == ["$189,836.00"]
 }
+
+test "an amount that's still being typed outlasts a reload" {
+  tab = open_entry()
+  tab.type("Amount for Savings", "0.37")
+  tab.reload()
+  expect lines_of(tab, "Assets")[1] == "Savings | $0.37"
+}
