@@ -1,0 +1,41 @@
+import test_tabs { BrowserTab, css, wait }
+import ../helpers { open_entry }
+
+with test_tabs
+
+// Ways for a field to go while it still has the focus. A phone may discard a tab that's hidden.
+type Interruption = reload | close | hide | finger_drag
+
+fn interrupt(tab: BrowserTab, how: Interruption) {
+  match how {
+    :reload => tab.reload()
+    :close => tab.close()
+    :hide => tab.hide()
+    :finger_drag => {
+      tab.finger_down(css("button[aria-label='Move Hospital']"), 5.0, 5.0)
+      wait(1s)
+      tab.finger_move(css("button[aria-label='Move Funeral home']"), 5.0, 5.0)
+      tab.finger_up()
+    }
+  }
+}
+
+// One field of each kind. The example's eleventh item is the hospital's bill.
+const kinds_of_field: List<Text> = [
+  "#estate-name",
+  "[aria-label='Name of class 1']",
+  "#name-11",
+  "[aria-label='Amount for Hospital']",
+  ".person-form input[autocomplete]",
+]
+
+test "what's typed in any field is kept, however the typing is interrupted" {
+  set_time_limit(120s)
+  (field, how) = (kinds_of_field[each(0..kinds_of_field.size)], each(Interruption.all))
+  tab = open_entry()
+  tab.resize(1280, 2400)
+  tab.click(css("[role=treeitem]", showing: "Ada"))
+  tab.type(css(field), "98765.43")
+  interrupt(tab, how)
+  expect (open_entry().stored(:local, "estate") else "").contains("98765.43")
+}
