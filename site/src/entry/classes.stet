@@ -4,6 +4,7 @@ import extra/sortable { Sortable }
 import ../rules/entries { Class, Entry, Kind }
 import ../state/progress
 import ../state/saved { money }
+import ../state/typing
 import ../parts/tone
 import ../words/names
 import ./fields { AddEntryButton, EntryRow, NameField, RemoveButton }
@@ -17,6 +18,13 @@ pub view Classes() {
     entry => names.of_entry(entry),
     on.move: move_entry(value),
   )
+
+  // A finger's drag leaves the focus where it was, and a row that changes class is drawn anew.
+  task finish_typing {
+    run while @board.holding is not none
+
+    typing.finish()
+  }
 
   for index, class in @classes key class.id {
     name = names.of_class(class)

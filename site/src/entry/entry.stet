@@ -6,6 +6,7 @@ import ../state/estate_files
 import ../state/progress
 import ../state/saved
 import ../state/screens
+import ../state/typing
 import ./assets { Assets }
 import ./classes { Classes, PaymentOrder }
 import ./relatives { Relatives }
@@ -16,7 +17,7 @@ pub view EntryScreen() {
     screens.show(:walk)
   }
 
-  <div class="entry">
+  <div class="entry" on.input={typing.note_input()} on.change={typing.note_change()}>
     <Toolbar/>
     <Part
       title="Whose estate"

@@ -44,6 +44,7 @@ pub view EntryRow(entry: Entry, noun: Str, placeholder: Str) {
     <span class="input">
       <span class="muted">{saved.estate.currency.symbol}</span>
       <input
+        id="amount-{entry.id}"
         aria-label="Amount for {@name}"
         inputmode="decimal"
         autocomplete="off"
