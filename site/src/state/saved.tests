@@ -1,5 +1,5 @@
 import test_tabs { BrowserTab, css }
-import ../helpers { open_entry }
+import ../helpers { fill, open_entry }
 
 with test_tabs
 
@@ -34,4 +34,14 @@ test "whatever happens meanwhile, Put back restores just what was removed, or sa
   tab.click("Put back")
   expect kept(tab) == (if latest == removed { example } else { latest })
   expect tab.count(css(".toast"), showing: "has changed") == (if latest == removed { 0 } else { 1 })
+}
+
+const theirs = Estate { ..example, name: "Sam Reyes" }
+
+test "Undo can't erase a change that this tab slept through" {
+  tab = open_entry()
+  fill(tab, "Amount for Savings", "1")
+  tab.store(:local, "estate", estates.write(theirs), is_heard: false)
+  tab.click("Undo")
+  expect kept(tab) == theirs
 }
