@@ -45,3 +45,52 @@ test "Undo can't erase a change that this tab slept through" {
   tab.click("Undo")
   expect kept(tab) == theirs
 }
+
+// Their work includes an asset with the id that this tab would have used next.
+fn sleep_through_their_work(tab: BrowserTab) {
+  busy = edits.apply(theirs, :add_entry(theirs.unused_id(), none)) else panic("there's room")
+  tab.store(:local, "estate", estates.write(busy), is_heard: false)
+}
+
+test "in a tab that missed their work, no button erases it unasked, or is refused because of it" {
+  set_time_limit(120s)
+  tab = open_entry()
+  fill(tab, "Amount for Savings", "1")
+  button = each(
+    "Undo",
+    "Redo",
+    "Start a blank estate",
+    "Bring back the example",
+    "Remove Savings",
+    "Add an asset",
+    "Add a class of gifts",
+    "Add to the first generation",
+  )
+
+  // Back at the example there's something to redo, and this tab has no work of its own to ask
+  // about.
+  if button is "Redo" | "Start a blank estate" { tab.click("Undo") }
+  sleep_through_their_work(tab)
+  tab.click(button)
+  expect kept(tab)?.name == "Sam Reyes"
+  expect tab.count(css(".toast[data-kind=warning]")) == 0
+}
+
+test "work that's saved while the question is open can be brought back by Undo" {
+  tab = open_entry()
+  fill(tab, "Amount for Savings", "1")
+  tab.click("Start a blank estate")
+  sleep_through_their_work(tab)
+  tab.click("Replace it")
+  tab.click("Undo")
+  expect kept(tab)?.name == "Sam Reyes"
+}
+
+test "a tab that wakes shows the work that it missed" {
+  tab = open_entry()
+  tab.click("Statement")
+  tab.hide()
+  sleep_through_their_work(tab)
+  tab.show()
+  expect tab.texts(css("h1")) == ["Estate of Sam Reyes"]
+}
