@@ -63,7 +63,7 @@ pub view Classes() {
 }
 
 fn add_class(kind: Kind) {
-  id = saved.estate.unused_id()
+  id = saved.newest().unused_id()
   if saved.change(:add_class(id, kind)) { fields.focus_name(id) }
 }
 

@@ -85,7 +85,7 @@ pub action remove(id: Int, what: Text) {
 // Adds to a class, or to the assets if `class` is none.
 pub view AddEntryButton(class: Int?, children: view(), ...button) {
   fn add() {
-    id = saved.estate.unused_id()
+    id = saved.newest().unused_id()
     if saved.change(:add_entry(id, class)) { focus_name(id) }
   }
 

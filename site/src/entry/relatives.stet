@@ -23,7 +23,7 @@ pub view Relatives() {
   )
 
   fn add_person(parent: Int?) {
-    id = saved.estate.unused_id()
+    id = saved.newest().unused_id()
     if not saved.change(:add_person(id, parent)) { return }
     @chosen_id = id
     fields.focus_name(id)

@@ -47,7 +47,8 @@ pub action show_example() {
 
 // Asks first if there's work to lose, since Undo doesn't outlast a reload.
 fn replace_with(next: Estate) -> Bool {
-  if saved.estate != next and not saved.is_example and saved.estate != example.blank {
+  current = saved.newest()
+  if current != next and current != example.example and current != example.blank {
     is_sure = await dialog.confirm(
       "Replace what you’ve entered?",
       detail: "This browser keeps one estate at a time. To keep this one too, save it to a file "

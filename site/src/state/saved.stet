@@ -31,10 +31,19 @@ pub live can_redo = @history.can_redo()
 
 pub fn money(cents: Int) -> Text { @estate.currency.format(cents) }
 
-// The estate, with any change by another tab that this one hasn't heard of yet.
+// The estate, with any change by another tab that this one hasn't heard of yet. Whatever saves has
+// to start from this.
 pub fn newest() -> Estate {
   @slot.read_again()
   @estate
+}
+
+// A tab that the browser has frozen may not be told what the others save.
+task catch_up_on_waking {
+  loop {
+    await Window.wait_for(["visibilitychange", "pageshow"])
+    @slot.read_again()
+  }
 }
 
 // Returns false, and says why, if the estate has no room for the change.
@@ -49,17 +58,17 @@ pub fn change(wanted: Edit) -> ignorable Bool {
 }
 
 pub fn replace(next: Estate) {
-  if next == @estate { return }
+  if next == newest() { return }
   @history.record(@estate)
   @slot.set(next)
 }
 
 pub fn undo_change() {
-  var current = copy @estate
+  var current = newest()
   if @history.undo(edit current) { @slot.set(current) }
 }
 
 pub fn redo_change() {
-  var current = copy @estate
+  var current = newest()
   if @history.redo(edit current) { @slot.set(current) }
 }
