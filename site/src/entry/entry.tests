@@ -26,6 +26,13 @@ test "what isn't an amount is refused with a reason, and the old amount stays" {
   expect tab.texts(css(assets_total)) == ["$198,749.63"]
 }
 
+test "euros aren't counted as dollars" {
+  tab = open_entry()
+  fill(tab, "Amount for Savings", "€5,000")
+  expect tab.texts(css(assets_total)) == ["$240,000.00"]
+  expect tab.has_text(css(".toast"), "“€5,000” wasn’t saved for Savings.")
+}
+
 test "a refused amount doesn't make the next click miss, and is reported on the next screen" {
   tab = open_entry()
   tab.type("Amount for Savings", "lots")
