@@ -1,5 +1,6 @@
 import test_tabs { BrowserTab, css, wait }
-import ../helpers { open_entry }
+import ../helpers { fill, open_entry }
+import ../rules/estate { Currency }
 
 with test_tabs
 
@@ -38,4 +39,13 @@ test "what's typed in any field is kept, however the typing is interrupted" {
   tab.type(css(field), "98765.43")
   interrupt(tab, how)
   expect (open_entry().stored(:local, "estate") else "").contains("98765.43")
+}
+
+test "an amount with a symbol is accepted only if that's the estate's own" {
+  (own, typed) = (each(Currency.all), each(Currency.all))
+  tab = open_entry()
+  tab.type("Currency", own.label)
+  fill(tab, "Amount for Savings", typed.format(5_000_00))
+  expect tab.value("Amount for Savings") == (if typed == own { "5,000.00" } else { "41,250.37" })
+  expect tab.count(css(".toast")) == (if typed == own { 0 } else { 1 })
 }
