@@ -25,8 +25,9 @@ pub view EntryRow(entry: Entry, noun: Str, placeholder: Str) {
 
   // The refusal is a toast, so that it moves nothing and is still seen if the screen changes.
   fn set_amount(typed: Str) {
-    amount = amounts.read(typed) else {
-      advice = "Write an amount such as 1,250.50, from zero to under a trillion."
+    currency = saved.estate.currency
+    amount = amounts.read(typed, currency) else {
+      advice = "Write an amount such as 1,250.50, from zero to under a trillion {currency.name}s."
       toasts.show("“{typed}” wasn’t saved for {@name}. {advice}", kind: :error, duration: 12s)
       return
     }

@@ -1,12 +1,14 @@
 // Amounts as people type them.
 import ../rules/entries { Amount, Money }
+import ../rules/estate { Currency }
 
 // Reads "1250", "$1,250.5" or a blank, which is zero. It won't guess at "12,50" or "1.250", since a
-// wrong guess would be off by a factor of a hundred or a thousand.
-pub fn read(typed: Str) -> Amount? {
+// wrong guess would be off by a factor of a hundred or a thousand. Nor does it take another
+// currency's symbol, since nothing is converted.
+pub fn read(typed: Str, currency: Currency) -> Amount? {
   trimmed = typed.trim()
   if trimmed.is_empty() { return 0 }
-  number = (trimmed.strip_prefix("$") else trimmed.strip_prefix("€") else trimmed).trim()
+  number = (trimmed.strip_prefix(currency.symbol) else trimmed).trim()
   (whole, after_point) = number.cut('.')
   cents = after_point else ""
   if not is_grouped(whole) or not are_digits(cents) or cents.size > 2 { return none }
@@ -33,15 +35,17 @@ pub fn write(amount: Amount) -> Text {
   "{(amount.units / 100).with_commas()}.{(amount.units % 100).zero_pad(2)}"
 }
 
-expect read(" $1,250.5 ") == 1_250.50
-expect read("€.07") == 0.07
-expect read("12.") == 12.00
+expect read(" $1,250.5 ", :dollar) == 1_250.50
+expect read("€.07", :euro) == 0.07
+expect read("12.", :dollar) == 12.00
 
-expect read(each("12,50", "1.250", "0,250", "1,2345", "-5", "+5", "1e3", "$", ".", "1.2.3", "ten"))
-  is none
+expect read(
+  each("12,50", "1.250", "0,250", "1,2345", "-5", "+5", "1e3", "$", ".", "1.2.3", "ten"),
+  :dollar,
+) is none
 
-expect read(each("1000000000000", "99999999999999999999999")) is none
+expect read(each("1000000000000", "99999999999999999999999"), :dollar) is none
 
-test "an amount reads back as it's written" (amount: Amount) {
-  expect read(write(amount)) == amount
+test "an amount reads back as it's written" (amount: Amount, currency: Currency) {
+  expect read(write(amount), currency) == amount
 }
