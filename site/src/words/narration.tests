@@ -1,3 +1,4 @@
+import ../rules/entries { Class, Entry, Money }
 import ../rules/estate { Estate }
 import ../rules/example { example }
 import ../rules/settlement
@@ -81,4 +82,24 @@ test "every branch that's passed over is named" {
   family = example.family + [Person { id: 29, name: "Eve", is_living: false }]
   expect told(240_000_00, 5, given: Estate { ..example, family })
     .contains("The branches of Dev and Eve have no living members, and take no share.")
+}
+
+// The gifts are to A, B, C and so on.
+fn gifts_of(cents: [u8]) -> List<Entry> {
+  List.filled_by(min(cents.size, 26), i => Entry {
+    id: i,
+    name: "{Char(u8('A' + i))}",
+    amount: Money.units(cents[i]),
+  })
+}
+
+fn with_only(gifts: [Entry]) -> Estate {
+  Estate { assets: [], classes: [Class { id: -1, kind: :gifts, entries: gifts }], family: [] }
+}
+
+test "a cent that's won by being listed first is explained that way" {
+  expect told(100, 1, given: with_only(gifts_of([50, 50, 50]))).ends_with(
+    "leaves 1 cent over, for A, who lost the most by it. B and C tied for a cent, but a tie goes "
+      + "to whoever is listed first."
+  )
 }
