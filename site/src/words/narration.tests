@@ -103,3 +103,25 @@ test "a cent that's won by being listed first is explained that way" {
       + "to whoever is listed first."
   )
 }
+
+fn paid_to(gifts: [Entry], total: u32) -> List<Int> {
+  settlement.settle(with_only(gifts), total, :by_branch).payouts[0].payments
+}
+
+// The gifts are small, so that ties are common.
+test "those named as tied are just those who would get more by being listed first" (
+  sizes: List<u8>,
+  total: u8,
+) {
+  gifts = gifts_of(sizes.map(size => size % 7))
+  available = u32(Int(total) % (entries.total(gifts) + 2))
+  var tied = List<Text>()
+  for index, paid in paid_to(gifts, available) {
+    promoted = [gifts[index]] + gifts[..index] + gifts[index + 1..]
+    if paid_to(promoted, available)[0] > paid { tied.push(gifts[index].name) }
+  }
+
+  said = told(available, 1, given: with_only(gifts))
+  expect said.contains("listed first") == not tied.is_empty()
+  if not tied.is_empty() { expect said.contains(". {names.list(tied)} tied for a cent") }
+}
