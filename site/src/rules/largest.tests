@@ -84,6 +84,7 @@ test "the most debts are reduced exactly by the most assets that fall short of t
   payout = settle(given, total, :by_branch).payouts[0]
   expect payout.payments == [995_999_999_999_99 + 1] + List.filled(249, 995_999_999_999_99)
   expect payout.has_leftover_cent(0) and not payout.has_leftover_cent(1)
+  expect payout.tied_for_a_cent() == debts[1..]
   expect what_if.percent_for_shortfall([payout], total) == 66
 }
 

@@ -1,5 +1,5 @@
 // Paying the classes of debts and gifts, in order. All amounts here are in cents.
-import ./entries { Class, cents_of }
+import ./entries { Class, Entry, cents_of }
 import ./shares
 
 // What one class received. `payments` has an amount for each of the class's entries.
@@ -44,6 +44,20 @@ pub fn Payout.has_leftover_cent(self, index: Size) -> Bool {
 
   proof shares.is_rounded_up_or_down(@available, @due, @payments, index)
   i128(@payments[index]) * i128(@asked()) > i128(@due[index]) * i128(@paid())
+}
+
+// Those who missed a leftover cent only because someone who lost as much is listed before them.
+pub fn Payout.tied_for_a_cent(self) -> List<Entry> {
+  (asked, paid) = (i128(@asked()), i128(@paid()))
+
+  // These are in parts of which `asked` make a cent. Getting one took that much off a loss.
+  losses = List.filled_by(@due.size, i => i128(@due[i]) * paid - i128(@payments[i]) * asked)
+  var tied = List<Entry>()
+  for index, entry in @class.entries {
+    if losses[index] > 0 and losses.has(losses[index] - asked) { tied.push(entry) }
+  }
+
+  tied
 }
 
 fn pay_class(class: Class, available: Int) -> Payout {

@@ -40,6 +40,11 @@ test "only a payment that was rounded up has a leftover cent" {
   expect not pay_class(class_of([100]), 500).has_leftover_cent(0)
 }
 
+test "there's no tie in a class that's paid in full, or is due nothing" {
+  expect pay_class(class_of([50, 50]), 100).tied_for_a_cent().is_empty()
+  expect pay_class(class_of([0, 0]), 100).tied_for_a_cent().is_empty()
+}
+
 test "a larger gift never gets less than a smaller one" (class: Class, available: u32) {
   payout = pay_class(class, available)
   for i, due in payout.due {

@@ -64,6 +64,7 @@ fn paying(payout: Payout, currency: Currency) -> List<Text> {
     "Each {names.of_one(payout.class.kind)} shrinks by the same proportion,",
     "to {names.percent(payout.paid(), payout.asked())} of what was due.",
     leftover_of_class(payout),
+    tie_in_class(payout),
   ]
 }
 
@@ -74,6 +75,12 @@ fn leftover_of_class(payout: Payout) -> Text {
   }
 
   leftover(takers, "who lost the most by it")
+}
+
+fn tie_in_class(payout: Payout) -> Text {
+  tied = payout.tied_for_a_cent().map(names.of_entry)
+  if tied.is_empty() { return "" }
+  "{names.list(tied)} tied for a cent, but a tie goes to whoever is listed first."
 }
 
 fn leftover(takers: [Text], reason: Str) -> Text {
