@@ -2,6 +2,10 @@
 // it.
 pub type Fraction { pub readonly top: Int, pub readonly bottom: Int }
   claim 0 < @top <= @bottom
+  // It's in lowest terms.
+  claim every d: Int {
+    if d > 1 { @top % d != 0 or @bottom % d != 0 }
+  }
 
 pub const whole = Fraction { top: 1, bottom: 1 }
 
@@ -17,6 +21,13 @@ pub fn Fraction.part(self, count: Int, shares: Int) -> Fraction {
 
   (top, bottom) = (@top * count, @bottom * shares)
   divisor = greatest_common_divisor(top, bottom)
+  prove every d: Int {
+    if d > 1 { top / divisor % d != 0 or bottom / divisor % d != 0 }
+  } by {
+    factors_combine(top, divisor, d)
+    factors_combine(bottom, divisor, d)
+  }
+
   Fraction { top: top / divisor, bottom: bottom / divisor }
 }
 
@@ -27,8 +38,23 @@ pub fn Fraction.text(self) -> Text {
 fn greatest_common_divisor(a: Int, b: Int) -> Int {
   proved require a > 0 and b >= 0
   claim result > 0 and a % result == 0 and b % result == 0
+  claim every d: Int {
+    if d > 0 and a % d == 0 and b % d == 0 { d <= result }
+  }
 
   if b == 0 { a } else { greatest_common_divisor(b, a % b) }
+}
+
+// A factor of what's left after one division would have made a greater divisor.
+proof fn factors_combine(number: Int, divisor: Int, factor: Int) {
+  require number >= 0 and divisor > 0 and number % divisor == 0
+  claim if factor > 1 and number / divisor % factor == 0 {
+    number % (divisor * factor) == 0 and divisor * factor > divisor
+  }
+
+  if factor > 1 and number / divisor % factor == 0 {
+    division_is_unique(number, divisor * factor, number / divisor / factor, 0)
+  }
 }
 
 expect whole.part(2, 3).part(1, 4).text() == "1/6"
