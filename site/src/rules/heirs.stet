@@ -78,7 +78,11 @@ pub fn share_of(id: Int, splits: [Split]) -> (Int, Fraction)? {
 pub data Comparison { by_branch: Inheritance, by_generation: Inheritance }
 
 // How much more the heir gets by generation.
-pub fn Comparison.difference(self) -> Int { @by_generation.cents - @by_branch.cents }
+pub fn Comparison.difference(self) -> Int {
+  claim @by_branch.cents + result == @by_generation.cents
+
+  @by_generation.cents - @by_branch.cents
+}
 
 // Whether the heir gets a different amount, and not just because of leftover cents.
 pub fn Comparison.matters(self) -> Bool {

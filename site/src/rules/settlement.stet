@@ -50,6 +50,8 @@ pub type Settlement {
 
 spec fn are_the_steps(steps: [Step], classes: [Payout], splits: [Split]) -> Bool {
   steps.size == classes.size + splits.size + 2
+    and steps[0] == :gather
+    and steps[steps.size - 1] == :finish
     and (every i, payout in classes { steps[1 + i] == :pay(payout) })
     and (every i, division in splits { steps[1 + classes.size + i] == :divide(division) })
     and steps.sum(paid_in) == total_paid(classes) + splits.sum(paid_by)
