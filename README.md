@@ -16,7 +16,8 @@ server. What you enter stays in your browser, unless you save it to a file.
 It opens on a made-up estate, and has four screens.
 
 - **Enter** the assets, debts, gifts and family, and drag the classes into the order of payment.
-  Changes can be undone, and an estate can be saved to a file for another executor to open.
+  Changes can be undone, and an estate can be saved to a file for another executor to open. A field
+  is saved when you leave it or the tab.
 - **Step through** it with the buttons or the arrow keys, or click any step to rewind to it. The
   slider shows what happens if the assets fetch less or more, and affects only this screen.
 - **Compare** division by branch with division by generation, heir by heir.
@@ -30,10 +31,22 @@ Each is a point of law that differs from place to place, so here is what the pag
   of them have died. **By generation** is *per capita at each generation*. The shares of those in a
   generation who have died are pooled, and split equally among all of their children.
 - **Every gift is a sum of money,** and is paid even if it names someone who has died. The statement
-  raises that when the name matches one in the tree. No tax or interest is worked out.
+  raises that only when the whole name matches one in the tree, so "Dev Okafor" doesn't match "Dev".
+  No tax or interest is worked out.
 - **A spouse has no special share.** Enter a fixed sum as a class, or put them in the tree.
 - **Any order of payment is accepted,** though the statement questions a gift that's before a debt.
 - **With nobody alive in the tree,** the remainder stays in the estate, and is shown as remaining.
+
+These are choices for the owner.
+
+- **Should a saved file have the method?** It hasn't, so two executors can print different statements
+  from one file. Each names its method.
+- **Should "12,50" be read as an amount?** It's refused, even in euros, so a keypad that has only a
+  decimal comma can't enter cents.
+- **Should the page offer back a saved estate that it can't read?** It warns, and shows the example.
+  The next change sets the old text aside as "estate.unread", which only the browser's tools reach.
+- **Should the what-if go by cents?** It goes by whole percents, so if the last class is small,
+  "Show me" can overshoot into the class before it.
 
 ## The rules
 
@@ -51,8 +64,9 @@ Each is a point of law that differs from place to place, so here is what the pag
    it goes into one pool with those of the others in their generation who have died.
 7. What's entered is sent nowhere, not even to the page's own site.
 
-An amount is from zero to 999,999,999,999.99, in dollars or euros. An estate has up to 500 assets,
-classes, debts, gifts and people in all, in up to 8 generations.
+An amount is from zero to 999,999,999,999.99, in dollars or euros. Nothing is converted, so one with
+the other currency's symbol is refused. An estate has up to 500 assets, classes, debts, gifts and
+people in all, in up to 8 generations.
 
 ## What's proved
 
@@ -73,17 +87,19 @@ The claims are in site/src/rules, and hold for every calculation that finishes.
   branch, the share of each person who has died is the very sum that's split among their own
   children, and each later split is of one such share. By generation, each later split is of the
   sum of all such shares in the one before, among all of those people's children, until none is
-  left. Each share's fraction is exactly its part of the fraction that was split.
+  left. Each share's fraction is exactly its part of the fraction that was split, in lowest terms.
 - **The heirs' tables.** The figures for Statement, and for each column of Compare, have one line
   for each heir, in the order of the tree and with the right parent. A line has the cents and the
   fraction of that heir's share by that method, and if there are heirs, the lines add up to the
-  remainder. What Compare says is moved is all that some heirs gain, and all that the others lose.
+  remainder. Each difference on Compare is that of the heir's two shares, and what it says is moved
+  is all that some heirs gain, and all that the others lose.
 - **Leftover cents.** In a class or a split, those who are marked as getting one are just those who
   get a cent more than their share rounded down.
 
-The proofs stop at figures. Turning those into text, and giving each screen the right ones, is only
-tested. The heirs' tables also rely on no two people having the same id. That's checked whenever an
-estate is read or changed, and it's proved that none which breaks it is accepted.
+The proofs start from an estate and its total, and stop at figures. Handing them what was entered,
+giving each screen the right figures and turning those into text are only tested. The heirs' tables
+also rely on no two people having the same id. That's checked whenever an estate is read or changed,
+and it's proved that none which breaks it is accepted.
 
 ## What the build checks
 
@@ -93,23 +109,22 @@ the page's own site, which Stet requires of every page.
 
 They don't cover style sheets, JavaScript, or what Stet's sortable lists and tree view do with the
 document. So a page test also listens for any request while an estate is entered, saved, opened and
-printed, and test/sends_nothing.sh looks for code that could send in the built site. The browser
-still fetches the page itself, and tries again if that fails.
+printed, and test/sends_nothing.sh looks for anything that could send in the built scripts and the
+page's own style sheets. The browser still fetches the page itself, and tries again if that fails.
 
 ## What's only tested
 
 - That the limits above keep the arithmetic from overflowing. The tests have the most assets, the
   most debts, and 499 people in eight even generations, where the fractions are largest. If it did
   overflow, it would stop with an error and not give a wrong figure.
-- That fractions are in lowest terms, which Compare relies on to tell a real difference from one of
-  leftover cents.
+- Who is named as gaining by a method, and who as having tied for a leftover cent.
 - That rounding at each split leaves an heir less than a cent from their exact fraction by branch,
   and less than a cent for each generation by generation. That and the fractions are compared with
   an independent model, on generated families that include wide and deep ones.
 - All that's drawn or said: the tables' text, pictures, sentences, questions and statement. Tests
   read them back, and compare them with figures worked by hand.
-- Reading typed amounts, the what-if's scaling, editing, Undo, storage, files and two tabs at once.
-  That includes accepting an estate that's within the limits, and refusing one that isn't.
+- Reading typed amounts, the what-if's scaling, editing, Undo, Put back, storage, files and two tabs
+  at once. That includes accepting an estate that's within the limits, and refusing one that isn't.
 
 ## The code
 
