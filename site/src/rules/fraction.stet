@@ -51,10 +51,6 @@ proof fn factors_combine(number: Int, divisor: Int, factor: Int) {
   claim if factor > 1 and number / divisor % factor == 0 {
     number % (divisor * factor) == 0 and divisor * factor > divisor
   }
-
-  if factor > 1 and number / divisor % factor == 0 {
-    division_is_unique(number, divisor * factor, number / divisor / factor, 0)
-  }
 }
 
 expect whole.part(2, 3).part(1, 4).text() == "1/6"

@@ -47,11 +47,10 @@ pub type Settlement {
   }
   claim @splits.is_empty() or @splits.sum(paid_by) == @remainder
   claim are_the_steps(@steps, @payouts, if @remainder > 0 { @splits } else { [] })
+  claim @steps.first() == :gather and @steps.last() == :finish
 
 spec fn are_the_steps(steps: [Step], classes: [Payout], splits: [Split]) -> Bool {
   steps.size == classes.size + splits.size + 2
-    and steps[0] == :gather
-    and steps[steps.size - 1] == :finish
     and (every i, payout in classes { steps[1 + i] == :pay(payout) })
     and (every i, division in splits { steps[1 + classes.size + i] == :divide(division) })
     and steps.sum(paid_in) == total_paid(classes) + splits.sum(paid_by)
@@ -79,6 +78,7 @@ pub fn settle(given: Estate, total: Int, method: Method) -> Settlement {
 
 fn list_steps(classes: [Payout], splits: [Split]) -> List<Step> {
   claim are_the_steps(result, classes, splits)
+  claim result.first() == :gather and result.last() == :finish
 
   var steps: List<Step> = [:gather]
   for payout in classes { steps.push(:pay(payout)) }
