@@ -1,5 +1,6 @@
 import test_tabs { BrowserTab, becomes_true, css, open_tab }
 import ../helpers { fill, lines_of, open_entry }
+import ../rules/descent { Method }
 
 with test_tabs
 
@@ -68,4 +69,76 @@ test "damaged storage is reported" {
   tab.store(:local, "estate", "[")
   tab.reload()
   expect tab.has_text(css(".unreadable"), "can’t be read")
+}
+
+// Each of these leaves the tab on the screen where files are saved and opened.
+fn choose(tab: BrowserTab, method: Method) {
+  tab.click("Statement")
+  tab.click(names.of_method(method))
+  tab.click("Enter")
+}
+
+fn from_statement(tab: BrowserTab, selector: Str) -> List<Text> {
+  tab.click("Statement")
+  found = tab.texts(css(selector))
+  tab.click("Enter")
+  found
+}
+
+fn method_shown(tab: BrowserTab) -> Method? {
+  heading = from_statement(tab, ".family h2")[0]
+  Method.all.first_where(method => heading.contains(names.of_method(method)))
+}
+
+fn example_saved(method: Method) -> List<u8> {
+  tab = open_tab("/", browser: "saving {method.name}")
+  choose(tab, method)
+  tab.click("Save to a file")
+  tab.downloads()[0].body
+}
+
+// The example, as the page saved it before files had the method.
+const older_example: [u8] = embed "older_example.json"
+
+fn expect_opened(tab: BrowserTab) {
+  expect becomes_true(3s, () => tab.is_visible("Opened theirs.json."))
+}
+
+fn answer(tab: BrowserTab, button: Str) {
+  expect becomes_true(3s, () => tab.is_visible(button))
+  tab.click(button)
+}
+
+test "a file that was saved by generation opens by generation" {
+  tab = open_entry()
+  open_file(tab, example_saved(:by_generation))
+  expect_opened(tab)
+  expect method_shown(tab) == :by_generation
+  tab.click("Statement")
+  expect lines_of(tab, "Heirs")[1] == "Farah child of Ben | 1/6 | $20,000.01"
+}
+
+test "an older file opens by branch" {
+  tab = open_tab("/")
+  choose(tab, :by_generation)
+  open_file(tab, older_example)
+  expect_opened(tab)
+  expect method_shown(tab) == :by_branch
+  tab.click("Statement")
+  expect lines_of(tab, "Heirs")[1] == "Farah child of Ben | 1/3 | $40,000.01"
+}
+
+test "the method goes with the estate when an opening is canceled, undone or redone" {
+  file = example_saved(:by_generation)
+  tab = open_entry()
+  fill(tab, name_field, "Sam Reyes")
+  open_file(tab, file)
+  answer(tab, "Cancel")
+  expect (tab.value(name_field), method_shown(tab)) == ("Sam Reyes", :by_branch)
+  open_file(tab, file)
+  answer(tab, "Replace it")
+  tab.click("Undo")
+  expect (tab.value(name_field), method_shown(tab)) == ("Sam Reyes", :by_branch)
+  tab.click("Redo")
+  expect (tab.value(name_field), method_shown(tab)) == ("Marian Okafor", :by_generation)
 }
