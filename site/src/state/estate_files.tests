@@ -1,4 +1,4 @@
-import test_tabs { BrowserTab, becomes_true, css, open_tab }
+import test_tabs { BrowserTab, becomes_true, css, open_blank_tab, open_tab }
 import ../helpers { fill, lines_of, open_entry }
 import ../rules/descent { Method }
 
@@ -141,4 +141,123 @@ test "the method goes with the estate when an opening is canceled, undone or red
   expect (tab.value(name_field), method_shown(tab)) == ("Sam Reyes", :by_branch)
   tab.click("Redo")
   expect (tab.value(name_field), method_shown(tab)) == ("Marian Okafor", :by_generation)
+}
+
+// What the browser that opens a file had in it before.
+type Earlier = the_example | the_same_estate | another_estate
+
+test "a file gives the same statement in any browser, whatever was there before" {
+  set_time_limit(120s)
+  mine = open_entry()
+  fill(mine, "Amount for Savings", "7.77")
+  choose(mine, each(Method.all))
+  mine.click("Save to a file")
+
+  theirs = open_tab("/", browser: "theirs")
+  choose(theirs, each(Method.all))
+  earlier = each(Earlier.all)
+  if earlier == :the_same_estate { fill(theirs, "Amount for Savings", "7.77") }
+  if earlier == :another_estate { fill(theirs, name_field, "Sam Reyes") }
+  open_file(theirs, mine.downloads()[0].body)
+  if earlier == :another_estate { answer(theirs, "Replace it") }
+  expect_opened(theirs)
+
+  statement = from_statement(mine, "article")
+  expect from_statement(theirs, "article") == statement
+  theirs.reload()
+  expect from_statement(theirs, "article") == statement
+}
+
+// What happens after a by-generation file has replaced a by-branch estate.
+type Afterward = undo | redo | switch_method | rename | start_blank | open_older | open_damaged
+
+// The estate's name and the method at one point in the history, and whether a file led to it.
+data Version { name: Text, method: Method, is_opened: Bool }
+
+test "only a choice, an opening, or undoing or redoing one, changes the method" (
+  steps: [Afterward; 6],
+) {
+  set_time_limit(120s)
+  tab = open_entry()
+  fill(tab, name_field, "Sam Reyes")
+  open_file(tab, example_saved(:by_generation))
+  answer(tab, "Replace it")
+
+  var at = 2
+  var history: List<Version> = [
+    Version { name: "Marian Okafor", method: :by_branch, is_opened: false },
+    Version { name: "Sam Reyes", method: :by_branch, is_opened: false },
+    Version { name: "Marian Okafor", method: :by_generation, is_opened: true },
+  ]
+
+  for index, step in steps {
+    var next = Version { ..history[at], is_opened: false }
+    match step {
+      :undo | :redo => {
+        tab.press_in("Add an asset", if step == :undo { "ctrl+z" } else { "ctrl+shift+z" })
+        to = (if step == :undo { at - 1 } else { at + 1 }).clamp(0, history.size - 1)
+        if not history[max(at, to)].is_opened { history[to].method = history[at].method }
+        at = to
+        next = history[at]
+      }
+      :switch_method => {
+        history[at].method = history[at].method.other()
+        next = history[at]
+        choose(tab, next.method)
+      }
+      :rename => {
+        next.name = "Name {index}"
+        fill(tab, name_field, next.name)
+      }
+      :start_blank => {
+        next.name = ""
+        tab.click("Start a blank estate")
+      }
+      :open_older => {
+        next = Version { name: "Marian Okafor", method: :by_branch, is_opened: true }
+        open_file(tab, older_example)
+      }
+      :open_damaged => open_file(tab, `{"method":"by_generation"}`)
+    }
+
+    if becomes_true(1s, () => tab.is_visible("Replace it")) { tab.click("Replace it") }
+    if (next.name, next.method) != (history[at].name, history[at].method) {
+      at += 1
+      history.truncate(at)
+      history.push(next)
+    }
+
+    expect (tab.value(name_field), method_shown(tab)) == (next.name, next.method)
+  }
+}
+
+test "a browser keeps the method that was chosen there before files had one" {
+  tab = open_blank_tab()
+  tab.store(:local, "estate", older_example.utf8_lossy())
+  tab.store(:local, "method", `"by_generation"`)
+  tab.visit("/")
+  expect method_shown(tab) == :by_generation
+}
+
+test "another tab follows an opened file's method, even if it was asleep" {
+  (opener, other) = (open_entry(), open_entry())
+  if each(false, true) {
+    other.hide()
+    other.store(:local, "method", `"by_generation"`, is_heard: false)
+    other.show()
+  } else {
+    open_file(opener, example_saved(:by_generation))
+    expect_opened(opener)
+  }
+
+  expect method_shown(other) == :by_generation
+}
+
+test "a tab that missed another's choice still opens a file by the file's method" {
+  tab = open_entry()
+  tab.store(:local, "method", `"by_generation"`, is_heard: false)
+  open_file(tab, older_example)
+  expect_opened(tab)
+  tab.reload()
+  expect method_shown(tab) == :by_branch
 }
