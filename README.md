@@ -39,8 +39,6 @@ Each is a point of law that differs from place to place, so here is what the pag
 
 These are choices for the owner.
 
-- **Should a saved file have the method?** It hasn't, so two executors can print different statements
-  from one file. Each names its method.
 - **Should "12,50" be read as an amount?** It's refused, even in euros, so a keypad that has only a
   decimal comma can't enter cents.
 - **Should the page offer back a saved estate that it can't read?** It warns, and shows the example.
@@ -63,6 +61,10 @@ These are choices for the owner.
 6. By branch, the share of someone who has died is split among their own children. By generation,
    it goes into one pool with those of the others in their generation who have died.
 7. What's entered is sent nowhere, not even to the page's own site.
+8. A saved file has the method, and opening it chooses that method, so it gives the same figures in
+   every browser. An older file, which has none, opens by branch. Undoing an opening brings back the
+   earlier estate with its method. No other Undo changes the method, and nor does starting a blank
+   estate or bringing back the example.
 
 An amount is from zero to 999,999,999,999.99, in dollars or euros. Nothing is converted, so one with
 the other currency's symbol is refused. An estate has up to 500 assets, classes, debts, gifts and

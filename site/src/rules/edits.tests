@@ -1,3 +1,5 @@
+import ./descent { Method }
+import ./estate_file
 import ./example { example }
 
 fn edited(change: Edit) -> Estate { apply(example, change) else panic("it was refused") }
@@ -34,6 +36,7 @@ test "there can be eight generations, and 500 items" {
 
   expect apply(deep, :add_person(105, parent)) is none
   expect estate.read(estate.write(deep)) == deep
+  expect estate_file.read(estate_file.write(deep, :by_generation)) == (deep, :by_generation)
 
   almost = Estate { assets: List.filled_by(499, id => Entry { id }), classes: [], family: [] }
   full = apply(almost, :add_person(almost.unused_id(), none)) else panic("it's within the limit")
@@ -59,17 +62,26 @@ test "a move loses nothing" (id: u8, to: u8, before: u8) {
   }
 }
 
-test "after any edits, the estate reads back as it was saved" (changes: List<Edit>) {
+test "after any edits, the estate reads back as it was saved" (
+  changes: List<Edit>,
+  method: Method,
+) {
   var current = example
   for change in changes { current = apply(current, change) else current }
   expect estate.read(estate.write(current)) == current
+  expect estate_file.read(estate_file.write(current, method)) == (current, method)
 }
+
+// Whether it's read neither from the browser's storage nor from a file.
+fn is_refused(text: Str) -> Bool { estate.read(text) is none and estate_file.read(text) is none }
 
 test "damaged text isn't read as an estate" {
   saved = estate.write(example)
-  expect estate.read("\{}") is none
-  expect estate.read(saved.replace("8400.00", "-8400.00")) is none
-  expect estate.read(saved.replace(`"id":2,`, `"id":1,`)) is none
+  expect is_refused("\{}")
+  expect is_refused(saved.replace("8400.00", "-8400.00"))
+  expect is_refused(saved.replace(`"id":2,`, `"id":1,`))
+  expect estate_file.read(estate_file.write(example, :by_branch).replace("by_branch", "by_lot"))
+    is none
 }
 
 fn saved_with_generations(count: Size) -> Text {
@@ -80,8 +92,9 @@ fn saved_with_generations(count: Size) -> Text {
 
 test "a file that's past the limits isn't read as an estate" {
   expect estate.read(saved_with_generations(8)) is not none
-  expect estate.read(saved_with_generations(each(9, 20_000))) is none
+  expect estate_file.read(saved_with_generations(8)) is not none
+  expect is_refused(saved_with_generations(each(9, 20_000)))
 
   crowded = Estate { assets: List.filled_by(501, id => Entry { id }), classes: [], family: [] }
-  expect estate.read(estate.write(crowded)) is none
+  expect is_refused(estate.write(crowded))
 }

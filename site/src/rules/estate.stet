@@ -64,7 +64,7 @@ pub fn Estate.unused_id(self) -> Int {
   id
 }
 
-// Reads an estate that was saved in the browser or in a file.
+// Reads an estate that was saved in the browser.
 pub fn read(text: Str) -> Estate? {
   claim if result is some(accepted) { family.has_distinct_ids(accepted.family) }
 

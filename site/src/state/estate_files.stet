@@ -2,7 +2,9 @@
 import browser
 import widgets/dialog
 import widgets/toasts
+import ../rules/descent { Method }
 import ../rules/estate { Estate }
+import ../rules/estate_file
 import ../rules/example
 import ../words/names
 import ./progress
@@ -13,14 +15,15 @@ import ./screens
 const most_file_bytes = 1_000_000
 
 pub fn download() {
-  Files.download(File([estate.write(saved.estate)], "{names.of_estate(saved.estate)}.json"))
+  text = estate_file.write(saved.estate, saved.method)
+  Files.download(File([text], "{names.of_estate(saved.estate)}.json"))
 }
 
 pub action open(file: File) {
   queue if running
 
   text = if Files.size(file) <= most_file_bytes { await Files.read_text(file) } else { none }
-  opened = estate.read(text else "") else {
+  (opened, method) = estate_file.read(text else "") else {
     toasts.show(
       "That file isn’t an estate that this page can read, so nothing has changed.",
       kind: :error,
@@ -28,7 +31,9 @@ pub action open(file: File) {
     return
   }
 
-  if await replace_with(opened) { toasts.show("Opened {Files.name(file)}.", kind: :success) }
+  if await replace_with(opened, method_of_file: method) {
+    toasts.show("Opened {Files.name(file)}.", kind: :success)
+  }
 }
 
 pub action start_blank() {
@@ -46,7 +51,7 @@ pub action show_example() {
 }
 
 // Asks first if there's work to lose, since Undo doesn't outlast a reload.
-fn replace_with(next: Estate) -> Bool {
+fn replace_with(next: Estate, method_of_file: Method? = none) -> Bool {
   current = saved.newest()
   if current != next and current != example.example and current != example.blank {
     is_sure = await dialog.confirm(
@@ -59,7 +64,7 @@ fn replace_with(next: Estate) -> Bool {
     if not is_sure { return false }
   }
 
-  saved.replace(next)
+  saved.replace(next, method_of_file: method_of_file)
   progress.start_over()
   true
 }

@@ -1,3 +1,4 @@
+import random
 import test_tabs { BrowserTab, becomes_true, css, open_blank_tab, open_tab }
 import ../helpers { fill, lines_of, open_entry }
 import ../rules/descent { Method }
@@ -174,14 +175,18 @@ type Afterward = undo | redo | switch_method | rename | start_blank | open_older
 // The estate's name and the method at one point in the history, and whether a file led to it.
 data Version { name: Text, method: Method, is_opened: Bool }
 
-test "only a choice, an opening, or undoing or redoing one, changes the method" (
-  steps: [Afterward; 6],
-) {
+// Each run takes seconds to start, so this has a few long ones.
+test "only a choice, an opening, or undoing or redoing one, changes the method" {
   set_time_limit(120s)
   tab = open_entry()
   fill(tab, name_field, "Sam Reyes")
   open_file(tab, example_saved(:by_generation))
   answer(tab, "Replace it")
+
+  // Undo is drawn more often, so that it gets back past the openings.
+  var steps = List<Afterward>(), rng = random.new(each(1, 2, 3))
+  for _ in 0..3 { steps += Afterward.all + [:undo, :undo, :redo] }
+  rng.shuffle(edit steps)
 
   var at = 2
   var history: List<Version> = [
@@ -260,4 +265,13 @@ test "a tab that missed another's choice still opens a file by the file's method
   expect_opened(tab)
   tab.reload()
   expect method_shown(tab) == :by_branch
+}
+
+test "with no room to keep them, the file's estate and method still last until a reload" {
+  tab = open_entry()
+  tab.set_storage_full(true)
+  open_file(tab, example_saved(:by_generation))
+  expect_opened(tab)
+  fill(tab, name_field, "Sam Reyes")
+  expect (tab.value(name_field), method_shown(tab)) == ("Sam Reyes", :by_generation)
 }

@@ -1,20 +1,18 @@
 // How far the executors have stepped through the estate.
-import storage
 import ../rules/descent { Method }
 import ../rules/settlement
 import ../rules/what_if { Percent }
 import ./saved
-
-live saved_method = storage.slot("method", Method.by_branch)
-pub live method = @saved_method.value
 
 var wanted_position: Size = 0
 
 // What the assets are supposed to fetch, as a percentage of the values that were entered.
 pub var percent: Percent = 100
 
-pub live settled = settlement.settle(saved.estate, what_if.scale(saved.total, @percent), @method)
-pub live as_entered = settlement.settle(saved.estate, saved.total, @method)
+pub live settled =
+  settlement.settle(saved.estate, what_if.scale(saved.total, @percent), saved.method)
+
+pub live as_entered = settlement.settle(saved.estate, saved.total, saved.method)
 
 // A change to the estate can leave fewer steps than there were.
 pub live position: Size = min(@wanted_position, @settled.last_position())
@@ -35,15 +33,15 @@ pub fn go_back() {
 
 // The two methods agree until the family's first step, so that's as far as a change rewinds.
 pub fn choose_method(chosen: Method) {
-  if chosen == @method { return }
+  if chosen == saved.method { return }
   go_to(min(@position, @settled.family_position()))
-  @saved_method.set(chosen)
+  saved.set_method(chosen)
 }
 
 pub fn start_over() { (@wanted_position, @percent) = (0, 100) }
 
 pub fn replay_family(chosen: Method) {
-  @saved_method.set(chosen)
+  saved.set_method(chosen)
   @percent = 100
   go_to(@settled.family_position())
 }

@@ -1,7 +1,9 @@
-// The estate that the page is working on, which is kept in the browser, and its undo history.
+// The estate and the method that the page is working on, which are kept in the browser, and the
+// undo history.
 import storage
 import extra/undo
 import widgets/toasts
+import ../rules/descent { Method }
 import ../rules/edits { Edit }
 import ../rules/entries
 import ../rules/estate as estates
@@ -11,7 +13,12 @@ import ../rules/example { example }
 const limits = "An estate can have up to {estates.most_items} lines and people, "
   + "in {estates.most_generations} generations."
 
-var history = undo.History<Estate>.new(max_steps: 200)
+// Choosing a method isn't a change to undo, but opening a file is, along with the method that it
+// chose. `files_opened` tells which steps those are.
+data Version { estate: Estate, method: Method, files_opened: Int }
+
+var history = undo.History<Version>.new(max_steps: 200)
+var files_opened = 0
 
 // Undoing past another tab's change would erase it.
 live slot = storage.slot(
@@ -22,7 +29,10 @@ live slot = storage.slot(
   on.outside_change: @history.clear(),
 )
 
+live method_slot = storage.slot("method", Method.by_branch)
+
 pub live estate = @slot.value
+pub live method = @method_slot.value
 pub live total = entries.total(@estate.assets)
 pub live is_example = @estate == example
 pub live is_unreadable = @slot.is_unreadable
@@ -34,15 +44,25 @@ pub fn money(cents: Int) -> Text { @estate.currency.format(cents) }
 // The estate, with any change by another tab that this one hasn't heard of yet. Whatever saves has
 // to start from this.
 pub fn newest() -> Estate {
-  @slot.read_again()
+  catch_up()
   @estate
+}
+
+fn newest_version() -> Version {
+  catch_up()
+  Version { estate: @estate, method: @method, files_opened: @files_opened }
+}
+
+fn catch_up() {
+  @slot.read_again()
+  @method_slot.read_again()
 }
 
 // A tab that the browser has frozen may not be told what the others save.
 task catch_up_on_waking {
   loop {
     await Window.wait_for(["visibilitychange", "pageshow"])
-    @slot.read_again()
+    catch_up()
   }
 }
 
@@ -57,18 +77,33 @@ pub fn change(wanted: Edit) -> ignorable Bool {
   true
 }
 
-pub fn replace(next: Estate) {
-  if next == newest() { return }
-  @history.record(@estate)
-  @slot.set(next)
+pub fn set_method(chosen: Method) { @method_slot.set(chosen) }
+
+// A file brings its own method. Anything else leaves the method as it is.
+pub fn replace(next: Estate, method_of_file: Method? = none) {
+  before = newest_version()
+  after = match method_of_file {
+    some(method) => Version { estate: next, method, files_opened: before.files_opened + 1 }
+    none => Version { ..before, estate: next }
+  }
+
+  if after.estate == before.estate and after.method == before.method { return }
+  @history.record(before)
+  switch_to(after)
 }
 
 pub fn undo_change() {
-  var current = newest()
-  if @history.undo(edit current) { @slot.set(current) }
+  var current = newest_version()
+  if @history.undo(edit current) { switch_to(current) }
 }
 
 pub fn redo_change() {
-  var current = newest()
-  if @history.redo(edit current) { @slot.set(current) }
+  var current = newest_version()
+  if @history.redo(edit current) { switch_to(current) }
+}
+
+fn switch_to(version: Version) {
+  @slot.set(version.estate)
+  if version.files_opened != @files_opened { set_method(version.method) }
+  @files_opened = version.files_opened
 }

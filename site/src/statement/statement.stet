@@ -124,7 +124,7 @@ view Workings() {
         "The leftover cents go one each to those who lost the most by rounding, and in a tie to "
         "whoever is listed first."
       </li>
-      <li>"{narration.rule_of(progress.method)} A branch with no living member takes no share."</li>
+      <li>"{narration.rule_of(saved.method)} A branch with no living member takes no share."</li>
       <li>
         "At each split in the family, the shares are rounded down, and the leftover cents go "
         "one each in the order of the family tree, from the top."

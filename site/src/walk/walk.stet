@@ -55,7 +55,7 @@ pub view Walk() {
 }
 
 view WhatNext() {
-  live other = progress.method.other()
+  live other = saved.method.other()
 
   <div class="row">
     if progress.position > progress.settled.family_position() {
