@@ -1,5 +1,7 @@
 import test_tabs { css, open_tab }
 import ../helpers { lines_of }
+import ../rules/entries { Class, Entry }
+import ../rules/estate { Estate }
 
 with test_tabs
 
@@ -48,4 +50,45 @@ test "an arrow key on the slider doesn't take a step" {
   tab = open_tab("/")
   tab.press_in(slider, "right")
   expect tab.is_visible("Step 1 of 10")
+}
+
+const mortgaged = Estate {
+  assets: [Entry { id: 1, name: "House", amount: 850_000.00 }],
+  classes: [
+    Class { id: 2, name: "Mortgage", kind: :debts, entries: [Entry { id: 3, amount: 312_000.00 }] },
+    Class {
+      id: 4,
+      name: "Gifts",
+      kind: :gifts,
+      entries: [
+        Entry { id: 5, name: "Club", amount: 1_000.00 },
+        Entry { id: 6, name: "Neighbor", amount: 500.00 },
+      ],
+    },
+  ],
+  family: [],
+}
+
+test "Show me shrinks a small last class, and not the large one before it" {
+  tab = open_tab("/")
+  tab.store(:local, "estate", estate.write(mortgaged))
+  expect tab.has_text(css(".what-if"), "Below $313,500.00, “Gifts” falls short.")
+  tab.click("Show me")
+  expect tab.texts(css(".stage h2")) == ["Gifts"]
+  expect tab.value(slider) == "37"
+  expect tab.texts(css(".sum dt")).last() == "Whole estate, at about 37%"
+  expect tab.texts(css(".sum dd")).last() == "$313,000.00"
+  expect tab.texts(css(".step-paid")) == ["$312,000.00", "$1,000.00"]
+  expect lines_of(tab, "Payments") == [
+    "Club includes a leftover cent | $1,000.00 | $333.33 | $666.67",
+    "Neighbor | $500.00 | $166.67 | $333.33",
+    "Total | $1,500.00 | $500.00 | $1,000.00",
+  ]
+
+  tab.click("Statement")
+  expect lines_of(tab, "Summary").last() == "Whole estate |  |  | $850,000.00"
+  tab.click("Step through")
+  tab.type(slider, "38")
+  expect tab.texts(css(".sum dt")).last() == "Whole estate, at 38%"
+  expect tab.texts(css(".sum dd")).last() == "$323,000.00"
 }
