@@ -26,7 +26,8 @@ pub view WhatIf() {
     <p>
       if @settled.payouts.first_where(payout => payout.shortfall() > 0) is some(short) {
         "The money runs out at “{names.of_class(short.class)}”. "
-      } else if @settled.payouts.last_where(payout => payout.asked() > 0) is some(last) {
+      } else if what_if.last_due(@settled.payouts) is some(index) {
+        last = @settled.payouts[index]
         "Below {money(@settled.asked())}, “{names.of_class(last.class)}” falls short. "
       }
       if @is_supposing {
