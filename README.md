@@ -43,8 +43,6 @@ These are choices for the owner.
   decimal comma can't enter cents.
 - **Should the page offer back a saved estate that it can't read?** It warns, and shows the example.
   The next change sets the old text aside as "estate.unread", which only the browser's tools reach.
-- **Should the what-if go by cents?** It goes by whole percents, so if the last class is small,
-  "Show me" can overshoot into the class before it.
 
 ## The rules
 
@@ -65,6 +63,12 @@ These are choices for the owner.
    every browser. An older file, which has none, opens by branch. Undoing an opening brings back the
    earlier estate with its method. No other Undo changes the method, and nor does starting a blank
    estate or bringing back the example.
+9. "Show me" supposes that the assets fetch all that the classes are due, less a third (rounded up
+   to a cent) of what's due to the last class that's due anything, and goes to that class's step.
+   The sum follows later edits, but is never more than the assets. The slider stands at the nearest
+   whole percent, with a half going up. Moving it goes by whole percents, rounded down to a cent.
+10. Any percentage that the page has rounded says "about", whether it's of the assets or of what a
+    class is due.
 
 An amount is from zero to 999,999,999,999.99, in dollars or euros. Nothing is converted, so one with
 the other currency's symbol is refused. An estate has up to 500 assets, classes, debts, gifts and
@@ -97,6 +101,10 @@ The claims are in site/src/rules, and hold for every calculation that finishes.
   is all that some heirs gain, and all that the others lose.
 - **Leftover cents.** In a class or a split, those who are marked as getting one are just those who
   get a cent more than their share rounded down.
+- **"Show me".** When the assets cover every class, its sum leaves the last class that's due
+  anything short by a third, rounded up to a cent, and every earlier class paid in full. Its
+  percentage is the nearest whole one, with a half going up, and is marked as rounded just when it
+  isn't exact. Going to that class's step is only tested.
 
 The proofs start from an estate and its total, and stop at figures. Handing them what was entered,
 giving each screen the right figures and turning those into text are only tested. The heirs' tables

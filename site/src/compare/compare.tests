@@ -27,7 +27,7 @@ test "a what-if is left out of the comparison, and out of a replay that starts t
   tab = open_tab("/")
   tab.click("Show me")
   tab.click("Compare")
-  expect tab.is_visible("This uses the values that you entered, and not the what-if of 40%.")
+  expect tab.is_visible("This uses the values that you entered, and not the what-if of about 41%.")
   expect lines_of(tab, "Comparison").last() == "Total | $120,000.02 | $120,000.02 | –"
   tab.click("Step through it by generation")
   expect tab.is_visible("Step 6 of 9")

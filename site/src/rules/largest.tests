@@ -85,7 +85,8 @@ test "the most debts are reduced exactly by the most assets that fall short of t
   expect payout.payments == [995_999_999_999_99 + 1] + List.filled(249, 995_999_999_999_99)
   expect payout.has_leftover_cent(0) and not payout.has_leftover_cent(1)
   expect payout.tied_for_a_cent() == debts[1..]
-  expect what_if.percent_for_shortfall([payout], total) == 66
+  expect what_if.suppose(:shortfall, total, [payout])
+    == what_if.Supposed { cents: 166_666_666_666_665_00, percent: 67, is_rounded: true }
 }
 
 test "no amount is larger than the one that these tests use" {

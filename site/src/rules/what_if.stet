@@ -6,6 +6,14 @@ pub const most_percent = 150
 
 pub type Percent = Int where 0 <= it <= most_percent
 
+// Where the slider was put, or "Show me".
+pub type Choice = percent(Percent) | shortfall
+
+// What the assets are supposed to fetch, and that as a percentage of the values that were entered.
+pub data Supposed { cents: Int, percent: Percent, is_rounded: Bool = false }
+
+pub fn Supposed.is_as_entered(self) -> Bool { @percent == 100 and not @is_rounded }
+
 // Rounds down to a cent.
 pub fn scale(cents: Int, percent: Percent) -> Int {
   claim if percent == 100 { result == cents }
@@ -25,22 +33,87 @@ pub fn last_due(classes: [Payout]) -> Size? {
   classes.find_last_where(payout => payout.asked() > 0)
 }
 
-// A percentage of `total` at which the last class that's due anything gets about two thirds of it.
-pub fn percent_for_shortfall(classes: [Payout], total: Int) -> Percent {
-  last = classes.last_where(payout => payout.asked() > 0) else return 100
-  target = classes.sum(payout => payout.asked()) - last.asked().ceil_div(3)
-  if target >= total { 100 } else { Int(i128(target) * 100 / i128(total)) }
+// Returns what the assets are supposed to fetch. `classes` are paid from the `total` as entered.
+pub fn suppose(choice: Choice, total: Size, classes: [Payout]) -> Supposed {
+  claim result.cents >= 0
+
+  match choice {
+    :percent(percent) => Supposed { cents: scale(total, percent), percent }
+    // An edit since "Show me" may have left nothing due, or no more than that sum.
+    :shortfall => if sum_for_shortfall(classes) is some(cents) and cents < total {
+      as_part_of(total, cents)
+    } else {
+      Supposed { cents: total, percent: 100 }
+    }
+  }
+}
+
+// All that the classes are due, less a third of what's due to the last that's due anything.
+fn sum_for_shortfall(classes: [Payout]) -> Int? {
+  claim if result is some(cents) { cents >= 0 }
+
+  last = classes[try last_due(classes)]
+  classes.sum(payout => payout.asked()) - last.asked().ceil_div(3)
+}
+
+fn as_part_of(total: Int, cents: Int) -> Supposed {
+  proved require 0 <= cents < total
+  claim result.cents == cents
+
+  // It's the nearest whole percent, with a half going up.
+  claim -total <= 2 * (100 * cents - result.percent * total) < total
+  claim result.is_rounded == (100 * cents != result.percent * total)
+
+  (part, whole) = (i128(cents) * 100, i128(total))
+  percent = Int((2 * part + whole) / (2 * whole))
+  Supposed { cents, percent, is_rounded: i128(percent) * whole != part }
 }
 
 // After "Show me", the class that it named falls short, and every earlier one is paid in full.
 pub proof fn shows_the_class_that_it_named(total: Size, classes: [Class], named: Size) {
   entered = payouts.pay_in_order(total, classes).0
 
-  require last_due(entered) == named and entered.sum(payout => payout.asked()) <= total
+  require last_due(entered) == named and total_asked(entered) <= total
 
-  shown = payouts.pay_in_order(scale(total, percent_for_shortfall(entered, total)), classes).0
+  cents = suppose(:shortfall, total, entered).cents
+  shown = payouts.pay_in_order(cents, classes).0
   claim shown[named].shortfall() > 0
   claim every earlier in shown[..named] { earlier.payments == earlier.due }
+
+  // It's short by a third of what it's due, rounded up to a cent.
+  claim 0 <= 3 * shown[named].shortfall() - shown[named].asked() < 3
+
+  prove total_asked(entered[named + 1..]) == 0
+  prove total_asked(entered) == total_asked(entered[..named]) + entered[named].asked()
+  prove cents == total_asked(entered) - entered[named].asked().ceil_div(3)
+  are_paid_while_it_lasts(cents, classes, shown, entered, named)
+  prove shown[named].due == entered[named].due
 }
 
+// If `cents` covers what the first `count` classes ask for, then that's what they're paid.
+proof fn are_paid_while_it_lasts(
+  cents: Int,
+  classes: [Class],
+  shown: [Payout],
+  entered: [Payout],
+  count: Size,
+) {
+  require payouts.are_paid_in_turn(cents, classes, shown)
+  require entered.size == classes.size and every i, payout in entered { payout.class == classes[i] }
+  require count <= classes.size and total_asked(entered[..count]) <= cents
+  claim payouts.total_paid(shown[..count]) == total_asked(entered[..count])
+  claim every payout in shown[..count] { payout.payments == payout.due }
+
+  if count == 0 { return }
+  prove shown[count - 1].due == entered[count - 1].due
+  prove total_asked(entered[..count])
+    == total_asked(entered[..count - 1]) + entered[count - 1].due.sum()
+  are_paid_while_it_lasts(cents, classes, shown, entered, count - 1)
+}
+
+spec fn total_asked(classes: [Payout]) -> Int { classes.sum(payout => payout.due.sum()) }
+
 expect scale(1_999, 50) == 999
+expect as_part_of(200, 73) == Supposed { cents: 73, percent: 37, is_rounded: true }
+expect as_part_of(200, 74) == Supposed { cents: 74, percent: 37 }
+expect not as_part_of(1_000, 999).is_as_entered()

@@ -6,13 +6,12 @@ import ./saved
 
 var wanted_position: Size = 0
 
-// What the assets are supposed to fetch, as a percentage of the values that were entered.
-pub var percent: Percent = 100
-
-pub live settled =
-  settlement.settle(saved.estate, what_if.scale(saved.total, @percent), saved.method)
+var choice = what_if.Choice.percent(100)
 
 pub live as_entered = settlement.settle(saved.estate, saved.total, saved.method)
+pub live supposed = what_if.suppose(@choice, saved.total, @as_entered.payouts)
+pub live is_supposing = not @supposed.is_as_entered()
+pub live settled = settlement.settle(saved.estate, @supposed.cents, saved.method)
 
 // A change to the estate can leave fewer steps than there were.
 pub live position: Size = min(@wanted_position, @settled.last_position())
@@ -38,19 +37,17 @@ pub fn choose_method(chosen: Method) {
   saved.set_method(chosen)
 }
 
-pub fn start_over() { (@wanted_position, @percent) = (0, 100) }
+pub fn start_over() { (@wanted_position, @choice) = (0, :percent(100)) }
 
 pub fn replay_family(chosen: Method) {
   saved.set_method(chosen)
-  @percent = 100
+  suppose(100)
   go_to(@settled.family_position())
 }
 
-pub fn suppose(chosen: Percent) { @percent = chosen }
+pub fn suppose(chosen: Percent) { @choice = :percent(chosen) }
 
 pub fn show_shortfall() {
-  suppose(what_if.percent_for_shortfall(@settled.payouts, saved.total))
-  if @settled.payouts.find_where(payout => payout.shortfall() > 0) is some(index) {
-    go_to(index + 1)
-  }
+  @choice = :shortfall
+  if what_if.last_due(@as_entered.payouts) is some(index) { go_to(index + 1) }
 }

@@ -1,5 +1,6 @@
 import ../state/progress
 import ../state/saved { money }
+import ../words/names
 import ../parts/tone
 
 // The sum that holds at every step, and a bar of the estate that fills as it's paid out.
@@ -13,7 +14,9 @@ pub view Balance() {
       <div class="equals">
         <dt>
           "Whole estate"
-          if progress.percent != 100 { <b class="warning">", at {progress.percent}%"</b> }
+          if progress.is_supposing {
+            <b class="warning">", at {names.of_supposed(progress.supposed)}"</b>
+          }
         </dt>
         <dd>{money(@total)}</dd>
       </div>

@@ -93,7 +93,7 @@ view Working() {
   match progress.step {
     :gather => <Figures
       label="Assets"
-      sheet={sheets.of_assets(saved.estate.assets, @currency, percent: progress.percent)}
+      sheet={sheets.of_assets(saved.estate.assets, @currency, supposed: progress.supposed)}
     />
     :pay(payout) => <Figures label="Payments" sheet={sheets.of_payout(payout, @currency)}/>
     :divide(division) => <Figures label="Shares" sheet={sheets.of_split(division, @currency)}/>

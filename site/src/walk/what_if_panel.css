@@ -12,6 +12,6 @@ section {
 label { font-weight: 600 }
 .slider { display: flex; gap: 0.5rem; align-items: center }
 .slider input { flex: 1; min-width: 0 }
-output { width: 2.6rem; font-variant-numeric: tabular-nums; text-align: end }
+output { min-width: 5rem; white-space: nowrap; font-variant-numeric: tabular-nums; text-align: end }
 p { min-height: 2lh; margin: 0; color: var(--muted-foreground); font-size: 0.8rem; overflow-wrap: anywhere }
 p button { font-size: inherit }

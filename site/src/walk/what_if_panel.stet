@@ -5,10 +5,10 @@ import ../words/names
 
 // A slider for supposing that the assets fetch more or less. It changes nothing that's saved.
 pub view WhatIf() {
-  live is_supposing = progress.percent != 100
+  live percentage = names.of_supposed(progress.supposed)
   live settled = progress.settled
 
-  <section aria-label="What if" class.supposing={@is_supposing} tabindex="-1">
+  <section aria-label="What if" class.supposing={progress.is_supposing} tabindex="-1">
     <label for="what-if">"What if the assets fetch less?"</label>
     <div class="slider">
       // The arrow keys move the slider, so they mustn't step as well.
@@ -17,11 +17,12 @@ pub view WhatIf() {
         type="range"
         min="0"
         max={what_if.most_percent}
-        value={progress.percent}
+        value={progress.supposed.percent}
+        aria-valuetext={@percentage}
         on.input={progress.suppose(value)}
         on.keydown={event.stop_propagation()}
       />
-      <output for="what-if">"{progress.percent}%"</output>
+      <output for="what-if">{@percentage}</output>
     </div>
     <p>
       if @settled.payouts.first_where(payout => payout.shortfall() > 0) is some(short) {
@@ -30,7 +31,7 @@ pub view WhatIf() {
         last = @settled.payouts[index]
         "Below {money(@settled.asked())}, “{names.of_class(last.class)}” falls short. "
       }
-      if @is_supposing {
+      if progress.is_supposing {
         <button class="link" on.click={progress.suppose(100)}>
           "Back to {money(saved.total)}"
         </button>

@@ -1,5 +1,5 @@
 import test_tabs { css, open_tab }
-import ../helpers { lines_of }
+import ../helpers { fill, lines_of }
 import ../rules/entries { Class, Entry }
 import ../rules/estate { Estate }
 
@@ -11,17 +11,19 @@ test "Show me goes to where the gifts shrink" {
   tab = open_tab("/")
   expect tab.has_text(css(".what-if"), "Below $119,999.98, “Gifts in the will” falls short.")
   tab.click("Show me")
-  expect tab.value(slider) == "40"
-  expect tab.texts(css(".sum dt")) == ["Paid so far", "Remaining", "Whole estate, at 40%"]
-  expect tab.texts(css(".sum dd")) == ["$96,000.00", "$0.00", "$96,000.00"]
+  expect tab.value(slider) == "41"
+  expect tab.attribute(slider, "aria-valuetext") == "about 41%"
+  expect tab.texts(css("output")) == ["about 41%"]
+  expect tab.texts(css(".sum dt")) == ["Paid so far", "Remaining", "Whole estate, at about 41%"]
+  expect tab.texts(css(".sum dd")) == ["$97,666.64", "$0.00", "$97,666.64"]
   expect lines_of(tab, "Payments") == [
-    "Open Parser Foundation | $40,000.00 | $14,328.35 | $25,671.65",
-    "Co-maintainer Priya includes a leftover cent | $20,000.00 | $7,164.17 | $12,835.83",
-    "Library code club includes a leftover cent | $7,000.00 | $2,507.46 | $4,492.54",
-    "Total | $67,000.00 | $23,999.98 | $43,000.02",
+    "Open Parser Foundation | $40,000.00 | $13,333.34 | $26,666.66",
+    "Co-maintainer Priya | $20,000.00 | $6,666.67 | $13,333.33",
+    "Library code club includes a leftover cent | $7,000.00 | $2,333.33 | $4,666.67",
+    "Total | $67,000.00 | $22,333.34 | $44,666.66",
   ]
-  expect tab.texts(css(".short .caption")) == ["64.2% paid"]
-  expect tab.attribute(css(".basin.for-gifts .water"), "style") == "height: 64.2%;"
+  expect tab.texts(css(".short .caption")) == ["about 66.7% paid"]
+  expect tab.attribute(css(".basin.for-gifts .water"), "style") == "height: 66.7%;"
   expect tab.attribute(css(".short .compartment:last-child"), "style") == "flex-grow: 700000;"
   tab.click("Back to $240,000.00")
   expect tab.texts(css(".sum dd")) == ["$119,999.98", "$120,000.02", "$240,000.00"]
@@ -91,4 +93,42 @@ test "Show me shrinks a small last class, and not the large one before it" {
   tab.type(slider, "38")
   expect tab.texts(css(".sum dt")).last() == "Whole estate, at 38%"
   expect tab.texts(css(".sum dd")).last() == "$323,000.00"
+}
+
+// The gifts' sum is $313,000.00, which is 99.8% of the first and half of the second.
+test "Show me says about just when the percentage isn't exact, even where that's 100" {
+  (assets, percentage) = each((313_500, "about 100%"), (626_000, "50%"))
+  tab = open_tab("/")
+  tab.store(:local, "estate", estate.write(Estate {
+    ..mortgaged,
+    assets: [Entry { id: 1, amount: entries.Money.units(assets * 100) }],
+  }))
+
+  tab.click("Show me")
+  tab.click("Step 1: Gather the assets")
+  expect lines_of(tab, "Assets").last() == "If they fetch {percentage} | $313,000.00"
+  tab.click("Statement")
+  expect tab.is_visible(
+    "This uses the values that you entered, and not the what-if of {percentage}."
+  )
+  tab.click("Step through")
+  tab.click("Back to ${assets.with_commas()}.00")
+  expect tab.texts(css("output")) == ["100%"]
+}
+
+test "Show me's sum follows later edits, and never supposes more than was entered" {
+  tab = open_tab("/")
+  tab.store(:local, "estate", estate.write(mortgaged))
+  tab.click("Show me")
+  for (field, typed, whole, percentage) in [
+    ("Amount for Club", "2,500", "$314,000.00", "about 37%"),
+    ("Amount for House", "300,000", "$300,000.00", "100%"),
+    ("Amount for House", "0", "$0.00", "100%"),
+  ] {
+    tab.click("Enter")
+    fill(tab, field, typed)
+    tab.click("Step through")
+    expect tab.texts(css(".sum dd")).last() == whole
+    expect tab.texts(css("output")) == [percentage]
+  }
 }

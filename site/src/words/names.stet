@@ -3,6 +3,7 @@ import ../rules/descent { Method }
 import ../rules/entries { Class, Entry, Kind }
 import ../rules/estate { Estate }
 import ../rules/family { Person }
+import ../rules/what_if { Supposed }
 
 fn or_else(name: Str, fallback: Str) -> Text {
   if name.is_blank() { fallback } else { name.trim() }
@@ -41,6 +42,10 @@ pub fn list(names: [Text]) -> Text {
 
 pub fn of_people(people: [Person]) -> Text { list(people.map(of_person)) }
 
+pub fn of_supposed(supposed: Supposed) -> Text {
+  if supposed.is_rounded { "about {supposed.percent}%" } else { "{supposed.percent}%" }
+}
+
 // Never rounds a part up to 100% or down to 0%, since a cent short isn't paid in full.
 pub fn percent(part: Int, whole: Int) -> Text {
   if part == whole { return "100%" }
@@ -48,11 +53,13 @@ pub fn percent(part: Int, whole: Int) -> Text {
   tenths = (F64(part) / F64(whole) * 1000.0).round()
   if tenths < 1.0 { return "under 0.1%" }
   if tenths > 999.0 { return "over 99.9%" }
-  "{(tenths / 10.0).to_fixed(1)}%"
+  figure = "{(tenths / 10.0).to_fixed(1)}%"
+  if i128(part) * 1000 % i128(whole) == 0 { figure } else { "about {figure}" }
 }
 
 expect list(["Ada", "Ben", "Cora"]) == "Ada, Ben and Cora"
 expect of_person(Person { id: 1, name: " " }) == "Unnamed person"
-expect percent(2, 3) == "66.7%"
+expect percent(2, 3) == "about 66.7%"
+expect percent(1, 8) == "12.5%"
 expect percent(99_999, 100_000) == "over 99.9%"
 expect percent(1, 100_000) == "under 0.1%"

@@ -17,7 +17,7 @@ expect told(14_000_00, 2)
 // The exact shares of $43,000.02 are 25,671.6537, 12,835.8269 and 4,492.5394.
 expect told(96_000_00, 4)
   == "This class is due $67,000.00, but there’s only $43,000.02, which is $23,999.98 short. "
-    + "Each gift shrinks by the same proportion, to 64.2% of what was due. Rounding down leaves "
+    + "Each gift shrinks by the same proportion, to about 64.2% of what was due. Rounding down leaves "
     + "2 cents over, for Co-maintainer Priya and Library code club, who lost the most by it."
 
 expect told(240_000_00, 5)

@@ -6,7 +6,7 @@ import ../rules/heirs { Comparison, Inheritance }
 import ../rules/payouts { Payout }
 import ../rules/settlement { Settlement }
 import ../rules/split { Split }
-import ../rules/what_if { Percent }
+import ../rules/what_if { Supposed }
 import ./names
 
 // The first heading is over the lines' labels, and the others are over their figures.
@@ -17,7 +17,7 @@ pub Line is fields.Fields
 
 pub const leftover_note = "includes a leftover cent"
 
-pub fn of_assets(assets: [Entry], currency: Currency, percent: Percent = 100) -> Sheet {
+pub fn of_assets(assets: [Entry], currency: Currency, supposed: Supposed? = none) -> Sheet {
   var lines = assets.map(asset => Line {
     label: names.of_entry(asset),
     figures: [currency.format(asset.amount.units)],
@@ -25,9 +25,9 @@ pub fn of_assets(assets: [Entry], currency: Currency, percent: Percent = 100) ->
 
   total = entries.total(assets)
   lines.push(Line { label: "Total", figures: [currency.format(total)], is_total: true })
-  if percent != 100 {
-    supposed = currency.format(what_if.scale(total, percent))
-    lines.push(Line { label: "If they fetch {percent}%", figures: [supposed], is_total: true })
+  if supposed is some(fetched) and not fetched.is_as_entered() {
+    label = "If they fetch {names.of_supposed(fetched)}"
+    lines.push(Line { label, figures: [currency.format(fetched.cents)], is_total: true })
   }
 
   Sheet { headings: ["Asset", "Value"], lines }
