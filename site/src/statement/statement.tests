@@ -1,4 +1,4 @@
-import test_tabs { css, open_tab }
+import test_tabs { BrowserTab, css, open_tab, wait }
 import ../helpers { fill, lines_of, open_entry }
 import ../rules/estate { Estate }
 import ../rules/example { example }
@@ -99,4 +99,15 @@ test "the statement explains each class, each split and the method that it used"
     == "Ivo has died, so $20,000.00 passes to Ivo’s children. It makes 2 equal shares of "
       + "$10,000.00, for Jun and Kit."
   expect tab.has_text(css("article"), "are pooled for all of their children alike")
+}
+
+fn prepared_on(tab: BrowserTab) -> Text { tab.texts(css("article header .muted"))[0].cut('.').0 }
+
+test "a statement that's left open past midnight has the new date" {
+  tab = open_tab("/")
+  wait(14h + 59m)  // The clock starts at 09:00 on March 1.
+  tab.click("Statement")
+  expect prepared_on(tab) == "Prepared on March 1, 2027"
+  wait(2m)
+  expect prepared_on(tab) == "Prepared on March 2, 2027"
 }
