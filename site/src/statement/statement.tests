@@ -1,4 +1,5 @@
-import test_tabs { BrowserTab, css, open_tab, wait }
+import clock { FakeClock }
+import test_tabs { BrowserTab, css, open_blank_tab, open_tab, wait }
 import ../helpers { fill, lines_of, open_entry }
 import ../rules/estate { Estate }
 import ../rules/example { example }
@@ -110,4 +111,43 @@ test "a statement that's left open past midnight has the new date" {
   expect prepared_on(tab) == "Prepared on March 1, 2027"
   wait(2m)
   expect prepared_on(tab) == "Prepared on March 2, 2027"
+}
+
+test "the date changes at the reader's own midnight, day after day" {
+  set_time_limit(120s)
+  (zone, until_midnight) =
+    each(("Pacific/Kiritimati", 1h), ("Asia/Kathmandu", 9h + 15m), ("America/Los_Angeles", 23h))
+  tab = open_blank_tab()
+  tab.set_time_zone(zone)
+  tab.visit("/")
+  wait(25s)
+  tab.click("Statement")
+  wait(until_midnight - 30s)
+  for day in 1..=2 {
+    expect prepared_on(tab) == "Prepared on March {day}, 2027"
+    wait(10s)
+    expect prepared_on(tab) == "Prepared on March {day + 1}, 2027"
+    wait(24h - 10s)
+  }
+}
+
+// Ways to come back to a statement on a device that has slept, which stops its timers.
+type Return = read_on | show_tab | print_by_menu | print_by_button
+
+test "the date is today's on coming back, though no timer ran meanwhile" with Clock = FakeClock() {
+  set_time_limit(120s)
+  tab = open_tab("/")
+  tab.click("Statement")
+  way = each(Return.all)
+  if way == :show_tab { tab.hide() }
+  Clock.jump_after(1s, by: 48h)
+  wait(2s)
+  match way {
+    :read_on => wait(1m)
+    :show_tab => tab.show()
+    :print_by_menu => tab.set_printing(true)
+    :print_by_button => tab.click("Print the statement")
+  }
+
+  expect prepared_on(tab) == "Prepared on March 3, 2027"
 }
