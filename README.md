@@ -69,6 +69,7 @@ These are choices for the owner.
    whole percent, with a half going up. Moving it goes by whole percents, rounded down to a cent.
 10. Any percentage that the page has rounded says "about", whether it's of the assets or of what a
     class is due.
+11. The statement has today's local date, on the screen and in print, however long it's been open.
 
 An amount is from zero to 999,999,999,999.99, in dollars or euros. Nothing is converted, so one with
 the other currency's symbol is refused. An estate has up to 500 assets, classes, debts, gifts and

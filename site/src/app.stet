@@ -10,7 +10,10 @@ import ./state/progress
 import ./state/saved
 import ./state/screens { Screen }
 import ./statement/statement { Statement }
+import ./statement/today { DeviceDate, Today }
 import ./walk/walk { Walk }
+
+with Today = DeviceDate {}
 
 type Shortcut = back | forward | undo | redo
 

@@ -1,6 +1,7 @@
 // The provisional statement, which is always of the figures as they were entered.
 import icons { Icon }
 import locale
+import time
 import ../parts/figures { Figures }
 import ../parts/method_choice { MethodChoice }
 import ../parts/what_if_notice { WhatIfNotice }
@@ -11,11 +12,38 @@ import ../words/names
 import ../words/narration
 import ../words/questions
 import ../words/sheets
+import ./today { Today }
 
 pub view Statement() {
+  var date = Today.date()
+
+  task follow_the_clock {
+    loop {
+      await sleep(today.until_next_minute(Clock.now()))
+      @date = Today.date()
+    }
+  }
+
+  // Timers stop while a device sleeps.
+  task catch_up {
+    loop {
+      await Window.wait_for(["visibilitychange", "pageshow", "focus", "beforeprint"])
+      @date = Today.date()
+    }
+  }
+
+  // The page can't redraw during its own call of print, so beforeprint would be too late.
+  action print() {
+    skip if running
+
+    @date = Today.date()
+    await next_draw()
+    Window.print()
+  }
+
   <div class="statement">
     <aside>
-      <button class="primary" on.click={Window.print()}>
+      <button class="primary" on.click={print()}>
         <Icon name={icons.printer}/>"Print the statement"
       </button>
       <MethodChoice/>
@@ -23,7 +51,7 @@ pub view Statement() {
       <WhatIfNotice/>
     </aside>
     <article class="panel">
-      <Heading/>
+      <Heading date={@date}/>
       <Questions/>
       <section>
         <h2>"Assets"</h2>
@@ -39,9 +67,7 @@ pub view Statement() {
   </div>
 }
 
-view Heading() {
-  var today = locale.local_date(Clock.now())
-
+view Heading(date: time.Date?) {
   live settled = progress.as_entered
   live balance = @settled.balance_after(@settled.last_position())
 
@@ -51,7 +77,7 @@ view Heading() {
     </p>
     <h1>{names.of_estate(saved.estate)}</h1>
     <p class="muted">
-      if @today is some(day) { "Prepared on {locale.date(day, style: :long)}. " }
+      if date is some(day) { "Prepared on {locale.date(day, style: :long)}. " }
       "This is arithmetic to discuss with a lawyer, and isn’t legal advice."
     </p>
   </header>

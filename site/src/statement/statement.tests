@@ -1,4 +1,3 @@
-import clock { FakeClock }
 import test_tabs { BrowserTab, css, open_blank_tab, open_tab, wait }
 import ../helpers { fill, lines_of, open_entry }
 import ../rules/estate { Estate }
@@ -134,14 +133,21 @@ test "the date changes at the reader's own midnight, day after day" {
 // Ways to come back to a statement on a device that has slept, which stops its timers.
 type Return = read_on | show_tab | print_by_menu | print_by_button
 
-test "the date is today's on coming back, though no timer ran meanwhile" with Clock = FakeClock() {
+type DayInMarch { day: Int }
+
+DayInMarch is Today {
+  fn date(self) -> time.Date? { time.Date.parse("2027-03-{@day.zero_pad(2)}") }
+}
+
+test "the date is today's on coming back, though no timer ran meanwhile"
+    with Today = DayInMarch { day: 1 } {
   set_time_limit(120s)
   tab = open_tab("/")
   tab.click("Statement")
   way = each(Return.all)
   if way == :show_tab { tab.hide() }
-  Clock.jump_after(1s, by: 48h)
-  wait(2s)
+  expect prepared_on(tab) == "Prepared on March 1, 2027"
+  Today.day = 3
   match way {
     :read_on => wait(1m)
     :show_tab => tab.show()
