@@ -157,3 +157,26 @@ test "the date is today's on coming back, though no timer ran meanwhile"
 
   expect prepared_on(tab) == "Prepared on March 3, 2027"
 }
+
+test "a gift to someone who has died is questioned, whether or not the names match" {
+  general = "Has anyone who is given a gift died? Each gift is counted here as if they were alive."
+  named = "A gift to someone who has died (Dev) is treated here like any other. "
+    + "Does it lapse, or pass to their family?"
+  tab = open_entry()
+  fill(tab, css("#name-16"), "Dev Okafor")
+  expect questions_about_deaths(tab) == [general]
+  fill(tab, css("#name-16"), "Dev")
+  expect questions_about_deaths(tab) == [general, named]
+  for id in 15..=17 {
+    tab.click(css(".entry-row:has(#name-{id}) button[aria-label^=Remove]"))
+  }
+
+  expect questions_about_deaths(tab).is_empty()
+}
+
+fn questions_about_deaths(tab: BrowserTab) -> List<Text> {
+  tab.click("Statement")
+  asked = tab.texts(css(".questions li", showing: "died"))
+  tab.click("Enter")
+  asked
+}
