@@ -2,6 +2,9 @@ import ../rules/edits { Edit }
 import ../rules/example { example }
 import ../rules/settlement
 
+const anyone_died =
+  "Has anyone who is given a gift died? Each gift is counted here as if they were alive."
+
 // The questions, apart from the last, which is always asked.
 fn raised(total: u32, changes: [Edit]) -> List<Text> {
   var given = example
@@ -33,3 +36,19 @@ expect raised(119_999_98, [:rename(16, "DEV"), :rename(17, "Ada"), :rename(11, "
 
 expect raised(120_000_00, [:remove(18), :remove(20), :remove(22)])
   == ["Nobody in the family tree is alive. Who takes the remaining $0.02?"]
+
+test "whatever the names or the money, it asks about deaths just when some gift is above zero" (
+  classes: List<Class>,
+  total: u32,
+) {
+  var has_gift = false
+  for class in classes {
+    for entry in class.entries {
+      if class.kind == :gifts and entry.amount > 0 { has_gift = true }
+    }
+  }
+
+  given = Estate { ..example, classes }
+  asked = for_lawyer(given, settlement.settle(given, total, :by_branch))
+  expect asked.count(question => question == anyone_died) == (if has_gift { 1 } else { 0 })
+}
