@@ -30,9 +30,8 @@ Each is a point of law that differs from place to place, so here is what the pag
 - **By branch** is strict *per stirpes*. The first split is among the first generation, even if all
   of them have died. **By generation** is *per capita at each generation*. The shares of those in a
   generation who have died are pooled, and split equally among all of their children.
-- **Every gift is a sum of money,** and is paid even if it names someone who has died. The statement
-  raises that only when the whole name matches one in the tree, so "Dev Okafor" doesn't match "Dev".
-  No tax or interest is worked out.
+- **Every gift is a sum of money,** and is paid even if it names someone who has died. No tax or
+  interest is worked out.
 - **A spouse has no special share.** Enter a fixed sum as a class, or put them in the tree.
 - **Any order of payment is accepted,** though the statement questions a gift that's before a debt.
 - **With nobody alive in the tree,** the remainder stays in the estate, and is shown as remaining.
@@ -70,6 +69,9 @@ These are choices for the owner.
 10. Any percentage that the page has rounded says "about", whether it's of the assets or of what a
     class is due.
 11. The statement has today's local date, on the screen and in print, however long it's been open.
+12. Whenever any gift is above zero, the statement asks whether anyone who is given one has died. It
+    also names anyone in the tree who has died and whose whole name is a gift's. It doesn't guess at
+    names, so "Dev Okafor" doesn't match "Dev".
 
 An amount is from zero to 999,999,999,999.99, in dollars or euros. Nothing is converted, so one with
 the other currency's symbol is refused. An estate has up to 500 assets, classes, debts, gifts and

@@ -31,7 +31,7 @@ test "the statement is of the whole estate as entered, whatever the step or the 
     == ["Paid $240,000.00 + remaining $0.00 = estate $240,000.00"]
   expect lines_of(tab, "Gifts in the will").last() == "Total | $67,000.00 | – | $67,000.00"
   expect lines_of(tab, "Heirs").last() == "Total | all | $120,000.02"
-  expect tab.texts(css(".questions li"))[0]
+  expect tab.texts(css(".questions li"))[1]
     == "Dividing by generation instead would move $20,000.00 between the heirs. Which method applies?"
 }
 

@@ -11,6 +11,7 @@ pub fn for_lawyer(given: Estate, settled: Settlement) -> List<Text> {
   asked = [
     shortfall(settled, given.currency),
     gift_before_debt(given.classes),
+    any_gift(given.classes),
     gifts_to_the_dead(given),
     method(given, settled),
     no_heir(settled, given.currency),
@@ -37,6 +38,15 @@ fn gift_before_debt(classes: [Class]) -> Text? {
   debt = try owed[first_gift..].first_where(class => class.kind == :debts)
   "“{names.of_class(owed[first_gift])}” is paid before “{names.of_class(debt)}”. "
     + "May a gift come before a debt?"
+}
+
+// A gift needn't be named as its taker is in the tree, and they may not be in it at all.
+fn any_gift(classes: [Class]) -> Text? {
+  if not classes.any(class => class.kind == :gifts and entries.total(class.entries) > 0) {
+    return none
+  }
+
+  "Has anyone who is given a gift died? Each gift is counted here as if they were alive."
 }
 
 fn gifts_to_the_dead(given: Estate) -> Text? {

@@ -17,25 +17,28 @@ fn raised(total: u32, changes: [Edit]) -> List<Text> {
 }
 
 expect raised(240_000_00, []) == [
+  anyone_died,
   "Dividing by generation instead would move $20,000.00 between the heirs. Which method applies?",
 ]
 
-expect raised(240_000_00, [:set_living(20, true)]).is_empty()
+expect raised(240_000_00, [:set_living(20, true)]) == [anyone_died]
 
 expect raised(100_000_00, [])
-  == ["The gifts fall $19,999.98 short. Does the will say which to reduce first?"]
+  == ["The gifts fall $19,999.98 short. Does the will say which to reduce first?", anyone_died]
 
 expect raised(100_000_00, [:move_class(14, 10)]) == [
   "Debts of $19,999.98 go unpaid. What must we do before we pay anyone?",
   "“Gifts in the will” is paid before “Other debts”. May a gift come before a debt?",
+  anyone_died,
 ]
 
 expect raised(119_999_98, [:rename(16, "DEV"), :rename(17, "Ada"), :rename(11, "Ben")]) == [
+  anyone_died,
   "A gift to someone who has died (Dev) is treated here like any other. Does it lapse, or pass to their family?",
 ]
 
 expect raised(120_000_00, [:remove(18), :remove(20), :remove(22)])
-  == ["Nobody in the family tree is alive. Who takes the remaining $0.02?"]
+  == [anyone_died, "Nobody in the family tree is alive. Who takes the remaining $0.02?"]
 
 test "whatever the names or the money, it asks about deaths just when some gift is above zero" (
   classes: List<Class>,
