@@ -49,3 +49,12 @@ test "an amount with a symbol is accepted only if that's the estate's own" {
   expect tab.value("Amount for Savings") == (if typed == own { "5,000.00" } else { "41,250.37" })
   expect tab.count(css(".toast")) == (if typed == own { 0 } else { 1 })
 }
+
+test "in euros, cents can be typed after a comma, and are shown after a point" {
+  tab = open_entry()
+  fill(tab, "Amount for Savings", "12,50")
+  expect tab.value("Amount for Savings") == "41,250.37"
+  tab.type("Currency", Currency.euro.label)
+  fill(tab, "Amount for Savings", "1250,05")
+  expect tab.value("Amount for Savings") == "1,250.05"
+}

@@ -44,6 +44,11 @@ expect read(
   :dollar,
 ) is none
 
+expect read(each("12,50", "€12,5"), :euro) == 12.50
+expect read("1250,05", :euro) == 1_250.05
+expect read("1,250", :euro) == 1_250.00
+expect read(each("1.250,50", "1,250,50", "12,", ",50", "12,5.", "1000000000000,00"), :euro) is none
+
 expect read(each("1000000000000", "99999999999999999999999"), :dollar) is none
 
 test "an amount reads back as it's written" (amount: Amount, currency: Currency) {
