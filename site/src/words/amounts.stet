@@ -54,3 +54,23 @@ expect read(each("1000000000000", "99999999999999999999999"), :dollar) is none
 test "an amount reads back as it's written" (amount: Amount, currency: Currency) {
   expect read(write(amount), currency) == amount
 }
+
+test "any amount in euros can be typed with only digits and a comma" (amount: Amount) {
+  typed = "{amount.units / 100},{(amount.units % 100).zero_pad(2)}"
+  expect read(typed, :euro) == amount
+  if typed.ends_with("0") { expect read(typed[..typed.size - 1], :euro) == amount }
+}
+
+test "euros are read as dollars are, but for a comma before the cents, which dollars refuse" {
+  for whole in ["", "0", "07", "125", "1250", "1,250", "1.250", "-1", "1 "] {
+    for ending in ["", ",", ",5", ",05", ",500", ",5000", ".5", ",5.", ",5,5", ", 5", ",-5"] {
+      typed = whole + ending
+      if whole is "0" | "07" | "125" | "1250" and ending is ",5" | ",05" {
+        expect read(typed, :euro) == read(typed.replace(",", "."), :dollar)
+        expect read(typed, :dollar) is none
+      } else {
+        expect read(typed, :euro) == read(typed, :dollar)
+      }
+    }
+  }
+}
