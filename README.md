@@ -38,8 +38,6 @@ Each is a point of law that differs from place to place, so here is what the pag
 
 These are choices for the owner.
 
-- **Should "12,50" be read as an amount?** It's refused, even in euros, so a keypad that has only a
-  decimal comma can't enter cents.
 - **Should the page offer back a saved estate that it can't read?** It warns, and shows the example.
   The next change sets the old text aside as "estate.unread", which only the browser's tools reach.
 
@@ -74,8 +72,10 @@ These are choices for the owner.
     names, so "Dev Okafor" doesn't match "Dev".
 
 An amount is from zero to 999,999,999,999.99, in dollars or euros. Nothing is converted, so one with
-the other currency's symbol is refused. An estate has up to 500 assets, classes, debts, gifts and
-people in all, in up to 8 generations.
+the other currency's symbol is refused. In euros, digits with one comma and then one or two digits are
+euros and cents, so "12,50" is €12.50, while "1,250" is €1,250.00. Amounts are always shown with a
+point. An estate has up to 500 assets, classes, debts, gifts and people in all, in up to 8
+generations.
 
 ## What's proved
 

@@ -2,19 +2,26 @@
 import ../rules/entries { Amount, Money }
 import ../rules/estate { Currency }
 
-// Reads "1250", "$1,250.5" or a blank, which is zero. It won't guess at "12,50" or "1.250", since a
-// wrong guess would be off by a factor of a hundred or a thousand. Nor does it take another
-// currency's symbol, since nothing is converted.
+// Reads "1250", "$1,250.5", a blank, which is zero, and in euros "1250,5". It won't guess at
+// "1.250", or at "12,50" in dollars, since a wrong guess would be off by a factor of a hundred or a
+// thousand. Nor does it take another currency's symbol, since nothing is converted.
 pub fn read(typed: Str, currency: Currency) -> Amount? {
   trimmed = typed.trim()
   if trimmed.is_empty() { return 0 }
   number = (trimmed.strip_prefix(currency.symbol) else trimmed).trim()
-  (whole, after_point) = number.cut('.')
-  cents = after_point else ""
+  mark: u8 = if currency == :euro and has_decimal_comma(number) { ',' } else { '.' }
+  (whole, after_mark) = number.cut(mark)
+  cents = after_mark else ""
   if not is_grouped(whole) or not are_digits(cents) or cents.size > 2 { return none }
   if whole.is_empty() and cents.is_empty() { return none }
   units = try "{whole.replace(",", "")}{cents.pad_end(2, fill: '0')}".to_int()
   Amount.of(Money.units(units))
+}
+
+// Whether it's digits, one comma, and then one or two digits, which can't be a group of thousands.
+fn has_decimal_comma(number: Str) -> Bool {
+  (whole, some(cents)) = number.cut(',') else return false
+  not whole.is_empty() and are_digits(whole) and 1 <= cents.size <= 2 and are_digits(cents)
 }
 
 fn are_digits(text: Str) -> Bool { text.bytes.all(byte => byte.is_digit()) }
