@@ -1,12 +1,18 @@
 import test_tabs { BoundingBox, BrowserTab, css, open_tab }
 import ../rules/entries { Class, Entry }
 import ../rules/estate { Estate }
-import ../rules/example { example }
 
 with test_tabs
 
-// Opens an estate of $850,000, with classes that are due $10,000 each.
 fn open_with(class_names: [Text], width: Int) -> BrowserTab {
+  tab = open_tab("/")
+  tab.resize(width, 800)
+  set_classes(tab, class_names)
+  tab
+}
+
+// The estate has $850,000, and each class is due $10,000.
+fn set_classes(tab: BrowserTab, class_names: [Text]) {
   classes = List.filled_by(class_names.size, i => Class {
     id: 100 + 2 * i,
     name: class_names[i],
@@ -14,11 +20,8 @@ fn open_with(class_names: [Text], width: Int) -> BrowserTab {
     entries: [Entry { id: 101 + 2 * i, amount: 10_000.00 }],
   })
 
-  tab = open_tab("/")
-  tab.resize(width, 800)
   assets: List<Entry> = [Entry { id: 1, amount: 850_000.00 }]
-  tab.store(:local, "estate", estate.write(Estate { ..example, assets, classes }))
-  tab
+  tab.store(:local, "estate", estate.write(Estate { assets, classes, family: [] }))
 }
 
 // Whether the matches and their names are between the sides of the picture, and of the window.
@@ -62,5 +65,62 @@ test "the last of nine classes is in view at its step on a phone" {
   tab = open_with(nine_classes, 390)
   tab.click("Step 10: General gifts")
   expect tab.texts(css(".basin.current .basin-name")) == ["General gifts"]
+  expect are_in_view(tab, ".basin.current")
+}
+
+fn expect_nothing_to_overlap(tab: BrowserTab) {
+  boxes = tab.bounding_boxes(css(".vessel, .basin-name, .caption"))
+  for i, box in boxes {
+    // Those that only touch don't overlap.
+    inside = BoundingBox { ..box, y: box.y + 0.5, height: box.height - 1.0 }
+    expect not boxes[..i].any(other => other.overlaps(inside))
+  }
+}
+
+// A scroll bar takes 15 of the window's 1280 pixels.
+test "up to ten classes are all in view at 1280 pixels, and words of 14 letters stay whole" {
+  set_time_limit(120s)
+  tab = open_with([], 1265)
+  tab.click("Next step")
+  for word in [Text("administration"), "Recommendation", "(ADMINISTRATION),", "W".repeat(14)] {
+    for count in 0..=10 {
+      set_classes(tab, List.filled(count, word))
+      expect are_in_view(tab, ".basin")
+      expect lines_of_names(tab)[1..].all(lines => lines == 1.0)
+      expect_nothing_to_overlap(tab)
+    }
+  }
+}
+
+test "ten classes are all in view at 1280 pixels, however long their names are" {
+  name = each("W".repeat(80), "Funeral/administration ".repeat(3), "Nachlassverbindlichkeiten")
+  tab = open_with(List.filled(10, name), 1265)
+  expect are_in_view(tab, ".basin")
+  expect_nothing_to_overlap(tab)
+}
+
+test "the current basin is in view at any step and any width, and the page stays where it is" {
+  set_time_limit(120s)
+  count = each(4, 11, 40)
+  tab = open_with(List.filled(count, Text("Costs of administration")), 1280)
+  for width in [320, 800, 1000, 1280] {
+    tab.resize(width, 500)
+    expect are_in_view(tab, ".basin.current")
+    top = tab.bounding_box(css("html")).y
+    for key in ["right", "right", "left"] {
+      for _ in 0..count / 3 + 1 { tab.press(key) }
+      expect are_in_view(tab, ".basin.current")
+    }
+
+    expect tab.bounding_box(css("html")).y == top
+    expect not tab.overflows_horizontally(css("html"))
+    expect_nothing_to_overlap(tab)
+  }
+
+  tab.click("Step {count + 2}: Where it all went")
+  tab.click("Statement")
+  tab.resize(390, 800)
+  tab.click("Step through")
+  expect tab.texts(css(".basin.current .basin-name")) == ["Family"]
   expect are_in_view(tab, ".basin.current")
 }
