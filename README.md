@@ -70,6 +70,9 @@ These are choices for the owner.
 12. Whenever any gift is above zero, the statement asks whether anyone who is given one has died. It
     also names anyone in the tree who has died and whose whole name is a gift's. It doesn't guess at
     names, so "Dev Okafor" doesn't match "Dev".
+13. In a window 1280 pixels wide, the basins of up to ten classes and the family are all in view. A
+    word of up to 14 letters stays whole, in smaller type if need be. With more classes or a narrower
+    window, the picture scrolls sideways to the current step's basin.
 
 An amount is from zero to 999,999,999,999.99, in dollars or euros. Nothing is converted, so one with
 the other currency's symbol is refused. In euros, digits with one comma and then one or two digits are

@@ -2,21 +2,24 @@
   --gap: min(1.5rem, 9rem / var(--basins));
   --drop: calc(7.5rem / var(--basins));
   --depth: 6.5rem;
+  --narrowest: 3.5rem;
   display: grid;
-  grid-auto-columns: minmax(4.5rem, 11rem);
+  grid-auto-columns: minmax(min-content, 1fr);
   grid-auto-flow: column;
-  gap: var(--gap);
+  gap: 0 var(--gap);
   align-items: start;
-  justify-content: safe center;
-  padding: 0.5rem 0.25rem;
+  /* It reaches into the panel's padding, where the first and last captions may hang over. */
+  margin-inline: -1rem;
+  padding: 0.5rem max(1rem, 50% + 1rem - var(--basins) * (11rem + var(--gap)) / 2);
   overflow-x: auto;
 }
 
 .basin {
   position: relative;
   display: grid;
-  grid-template-columns: minmax(0, 1fr);
+  grid-template-columns: 1fr;
   gap: 0;
+  min-width: var(--narrowest);
   margin-top: calc(var(--place) * var(--drop));
   padding: 0;
   background: none;
@@ -69,13 +72,25 @@
 }
 .reached::before { clip-path: inset(0) }
 
-.basin-name { font-weight: 500; overflow-wrap: anywhere }
+.basin-name { font-weight: 500; overflow-wrap: normal }
+.breaks { overflow-wrap: anywhere }
 .current .basin-name { color: var(--tone-text); font-weight: 700 }
 .caption { font-size: 0.75rem; font-variant-numeric: tabular-nums; overflow-wrap: anywhere }
 .caption:not(.danger) { color: var(--muted-foreground) }
 
+/* The lower row's top edge is the estate's rim. A basin in the upper row has its words above it, and
+   hangs down into the lower one. Each one's words reach halfway over its neighbors. */
+.crowded { --gap: 0.5rem }
+.crowded .basin { --overhang: calc(var(--narrowest) / 2 + var(--gap) - 0.2rem); grid-area: 2 / calc(var(--place) + 1); font-size: 0.75rem }
+.crowded .basin:is(:first-child, :last-child) { --overhang: 0.9rem }
+.crowded :is(.basin-name, .caption) { margin-inline: calc(-1 * var(--overhang)) }
+.crowded .vessel { margin-bottom: calc(var(--drop) + 0.2rem) }
+.crowded .basin:nth-child(even) { grid-row: 1; align-self: end; margin-block: 0 calc(-1 * (var(--place) * var(--drop) + var(--depth))) }
+.crowded .basin:nth-child(even) .vessel { order: 1; margin-block: calc(var(--drop) + 0.2rem) 0 }
+.crowded .basin:nth-child(even)::before { top: auto; bottom: var(--depth) }
+
 @media (width < 48rem) {
-  .cascade { --gap: 0.45rem; --depth: 4rem; --drop: calc(4rem / var(--basins)); grid-auto-columns: minmax(2.7rem, 1fr); justify-content: start; padding-inline: 0 }
-  .basin { font-size: 0.66rem }
+  .cascade { --gap: 0.45rem; --depth: 4rem; --drop: calc(4rem / var(--basins)); --narrowest: 2.7rem }
+  .basin, .crowded .basin { font-size: 0.66rem }
   .caption { display: none }
 }

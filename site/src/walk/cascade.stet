@@ -1,18 +1,43 @@
 // The order of payment, as basins that each have to fill before they spill into the next.
+import page
 import ../rules/payouts { Payout }
 import ../state/progress
+import ../state/saved
 import ../state/saved { money }
 import ../words/names
+import ../parts/lettering
 import ../parts/tone
+
+// With more basins than this, their names go above and below in turn, to have twice the room.
+const most_uncrowded = 6
+
+// In ems, with ten classes at 1280 pixels. A wider word is made smaller to fit.
+const room_for_a_word = 9.5
+
+// In ems, which is enough for any 14 letters and their punctuation. A wider word may break.
+const widest_whole_word = 15.0
 
 pub view Cascade() {
   live settled = progress.settled
+  live basins = @settled.payouts.size + 2
+
+  task keep_current_in_view {
+    restart on progress.position, saved.estate.classes
+
+    loop {
+      await next_draw()
+      center_current()
+      await Window.wait_for(["resize"])
+    }
+  }
 
   <div
+    id="cascade"
     class="cascade"
+    class.crowded={@basins > most_uncrowded}
     role="group"
     aria-label="How far the money has gone"
-    style.--basins={@settled.payouts.size + 2}
+    style.--basins={@basins}
   >
     <Basin
       position={0}
@@ -27,6 +52,16 @@ pub view Cascade() {
     }
     <FamilyBasin/>
   </div>
+}
+
+// It scrolls only sideways. Window.scroll_into_view would move the page as well.
+fn center_current() {
+  if progress.is_at_start { return Window.scroll("cascade", 0, 0) }
+  frame = page.rect("#cascade") else return
+  first = page.rect(".basin:first-child") else return
+  current = page.rect(".basin.current") else return
+  left = current.x - first.x + (current.width - frame.width) / 2.0
+  Window.scroll("cascade", left.to_int() else return, 0)
 }
 
 view ClassBasin(position: Size, payout: Payout) {
@@ -98,9 +133,25 @@ view Basin(
         if due > 0 { <span class="compartment" style.flex-grow={due}></span> }
       }
     </span>
-    <span class="basin-name">{name}</span>
+    <BasinName name={name}/>
     children()
   </button>
+}
+
+view BasinName(name: Str) {
+  live one_word_a_line = name.replace(" ", " \n").replace("/", "/\n").replace("-", "-\n")
+
+  <span class="basin-name">
+    for index, word in @one_word_a_line.lines() key index {
+      width = lettering.width(word)
+      if width > widest_whole_word {
+        <span class="breaks">{word}</span>
+      } else {
+        <span style.font-size="{min(room_for_a_word / width, 1.0).round_to(2)}em">{word}</span>
+      }
+      <wbr/>
+    }
+  </span>
 }
 
 fn level(part: Int, whole: Int) -> F64 { F64(part) * 100.0 / F64(max(whole, 1)) }
