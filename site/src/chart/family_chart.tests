@@ -1,4 +1,4 @@
-import test_tabs { BrowserTab, css, open_tab }
+import test_tabs { BoundingBox, BrowserTab, css, open_tab }
 import ../helpers { tiles }
 import ../rules/entries { Entry }
 import ../rules/estate { Estate }
@@ -8,9 +8,13 @@ with test_tabs
 
 fn open_with(people: [Person]) -> BrowserTab {
   tab = open_tab("/")
+  set_family(tab, people)
+  tab
+}
+
+fn set_family(tab: BrowserTab, people: [Person]) {
   assets: List<Entry> = [Entry { id: -1, amount: 760_000.00 }]
   tab.store(:local, "estate", estate.write(Estate { assets, classes: [], family: people }))
-  tab
 }
 
 const okafors: List<Person> = [
@@ -37,4 +41,62 @@ test "each chart shows ordinary names whole" {
   expect tiles(tab) == chart
   tab.click("Compare")
   expect tiles(tab) == chart + chart
+}
+
+// Each has 24 characters, as a reader counts them.
+const longest_names: List<Text> = [
+  "Maximiliana Okafor-Reyes",
+  "MOHAMMED WOODWARD-OKAFOR",
+  "W".repeat(24),
+  "l".repeat(24),
+  "e\u{301}".repeat(24),
+  "Щ".repeat(24),
+  "山".repeat(24),
+  "👩‍👧".repeat(24),
+]
+
+// A line of people who have died, each with `siblings` who live, and then `name`.
+fn descended(name: Str, generations: Int, siblings: Size) -> List<Person> {
+  var people: List<Person> = [Person { id: 0, name }]
+  for generation in 1..=generations {
+    others = List.filled_by(siblings, i => Person { id: generation * 100 + i + 1, name: "Ada" })
+    people = [Person { id: generation * 100, name, is_living: false, children: people }] + others
+  }
+
+  people
+}
+
+fn is_inside(inner: BoundingBox, outer: BoundingBox) -> Bool {
+  inner.x >= outer.x and inner.x + inner.width <= outer.x + outer.width
+}
+
+// Everyone in these families has a fraction.
+fn expect_room_for_every_word(tab: BrowserTab) {
+  [boxes, labels, details] = ["rect", ".tile-name", ".tile-detail"].map(
+    it => tab.bounding_boxes(css(".tile:not(.remainder) {it}"))
+  ) else panic("there are three")
+  for i, part in tab.bounding_boxes(css(".tile:not(.remainder) .tile-part")) {
+    expect [labels[i], part, details[i]].all(it => is_inside(it, boxes[i]))
+    expect labels[i].x + labels[i].width < part.x
+    expect labels[i].y + labels[i].height / 2.0 < details[i].y
+  }
+}
+
+test "any name of 24 characters is whole and in its box, beside a short fraction or a long one" {
+  set_time_limit(120s)
+  (generations, siblings) = each((1, 1), (7, 12))
+  tab = open_with([])
+  tab.click("Compare")
+  for name in longest_names {
+    set_family(tab, descended(name, generations, siblings))
+    expect tab.count(css(".tile-name", text: name)) == 2 * (generations + 1)
+    expect_room_for_every_word(tab)
+  }
+}
+
+test "a longer name is cut, and stays in its box" {
+  tab = open_with(descended("Maximiliana Okafor-Reyes Woodward-Lindqvist", 1, 1))
+  tab.click("Compare")
+  expect tab.texts(css(".tile-name"))[1] == "Maximiliana Okafor-Reye…"
+  expect_room_for_every_word(tab)
 }
