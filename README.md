@@ -73,6 +73,8 @@ These are choices for the owner.
 13. In a window 1280 pixels wide, the basins of up to ten classes and the family are all in view. A
     word of up to 14 letters stays whole, in smaller type if need be. With more classes or a narrower
     window, the picture scrolls sideways to the current step's basin.
+14. The family chart shows a name of up to 24 characters whole, and widens its boxes to do so. A
+    longer one is cut.
 
 An amount is from zero to 999,999,999,999.99, in dollars or euros. Nothing is converted, so one with
 the other currency's symbol is refused. In euros, digits with one comma and then one or two digits are

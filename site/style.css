@@ -72,6 +72,8 @@ h1 { font-size: 1.8rem; line-height: 1.15; overflow-wrap: anywhere }
 
 /* The last generation can fill the bottom right corner of a family chart. */
 .family-chart .zoomable-buttons { inset-inline: 0 auto }
+/* A wide one is drawn smaller, which can leave no corner free. */
+.family-chart.wide .zoomable-buttons { position: static; margin-top: 0.4rem }
 
 @media (width < 48rem) {
   .family-chart { margin-inline: -0.6rem }

@@ -1,22 +1,40 @@
 // The family tree, with ribbons of money along the splits that have been made.
+import unicode
 import extra/zoomable { Zoomable }
+import ../parts/lettering
+import ../rules/family { Person }
 import ../rules/heirs
+import ../rules/settlement { Settlement }
 import ../rules/split { Split }
 import ../state/saved { money }
 import ../words/names
-import ./layout { Flow, Place, Point, box_height, box_width }
+import ./layout { Flow, Place, Point, box_height }
 
-// With `marks_latest`, the last of `splits` stands out.
-pub view FamilyChart(label: Str, remainder: Int, splits: [Split], marks_latest: Bool = false) {
-  live arranged = layout.arrange(saved.estate.family)
+const longest_whole_name = 24
+
+// The sizes of type, as in family_chart.css.
+const name_type = 13.0
+const small_type = 12.0
+
+// The space at each side of a box, and between its name and its fraction.
+const margins = 28.0
+
+// `splits` are those of `settled` that have been made. With `marks_latest`, the last stands out.
+pub view FamilyChart(label: Str, settled: Settlement, splits: [Split], marks_latest: Bool = false) {
+  live box_width = box_width_for(saved.estate.family, settled.splits)
+  live arranged = layout.arrange(saved.estate.family, @box_width)
 
   // The arrow keys pan the picture while it has the focus, so they mustn't step as well.
-  <div class="family-chart for-family" on.keydown={event.stop_propagation()}>
+  <div
+    class="family-chart for-family"
+    class.wide={@arranged.width > layout.least_width}
+    on.keydown={event.stop_propagation()}
+  >
     <Zoomable label={label}>
       <svg viewBox="-2 0 {@arranged.width + 4.0} {@arranged.height}" role="img" aria-label={label}>
         for place in @arranged.places key place.person.id {
           if not has_ribbon_from_parent(place.person.id, splits) {
-            <Curve class="kinship" from={place.parent_at.right_edge()} to={place.at}/>
+            <Curve class="kinship" from={@arranged.right_edge(place.parent_at)} to={place.at}/>
           }
         }
         for index, division in splits key index {
@@ -24,9 +42,15 @@ pub view FamilyChart(label: Str, remainder: Int, splits: [Split], marks_latest: 
             <Ribbons flow={@arranged.flow(division)}/>
           </g>
         }
-        <Tile at={@arranged.root} look="remainder" name="Remainder" detail={money(remainder)}/>
+        <Tile
+          at={@arranged.root}
+          width={@box_width}
+          look="remainder"
+          name="Remainder"
+          detail={money(settled.remainder)}
+        />
         for place in @arranged.places key place.person.id {
-          <Member place={place} splits={splits}/>
+          <Member place={place} width={@box_width} splits={splits}/>
         }
       </svg>
     </Zoomable>
@@ -65,56 +89,92 @@ view Curve(from: Point, to: Point, ...path) {
   <path d="M {from.x} {from.y} C {middle} {from.y} {middle} {to.y} {to.x} {to.y}" .../>
 }
 
-view Member(place: Place, splits: [Split]) {
+view Member(place: Place, width: F64, splits: [Split]) {
   (person, at) = (place.person, place.at)
   name = names.of_person(person)
 
   if heirs.share_of(person.id, splits) is some((cents, part)) {
     if person.is_living {
-      <Tile at={at} look="heir" name={name} detail={money(cents)} part={part.text()}/>
+      <Tile at={at} width={width} look="heir" name={name} detail={money(cents)} part={part.text()}/>
     } else {
-      <Tile at={at} look="died" name={name} detail="Died · {money(cents)}" part={part.text()}/>
+      <Tile
+        at={at}
+        width={width}
+        look="died"
+        name={name}
+        detail="Died · {money(cents)}"
+        part={part.text()}
+      />
     }
   } else if not person.has_living_member() {
-    <Tile at={at} look="died left-out" name={name} detail="Died · no share"/>
+    <Tile at={at} width={width} look="died left-out" name={name} detail="Died · no share"/>
   } else if not person.is_living {
-    <Tile at={at} look="died" name={name} detail="Died"/>
+    <Tile at={at} width={width} look="died" name={name} detail="Died"/>
   } else if place.has_living_ancestor {
-    <Tile at={at} look="left-out" name={name} detail="Ancestor still living"/>
+    <Tile at={at} width={width} look="left-out" name={name} detail="Ancestor still living"/>
   } else {
-    <Tile at={at} look="waiting" name={name} detail="Living"/>
+    <Tile at={at} width={width} look="waiting" name={name} detail="Living"/>
   }
 }
 
-view Tile(at: Point, look: Literal, name: Str, detail: Str, part: Str = "") {
+view Tile(at: Point, width: F64, look: Literal, name: Str, detail: Str, part: Str = "") {
+  shown = shorten(name)
+
+  // Fonts differ, so a name that might reach the fraction is held to the width that was allowed.
+  is_tight = 1.75 * name_width(name) + part_width(part) + margins > width
+
   // A long amount is squeezed to fit, since cutting it short would change it.
-  squeezed_width = if detail.char_count() > 21 { box_width - 18.0 } else { none }
+  detail_width = min(lettering.width(detail) * small_type, width - 18.0)
 
   <g class="tile {look}" transform="translate({at.x} {at.y - box_height / 2.0})">
     <title>{name}</title>
-    <rect width={box_width} height={box_height} rx="8"/>
-    <text class="tile-name" x="10" y="18">{shorten(name, max(16 - part.size, 5))}</text>
-    <text class="tile-part" x={box_width - 9.0} y="18">{part}</text>
-    <text
+    <rect width={width} height={box_height} rx="8"/>
+    <Words
+      class="tile-name"
+      x="10"
+      y="18"
+      words={shown}
+      held_to={if is_tight { name_width(name) } else { none }}
+    />
+    <Words class="tile-part" x={width - 9.0} y="18" words={part} held_to={part_width(part)}/>
+    <Words
       class="tile-detail"
       x="10"
       y="35"
-      textLength={squeezed_width}
-      lengthAdjust="spacingAndGlyphs"
-    >
-      {detail}
-    </text>
+      words={detail}
+      held_to={if detail.char_count() > 21 { detail_width } else { none }}
+    />
   </g>
 }
 
-fn shorten(name: Str, most: Int) -> Text {
-  if name.char_count() <= most { return name }
-  var short = ""
-  for char in name.chars {
-    if short.char_count() < most - 1 { short.push_char(char) }
-  }
-
-  "{short.trim()}…"
+view Words(words: Str, held_to: F64?, ...text) {
+  <text textLength={held_to} lengthAdjust="spacingAndGlyphs" ...>{words}</text>
 }
 
-expect shorten("Zoë Okafor-Lindqvist", 8) == "Zoë Oka…"
+// Every box is wide enough for anyone's name, beside their fraction once they have one.
+fn box_width_for(people: [Person], splits: [Split]) -> F64 {
+  var widest = 0.0
+  for person in family.everyone(people) {
+    widest = max(widest, name_width(names.of_person(person)))
+  }
+
+  for division in splits {
+    part = part_width(division.part_each().text())
+    for share in division.shares {
+      widest = max(widest, name_width(names.of_person(share.person)) + part)
+    }
+  }
+
+  max(widest + margins, layout.least_box_width)
+}
+
+fn name_width(name: Str) -> F64 { lettering.width(shorten(name)) * name_type }
+
+fn part_width(part: Str) -> F64 { lettering.width(part) * small_type }
+
+fn shorten(name: Str) -> Text {
+  if unicode.grapheme_count(name) <= longest_whole_name { return name }
+  "{unicode.first_graphemes(name, longest_whole_name - 1).trim()}…"
+}
+
+expect shorten("Zoë Okafor-Lindqvist de la Cruz") == "Zoë Okafor-Lindqvist de…"

@@ -75,8 +75,11 @@ fn expect_room_for_every_word(tab: BrowserTab) {
   [boxes, labels, details] = ["rect", ".tile-name", ".tile-detail"].map(
     it => tab.bounding_boxes(css(".tile:not(.remainder) {it}"))
   ) else panic("there are three")
+  buttons = tab.bounding_boxes(css(".zoomable-buttons"))[0]
+  expect not buttons.overlaps(tab.bounding_boxes(css(".remainder rect"))[0])
   for i, part in tab.bounding_boxes(css(".tile:not(.remainder) .tile-part")) {
     expect [labels[i], part, details[i]].all(it => is_inside(it, boxes[i]))
+    expect not buttons.overlaps(boxes[i])
     expect labels[i].x + labels[i].width < part.x
     expect labels[i].y + labels[i].height / 2.0 < details[i].y
   }
@@ -84,7 +87,7 @@ fn expect_room_for_every_word(tab: BrowserTab) {
 
 test "any name of 24 characters is whole and in its box, beside a short fraction or a long one" {
   set_time_limit(120s)
-  (generations, siblings) = each((1, 1), (7, 12))
+  (generations, siblings) = each((1, 1), (2, 1), (7, 12))
   tab = open_with([])
   tab.click("Compare")
   for name in longest_names {

@@ -2,12 +2,12 @@
 import ../rules/family { Person }
 import ../rules/split { Split }
 
-pub const box_width = 142.0
+pub const least_box_width = 142.0
 pub const box_height = 44.0
 
 const row_height = 52.0
 const least_gap = 76.0
-const least_width = 800.0
+pub const least_width = 800.0
 const full_ribbon = 38.0
 
 // The middle of a box's left edge.
@@ -15,7 +15,7 @@ pub data Point { x: F64, y: F64 }
 
 pub data Place { person: Person, at: Point, parent_at: Point, has_living_ancestor: Bool }
 
-pub data Layout { width: F64, height: F64, root: Point, places: List<Place> }
+pub data Layout { width: F64, height: F64, box_width: F64, root: Point, places: List<Place> }
 
 // Money that moves from one point to another. Its thickness is its part of the remainder.
 pub data Ribbon { from: Point, to: Point, thickness: F64 }
@@ -26,15 +26,15 @@ pub data Pool { at: Point, thickness: F64 }
 // How one split is drawn.
 pub data Flow { ribbons: List<Ribbon>, pool: Pool? }
 
-pub fn arrange(people: [Person]) -> Layout {
+pub fn arrange(people: [Person], box_width: F64) -> Layout {
   columns = F64(max(family.generations(people), 1))
   width = max(least_width, box_width + columns * (box_width + least_gap))
 
   // A small family gets a blank row above and below, which leaves room for the zoom buttons.
-  margin = if rows_for(people) < 3 { 1 } else { 0 }
+  margin = if rows_for(people) < 4 { 1 } else { 0 }
   root = Point { x: 0.0, y: middle_of(people, margin) }
   places = place(people, root, margin, (width - box_width) / columns, false)
-  Layout { width, height: F64(rows_for(people) + 2 * margin) * row_height, root, places }
+  Layout { width, height: F64(rows_for(people) + 2 * margin) * row_height, box_width, root, places }
 }
 
 fn rows_for(people: [Person]) -> Int { max(people.sum(person => rows_for(person.children)), 1) }
@@ -67,14 +67,14 @@ fn Layout.find(self, person: Person) -> Point {
   found.at
 }
 
-pub fn Point.right_edge(self) -> Point { Point { x: @x + box_width, y: @y } }
+pub fn Layout.right_edge(self, box: Point) -> Point { Point { ..box, x: box.x + @box_width } }
 
 pub fn Layout.flow(self, division: Split) -> Flow {
   thickness = full_ribbon * F64(division.pot.part.top) / F64(division.pot.part.bottom)
-  sources = division.pot.through.map(person => @find(person).right_edge())
+  sources = division.pot.through.map(person => @right_edge(@find(person)))
   takers = division.shares.map(share => @find(share.person))
   if sources.size <= 1 {
-    source = sources.first() else @root.right_edge()
+    source = sources.first() else @right_edge(@root)
     return Flow { ribbons: fan_out(source, takers, thickness), pool: none }
   }
 

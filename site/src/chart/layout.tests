@@ -3,10 +3,10 @@ import ../rules/example { example }
 
 // Names the box or the pool at each end of each ribbon, with its thickness out of 36.
 fn ribbons(method: descent.Method, index: Size) -> List<Text> {
-  layout = arrange(example.family)
+  layout = arrange(example.family, least_box_width)
   flow = layout.flow(descent.divide(100, example.family, method)[index])
   flow.ribbons.map(ribbon => {
-    from = name_at(layout, Point { ..ribbon.from, x: ribbon.from.x - box_width })
+    from = name_at(layout, Point { ..ribbon.from, x: ribbon.from.x - layout.box_width })
     "{from} > {name_at(layout, ribbon.to)} {(ribbon.thickness * 36.0 / full_ribbon).to_fixed(0)}"
   })
 }
@@ -32,8 +32,9 @@ expect ribbons(:by_generation, 1) == [
   "pool > Ivo 6",
 ]
 
-test "boxes stay in the picture, and never overlap" (people: List<Person>) {
-  layout = arrange(people)
+test "boxes stay in the picture, and never overlap" (people: List<Person>, extra_width: u8) {
+  box_width = least_box_width + F64(extra_width)
+  layout = arrange(people, box_width)
   for i, one in layout.places {
     expect one.at.x + box_width < layout.width + 0.01
     expect box_height / 2.0 <= one.at.y <= layout.height - box_height / 2.0

@@ -54,7 +54,7 @@ view MethodCard(method: Method) {
     <p>{narration.rule_of(method)}</p>
     <FamilyChart
       label="The family tree, divided {@name}"
-      remainder={@settled.remainder}
+      settled={@settled}
       splits={@settled.splits}
     />
   </section>

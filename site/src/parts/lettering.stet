@@ -9,13 +9,16 @@ pub fn width(text: Str) -> F64 {
 }
 
 fn width_of_letter(letter: Str) -> F64 {
-  if " ijlI.,'’/·".contains(letter) { return 0.28 }
-  if "frt-()".contains(letter) { return 0.36 }
-  if "mwMW".contains(letter) { return 0.9 }
-  if letter.size == 1 {
-    return if letter[0] is 'A'..='Z' { 0.72 } else { 0.58 }
-  }
+  if letter is "’" | "·" { return 0.28 }
 
-  // Chinese, Japanese, Korean and emoji take three bytes or more, and are square.
-  if letter.size == 2 { 0.64 } else { 1.0 }
+  // The first byte in UTF-8 tells alphabets from Chinese, Japanese, Korean and emoji.
+  match letter[0] {
+    ' ' | 'i' | 'j' | 'l' | 'I' | '.' | ',' | '\'' | '/' => 0.28
+    'f' | 'r' | 't' | '-' | '(' | ')' => 0.36
+    'm' | 'w' | 'M' | 'W' => 0.9
+    'A'..='Z' => 0.72
+    0x00..=0x7f => 0.58
+    0x80..=0xe1 => 0.64
+    else => 1.0
+  }
 }

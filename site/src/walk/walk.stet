@@ -80,7 +80,7 @@ view Picture() {
   } else {
     <FamilyChart
       label="The family tree"
-      remainder={progress.settled.remainder}
+      settled={progress.settled}
       splits={@splits}
       marks_latest={not progress.is_at_end}
     />
