@@ -23,9 +23,9 @@ It opens on a made-up estate, and has four screens.
 - **Compare** division by branch with division by generation, heir by heir.
 - **Statement** is a provisional one to print, with questions that the figures raise for the lawyer.
 
-## Open questions about the spec
+## What it assumes about the law
 
-Each is a point of law that differs from place to place, so here is what the page assumes.
+Each of these differs from place to place. The owner has settled them, and the rules below.
 
 - **By branch** is strict *per stirpes*. The first split is among the first generation, even if all
   of them have died. **By generation** is *per capita at each generation*. The shares of those in a
@@ -35,11 +35,6 @@ Each is a point of law that differs from place to place, so here is what the pag
 - **A spouse has no special share.** Enter a fixed sum as a class, or put them in the tree.
 - **Any order of payment is accepted,** though the statement questions a gift that's before a debt.
 - **With nobody alive in the tree,** the remainder stays in the estate, and is shown as remaining.
-
-These are choices for the owner.
-
-- **Should the page offer back a saved estate that it can't read?** It warns, and shows the example.
-  The next change sets the old text aside as "estate.unread", which only the browser's tools reach.
 
 ## The rules
 
@@ -59,7 +54,7 @@ These are choices for the owner.
 8. A saved file has the method, and opening it chooses that method, so it gives the same figures in
    every browser. An older file, which has none, opens by branch. Undoing an opening brings back the
    earlier estate with its method. No other Undo changes the method, and nor does starting a blank
-   estate or bringing back the example.
+   estate or bringing back the example. A browser keeps the method that was last chosen there.
 9. "Show me" supposes that the assets fetch all that the classes are due, less a third (rounded up
    to a cent) of what's due to the last class that's due anything, and goes to that class's step.
    The sum follows later edits, but is never more than the assets. The slider stands at the nearest
@@ -75,6 +70,9 @@ These are choices for the owner.
     window, the picture scrolls sideways to the current step's basin.
 14. The family chart shows a name of up to 24 characters whole, and widens its boxes to do so. A
     longer one is cut.
+15. If the estate that's kept in the browser can't be read, the page warns, and shows the example.
+    The next change sets the old text aside as "estate.unread", which only the browser's tools reach.
+16. If the page fails to load, it tries again. That fetches only the page and its files.
 
 An amount is from zero to 999,999,999,999.99, in dollars or euros. Nothing is converted, so one with
 the other currency's symbol is refused. In euros, digits with one comma and then one or two digits are
@@ -112,7 +110,7 @@ The claims are in site/src/rules, and hold for every calculation that finishes.
 - **"Show me".** When the assets cover every class, its sum leaves the last class that's due
   anything short by a third, rounded up to a cent, and every earlier class paid in full. Its
   percentage is the nearest whole one, with a half going up, and is marked as rounded just when it
-  isn't exact. Going to that class's step is only tested.
+  isn't exact. Going to that class's step, and saying "about", are only tested.
 
 The proofs start from an estate and its total, and stop at figures. Handing them what was entered,
 giving each screen the right figures and turning those into text are only tested. The heirs' tables
@@ -128,7 +126,7 @@ the page's own site, which Stet requires of every page.
 They don't cover style sheets, JavaScript, or what Stet's sortable lists and tree view do with the
 document. So a page test also listens for any request while an estate is entered, saved, opened and
 printed, and test/sends_nothing.sh looks for anything that could send in the built scripts and the
-page's own style sheets. The browser still fetches the page itself, and tries again if that fails.
+page's own style sheets. The browser still fetches the page itself.
 
 ## What's only tested
 
@@ -141,8 +139,11 @@ page's own style sheets. The browser still fetches the page itself, and tries ag
   an independent model, on generated families that include wide and deep ones.
 - All that's drawn or said: the tables' text, pictures, sentences, questions and statement. Tests
   read them back, and compare them with figures worked by hand.
-- Reading typed amounts, the what-if's scaling, editing, Undo, Put back, storage, files and two tabs
-  at once. That includes accepting an estate that's within the limits, and refusing one that isn't.
+- That the basins and the chart's names fit, which is measured in Chromium with one font. The room
+  for a word is estimated from its letters, so in a much wider font ten classes may have to scroll.
+- Reading typed amounts, the slider's scaling, the statement's date, editing, Undo, Put back,
+  storage, files with their method, and two tabs at once. That includes accepting an estate that's
+  within the limits, and refusing one that isn't.
 
 ## The code
 
