@@ -66,18 +66,19 @@ Each of these differs from place to place. The owner has settled them, and the r
     also names anyone in the tree who has died and whose whole name is a gift's. It doesn't guess at
     names, so "Dev Okafor" doesn't match "Dev".
 13. In a window 1280 pixels wide, the basins of up to ten classes and the family are all in view. A
-    word of up to 14 letters stays whole, in smaller type if need be. With more classes or a narrower
-    window, the picture scrolls sideways to the current step's basin.
+    word of up to 14 letters stays whole, in smaller type if need be. With more classes or a
+    narrower window, the picture scrolls sideways to the current step's basin.
 14. The family chart shows a name of up to 24 characters whole, and widens its boxes to do so. A
     longer one is cut.
 15. If the estate that's kept in the browser can't be read, the page warns, and shows the example.
-    The next change sets the old text aside as "estate.unread", which only the browser's tools reach.
+    The next change sets the old text aside as "estate.unread", which only the browser's tools
+    reach.
 16. If the page fails to load, it tries again. That fetches only the page and its files.
 
 An amount is from zero to 999,999,999,999.99, in dollars or euros. Nothing is converted, so one with
-the other currency's symbol is refused. In euros, digits with one comma and then one or two digits are
-euros and cents, so "12,50" is €12.50, while "1,250" is €1,250.00. Amounts are always shown with a
-point. An estate has up to 500 assets, classes, debts, gifts and people in all, in up to 8
+the other currency's symbol is refused. In euros, digits with one comma and then one or two digits
+are euros and cents, so "12,50" is €12.50, while "1,250" is €1,250.00. Amounts are always shown with
+a point. An estate has up to 500 assets, classes, debts, gifts and people in all, in up to 8
 generations.
 
 ## What's proved

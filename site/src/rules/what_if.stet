@@ -37,6 +37,12 @@ pub fn last_due(classes: [Payout]) -> Size? {
 pub fn suppose(choice: Choice, total: Size, classes: [Payout]) -> Supposed {
   claim result.cents >= 0
 
+  // For "Show me", it's the nearest whole percent, with a half going up.
+  claim if choice == :shortfall and total > 0 {
+    error = 100 * result.cents - result.percent * total
+    -total <= 2 * error < total and result.is_rounded == (error != 0)
+  }
+
   match choice {
     :percent(percent) => Supposed { cents: scale(total, percent), percent }
     // An edit since "Show me" may have left nothing due, or no more than that sum.
@@ -58,11 +64,6 @@ fn sum_for_shortfall(classes: [Payout]) -> Int? {
 
 fn as_part_of(total: Int, cents: Int) -> Supposed {
   proved require 0 <= cents < total
-  claim result.cents == cents
-
-  // It's the nearest whole percent, with a half going up.
-  claim -total <= 2 * (100 * cents - result.percent * total) < total
-  claim result.is_rounded == (100 * cents != result.percent * total)
 
   (part, whole) = (i128(cents) * 100, i128(total))
   percent = Int((2 * part + whole) / (2 * whole))
@@ -105,9 +106,6 @@ proof fn are_paid_while_it_lasts(
   claim every payout in shown[..count] { payout.payments == payout.due }
 
   if count == 0 { return }
-  prove shown[count - 1].due == entered[count - 1].due
-  prove total_asked(entered[..count])
-    == total_asked(entered[..count - 1]) + entered[count - 1].due.sum()
   are_paid_while_it_lasts(cents, classes, shown, entered, count - 1)
 }
 
