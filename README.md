@@ -2,7 +2,8 @@
 
 A web page for executors who want to understand an estate's arithmetic before they see their lawyer.
 It pays each class of debts and gifts in turn, shrinks a class in proportion when the money runs
-short, and passes the remainder down the family tree. It's arithmetic, and isn't legal advice.
+short, shares the remainder as the will says, and passes it down the family tree. It's arithmetic,
+and isn't legal advice.
 
 It's written in Stet, whose pages are experimental and have been tried mostly in Chromium. It has no
 server. What you enter stays in your browser, unless you save it to a file.
@@ -15,9 +16,9 @@ server. What you enter stays in your browser, unless you save it to a file.
 
 It opens on a made-up estate, and has four screens.
 
-- **Enter** the assets, debts, gifts and family, and drag the classes into the order of payment.
-  Changes can be undone, and an estate can be saved to a file for another executor to open. A field
-  is saved when you leave it or the tab.
+- **Enter** the assets, debts, gifts, family and any shares of the remainder, and drag the classes
+  into the order of payment. Changes can be undone, and an estate can be saved to a file for another
+  executor to open. A field is saved when you leave it or the tab.
 - **Step through** it with the buttons or the arrow keys, or click any step to rewind to it. The
   slider shows what happens if the assets fetch less or more, and affects only this screen.
 - **Compare** division by branch with division by generation, heir by heir.
@@ -30,16 +31,24 @@ Each of these differs from place to place. The owner has settled them, and the r
 - **By branch** is strict *per stirpes*. The first split is among the first generation, even if all
   of them have died. **By generation** is *per capita at each generation*. The shares of those in a
   generation who have died are pooled, and split equally among all of their children.
-- **Every gift is a sum of money,** and is paid even if it names someone who has died. No tax or
-  interest is worked out.
-- **A spouse has no special share.** Enter a fixed sum as a class, or put them in the tree.
+- **Every gift in a class is a sum of money,** and is paid even if it names someone who has died. No
+  tax or interest is worked out.
+- **A spouse has no special share.** Enter what the will gives them, as a share of the remainder or
+  as a fixed sum in a class.
+- **A share of the remainder comes on top** of any gift to its taker, and of their place in the
+  family. A living taker is paid even if their parent is alive.
+- **The share of someone in the tree who has died goes to their descendants,** by the chosen method.
+  A taker whose name is typed has no descendants here, so their share fails if they've died.
+- **A share that fails goes to the other shares and the rest,** in proportion, and not to the family
+  alone. The statement asks whether the will says otherwise.
 - **Any order of payment is accepted,** though the statement questions a gift that's before a debt.
-- **With nobody alive in the tree,** the remainder stays in the estate, and is shown as remaining.
+- **With nobody alive in the tree,** the shares that stand take the whole remainder. If they come to
+  zero, or there are none, it stays in the estate, and is shown as remaining.
 
 ## The rules
 
 1. Money paid plus money remaining equals the estate, to the cent, at every step.
-2. No class receives anything until the earlier ones are paid in full, and the family comes last.
+2. No class receives anything until the earlier ones are paid in full, and the remainder comes last.
 3. A class that falls short shares all that's left in proportion. Each payment is rounded down, and
    the leftover cents go one each to those who lost the most by that. In a tie, whoever is listed
    first gets the cent.
@@ -75,10 +84,41 @@ Each of these differs from place to place. The owner has settled them, and the r
     reach.
 16. If the page fails to load, it tries again. That fetches only the page and its files.
 
+### Shares of the remainder
+
+17. There are up to 20, each with a part and a taker. A part is a percentage with up to two
+    decimals, or a fraction with a denominator up to 20. It's exact and keeps its form, so 2/4 stays
+    2/4. In euros it can have a decimal comma. A blank one is zero. The parts can't come to more
+    than the whole, even counting those that fail.
+18. A taker is a typed name, or someone picked from the tree, whom the share follows. Neither a
+    picked person nor their ancestor can be removed. Names are never matched, so each typed taker is
+    a person apart, even if another share or someone in the tree has the same name.
+19. What the parts leave is "the rest". It's listed last, and goes to the family, picked people
+    included. It's written as a fraction in lowest terms if any part above zero is a fraction, and
+    otherwise as a percentage.
+20. A share fails if its typed taker has died, or its picked taker's branch has no living member.
+    The rest fails if nobody in the tree is alive. The remainder is split in proportion to the parts
+    that stand, and rounded as in rule 3. If they come to zero, the family takes it all as the rest.
+21. The share of a picked person who has died is divided by the chosen method, with their children
+    as the first generation. It's never pooled with other money, even another share of theirs, so
+    the method never moves a cent between shares, or to or from the rest.
+22. One step after the classes splits the remainder. Then come the steps of each share that passes
+    down, in order, and those of the rest. A sum of no cents has no steps. Fractions are of the sum
+    being divided. Money counts as paid, and fills the last basin, when it reaches someone living.
+    Changing the method rewinds to the first of those later steps.
+23. The statement has one total for each person who's paid any of the remainder: the typed takers in
+    order, and then the tree's order. Compare has those who are paid any by either method, and its
+    charts are of the rest. If there's a remainder, the statement asks about each share that fails,
+    and about the rest if that fails, is above zero and goes to the shares.
+24. A file that breaks rule 17, or picks someone who isn't in its tree, is refused. An older file or
+    kept estate has no shares. With no shares, the family divides the remainder with no extra step.
+
+### Limits
+
 An amount is from zero to 999,999,999,999.99, in dollars or euros. Nothing is converted, so one with
 the other currency's symbol is refused. In euros, digits with one comma and then one or two digits
 are euros and cents, so "12,50" is €12.50, while "1,250" is €1,250.00. Amounts are always shown with
-a point. An estate has up to 500 assets, classes, debts, gifts and people in all, in up to 8
+a point. An estate has up to 500 assets, classes, debts, gifts, shares and people in all, in up to 8
 generations.
 
 ## What's proved
