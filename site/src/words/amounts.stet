@@ -9,13 +9,17 @@ pub fn read(typed: Str, currency: Currency) -> Amount? {
   trimmed = typed.trim()
   if trimmed.is_empty() { return 0 }
   number = (trimmed.strip_prefix(currency.symbol) else trimmed).trim()
+  Amount.of(Money.units(try read_hundredths(number, currency)))
+}
+
+// Reads a number that has no sign or symbol, and up to two decimals.
+pub fn read_hundredths(number: Str, currency: Currency) -> Int? {
   mark: u8 = if currency == :euro and has_decimal_comma(number) { ',' } else { '.' }
   (whole, after_mark) = number.cut(mark)
   cents = after_mark else ""
   if not is_grouped(whole) or not are_digits(cents) or cents.size > 2 { return none }
   if whole.is_empty() and cents.is_empty() { return none }
-  units = try "{whole.replace(",", "")}{cents.pad_end(2, fill: '0')}".to_int()
-  Amount.of(Money.units(units))
+  "{whole.replace(",", "")}{cents.pad_end(2, fill: '0')}".to_int()
 }
 
 // Whether it's digits, one comma, and then one or two digits, which can't be a group of thousands.
