@@ -73,7 +73,7 @@ pub action remove(id: Int, what: Text) {
   overlap if running
 
   before = saved.newest()
-  saved.change(:remove(id))
+  if not saved.change(:remove(id)) { return }
   after = saved.estate
   if not await toasts.show_with_button("Removed {what}.", "Put back") { return }
   if saved.newest() == after {

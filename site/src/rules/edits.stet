@@ -1,10 +1,12 @@
-// The changes that can be made to an estate. One that names something which has gone does nothing.
+// The changes that can be made to an estate. One to something that has gone does nothing.
 import ./entries { Amount, Class, Entry, Kind }
 import ./estate { Currency, Estate }
 import ./family { Person }
+import ./parts { Part }
+import ./will { TypedTaker, WillShare }
 
-// A `class` of none stands for the assets, a `parent` of none for the first generation, and a
-// `before` of none for the end of the list.
+// A `class` of none stands for the assets, a `parent` of none for the first generation, a `before`
+// of none for the end of the list, and a `person` of none for a taker whose name is typed.
 pub type Edit =
   | rename_estate(Text)
   | set_currency(Currency)
@@ -17,12 +19,16 @@ pub type Edit =
   | add_person(id: Int, parent: Int?)
   | set_living(id: Int, is_living: Bool)
   | move_person(id: Int, parent: Int?, before: Int?)
+  | add_share(id: Int)
+  | set_part(id: Int, part: Part)
+  | set_taker(id: Int, person: Int?)
+  | move_share(id: Int, before: Int?)
   | rename(id: Int, name: Text)
   | remove(id: Int)
 
-// Returns none if the change would take the estate past its limits.
-pub fn apply(given: Estate, change: Edit) -> Estate? {
-  claim if result is some(accepted) { family.has_distinct_ids(accepted.family) }
+// Fails with the flaw that the change would leave in the estate, if any.
+pub fn apply(given: Estate, change: Edit) -> Estate {
+  claim if succeeds { family.has_distinct_ids(result.family) }
 
   var changed = given
   match change {
@@ -35,20 +41,30 @@ pub fn apply(given: Estate, change: Edit) -> Estate? {
     :set_kind(id, kind) => change_class(edit changed, id, it => it.kind = kind)
     :move_class(id, before) => move_class(edit changed.classes, id, before)
     :add_person(id, parent) => insert_person(edit changed.family, Person { id }, parent, none)
-    :set_living(id, is_living) =>
-      change_person(edit changed.family, id, it => it.is_living = is_living)
+    :set_living(id, is_living) => set_living(edit changed, id, is_living)
     :move_person(id, parent, before) => move_person(edit changed.family, id, parent, before)
+    :add_share(id) => changed.shares.push(WillShare { id })
+    :set_part(id, part) => change_share(edit changed, id, it => it.part = part)
+    :set_taker(id, person) => set_taker(edit changed, id, person)
+    :move_share(id, before) => move_share(edit changed.shares, id, before)
     :rename(id, name) => rename(edit changed, id, name)
     :remove(id) => remove(edit changed, id)
   }
 
-  if changed.is_well_formed() { changed } else { none }
+  if changed.flaw() is some(flaw) { fail flaw }
+  changed
 }
 
 fn rename(edit given: Estate, id: Int, name: Str) {
   change_entry(edit given, id, it => it.name = name)
   change_class(edit given, id, it => it.name = name)
   change_person(edit given.family, id, it => it.name = name)
+  change_typed_taker(edit given, id, it => it.name = name)
+}
+
+fn set_living(edit given: Estate, id: Int, is_living: Bool) {
+  change_person(edit given.family, id, it => it.is_living = is_living)
+  change_typed_taker(edit given, id, it => it.is_living = is_living)
 }
 
 fn remove(edit given: Estate, id: Int) {
@@ -56,6 +72,7 @@ fn remove(edit given: Estate, id: Int) {
   given.classes.retain(it => it.id != id)
   for edit class in given.classes { class.entries.retain(it => it.id != id) }
   remove_person(edit given.family, id)
+  given.shares.retain(it => it.id != id)
 }
 
 fn change_entry(edit given: Estate, id: Int, change: fn(edit Entry)) {
@@ -90,6 +107,28 @@ fn move_entry(edit given: Estate, id: Int, class: Int, before: Int?) {
 fn move_class(edit classes: List<Class>, id: Int, before: Int?) {
   moved = classes.remove(classes.find_where(it => it.id == id) else return)
   classes.insert(classes.find_where(it => it.id == before) else classes.size, moved)
+}
+
+fn change_share(edit given: Estate, id: Int, change: fn(edit WillShare)) {
+  if edit given.shares.first_where(it => it.id == id) is some(share) { change(edit share) }
+}
+
+fn change_typed_taker(edit given: Estate, id: Int, change: fn(edit TypedTaker)) {
+  change_share(edit given, id, it => {
+    if edit it.taker is :typed(typed) { change(edit typed) }
+  })
+}
+
+fn set_taker(edit given: Estate, id: Int, person: Int?) {
+  change_share(edit given, id, it => match person {
+    some(picked) => it.taker = :picked(picked)
+    none => if it.taker is :picked(_) { it.taker = :typed(TypedTaker {}) }
+  })
+}
+
+fn move_share(edit shares: List<WillShare>, id: Int, before: Int?) {
+  moved = shares.remove(shares.find_where(it => it.id == id) else return)
+  shares.insert(shares.find_where(it => it.id == before) else shares.size, moved)
 }
 
 fn change_person(edit people: List<Person>, id: Int, change: fn(edit Person)) {

@@ -1,8 +1,9 @@
 import ./descent { Method }
 import ./estate_file
 import ./example { example }
+import ./parts { Ratio }
 
-fn edited(change: Edit) -> Estate { apply(example, change) else panic("it was refused") }
+fn edited(change: Edit) -> Estate { apply(example, change) }
 
 fn outline(people: [Person]) -> Text {
   people
@@ -25,22 +26,22 @@ test "a debt moves to another class, but not to one that has gone" {
 }
 
 expect edited(:move_class(14, 8)).classes.map(it => it.id) == [5, 14, 8, 10]
-expect apply(example, :add_entry(1, none)) is none
+expect apply(example, :add_entry(1, none)) fails :past_limits
 
 test "there can be eight generations, and 500 items" {
   var deep = example, parent = 26
   for id in 100..105 {
-    deep = apply(deep, :add_person(id, parent)) else panic("it's within the limit")
+    deep = apply(deep, :add_person(id, parent))
     parent = id
   }
 
-  expect apply(deep, :add_person(105, parent)) is none
+  expect apply(deep, :add_person(105, parent)) fails :past_limits
   expect estate.read(estate.write(deep)) == deep
   expect estate_file.read(estate_file.write(deep, :by_generation)) == (deep, :by_generation)
 
   almost = Estate { assets: List.filled_by(499, id => Entry { id }), classes: [], family: [] }
-  full = apply(almost, :add_person(almost.unused_id(), none)) else panic("it's within the limit")
-  expect apply(full, :add_class(full.unused_id(), :debts)) is none
+  full = apply(almost, :add_person(almost.unused_id(), none))
+  expect apply(full, :add_class(full.unused_id(), :debts)) fails :past_limits
 }
 
 fn contents(given: Estate) -> (List<Int>, List<Entry>, List<Person>) {
@@ -67,7 +68,10 @@ test "after any edits, the estate reads back as it was saved" (
   method: Method,
 ) {
   var current = example
-  for change in changes { current = apply(current, change) else current }
+  for change in changes {
+    current = apply(current, change) catch _ { continue }
+  }
+
   expect estate.read(estate.write(current)) == current
   expect estate_file.read(estate_file.write(current, method)) == (current, method)
 }
@@ -97,4 +101,101 @@ test "a file that's past the limits isn't read as an estate" {
 
   crowded = Estate { assets: List.filled_by(501, id => Entry { id }), classes: [], family: [] }
   expect is_refused(estate.write(crowded))
+}
+
+fn after(changes: [Edit]) -> Estate {
+  var current = example
+  for change in changes { current = apply(current, change) }
+  current
+}
+
+fn fraction(top: Int, bottom: Int) -> Part { :fraction(Ratio { top, bottom }) }
+
+fn takers(given: Estate) -> List<Text> {
+  given.shares.map(share => share.find_taker(given.family)?.name else "nobody")
+}
+
+test "the parts can't come to more than the whole, even if a taker has died" (is_living: Bool) {
+  given = after([
+    :add_share(50),
+    :set_part(50, fraction(2, 3)),
+    :set_living(50, is_living),
+    :add_share(51),
+  ])
+  expect given.shares[1].part.weight() == 0
+  for part in [Part.percent(33.33), fraction(1, 3)] {
+    expect apply(given, :set_part(51, part)).shares[1].part == part
+  }
+
+  expect apply(
+    given,
+    :set_part(51, each(Part.percent(33.34), fraction(1, 2))),
+  ) fails :over_the_whole
+}
+
+test "a share follows the person who's picked, and keeps them and their ancestors in the tree" {
+  given = after([:add_share(50), :set_taker(50, 25), :rename(25, "Ivan")])
+  expect takers(given) == ["Ivan"]
+  expect apply(given, :remove(each(25, 22))) fails :taker_missing(25)
+  expect takers(apply(given, :remove(26))) == ["Ivan"]
+
+  moved = apply(given, :move_person(25, 18, none))
+  expect takers(apply(moved, :remove(22))) == ["Ivan"]
+  expect apply(moved, :remove(18)) fails :taker_missing(25)
+  expect apply(given, :set_taker(50, 99)) fails :taker_missing(99)
+}
+
+test "shares are reordered, and a typed name lasts until someone is picked in its place" {
+  given = after([:add_share(50), :rename(50, "Xia"), :add_share(51), :set_taker(51, 18)])
+  expect takers(apply(given, :move_share(51, 50))) == ["Ada", "Xia"]
+  expect takers(apply(given, :move_share(50, none))) == ["Ada", "Xia"]
+  expect takers(apply(given, :set_taker(each(50, 99), none))) == ["Xia", "Ada"]
+  expect takers(apply(given, :set_taker(51, none))) == ["Xia", ""]
+  expect apply(given, :rename(51, "Yan")) == given
+}
+
+test "there can be 20 shares, which count towards the 500 items" {
+  most = after(List.filled_by(20, i => Edit.add_share(50 + i)))
+  expect apply(most, :add_share(70)) fails :too_many_shares
+  expect apply(example, :add_share(18)) fails :past_limits
+
+  almost = Estate { assets: List.filled_by(499, id => Entry { id }), classes: [], family: [] }
+  full = apply(almost, :add_share(almost.unused_id()))
+  expect apply(full, :add_share(full.unused_id())) fails :past_limits
+}
+
+fn saved_with_shares(shares: Str) -> Text {
+  estate.write(example).replace(`"shares":[]`, "\"shares\":[{shares}]")
+}
+
+const two_shares =
+  `{"id":50,"part":{"percent":12.50},"taker":{"typed":{"name":"Xia","is_living":false}}},`
+    + `{"id":51,"part":{"fraction":{"top":2,"bottom":4}},"taker":{"picked":25}}`
+
+test "shares are saved with their form, and an older estate has none" {
+  given = after([
+    :add_share(50), :set_part(50, :percent(12.5)), :rename(50, "Xia"), :set_living(50, false),
+    :add_share(51), :set_part(51, fraction(2, 4)), :set_taker(51, 25),
+  ])
+  expect estate.write(given) == saved_with_shares(two_shares)
+  expect estate.read(estate.write(given)) == given
+  expect estate_file.read(estate_file.write(given, :by_branch)) == (given, :by_branch)
+
+  older = estate.write(example).replace(`,"shares":[]`, "")
+  expect not older.contains("shares") and example.shares.is_empty()
+  expect estate.read(older) == example and estate_file.read(older) == (example, :by_branch)
+}
+
+test "a file whose shares break the rules isn't read" {
+  expect not is_refused(saved_with_shares(two_shares.replace("12.50", "50")))
+  for (good, bad) in [
+    ("12.50", "51"), ("12.50", "-1"), ("12.50", "12.345"), (`"top":2`, `"top":-2`),
+    (`"bottom":4`, `"bottom":0`), (`"bottom":4`, `"bottom":21`), (`"picked":25`, `"picked":99`),
+    (`"picked":25`, `"picked":1`), (`"picked":25`, `"picked":50`), (`"id":51`, `"id":50`),
+    (`"id":50`, `"id":18`),
+  ] {
+    expect is_refused(saved_with_shares(two_shares.replace(good, bad)))
+  }
+
+  expect is_refused(saved_with_shares(List.filled_by(21, i => "\{\"id\":{50 + i}}").join(",")))
 }

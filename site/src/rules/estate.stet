@@ -2,6 +2,7 @@
 import json { Json }
 import ./entries { Class, Entry, Money }
 import ./family { Person }
+import ./will { WillShare }
 
 pub table Currency | symbol: Str | label: Str {
   dollar           | "$"         | "Dollars ($)"
@@ -28,6 +29,7 @@ pub data Estate {
   assets: List<Entry>,
   classes: List<Class>,
   family: List<Person>,
+  shares: List<WillShare> = [],
 }
 
 pub Estate is Json
@@ -43,11 +45,12 @@ fn Estate.ids(self) -> List<Int> {
 
   @assets.map(asset => asset.id)
     + @classes.flat_map(class => [class.id] + class.entries.map(entry => entry.id))
+    + @shares.map(share => share.id)
     + family.everyone(@family).map(person => person.id)
 }
 
 // Whether it's within the limits, and no two things in it have the same id.
-pub fn Estate.is_well_formed(self) -> Bool {
+fn Estate.is_within_limits(self) -> Bool {
   // The heirs' figures are looked up by id.
   claim if result { family.has_distinct_ids(@family) }
 
@@ -55,6 +58,26 @@ pub fn Estate.is_well_formed(self) -> Bool {
   ids.size <= most_items
     and Set.of(ids).size == ids.size
     and family.generations(@family) <= most_generations
+}
+
+// Why an estate can't be accepted. `taker_missing` has the id that a share is for.
+pub type Flaw = past_limits | too_many_shares | over_the_whole | taker_missing(Int)
+
+pub fn Estate.flaw(self) -> Flaw? {
+  if not @is_within_limits() { return :past_limits }
+  if @shares.size > will.most_shares { return :too_many_shares }
+  if will.weight_left(@shares) < 0 { return :over_the_whole }
+  for share in @shares {
+    if share.taker is :picked(id) and family.find(@family, id) is none { return :taker_missing(id) }
+  }
+
+  none
+}
+
+pub fn Estate.is_well_formed(self) -> Bool {
+  claim if result { family.has_distinct_ids(@family) }
+
+  @flaw() is none
 }
 
 pub fn Estate.unused_id(self) -> Int {

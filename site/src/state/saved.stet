@@ -9,9 +9,7 @@ import ../rules/entries
 import ../rules/estate as estates
 import ../rules/estate { Estate }
 import ../rules/example { example }
-
-const limits = "An estate can have up to {estates.most_items} lines and people, "
-  + "in {estates.most_generations} generations."
+import ../words/refusals
 
 // Choosing a method isn't a change to undo, but opening a file is, along with the method that it
 // chose. `files_opened` tells which steps those are.
@@ -66,10 +64,10 @@ task catch_up_on_waking {
   }
 }
 
-// Returns false, and says why, if the estate has no room for the change.
+// Returns false, and says why, if the change is refused.
 pub fn change(wanted: Edit) -> ignorable Bool {
-  changed = edits.apply(newest(), wanted) else {
-    toasts.show(limits, kind: :warning)
+  changed = edits.apply(newest(), wanted) catch flaw {
+    toasts.show(refusals.explain(flaw, @estate), kind: :warning)
     return false
   }
 

@@ -48,7 +48,7 @@ test "Undo can't erase a change that this tab slept through" {
 
 // Their work includes an asset with the id that this tab would have used next.
 fn sleep_through_their_work(tab: BrowserTab) {
-  busy = edits.apply(theirs, :add_entry(theirs.unused_id(), none)) else panic("there's room")
+  busy = edits.apply(theirs, :add_entry(theirs.unused_id(), none)) catch _ { panic("there's room") }
   tab.store(:local, "estate", estates.write(busy), is_heard: false)
 }
 

@@ -8,9 +8,7 @@ const anyone_died =
 // The questions, apart from the last, which is always asked.
 fn raised(total: u32, changes: [Edit]) -> List<Text> {
   var given = example
-  for change in changes {
-    given = edits.apply(given, change) else panic("it was refused")
-  }
+  for change in changes { given = edits.apply(given, change) }
 
   all = for_lawyer(given, settlement.settle(given, total, :by_branch))
   all[..all.size - 1]
