@@ -105,7 +105,16 @@ pub fn everyone(people: [Person]) -> List<Person> {
   people.flat_map(person => [person.alone()] + everyone(person.children))
 }
 
+pub spec fn is_in_tree(wanted: Person, people: [Person]) -> Bool {
+  any person in people { person == wanted or is_in_tree(wanted, person.children) }
+}
+
 pub fn find(people: [Person], id: Int) -> Person? {
+  claim match result {
+    some(found) => found.id == id and is_in_tree(found, people)
+    none => people.sum(person => members_with_id(person, id)) == 0
+  }
+
   for person in people {
     if person.id == id { return person }
     if find(person.children, id) is some(found) { return found }

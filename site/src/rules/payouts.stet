@@ -43,21 +43,11 @@ pub fn Payout.has_leftover_cent(self, index: Size) -> Bool {
   }
 
   proof shares.is_rounded_up_or_down(@available, @due, @payments, index)
-  i128(@payments[index]) * i128(@asked()) > i128(@due[index]) * i128(@paid())
+  shares.is_rounded_up(@due, @payments, index)
 }
 
-// Those who missed a leftover cent only because someone who lost as much is listed before them.
 pub fn Payout.tied_for_a_cent(self) -> List<Entry> {
-  (asked, paid) = (i128(@asked()), i128(@paid()))
-
-  // These are in parts of which `asked` make a cent. Getting one took that much off a loss.
-  losses = List.filled_by(@due.size, i => i128(@due[i]) * paid - i128(@payments[i]) * asked)
-  var tied = List<Entry>()
-  for index, entry in @class.entries {
-    if losses[index] > 0 and losses.has(losses[index] - asked) { tied.push(entry) }
-  }
-
-  tied
+  shares.tied_for_a_cent(@due, @payments).map(index => @class.entries[index])
 }
 
 fn pay_class(class: Class, available: Int) -> Payout {

@@ -93,6 +93,25 @@ pub fn split_in_proportion(amount: Int, weights: [Int]) -> List<Int> {
   shares
 }
 
+// Whether the share at `index` is more than its exact proportion of all the shares.
+pub fn is_rounded_up(weights: [Int], shares: [Int], index: Size) -> Bool {
+  i128(shares[index]) * i128(weights.sum()) > i128(weights[index]) * i128(shares.sum())
+}
+
+// Those that missed a leftover cent only because one that lost as much is listed before them.
+pub fn tied_for_a_cent(weights: [Int], shares: [Int]) -> List<Size> {
+  (whole, amount) = (i128(weights.sum()), i128(shares.sum()))
+
+  // These are in parts of which `whole` make a cent. Getting one took that much off a loss.
+  losses = List.filled_by(weights.size, i => i128(weights[i]) * amount - i128(shares[i]) * whole)
+  var tied = List<Size>()
+  for index, loss in losses {
+    if loss > 0 and losses.has(loss - whole) { tied.push(index) }
+  }
+
+  tied
+}
+
 // Returns the shares, rounded down, and what each lost by that.
 fn round_down(amount: Int, weights: [Int], whole: Int) -> (List<Int>, List<Int>) {
   proved require amount >= 0 and whole > 0 and weights.all(weight => weight >= 0)
