@@ -4,7 +4,7 @@ import extra/zoomable { Zoomable }
 import ../parts/lettering
 import ../rules/family { Person }
 import ../rules/heirs
-import ../rules/settlement { Settlement }
+import ../rules/portions { Portion }
 import ../rules/split { Split }
 import ../state/saved { money }
 import ../words/names
@@ -19,10 +19,10 @@ const small_type = 12.0
 // The space at each side of a box, and between its name and its fraction.
 const margins = 28.0
 
-// `splits` are those of `settled` that have been made. With `marks_latest`, the last stands out.
-pub view FamilyChart(label: Str, settled: Settlement, splits: [Split], marks_latest: Bool = false) {
-  live box_width = box_width_for(saved.estate.family, settled.splits)
-  live arranged = layout.arrange(saved.estate.family, @box_width)
+// `splits` are those of `portion` that have been made. With `marks_latest`, the last stands out.
+pub view FamilyChart(label: Str, portion: Portion, splits: [Split], marks_latest: Bool = false) {
+  live box_width = box_width_for(portion.stake.in_line(), portion.splits)
+  live arranged = layout.arrange(portion.stake.in_line(), @box_width)
 
   // The arrow keys pan the picture while it has the focus, so they mustn't step as well.
   <div
@@ -47,7 +47,7 @@ pub view FamilyChart(label: Str, settled: Settlement, splits: [Split], marks_lat
           width={@box_width}
           look="remainder"
           name="Remainder"
-          detail={money(settled.remainder)}
+          detail={money(portion.cents)}
         />
         for place in @arranged.places key place.person.id {
           <Member place={place} width={@box_width} splits={splits}/>

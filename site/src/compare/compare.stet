@@ -54,8 +54,8 @@ view MethodCard(method: Method) {
     <p>{narration.rule_of(method)}</p>
     <FamilyChart
       label="The family tree, divided {@name}"
-      settled={@settled}
-      splits={@settled.splits}
+      portion={@settled.rest()}
+      splits={@settled.rest().splits}
     />
   </section>
 }

@@ -24,8 +24,8 @@ pub fn inheritances(people: [Person], splits: [Split]) -> List<Inheritance> {
 pub proof fn settled_heirs_make_a_table(given: Estate, total: Int, method: Method) {
   require total >= 0 and has_distinct_ids(given.family)
   claim if settlement.settle(given, total, method) returns settled {
-    if inheritances(given.family, settled.splits) returns lines {
-      is_table_for(lines, settled.remainder, given.family, method)
+    if inheritances(given.family, settled.rest().splits) returns lines {
+      is_table_for(lines, settled.rest().cents, given.family, method)
     }
   }
 }

@@ -43,7 +43,7 @@ fn largest_entries(first_id: Int, count: Size) -> List<Entry> {
 fn youngest(given: Estate, method: Method) -> List<Text> {
   expect given.is_well_formed()
   settled = settle(given, entries.total(given.assets), method)
-  lines = heirs.inheritances(given.family, settled.splits)
+  lines = heirs.inheritances(given.family, settled.rest().splits)
   ["Person 8.1", "Person 8.63"].map(name => {
     line = lines.first_where(it => it.heir.name == name) else panic("they're an heir")
     "{line.part.text()} {line.cents}"

@@ -1,19 +1,28 @@
 // A whole estate, settled step by step. All amounts here are in cents.
+import ./apportionment { Apportionment, paid_at_once }
 import ./descent { Method }
 import ./estate { Estate }
 import ./family { has_survivor }
 import ./methods
 import ./payouts { Payout, total_paid }
+import ./portions { Portion }
 import ./split { Split, paid_by }
 
-pub type Step = gather | pay(Payout) | divide(Split) | finish
+// A split is of the portion at `place`.
+pub type Step =
+  | gather
+  | pay(Payout)
+  | apportion(Apportionment)
+  | divide(place: Size, division: Split)
+  | finish
 
 pub spec fn paid_in(step: Step) -> Int {
   claim result >= 0
 
   match step {
     :pay(payout) => payout.payments.sum()
-    :divide(division) => paid_by(division)
+    :apportion(apportioned) => paid_at_once(apportioned)
+    :divide(_, division) => paid_by(division)
     :gather | :finish => 0
   }
 }
@@ -23,37 +32,51 @@ pub fn Step.paid(self) -> Int {
 
   match self {
     :pay(payout) => payout.paid()
-    :divide(division) => division.paid()
+    :apportion(apportioned) => apportioned.paid()
+    :divide(_, division) => division.paid()
     :gather | :finish => 0
   }
 }
 
 pub data Balance { paid: Int, remaining: Int }
 
-// `total` is what there was to pay out, and `remainder` is what the classes left for the family.
+// `total` is what there was to pay out, and `remainder` is what the classes left.
 pub type Settlement {
   pub readonly total: Int,
   pub readonly method: Method,
   pub readonly payouts: List<Payout>,
   pub readonly remainder: Int,
-  pub readonly splits: List<Split>,
+  pub readonly apportioned: Apportionment,
+  pub readonly portions: List<Portion>,
   pub readonly steps: List<Step>,
 }
   claim @remainder >= 0 and total_paid(@payouts) + @remainder == @total
   claim payouts.nobody_jumps_the_queue(@payouts)
-  // The family gets nothing until every class is paid in full.
+  // The shares and the family get nothing until every class is paid in full.
   claim if @remainder > 0 {
     every payout in @payouts { payout.payments == payout.due }
   }
-  claim @splits.is_empty() or @splits.sum(paid_by) == @remainder
-  claim are_the_steps(@steps, @payouts, if @remainder > 0 { @splits } else { [] })
-  claim @steps.first() == :gather and @steps.last() == :finish
+  claim @apportioned.remainder == @remainder and portions.are_the_portions(@portions, @apportioned)
+  claim @steps == steps_for(@payouts, @apportioned, @portions)
+  claim @steps.sum(paid_in) == total_paid(@payouts) + @apportioned.cents.sum()
 
-spec fn are_the_steps(steps: [Step], classes: [Payout], splits: [Split]) -> Bool {
-  steps.size == classes.size + splits.size + 2
-    and (every i, payout in classes { steps[1 + i] == :pay(payout) })
-    and (every i, division in splits { steps[1 + classes.size + i] == :divide(division) })
-    and steps.sum(paid_in) == total_paid(classes) + splits.sum(paid_by)
+spec fn steps_for(classes: [Payout], apportioned: Apportionment, divided: [Portion]) -> [Step] {
+  [Step.gather]
+    + classes.map(payout => Step.pay(payout))
+    + (if is_a_step(apportioned) { [Step.apportion(apportioned)] } else { [] })
+    + divided.flat_map(portion => steps_of(portion))
+    + [Step.finish]
+}
+
+spec fn steps_of(portion: Portion) -> [Step] {
+  if portion.cents == 0 { [] } else { portion.splits.map(it => Step.divide(portion.place, it)) }
+}
+
+// It takes both shares and a remainder.
+fn is_a_step(apportioned: Apportionment) -> Bool {
+  claim result == (apportioned.stakes.size > 1 and apportioned.remainder > 0)
+
+  apportioned.has_shares() and apportioned.remainder > 0
 }
 
 // Settles an estate whose assets fetch `total`.
@@ -61,28 +84,39 @@ pub fn settle(given: Estate, total: Int, method: Method) -> Settlement {
   require total >= 0
   claim result.total == total and payouts.are_paid_in_turn(total, given.classes, result.payouts)
   claim result.method == method
-  claim methods.is_division(result.remainder, given.family, method, result.splits)
+  claim apportionment.are_the_stakes(result.apportioned.stakes, given.shares, given.family)
+  claim every portion in result.portions { portions.is_divided(portion, method) }
 
   // If anyone in the family is alive, the steps pay out the whole estate.
   claim if has_survivor(given.family) { result.steps.sum(paid_in) == total }
-  claim result.unclaimed() == (if has_survivor(given.family) { 0 } else { result.remainder })
-  claim descent.reach_each_person_once(result.splits, given.family)
+  claim descent.reach_each_person_once(result.rest().splits, given.family)
+
+  // With no shares, the family divides the whole remainder.
+  claim if given.shares.is_empty() {
+    result.portions.size == 1
+      and methods.is_division(result.remainder, given.family, method, result.rest().splits)
+      and result.unclaimed() == (if has_survivor(given.family) { 0 } else { result.remainder })
+  }
 
   (paid, remainder) = payouts.pay_in_order(total, given.classes)
-  splits = descent.divide(remainder, given.family, method)
-
-  // Splitting nothing would be tedious to step through.
-  steps = list_steps(paid, if remainder > 0 { splits } else { [] })
-  Settlement { total, method, payouts: paid, remainder, splits, steps }
+  apportioned = apportionment.apportion(remainder, given.shares, given.family)
+  divided = portions.divide_each(apportioned, method)
+  steps = list_steps(paid, apportioned, divided)
+  Settlement { total, method, payouts: paid, remainder, apportioned, portions: divided, steps }
 }
 
-fn list_steps(classes: [Payout], splits: [Split]) -> List<Step> {
-  claim are_the_steps(result, classes, splits)
-  claim result.first() == :gather and result.last() == :finish
+fn list_steps(classes: [Payout], apportioned: Apportionment, divided: [Portion]) -> List<Step> {
+  claim result == steps_for(classes, apportioned, divided)
+  claim result.sum(paid_in)
+    == total_paid(classes) + paid_at_once(apportioned) + portions.passed_down(divided)
 
   var steps: List<Step> = [:gather]
   for payout in classes { steps.push(:pay(payout)) }
-  for division in splits { steps.push(:divide(division)) }
+  if is_a_step(apportioned) { steps.push(:apportion(apportioned)) }
+  for portion in divided {
+    for division in portion.splits_to_show() { steps.push(:divide(portion.place, division)) }
+  }
+
   steps.push(:finish)
   steps
 }
@@ -105,13 +139,29 @@ pub fn Settlement.balance_after(self, position: Size) -> Balance {
   balance
 }
 
-// The splits that have been made once the step at `position` has been taken.
-pub fn Settlement.splits_until(self, position: Size) -> List<Split> {
-  @steps[..position + 1].filter_map(step => if step is :divide(division) { division } else { none })
+// The splits of the portion at `place` that have been made once the step at `position` has been
+// taken.
+pub fn Settlement.splits_until(self, position: Size, place: Size) -> List<Split> {
+  @steps[..position + 1].filter_map(step => {
+    if step is :divide(of, division) and of == place { division } else { none }
+  })
 }
 
+pub fn Settlement.has_shares(self) -> Bool { @apportioned.has_shares() }
+
+// Whether there's a step for the shares.
+pub fn Settlement.shows_shares(self) -> Bool { is_a_step(@apportioned) }
+
+// What goes to the family, which is the whole remainder if there are no shares.
+pub fn Settlement.rest(self) -> read Portion { @portions[@portions.size - 1] }
+
 // The position of the first step after the classes.
-pub fn Settlement.family_position(self) -> Size { @payouts.size + 1 }
+pub fn Settlement.remainder_position(self) -> Size { @payouts.size + 1 }
+
+// The position of the first step that the method can change.
+pub fn Settlement.family_position(self) -> Size {
+  @remainder_position() + (if @shows_shares() { 1 } else { 0 })
+}
 
 pub fn Settlement.last_position(self) -> Size { @steps.size - 1 }
 
@@ -120,8 +170,9 @@ pub fn Settlement.asked(self) -> Int { @payouts.sum(payout => payout.asked()) }
 
 // The remainder, if there's nobody alive to take it.
 pub fn Settlement.unclaimed(self) -> Int {
-  // The summary's lines for the classes, the family and what's left add up to the estate.
-  claim total_paid(@payouts) + @splits.sum(paid_by) + result == @total
+  // The summary's lines for the classes, the remainder and what's left add up to the estate.
+  claim @steps.sum(paid_in) + result == @total
+  claim result == (if @apportioned.weights.sum() > 0 { 0 } else { @remainder })
 
-  if @splits.is_empty() { @remainder } else { 0 }
+  @remainder - @apportioned.cents.sum()
 }

@@ -1,4 +1,7 @@
+import ./apportionment { fraction, shares_of }
 import ./example { example }
+import ./parts { Part }
+import ./will { Taker }
 
 fn remaining_after_each(settled: Settlement) -> List<Int> {
   List.filled_by(settled.steps.size, position => settled.balance_after(position).remaining)
@@ -22,4 +25,31 @@ test "with no living family, the remainder stays in the estate" {
   settled = settle(Estate { ..example, family: [] }, 130_000_00, :by_branch)
   expect settled.unclaimed() == 10_000_02
   expect settled.balance_after(settled.last_position()).remaining == 10_000_02
+}
+
+fn with_shares(given: [(Taker, Part)]) -> Estate { Estate { ..example, shares: shares_of(given) } }
+
+// These are Cora, Eli and Dev.
+const in_the_tree: List<(Taker, Part)> = [
+  (:picked(22), fraction(1, 3)), (:picked(19), :percent(10)), (:picked(28), :percent(5)),
+]
+
+test "a share is paid when it reaches the living, and the rest passes down last" {
+  settled = settle(with_shares(in_the_tree), 240_000_00, :by_branch)
+  expect remaining_after_each(settled)[4..]
+    == [120_000_02, 107_368_44, 79_298_26, 65_263_17, 43_508_78, 21_754_39, 7_251_46, 0, 0]
+  expect (settled.remainder_position(), settled.family_position()) == (5, 6)
+  expect settled.splits_until(9, 0).size == 2 and settled.splits_until(9, 3).size == 2
+}
+
+test "a rest of zero has no steps, and shares are never pooled" (method: Method) {
+  given = with_shares([(:picked(20), fraction(1, 2)), (:picked(22), fraction(1, 2))])
+  expect remaining_after_each(settle(given, 240_000_00, method))[5..]
+    == [120_000_02, 60_000_01, 20_000_00, 0, 0]
+}
+
+test "with no remainder, the shares have no step" {
+  settled = settle(with_shares(in_the_tree), 20_000_00, :by_branch)
+  expect remaining_after_each(settled) == [20_000_00, 6_000_00, 0, 0, 0, 0]
+  expect settled.family_position() == settled.last_position()
 }

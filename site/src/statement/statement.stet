@@ -110,16 +110,21 @@ view Family() {
 
   <section class="family">
     <h2>"The family, {names.of_method(@settled.method)} ({names.legal_term(@settled.method)})"</h2>
-    if @settled.remainder == 0 or @settled.splits.is_empty() {
+    if @settled.remainder == 0 or @settled.rest().splits.is_empty() {
       <p>{narration.explain(:finish, @settled, @currency)}</p>
     } else {
       <Figures
         label="Heirs"
-        sheet={sheets.of_heirs(heirs.inheritances(saved.estate.family, @settled.splits), @currency)}
+        sheet={sheets.of_heirs(
+          heirs.inheritances(saved.estate.family, @settled.rest().splits),
+          @currency,
+        )}
       />
       <ol>
-        for index, division in @settled.splits key index {
-          <li>{narration.explain(:divide(division), @settled, @currency)}</li>
+        for index, division in @settled.rest().splits key index {
+          <li>
+            {narration.explain(:divide(@settled.rest().place, division), @settled, @currency)}
+          </li>
         }
       </ol>
     }

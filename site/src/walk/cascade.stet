@@ -91,11 +91,11 @@ view ClassBasin(position: Size, payout: Payout) {
 
 view FamilyBasin() {
   live settled = progress.settled
-  live is_taken = progress.position >= @settled.family_position()
+  live is_taken = progress.position >= @settled.remainder_position()
   live received = if @is_taken { @settled.remainder - @settled.unclaimed() } else { 0 }
 
   <Basin
-    position={@settled.family_position()}
+    position={@settled.remainder_position()}
     tone="for-family"
     name="Family"
     level={level(@received, @settled.total)}

@@ -9,10 +9,11 @@ pub view StepList(on.choose) {
   <ol aria-label="Steps">
     for position, step in progress.settled.steps key position {
       is_taken = position <= progress.position
+      title = narration.title(step, progress.settled)
       <li class={tone.of_step(step)} class.taken={is_taken}>
         <button
           class="plain"
-          aria-label="Step {position + 1}: {narration.title(step)}"
+          aria-label="Step {position + 1}: {title}"
           aria-current={if position == progress.position { "step" } else { none }}
           on.click={
             progress.go_to(position)
@@ -20,8 +21,8 @@ pub view StepList(on.choose) {
           }
         >
           <span class="dot"></span>
-          <span class="step-title">{narration.title(step)}</span>
-          if is_taken and step is :pay(_) | :divide(_) {
+          <span class="step-title">{title}</span>
+          if is_taken and step is :pay(_) | :apportion(_) | :divide(_, _) {
             <span class="step-paid" class.short={is_short(step)}>{money(step.paid())}</span>
           }
         </button>

@@ -33,7 +33,7 @@ pub view Walk() {
       <header id="step-heading">
         <hgroup>
           <p class="step-number">"Step {progress.position + 1} of {progress.settled.steps.size}"</p>
-          <h2>{narration.title(progress.step)}</h2>
+          <h2>{narration.title(progress.step, progress.settled)}</h2>
         </hgroup>
         <Stepper/>
       </header>
@@ -73,14 +73,17 @@ view WhatNext() {
 }
 
 view Picture() {
-  live splits = progress.settled.splits_until(progress.position)
+  live place = if progress.step is :divide(of, _) { of } else { progress.settled.rest().place }
+  live splits = progress.settled.splits_until(progress.position, @place)
 
-  if @splits.is_empty() {
+  // With shares, no one chart shows where it all went.
+  if @splits.is_empty() or (progress.is_at_end and progress.settled.has_shares()) {
     <Cascade/>
   } else {
     <FamilyChart
+      key={@place}
       label="The family tree"
-      settled={progress.settled}
+      portion={progress.settled.portions[@place]}
       splits={@splits}
       marks_latest={not progress.is_at_end}
     />
@@ -96,7 +99,14 @@ view Working() {
       sheet={sheets.of_assets(saved.estate.assets, @currency, supposed: progress.supposed)}
     />
     :pay(payout) => <Figures label="Payments" sheet={sheets.of_payout(payout, @currency)}/>
-    :divide(division) => <Figures label="Shares" sheet={sheets.of_split(division, @currency)}/>
+    :apportion(apportioned) => <Figures
+      label="Shares of the remainder"
+      sheet={sheets.of_apportionment(apportioned, @currency)}
+    />
+    :divide(place, division) => <Figures
+      label="Shares"
+      sheet={sheets.of_split(division, progress.settled.portions[place], @currency)}
+    />
     :finish => <Figures label="Outcome" sheet={sheets.of_outcome(progress.settled, @currency)}/>
   }
 }

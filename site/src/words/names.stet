@@ -1,9 +1,14 @@
 // What things are called on the page, including those that were left without a name.
+import ../rules/apportionment { Stake }
 import ../rules/descent { Method }
 import ../rules/entries { Class, Entry, Kind }
 import ../rules/estate { Estate }
 import ../rules/family { Person }
+import ../rules/fraction
+import ../rules/parts { Hundredths }
+import ../rules/portions { Portion }
 import ../rules/what_if { Supposed }
+import ./typed_parts
 
 fn or_else(name: Str, fallback: Str) -> Text {
   if name.is_blank() { fallback } else { name.trim() }
@@ -41,6 +46,41 @@ pub fn list(names: [Text]) -> Text {
 }
 
 pub fn of_people(people: [Person]) -> Text { list(people.map(of_person)) }
+
+pub fn of_stake(stake: Stake) -> Text {
+  if stake is :share(_, taker) { "{of_person(taker)}’s share" } else { "the rest" }
+}
+
+pub fn why_it_fails(stake: Stake) -> Text? {
+  if stake.stands() { return none }
+  :share(share, taker) = stake else return "nobody in the family tree is alive"
+  match share.taker {
+    :typed(_) => "{of_person(taker)} has died"
+    :picked(_) => "{of_person(taker)}’s branch has no living member"
+  }
+}
+
+// The sum that a portion's fractions are of, as in "Part of remainder".
+pub fn of_sum(portion: Portion) -> Text {
+  if portion.is_whole_remainder() { "remainder" } else { of_stake(portion.stake) }
+}
+
+// A share's part as it was typed, or what `stakes` leave for the rest.
+pub fn of_part(stake: Stake, stakes: [Stake]) -> Text {
+  if stake is :share(share, _) { return typed_parts.show(share.part) }
+  of_weight(stake.weight(), stakes)
+}
+
+// A sum of some of these stakes' parts, which is a fraction if any share's is.
+pub fn of_weight(weight: Int, stakes: [Stake]) -> Text {
+  has_fraction =
+    stakes.any(it => it is :share(share, _) and share.part is :fraction(ratio) and ratio.top > 0)
+  if has_fraction and 0 < weight < parts.whole {
+    return fraction.whole.part(weight, parts.whole).text()
+  }
+
+  typed_parts.show(:percent(Hundredths.units(weight / parts.hundredth_of_a_percent)))
+}
 
 pub fn of_supposed(supposed: Supposed) -> Text {
   if supposed.is_rounded { "about {supposed.percent}%" } else { "{supposed.percent}%" }

@@ -1,23 +1,33 @@
 // Explains each step in plain sentences.
+import ../rules/apportionment { Apportionment, Stake }
 import ../rules/descent { Method }
 import ../rules/estate { Currency }
 import ../rules/family { Person }
 import ../rules/heirs { Comparison }
+import ../rules/parts
 import ../rules/payouts { Payout }
+import ../rules/portions { Portion }
 import ../rules/settlement { Settlement, Step }
 import ../rules/split { Split }
 import ./names
 
-pub fn title(step: Step) -> Text {
+pub fn title(step: Step, settled: Settlement) -> Text {
   match step {
     :gather => "Gather the assets"
     :pay(payout) => names.of_class(payout.class)
-    :divide(division) => match division.pot.through {
-      [] => "Divide the remainder"
-      [one] => "{names.of_person(one)}’s share passes down"
-      else => "Pool the shares of {names.of_people(division.pot.through)}"
-    }
+    :apportion(_) => "Share the remainder"
+    :divide(place, division) => title_of_split(division, settled.portions[place])
     :finish => "Where it all went"
+  }
+}
+
+fn title_of_split(division: Split, portion: Portion) -> Text {
+  sum = if portion.is_whole_remainder() { "the remainder" } else { names.of_stake(portion.stake) }
+  within = if portion.is_whole_remainder() { "" } else { ", within {sum}" }
+  match division.pot.through {
+    [] => "Divide {sum}"
+    [one] => "{names.of_person(one)}’s share passes down{within}"
+    else => "Pool the shares of {names.of_people(division.pot.through)}{within}"
   }
 }
 
@@ -25,7 +35,9 @@ pub fn explain(step: Step, settled: Settlement, currency: Currency) -> Text {
   sentences = match step {
     :gather => gathering(settled, currency)
     :pay(payout) => paying(payout, currency)
-    :divide(division) => dividing(division, settled.method, currency)
+    :apportion(apportioned) => apportioning(apportioned, currency)
+    :divide(place, division) =>
+      dividing(division, settled.portions[place], settled.method, currency)
     :finish => finishing(settled, currency)
   }
 
@@ -37,7 +49,11 @@ fn gathering(settled: Settlement, currency: Currency) -> List<Text> {
     "The estate has {currency.format(settled.total)} to pay out.",
     "Debts and gifts ask for {currency.format(settled.asked())}.",
     "Each class must be paid in full before a cent spills over to the next,",
-    "and the family divides whatever is left.",
+    if settled.has_shares() {
+      "and whatever is left is shared as the will says."
+    } else {
+      "and the family divides whatever is left."
+    },
   ]
 }
 
@@ -77,8 +93,9 @@ fn leftover_of_class(payout: Payout) -> Text {
   leftover(takers, "who lost the most by it")
 }
 
-fn tie_in_class(payout: Payout) -> Text {
-  tied = payout.tied_for_a_cent().map(names.of_entry)
+fn tie_in_class(payout: Payout) -> Text { tie(payout.tied_for_a_cent().map(names.of_entry)) }
+
+fn tie(tied: [Text]) -> Text {
   if tied.is_empty() { return "" }
   "{names.list(tied)} tied for a cent, but a tie goes to whoever is listed first."
 }
@@ -89,10 +106,61 @@ fn leftover(takers: [Text], reason: Str) -> Text {
   "Rounding down leaves {cents} over, for {names.list(takers)}, {reason}."
 }
 
-fn dividing(division: Split, method: Method, currency: Currency) -> List<Text> {
+fn apportioning(apportioned: Apportionment, currency: Currency) -> List<Text> {
+  var gainers = List<Text>()
+  for index, stake in apportioned.stakes {
+    if apportioned.has_leftover_cent(index) { gainers.push(names.of_stake(stake)) }
+  }
+
+  opening: List<Text> = [
+    "Every class is paid, which leaves {currency.format(apportioned.remainder)} to share.",
+  ]
+  opening + apportioned.stakes.filter_map(failure) + [
+    basis_of(apportioned),
+    leftover(gainers, "which lost the most by it"),
+    capitalized(tie(apportioned.tied_for_a_cent().map(names.of_stake))),
+    passing_down(apportioned, currency),
+  ]
+}
+
+// Only the rest starts a sentence in lower case. A name is left as it was typed.
+fn capitalized(sentence: Str) -> Text {
+  if sentence.strip_prefix("the rest") is some(ending) { "The rest{ending}" } else { sentence }
+}
+
+fn failure(stake: Stake) -> Text? {
+  capitalized("{names.of_stake(stake)} fails, since {try names.why_it_fails(stake)}.")
+}
+
+fn basis_of(apportioned: Apportionment) -> Text {
+  standing = apportioned.stakes.filter(stake => stake.stands()).sum(stake => stake.weight())
+  if standing == parts.whole {
+    return "Each share takes its part, and the rest is what they leave."
+  }
+
+  if standing > 0 {
+    return "The parts that stand come to {names.of_weight(standing, apportioned.stakes)}, so they "
+      + "split all of it in proportion."
+  }
+
+  if apportioned.cents.sum() > 0 {
+    "The parts that stand come to zero, so the family takes it all as the rest."
+  } else {
+    "The parts that stand come to zero, so it stays in the estate."
+  }
+}
+
+fn passing_down(apportioned: Apportionment, currency: Currency) -> Text {
+  (paid, waiting) = (apportioned.paid(), apportioned.cents.sum() - apportioned.paid())
+  if waiting == 0 { return "" }
+  if paid == 0 { return "It all has yet to pass down the family tree." }
+  "That pays {currency.format(paid)} now, and {currency.format(waiting)} has yet to pass down the family tree."
+}
+
+fn dividing(division: Split, portion: Portion, method: Method, currency: Currency) -> List<Text> {
   first = division.shares[..division.leftover_cents()].map(share => names.of_person(share.person))
   [
-    source_of(division, currency),
+    source_of(division, portion, currency),
     passing_over(division),
     sharing(division, currency),
     leftover(first, "first in the family’s order"),
@@ -100,11 +168,18 @@ fn dividing(division: Split, method: Method, currency: Currency) -> List<Text> {
   ]
 }
 
-fn source_of(division: Split, currency: Currency) -> Text {
+fn source_of(division: Split, portion: Portion, currency: Currency) -> Text {
   amount = currency.format(division.pot.amount)
   who = names.of_people(division.pot.through)
   match division.pot.through.size {
-    0 => "Every class is paid, which leaves {amount} for the family."
+    0 if portion.is_whole_remainder() =>
+      "Every class is paid, which leaves {amount} for the family."
+    0 => if portion.stake is :share(_, taker) {
+      name = names.of_person(taker)
+      "{name} has died, so that share of the remainder, {amount}, passes to {name}’s children."
+    } else {
+      "The rest, {amount}, is for the family."
+    }
     1 => "{who} has died, so {amount} passes to {who}’s children."
     else => "{who} have died, so their shares make one pool of {amount} for all their children."
   }
@@ -139,13 +214,30 @@ fn passing_on(division: Split, method: Method) -> Text {
 
 fn finishing(settled: Settlement, currency: Currency) -> List<Text> {
   remainder = currency.format(settled.remainder)
+  takers = if settled.has_shares() { "the shares or the family" } else { "the family" }
   if settled.asked() > settled.total {
     short = currency.format(settled.asked() - settled.total)
-    return ["The money ran out {short} short of the debts and gifts, so the family gets nothing."]
+    outcome = if settled.has_shares() {
+      "nothing is left for {takers}"
+    } else {
+      "the family gets nothing"
+    }
+
+    return ["The money ran out {short} short of the debts and gifts, so {outcome}."]
   }
 
   if settled.remainder == 0 {
-    return ["Nothing is owed, and nothing is left for the family."]
+    return ["Nothing is owed, and nothing is left for {takers}."]
+  }
+
+  if settled.has_shares() {
+    outcome = if settled.unclaimed() > 0 {
+      "but no share takes the last {remainder}, and the family tree has nobody alive"
+    } else {
+      "and the remainder of {remainder} has been shared"
+    }
+
+    return ["Every class is paid, {outcome}."]
   }
 
   if settled.unclaimed() > 0 {

@@ -1,9 +1,11 @@
 // The tables of figures, as text that's ready to draw.
 import fields
+import ../rules/apportionment { Apportionment }
 import ../rules/entries { Entry }
 import ../rules/estate { Currency }
 import ../rules/heirs { Comparison, Inheritance }
 import ../rules/payouts { Payout }
+import ../rules/portions { Portion }
 import ../rules/settlement { Settlement }
 import ../rules/split { Split }
 import ../rules/what_if { Supposed }
@@ -54,7 +56,34 @@ fn due_and_paid(due: Int, paid: Int, currency: Currency) -> List<Text> {
   [currency.format(due), short, currency.format(paid)]
 }
 
-pub fn of_split(division: Split, currency: Currency) -> Sheet {
+pub fn of_apportionment(apportioned: Apportionment, currency: Currency) -> Sheet {
+  var lines = List<Line>()
+  for index, stake in apportioned.stakes {
+    cents = currency.format(apportioned.cents[index])
+    passes = stake.stands() and stake.living_taker() is none
+    (passed, paid) = if passes { (cents, "–") } else { ("–", cents) }
+    lines.push(Line {
+      label: if stake is :share(_, taker) { names.of_person(taker) } else { "The rest" },
+      note: match names.why_it_fails(stake) {
+        some(reason) => "fails, since {reason}"
+        none => if apportioned.has_leftover_cent(index) { leftover_note } else { "" }
+      },
+      figures: [names.of_part(stake, apportioned.stakes), passed, paid],
+    })
+  }
+
+  totals = [apportioned.cents.sum() - apportioned.paid(), apportioned.paid()]
+  figures: List<Text> = ["all"]
+  lines.push(Line {
+    label: "Total",
+    figures: figures + totals.map(it => currency.format(it)),
+    is_total: true,
+  })
+
+  Sheet { headings: ["Share for", "Part of remainder", "Passes down", "Paid"], lines }
+}
+
+pub fn of_split(division: Split, portion: Portion, currency: Currency) -> Sheet {
   var lines = List<Line>()
   for index, share in division.shares {
     cents = currency.format(share.cents)
@@ -66,18 +95,19 @@ pub fn of_split(division: Split, currency: Currency) -> Sheet {
     })
   }
 
-  Sheet { headings: ["Share for", "Part of remainder", "Passes down", "Paid"], lines }
+  Sheet { headings: ["Share for", "Part of {names.of_sum(portion)}", "Passes down", "Paid"], lines }
 }
 
-// A line for each class and one for the family, which add up to the whole estate.
+// A line for each class and one for the remainder, which add up to the whole estate.
 pub fn of_outcome(settled: Settlement, currency: Currency) -> Sheet {
   var lines = settled.payouts.map(payout => Line {
     label: names.of_class(payout.class),
     figures: due_and_paid(payout.asked(), payout.paid(), currency),
   })
 
-  inherited = settled.splits.sum(division => division.paid())
-  lines.push(Line { label: "Family", figures: ["", "", currency.format(inherited)] })
+  inherited = settled.remainder - settled.unclaimed()
+  label = if settled.has_shares() { "Shares of the remainder" } else { "Family" }
+  lines.push(Line { label, figures: ["", "", currency.format(inherited)] })
   if settled.unclaimed() > 0 {
     figures: List<Text> = ["", "", currency.format(settled.unclaimed())]
     lines.push(Line { label: "Left in the estate", note: "no living heir", figures })
