@@ -1,4 +1,9 @@
 import test_tabs { BrowserTab, css, open_tab }
+import ./rules/apportionment { fraction, shares_of, typed }
+import ./rules/estate { Estate }
+import ./rules/example { example }
+import ./rules/parts { Part }
+import ./rules/will { Taker }
 
 // Reads back the table that has this label, with " | " between the cells of each line.
 pub fn lines_of(tab: BrowserTab, label: Str) -> List<Text> {
@@ -23,4 +28,31 @@ pub fn open_entry() -> BrowserTab {
 pub fn fill(tab: BrowserTab, target: Str, text: Str) {
   tab.type(target, text)
   tab.press("enter")
+}
+
+pub fn open_estate(given: Estate) -> BrowserTab {
+  tab = open_tab("/")
+  tab.store(:local, "estate", estate.write(given))
+  tab
+}
+
+pub fn example_with(shares: [(Taker, Part)]) -> Estate {
+  Estate { ..example, shares: shares_of(shares) }
+}
+
+pub fn tomas_and_the_foundation(is_living: Bool = true) -> Estate {
+  example_with([
+    (typed("Tomas", is_living: is_living), :percent(50)),
+    (typed("Open Parser Foundation"), :percent(10)),
+  ])
+}
+
+pub fn cora_eli_and_dev() -> Estate {
+  example_with([
+    (:picked(22), fraction(1, 3)), (:picked(19), :percent(10)), (:picked(28), :percent(5)),
+  ])
+}
+
+pub fn ben_and_cora() -> Estate {
+  example_with([(:picked(20), fraction(1, 2)), (:picked(22), fraction(1, 2))])
 }

@@ -1,5 +1,6 @@
 svg { display: block; width: 100%; font-size: 13px }
 path { fill: none }
+.scope { margin: 0.4rem 0 0; font-size: 0.85rem; overflow-wrap: anywhere }
 
 .kinship { stroke: var(--input); stroke-width: 1; opacity: 0.55 }
 .ribbon { stroke: var(--tone); opacity: 0.7; stroke-dasharray: 1 1; animation: pour var(--flow) }

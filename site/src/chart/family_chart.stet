@@ -1,4 +1,5 @@
-// The family tree, with ribbons of money along the splits that have been made.
+// The family tree, or the branch that a share passes down, with ribbons of money along the splits
+// that have been made.
 import unicode
 import extra/zoomable { Zoomable }
 import ../parts/lettering
@@ -21,7 +22,8 @@ const margins = 28.0
 
 // `splits` are those of `portion` that have been made. With `marks_latest`, the last stands out.
 pub view FamilyChart(label: Str, portion: Portion, splits: [Split], marks_latest: Bool = false) {
-  live box_width = box_width_for(portion.stake.in_line(), portion.splits)
+  live source = name_of_source(portion)
+  live box_width = box_width_for(@source, portion.stake.in_line(), portion.splits)
   live arranged = layout.arrange(portion.stake.in_line(), @box_width)
 
   // The arrow keys pan the picture while it has the focus, so they mustn't step as well.
@@ -46,7 +48,10 @@ pub view FamilyChart(label: Str, portion: Portion, splits: [Split], marks_latest
           at={@arranged.root}
           width={@box_width}
           look="remainder"
-          name="Remainder"
+          name={
+            if portion.is_whole_remainder() { "Remainder" } else { names.of_stake(portion.stake) }
+          }
+          shown={@source}
           detail={money(portion.cents)}
         />
         for place in @arranged.places key place.person.id {
@@ -54,7 +59,18 @@ pub view FamilyChart(label: Str, portion: Portion, splits: [Split], marks_latest
         }
       </svg>
     </Zoomable>
+    if not portion.is_whole_remainder() {
+      <p class="scope muted">
+        "This chart and its fractions are of {names.of_stake(portion.stake)}, {money(portion.cents)}."
+      </p>
+    }
   </div>
+}
+
+// Only the taker's own name counts towards the longest that's shown whole.
+fn name_of_source(portion: Portion) -> Text {
+  if portion.stake is :share(_, taker) { return "{shorten(names.of_person(taker))}’s share" }
+  if portion.is_whole_remainder() { "Remainder" } else { "The rest" }
 }
 
 fn has_ribbon_from_parent(id: Int, splits: [Split]) -> Bool {
@@ -117,11 +133,19 @@ view Member(place: Place, width: F64, splits: [Split]) {
   }
 }
 
-view Tile(at: Point, width: F64, look: Literal, name: Str, detail: Str, part: Str = "") {
-  shown = shorten(name)
+view Tile(
+  at: Point,
+  width: F64,
+  look: Literal,
+  name: Str,
+  detail: Str,
+  part: Str = "",
+  shown: Str? = none,
+) {
+  words = shown else shorten(name)
 
   // Fonts differ, so a name that might reach the fraction is held to the width that was allowed.
-  is_tight = 1.75 * name_width(name) + part_width(part) + margins > width
+  is_tight = 1.75 * name_width(words) + part_width(part) + margins > width
 
   // A long amount is squeezed to fit, since cutting it short would change it.
   detail_width = min(lettering.width(detail) * small_type, width - 18.0)
@@ -133,8 +157,8 @@ view Tile(at: Point, width: F64, look: Literal, name: Str, detail: Str, part: St
       class="tile-name"
       x="10"
       y="18"
-      words={shown}
-      held_to={if is_tight { name_width(name) } else { none }}
+      words={words}
+      held_to={if is_tight { name_width(words) } else { none }}
     />
     <Words class="tile-part" x={width - 9.0} y="18" words={part} held_to={part_width(part)}/>
     <Words
@@ -152,23 +176,23 @@ view Words(words: Str, held_to: F64?, ...text) {
 }
 
 // Every box is wide enough for anyone's name, beside their fraction once they have one.
-fn box_width_for(people: [Person], splits: [Split]) -> F64 {
-  var widest = 0.0
+fn box_width_for(source: Str, people: [Person], splits: [Split]) -> F64 {
+  var widest = name_width(source)
   for person in family.everyone(people) {
-    widest = max(widest, name_width(names.of_person(person)))
+    widest = max(widest, name_width(shorten(names.of_person(person))))
   }
 
   for division in splits {
     part = part_width(division.part_each().text())
     for share in division.shares {
-      widest = max(widest, name_width(names.of_person(share.person)) + part)
+      widest = max(widest, name_width(shorten(names.of_person(share.person))) + part)
     }
   }
 
   max(widest + margins, layout.least_box_width)
 }
 
-fn name_width(name: Str) -> F64 { lettering.width(shorten(name)) * name_type }
+fn name_width(shown: Str) -> F64 { lettering.width(shown) * name_type }
 
 fn part_width(part: Str) -> F64 { lettering.width(part) * small_type }
 

@@ -1,5 +1,6 @@
 import test_tabs { BoundingBox, BrowserTab, css, open_tab }
-import ../helpers { tiles }
+import ../helpers { open_estate, tiles }
+import ../rules/apportionment { shares_of }
 import ../rules/entries { Entry }
 import ../rules/estate { Estate }
 import ../rules/family { Person }
@@ -102,4 +103,27 @@ test "a longer name is cut, and stays in its box" {
   tab.click("Compare")
   expect tab.texts(css(".tile-name"))[1] == "Maximiliana Okafor-Reye…"
   expect_room_for_every_word(tab)
+}
+
+test "the box of a share has its taker's whole name" {
+  tab = open_estate(Estate {
+    assets: [Entry { id: -1, amount: 760_000.00 }],
+    classes: [],
+    family: [
+      Person {
+        id: 1,
+        name: "MOHAMMED WOODWARD-OKAFOR",
+        is_living: false,
+        children: [Person { id: 2, name: "Al" }],
+      },
+    ],
+    shares: shares_of([(:picked(1), :percent(50))]),
+  })
+
+  tab.click("Step 3: Divide MOHAMMED WOODWARD-OKAFOR’s share")
+  expect tiles(tab)[0] == "MOHAMMED WOODWARD-OKAFOR’s share $380,000.00"
+  expect is_inside(
+    tab.bounding_box(css(".remainder .tile-name")),
+    tab.bounding_box(css(".remainder rect")),
+  )
 }

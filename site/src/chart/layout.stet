@@ -17,7 +17,7 @@ pub data Place { person: Person, at: Point, parent_at: Point, has_living_ancesto
 
 pub data Layout { width: F64, height: F64, box_width: F64, root: Point, places: List<Place> }
 
-// Money that moves from one point to another. Its thickness is its part of the remainder.
+// Money that moves from one point to another. Its thickness is its part of the sum that's divided.
 pub data Ribbon { from: Point, to: Point, thickness: F64 }
 
 // Where pooled shares meet on their way.

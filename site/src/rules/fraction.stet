@@ -1,5 +1,5 @@
-// An exact part of the remainder. It's shown beside the cents, and no payment is worked out from
-// it.
+// An exact part of the sum that's being divided. It's shown beside the cents, and no payment is
+// worked out from it.
 pub type Fraction { pub readonly top: Int, pub readonly bottom: Int }
   claim 0 < @top <= @bottom
   // It's in lowest terms.

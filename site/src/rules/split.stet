@@ -101,7 +101,7 @@ proof fn sharers_are_here_or_below(split: Split, id: Int) {
     == times_sharing(split.pot.in_line, id)
 }
 
-// The part of the whole remainder that each share stands for.
+// The part of the whole sum being divided that each share stands for.
 pub fn Split.part_each(self) -> Fraction {
   claim result.is_part_of(@pot.part, 1, @shares.size)
 

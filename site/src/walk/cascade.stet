@@ -50,7 +50,7 @@ pub view Cascade() {
     for index, payout in @settled.payouts key payout.class.id {
       <ClassBasin position={index + 1} payout={payout}/>
     }
-    <FamilyBasin/>
+    <RemainderBasin/>
   </div>
 }
 
@@ -89,20 +89,28 @@ view ClassBasin(position: Size, payout: Payout) {
   </Basin>
 }
 
-view FamilyBasin() {
+view RemainderBasin() {
   live settled = progress.settled
   live is_taken = progress.position >= @settled.remainder_position()
-  live received = if @is_taken { @settled.remainder - @settled.unclaimed() } else { 0 }
+
+  // What has yet to pass down the tree is still in the estate's basin.
+  live received = if @is_taken { @settled.remainder - progress.balance.remaining } else { 0 }
 
   <Basin
     position={@settled.remainder_position()}
     tone="for-family"
-    name="Family"
+    name={if @settled.has_shares() { "Remainder" } else { "Family" }}
     level={level(@received, @settled.total)}
     is_reached={@received > 0}
   >
     <span class="caption">
-      if @is_taken { {money(@received)} } else { "Whatever is left" }
+      if not @is_taken {
+        "Whatever is left"
+      } else if progress.balance.remaining > @settled.unclaimed() {
+        "{money(@received)} so far"
+      } else {
+        {money(@received)}
+      }
     </span>
   </Basin>
 }
@@ -123,7 +131,7 @@ view Basin(
     class="plain basin {tone}"
     class.reached={is_reached}
     class.short={is_short}
-    class.current={position == progress.position}
+    class.current={position == min(progress.position, progress.settled.remainder_position())}
     style.--place={position}
     on.click={progress.go_to(position)}
   >

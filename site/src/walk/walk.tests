@@ -1,5 +1,7 @@
 import test_tabs { css, open_tab }
-import ../helpers { lines_of, tiles }
+import ../helpers {
+  ben_and_cora, cora_eli_and_dev, lines_of, open_estate, tiles, tomas_and_the_foundation,
+}
 
 with test_tabs
 
@@ -141,4 +143,92 @@ test "a ribbon is as thick as its part of the remainder" {
   // The whole remainder is 38 thick, and Jun and Kit each have a twelfth.
   thickness = tab.attribute(css("g:not(.earlier) > .ribbon:first-child"), "stroke-width")
   expect thickness?.to_float()?.to_fixed(2) == "3.17"
+}
+
+const shares_table = "Shares of the remainder"
+
+test "one step gives each share's part and amount, and pays those who are alive" {
+  tab = open_estate(tomas_and_the_foundation())
+  tab.click("Step 6: Share the remainder")
+  expect lines_of(tab, shares_table) == [
+    "Tomas | 50% | – | $60,000.01",
+    "Open Parser Foundation | 10% | – | $12,000.00",
+    "The rest includes a leftover cent | 40% | $48,000.01 | –",
+    "Total | all | $48,000.01 | $72,000.01",
+  ]
+  expect tab.texts(css(".sum dd")) == ["$191,999.99", "$48,000.01", "$240,000.00"]
+  expect tab.texts(css(".step-paid")).last() == "$72,000.01"
+  expect tab.texts(css(".basin.current :is(.basin-name, .caption)"))
+    == ["Remainder", "$72,000.01 so far"]
+  tab.click("Step 11: Where it all went")
+  expect tab.texts(css(".basin.current :is(.basin-name, .caption)")) == ["Remainder", "$120,000.02"]
+  expect lines_of(tab, "Outcome")[3..] == [
+    "Gifts in the will | $67,000.00 | – | $67,000.00",
+    "Shares of the remainder |  |  | $120,000.02",
+    "Whole estate |  |  | $240,000.00",
+  ]
+}
+
+test "the slider changes the shares, and after Show me none gets anything" {
+  tab = open_estate(tomas_and_the_foundation())
+  tab.type("What if the assets fetch less?", "75")
+  tab.click("Step 6: Share the remainder")
+  expect lines_of(tab, shares_table)[..3] == [
+    "Tomas | 50% | – | $30,000.01",
+    "Open Parser Foundation | 10% | – | $6,000.00",
+    "The rest includes a leftover cent | 40% | $24,000.01 | –",
+  ]
+  tab.click("Back to $240,000.00")
+  tab.click("Show me")
+  tab.click("Next step")
+  expect tab.texts(css(".stage hgroup *")) == ["Step 6 of 6", "Where it all went"]
+  expect lines_of(tab, "Outcome")[4] == "Shares of the remainder |  |  | $0.00"
+}
+
+test "each share that passes down has its own steps and chart, and then the rest has" {
+  tab = open_estate(cora_eli_and_dev())
+  expect tab.texts(css(".step-title"))[5..] == [
+    "Share the remainder",
+    "Divide Cora’s share",
+    "Ivo’s share passes down, within Cora’s share",
+    "Divide the rest",
+    "Ben’s share passes down, within the rest",
+    "Cora’s share passes down, within the rest",
+    "Ivo’s share passes down, within the rest",
+    "Where it all went",
+  ]
+  tab.click("Step 6: Share the remainder")
+  expect lines_of(tab, shares_table)[..4] == [
+    "Cora | 1/3 | $42,105.27 | –",
+    "Eli | 10% | – | $12,631.58",
+    "Dev fails, since Dev’s branch has no living member | 5% | – | $0.00",
+    "The rest includes a leftover cent | 31/60 | $65,263.17 | –",
+  ]
+
+  tab.click("Next step")
+  expect tiles(tab) == [
+    "Cora’s share $42,105.27",
+    "Gus 1/3 $14,035.09",
+    "Hana 1/3 $14,035.09",
+    "Ivo 1/3 Died · $14,035.09",
+    "Jun Living",
+    "Kit Living",
+  ]
+  expect tab.is_visible("This chart and its fractions are of Cora’s share, $42,105.27.")
+  expect tab.texts(css("thead th"))[1] == "Part of Cora’s share"
+
+  tab.click("Step 9: Divide the rest")
+  expect tiles(tab)[..2] == ["The rest $65,263.17", "Ada 1/3 $21,754.39"]
+  expect tiles(tab).has("Gus Living") and tab.count(css(".ribbon")) == 3
+  expect tab.texts(css("thead th"))[1] == "Part of the rest"
+}
+
+test "a rest of zero is listed but has no steps, and a new method rewinds to the first split" {
+  tab = open_estate(ben_and_cora())
+  tab.click("Step 10: Where it all went")
+  tab.click("Rewind, and divide by generation")
+  expect tab.texts(css(".stage hgroup *")) == ["Step 7 of 10", "Divide Ben’s share"]
+  expect not tab.texts(css(".step-title")).any(title => title.contains("the rest"))
+  tab.click("Back")
+  expect lines_of(tab, shares_table)[2] == "The rest | 0% | $0.00 | –"
 }
