@@ -105,6 +105,13 @@ pub fn everyone(people: [Person]) -> List<Person> {
   people.flat_map(person => [person.alone()] + everyone(person.children))
 }
 
+// The same, each with their parent.
+pub fn with_parents(people: [Person], parent: Person?) -> List<(Person, Person?)> {
+  people.flat_map(
+    person => [(person.alone(), parent)] + with_parents(person.children, person.alone())
+  )
+}
+
 pub spec fn is_in_tree(wanted: Person, people: [Person]) -> Bool {
   any person in people { person == wanted or is_in_tree(wanted, person.children) }
 }

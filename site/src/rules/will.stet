@@ -34,6 +34,10 @@ pub fn WillShare.find_taker(self, people: [Person]) -> Person? {
   }
 }
 
+pub fn typed_takers(shares: [WillShare]) -> List<Person> {
+  shares.filter_map(share => if share.taker is :typed(_) { share.find_taker([]) } else { none })
+}
+
 // The weight of "the rest". It's negative if the parts come to more than the whole.
 pub fn weight_left(shares: [WillShare]) -> Int {
   parts.whole - shares.sum(share => share.part.weight())

@@ -6,6 +6,8 @@ import ../parts/figures { Figures }
 import ../parts/method_choice { MethodChoice }
 import ../parts/what_if_notice { WhatIfNotice }
 import ../rules/heirs
+import ../rules/portions { Portion }
+import ../rules/totals
 import ../state/progress
 import ../state/saved { money }
 import ../words/names
@@ -61,7 +63,7 @@ pub view Statement() {
         />
       </section>
       <Payments/>
-      <Family/>
+      if progress.as_entered.shows_shares() { <Shares/> } else { <Family/> }
       <Workings/>
     </article>
   </div>
@@ -106,29 +108,61 @@ view Payments() {
 
 view Family() {
   live settled = progress.as_entered
-  live currency = saved.estate.currency
 
   <section class="family">
-    <h2>"The family, {names.of_method(@settled.method)} ({names.legal_term(@settled.method)})"</h2>
-    if @settled.remainder == 0 or @settled.rest().splits.is_empty() {
-      <p>{narration.explain(:finish, @settled, @currency)}</p>
+    <h2>"The family, {name_of_method()}"</h2>
+    if @settled.rest().splits_to_show().is_empty() {
+      <p>{narration.explain(:finish, @settled, saved.estate.currency)}</p>
     } else {
-      <Figures
-        label="Heirs"
-        sheet={sheets.of_heirs(
-          heirs.inheritances(saved.estate.family, @settled.rest().splits),
-          @currency,
-        )}
-      />
-      <ol>
-        for index, division in @settled.rest().splits key index {
-          <li>
-            {narration.explain(:divide(@settled.rest().place, division), @settled, @currency)}
-          </li>
-        }
-      </ol>
+      <Heirs label="Heirs" portion={@settled.rest()}/>
     }
   </section>
+}
+
+view Shares() {
+  live settled = progress.as_entered
+  live currency = saved.estate.currency
+  live paid = totals.of_those_paid(saved.estate, @settled.portions)
+
+  <section>
+    <h2>"Shares of the remainder"</h2>
+    <p>{narration.explain(:apportion(@settled.apportioned), @settled, @currency)}</p>
+    <Figures
+      label="Shares of the remainder"
+      sheet={sheets.of_apportionment(@settled.apportioned, @currency)}
+    />
+  </section>
+  for portion in @settled.portions key portion.place {
+    if portion.splits_to_show().is_empty() { continue }
+    <section class="family">
+      <h2>"{names.of_stake_to_start(portion.stake)}, {name_of_method()}"</h2>
+      <Heirs label="Heirs of {names.of_stake(portion.stake)}" portion={portion}/>
+    </section>
+  }
+  <section>
+    <h2>"Who gets the remainder"</h2>
+    if @paid.is_empty() {
+      <p>{narration.explain(:finish, @settled, @currency)}</p>
+    } else {
+      <Figures label="Who gets the remainder" sheet={sheets.of_totals(@paid, @currency)}/>
+    }
+  </section>
+}
+
+fn name_of_method() -> Text {
+  "{names.of_method(saved.method)} ({names.legal_term(saved.method)})"
+}
+
+view Heirs(label: Str, portion: Portion) {
+  live currency = saved.estate.currency
+  live lines = heirs.inheritances(portion.stake.in_line(), portion.splits)
+
+  <Figures label={label} sheet={sheets.of_heirs(@lines, portion, @currency)}/>
+  <ol>
+    for index, division in portion.splits key index {
+      <li>{narration.explain(:divide(portion.place, division), progress.as_entered, @currency)}</li>
+    }
+  </ol>
 }
 
 view Questions() {
@@ -155,6 +189,7 @@ view Workings() {
         "The leftover cents go one each to those who lost the most by rounding, and in a tie to "
         "whoever is listed first."
       </li>
+      if progress.as_entered.shows_shares() { <RulesForShares/> }
       <li>"{narration.rule_of(saved.method)} A branch with no living member takes no share."</li>
       <li>
         "At each split in the family, the shares are rounded down, and the leftover cents go "
@@ -162,4 +197,26 @@ view Workings() {
       </li>
     </ul>
   </section>
+}
+
+view RulesForShares() {
+  <li>
+    "Each share of the remainder has a part, and what those leave is the rest, which goes to the "
+    "family. Someone with a share keeps their place in the family, and any gift in a class."
+  </li>
+  <li>
+    "A share fails if its taker’s name was typed and they have died, or if they were picked from "
+    "the family tree and their branch has no living member. The rest fails if nobody in the tree "
+    "is alive."
+  </li>
+  <li>
+    "The remainder is split in proportion to the parts that stand, the rest included. Rounding and "
+    "leftover cents are as in a class that falls short, with the rest listed last. If the parts that "
+    "stand come to zero, the family takes it all, and with nobody alive there it stays in the estate."
+  </li>
+  <li>
+    "A living taker is paid, even if their parent is alive. The share of someone in the tree who "
+    "has died is divided {names.of_method(saved.method)}, with their children as the first "
+    "generation. It’s never pooled with other money."
+  </li>
 }

@@ -1,8 +1,14 @@
 import test_tabs { BrowserTab, css, open_blank_tab, open_tab, wait }
-import ../helpers { fill, lines_of, open_entry }
+import ../helpers {
+  cora_eli_and_dev, fill, lines_of, open_entry, open_estate, tomas_and_the_foundation,
+}
+import ../rules/apportionment { shares_of, typed }
+import ../rules/entries { Entry }
 import ../rules/estate { Estate }
 import ../rules/example { example }
 import ../rules/family { Person }
+import ../rules/parts { Part }
+import ../rules/will { Taker }
 
 with test_tabs
 
@@ -179,4 +185,99 @@ fn questions_about_deaths(tab: BrowserTab) -> List<Text> {
   asked = tab.texts(css(".questions li", showing: "died"))
   tab.click("Enter")
   asked
+}
+
+const totals_table = "Who gets the remainder"
+
+fn statement_of(given: Estate) -> BrowserTab {
+  tab = open_estate(given)
+  tab.click("Statement")
+  tab
+}
+
+fn questions_about_shares(tab: BrowserTab) -> List<Text> {
+  tab.texts(css(".questions li", showing: "Does the will say who takes it instead?"))
+}
+
+test "each person has one total of the remainder, which leaves out their gift in a class" {
+  tab = statement_of(tomas_and_the_foundation())
+  expect lines_of(tab, totals_table) == [
+    "Tomas | $60,000.01",
+    "Open Parser Foundation | $12,000.00",
+    "Ada | $16,000.01",
+    "Farah child of Ben | $16,000.00",
+    "Gus child of Cora | $5,333.34",
+    "Hana child of Cora | $5,333.33",
+    "Jun child of Ivo | $2,666.67",
+    "Kit child of Ivo | $2,666.66",
+    "Total | $120,000.02",
+  ]
+  expect lines_of(tab, "Gifts in the will")[0]
+    == "Open Parser Foundation | $40,000.00 | – | $40,000.00"
+  expect questions_about_shares(tab).is_empty()
+}
+
+test "the statement names a share that fails, and asks about it" {
+  tab = statement_of(tomas_and_the_foundation(is_living: false))
+  expect lines_of(tab, "Shares of the remainder")[..3] == [
+    "Tomas fails, since Tomas has died | 50% | – | $0.00",
+    "Open Parser Foundation | 10% | – | $24,000.00",
+    "The rest includes a leftover cent | 40% | $96,000.02 | –",
+  ]
+  expect lines_of(tab, totals_table)[0] == "Open Parser Foundation | $24,000.00"
+  expect questions_about_shares(tab)
+    == ["Tomas’s share (50%) fails, since Tomas has died. Does the will say who takes it instead?"]
+}
+
+test "it gives the figures of each share that passes down and of the rest, and the rules for them" {
+  tab = statement_of(cora_eli_and_dev())
+  tab.click("by generation")
+  expect tab.texts(css(".family h2")) == [
+    "Cora’s share, by generation (per capita at each generation)",
+    "The rest, by generation (per capita at each generation)",
+  ]
+  expect tab.texts(css(".family th:nth-child(2)")) == ["Part of Cora’s share", "Part of the rest"]
+  expect lines_of(tab, "Heirs of Cora’s share") == [
+    "Gus | 1/3 | $14,035.09",
+    "Hana | 1/3 | $14,035.09",
+    "Jun child of Ivo | 1/6 | $7,017.55",
+    "Kit child of Ivo | 1/6 | $7,017.54",
+    "Total | all | $42,105.27",
+  ]
+  expect lines_of(tab, "Heirs of the rest")[1] == "Farah child of Ben | 1/6 | $10,877.20"
+  expect lines_of(tab, totals_table)[3] == "Gus child of Cora | $24,912.29"
+  expect tab.count(css(".family li")) == 2 + 3
+  expect questions_about_shares(tab).size == 1
+  expect tab.has_text(css("article"), "It’s never pooled with other money.")
+
+  tab.store(:local, "estate", estate.write(example))
+  expect not tab.has_text(css("article"), "It’s never pooled with other money.")
+}
+
+fn with_ann(is_living: Bool, shares: [(Taker, Part)]) -> Estate {
+  Estate {
+    assets: [Entry { id: 1, amount: 100.00 }],
+    classes: [],
+    family: [Person { id: 2, name: "Ann", is_living }],
+    shares: shares_of(shares),
+  }
+}
+
+test "with nobody alive in the tree, the shares take the rest, and the statement asks about that" {
+  tab = statement_of(with_ann(false, [(typed("Xia"), :percent(50)), (typed("Yan"), :percent(10))]))
+  expect lines_of(tab, totals_table) == ["Xia | $83.33", "Yan | $16.67", "Total | $100.00"]
+  expect questions_about_shares(tab) == [
+    "The rest (40%) fails, since nobody in the family tree is alive. Does the will say who takes it instead?",
+  ]
+}
+
+test "if the only share fails, the remainder is the family's, or stays in the estate" {
+  shares: List<(Taker, Part)> = [(typed("Xia", is_living: false), :percent(100))]
+  tab = statement_of(with_ann(false, shares))
+  expect tab.texts(css(".reconciliation")) == ["Paid $0.00 + remaining $100.00 = estate $100.00"]
+  expect lines_of(tab, "Summary")[1] == "Left in the estate no living heir |  |  | $100.00"
+  expect lines_of(tab, totals_table).is_empty() and questions_about_shares(tab).size == 1
+
+  tab.store(:local, "estate", estate.write(with_ann(true, shares)))
+  expect lines_of(tab, totals_table) == ["Ann | $100.00", "Total | $100.00"]
 }

@@ -51,6 +51,11 @@ pub fn of_stake(stake: Stake) -> Text {
   if stake is :share(_, taker) { "{of_person(taker)}’s share" } else { "the rest" }
 }
 
+// The same, to start a sentence or a heading.
+pub fn of_stake_to_start(stake: Stake) -> Text {
+  if stake is :rest(_, _) { "The rest" } else { of_stake(stake) }
+}
+
 pub fn why_it_fails(stake: Stake) -> Text? {
   if stake.stands() { return none }
   :share(share, taker) = stake else return "nobody in the family tree is alive"

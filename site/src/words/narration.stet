@@ -118,18 +118,18 @@ fn apportioning(apportioned: Apportionment, currency: Currency) -> List<Text> {
   opening + apportioned.stakes.filter_map(failure) + [
     basis_of(apportioned),
     leftover(gainers, "which lost the most by it"),
-    capitalized(tie(apportioned.tied_for_a_cent().map(names.of_stake))),
+    tie_among_stakes(apportioned.tied_for_a_cent()),
     passing_down(apportioned, currency),
   ]
 }
 
-// Only the rest starts a sentence in lower case. A name is left as it was typed.
-fn capitalized(sentence: Str) -> Text {
-  if sentence.strip_prefix("the rest") is some(ending) { "The rest{ending}" } else { sentence }
+fn tie_among_stakes(tied: [Stake]) -> Text {
+  first = tied.first() else return ""
+  tie([names.of_stake_to_start(first)] + tied[1..].map(names.of_stake))
 }
 
 fn failure(stake: Stake) -> Text? {
-  capitalized("{names.of_stake(stake)} fails, since {try names.why_it_fails(stake)}.")
+  "{names.of_stake_to_start(stake)} fails, since {try names.why_it_fails(stake)}."
 }
 
 fn basis_of(apportioned: Apportionment) -> Text {

@@ -1,5 +1,6 @@
 // Things in an estate's figures that the executors should raise with their lawyer.
 import unicode
+import ../rules/apportionment { Stake }
 import ../rules/entries { Class }
 import ../rules/estate { Currency, Estate }
 import ../rules/family { Person }
@@ -17,6 +18,7 @@ pub fn for_lawyer(given: Estate, settled: Settlement) -> List<Text> {
     no_heir(settled, given.currency),
   ]
   asked.filter_map(question => question)
+    + settled.apportioned.stakes.filter_map(stake => failed(stake, settled))
     + ["Is this the right order of payment, and is anyone missing, such as a spouse?"]
 }
 
@@ -73,4 +75,14 @@ fn no_heir(settled: Settlement, currency: Currency) -> Text? {
   if settled.unclaimed() == 0 { return none }
   "Nobody in the family tree is alive. "
     + "Who takes the remaining {currency.format(settled.unclaimed())}?"
+}
+
+fn failed(stake: Stake, settled: Settlement) -> Text? {
+  if not settled.shows_shares() { return none }
+
+  // If nobody takes the rest, no_heir asks about it.
+  if stake is :rest(weight, _) and (weight == 0 or settled.unclaimed() > 0) { return none }
+  part = names.of_part(stake, settled.apportioned.stakes)
+  "{names.of_stake_to_start(stake)} ({part}) fails, since {try names.why_it_fails(stake)}. "
+    + "Does the will say who takes it instead?"
 }

@@ -3,11 +3,13 @@ import fields
 import ../rules/apportionment { Apportionment }
 import ../rules/entries { Entry }
 import ../rules/estate { Currency }
+import ../rules/family { Person }
 import ../rules/heirs { Comparison, Inheritance }
 import ../rules/payouts { Payout }
 import ../rules/portions { Portion }
 import ../rules/settlement { Settlement }
 import ../rules/split { Split }
+import ../rules/totals { Total }
 import ../rules/what_if { Supposed }
 import ./names
 
@@ -72,11 +74,11 @@ pub fn of_apportionment(apportioned: Apportionment, currency: Currency) -> Sheet
     })
   }
 
-  totals = [apportioned.cents.sum() - apportioned.paid(), apportioned.paid()]
+  sums = [apportioned.cents.sum() - apportioned.paid(), apportioned.paid()]
   figures: List<Text> = ["all"]
   lines.push(Line {
     label: "Total",
-    figures: figures + totals.map(it => currency.format(it)),
+    figures: figures + sums.map(it => currency.format(it)),
     is_total: true,
   })
 
@@ -121,7 +123,7 @@ pub fn of_outcome(settled: Settlement, currency: Currency) -> Sheet {
 pub fn of_comparison(compared: [Comparison], currency: Currency) -> Sheet {
   var lines = compared.map(it => Line {
     label: names.of_person(it.by_branch.heir),
-    note: line_of_descent(it.by_branch),
+    note: line_of_descent(it.by_branch.parent),
     figures: [
       currency.format(it.by_branch.cents),
       currency.format(it.by_generation.cents),
@@ -129,30 +131,42 @@ pub fn of_comparison(compared: [Comparison], currency: Currency) -> Sheet {
     ],
   })
 
-  totals = [compared.sum(it => it.by_branch.cents), compared.sum(it => it.by_generation.cents)]
+  sums = [compared.sum(it => it.by_branch.cents), compared.sum(it => it.by_generation.cents)]
   lines.push(Line {
     label: "Total",
-    figures: totals.map(it => currency.format(it)) + ["–"],
+    figures: sums.map(it => currency.format(it)) + ["–"],
     is_total: true,
   })
 
   Sheet { headings: ["Heir", "By branch", "By generation", "Difference"], lines }
 }
 
-pub fn of_heirs(inheritances: [Inheritance], currency: Currency) -> Sheet {
+pub fn of_heirs(inheritances: [Inheritance], portion: Portion, currency: Currency) -> Sheet {
   var lines = inheritances.map(it => Line {
     label: names.of_person(it.heir),
-    note: line_of_descent(it),
+    note: line_of_descent(it.parent),
     figures: [it.part.text(), currency.format(it.cents)],
   })
 
   total = currency.format(inheritances.sum(it => it.cents))
   lines.push(Line { label: "Total", figures: ["all", total], is_total: true })
-  Sheet { headings: ["Heir", "Part of remainder", "Paid"], lines }
+  Sheet { headings: ["Heir", "Part of {names.of_sum(portion)}", "Paid"], lines }
 }
 
-fn line_of_descent(inheritance: Inheritance) -> Text {
-  if inheritance.parent is some(parent) { "child of {names.of_person(parent)}" } else { "" }
+pub fn of_totals(paid: [Total], currency: Currency) -> Sheet {
+  var lines = paid.map(it => Line {
+    label: names.of_person(it.person),
+    note: line_of_descent(it.parent),
+    figures: [currency.format(it.cents)],
+  })
+
+  total = currency.format(paid.sum(it => it.cents))
+  lines.push(Line { label: "Total", figures: [total], is_total: true })
+  Sheet { headings: ["Taker", "Paid"], lines }
+}
+
+fn line_of_descent(parent: Person?) -> Text {
+  if parent is some(person) { "child of {names.of_person(person)}" } else { "" }
 }
 
 fn signed(cents: Int, currency: Currency) -> Text {
