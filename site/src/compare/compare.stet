@@ -1,8 +1,8 @@
 import ../chart/family_chart { FamilyChart }
 import ../parts/figures { Figures }
 import ../parts/what_if_notice { WhatIfNotice }
+import ../rules/contrasts
 import ../rules/descent { Method }
-import ../rules/heirs
 import ../rules/settlement
 import ../state/progress
 import ../state/saved
@@ -13,13 +13,21 @@ import ../words/sheets
 
 // Both methods side by side, for the figures as they were entered.
 pub view Compare() {
-  live remainder = progress.as_entered.remainder
-  live compared = heirs.compare(@remainder, saved.estate.family)
+  live settled = progress.as_entered
+  live has_shares = @settled.has_shares()
+  live compared = contrasts.of_estate(saved.estate, @settled.apportioned)
 
   <div class="compare">
     <hgroup>
       <h1>"By branch, or by generation?"</h1>
-      <p class="verdict">{narration.verdict(@compared, @remainder, saved.estate.currency)}</p>
+      <p class="verdict">
+        {narration.verdict(
+          @compared,
+          @settled.remainder,
+          saved.estate.currency,
+          has_shares: @has_shares,
+        )}
+      </p>
       <WhatIfNotice/>
     </hgroup>
     if not @compared.is_empty() {
@@ -27,7 +35,10 @@ pub view Compare() {
         for method in Method.all { <MethodCard method={method}/> }
       </div>
       <div class="panel">
-        <Figures label="Comparison" sheet={sheets.of_comparison(@compared, saved.estate.currency)}/>
+        <Figures
+          label="Comparison"
+          sheet={sheets.of_comparison(@compared, @has_shares, saved.estate.currency)}
+        />
       </div>
     }
   </div>
@@ -45,17 +56,19 @@ view MethodCard(method: Method) {
   <section class="panel">
     <header>
       <h2>"Divided {@name} " <small>{names.legal_term(method)}</small></h2>
-      if @settled.remainder > 0 {
+      if @settled.family_position() < @settled.last_position() {
         <button class="small" aria-label="Step through it {@name}" on.click={replay()}>
           "Step through it"
         </button>
       }
     </header>
     <p>{narration.rule_of(method)}</p>
-    <FamilyChart
-      label="The family tree, divided {@name}"
-      portion={@settled.rest()}
-      splits={@settled.rest().splits}
-    />
+    if not @settled.has_shares() or @settled.rest().cents > 0 {
+      <FamilyChart
+        label="The family tree, divided {@name}"
+        portion={@settled.rest()}
+        splits={@settled.rest().splits}
+      />
+    }
   </section>
 }

@@ -77,29 +77,6 @@ pub fn share_of(id: Int, splits: [Split]) -> (Int, Fraction)? {
 // One heir's share under each method.
 pub data Comparison { by_branch: Inheritance, by_generation: Inheritance }
 
-// How much more the heir gets by generation.
-pub fn Comparison.difference(self) -> Int {
-  claim @by_branch.cents + result == @by_generation.cents
-
-  @by_generation.cents - @by_branch.cents
-}
-
-// Whether the heir gets a different amount, and not just because of leftover cents.
-pub fn Comparison.matters(self) -> Bool {
-  @difference() != 0 and @by_branch.part != @by_generation.part
-}
-
-// How much changes hands if one method is used in place of the other.
-pub fn moved(compared: [Comparison]) -> Int {
-  // It's all that the gainers gain. If both columns have the same total, the others lose as much.
-  claim result == compared.sum(it => max(it.by_generation.cents - it.by_branch.cents, 0))
-  claim if compared.sum(it => it.by_branch.cents) == compared.sum(it => it.by_generation.cents) {
-    result == compared.sum(it => max(it.by_branch.cents - it.by_generation.cents, 0))
-  }
-
-  compared.sum(it => max(it.difference(), 0))
-}
-
 // Both methods have the same heirs, so the two lists line up.
 pub fn compare(remainder: Int, people: [Person]) -> List<Comparison> {
   require remainder >= 0

@@ -1,9 +1,9 @@
 // Explains each step in plain sentences.
 import ../rules/apportionment { Apportionment, Stake }
+import ../rules/contrasts { Contrast }
 import ../rules/descent { Method }
 import ../rules/estate { Currency }
 import ../rules/family { Person }
-import ../rules/heirs { Comparison }
 import ../rules/parts
 import ../rules/payouts { Payout }
 import ../rules/portions { Portion }
@@ -259,7 +259,16 @@ pub fn rule_of(method: Method) -> Text {
 }
 
 // Says whom the choice of method matters to.
-pub fn verdict(compared: [Comparison], remainder: Int, currency: Currency) -> Text {
+pub fn verdict(
+  compared: [Contrast],
+  remainder: Int,
+  currency: Currency,
+  has_shares: Bool = false,
+) -> Text {
+  if has_shares and remainder == 0 {
+    return "Nothing is left for the shares or the family, so the method changes no payment."
+  }
+
   if compared.is_empty() {
     return "The family tree has nobody alive, so there’s nothing to compare."
   }
@@ -268,7 +277,7 @@ pub fn verdict(compared: [Comparison], remainder: Int, currency: Currency) -> Te
     return "Nothing is left for the family, so the method changes no payment."
   }
 
-  affected = compared.filter(it => it.matters())
+  affected = compared.filter(it => it.matters)
   if affected.is_empty() {
     if compared.all(it => it.difference() == 0) {
       return "For this family, the two methods agree to the cent."
@@ -277,10 +286,11 @@ pub fn verdict(compared: [Comparison], remainder: Int, currency: Currency) -> Te
     return "For this family, the two methods differ only in who gets the leftover cents."
   }
 
-  moved = currency.format(heirs.moved(compared))
-  losers = affected.filter(it => it.difference() < 0).map(it => it.by_branch.heir)
-  gainers = affected.filter(it => it.difference() > 0).map(it => it.by_branch.heir)
-  "The choice moves {moved} of the family’s {currency.format(remainder)}."
+  moved = currency.format(contrasts.moved(compared))
+  losers = affected.filter(it => it.difference() < 0).map(it => it.person)
+  gainers = affected.filter(it => it.difference() > 0).map(it => it.person)
+  whose = if has_shares { "the remainder’s" } else { "the family’s" }
+  "The choice moves {moved} of {whose} {currency.format(remainder)}."
     + favors(losers, :by_branch)
     + favors(gainers, :by_generation)
 }

@@ -49,11 +49,11 @@ test "the last step says how the estate ended" {
 test "the verdict tells a real difference from one of leftover cents" {
   a = Person { id: 1, is_living: false, children: [Person { id: 2 }, Person { id: 3 }] }
   b = Person { id: 4, is_living: false, children: [Person { id: 5 }, Person { id: 6 }] }
-  expect verdict(heirs.compare(400, [a, b]), 400, :dollar)
+  expect verdict(contrasts.of_heirs(400, [a, b]), 400, :dollar)
     == "For this family, the two methods agree to the cent."
-  expect verdict(heirs.compare(402, [a, b]), 402, :dollar)
+  expect verdict(contrasts.of_heirs(402, [a, b]), 402, :dollar)
     == "For this family, the two methods differ only in who gets the leftover cents."
-  expect verdict(heirs.compare(0, [a, b]), 0, :dollar)
+  expect verdict(contrasts.of_heirs(0, [a, b]), 0, :dollar)
     == "Nothing is left for the family, so the method changes no payment."
 }
 
@@ -75,9 +75,9 @@ test "the verdict doesn't name someone whose only difference is a leftover cent"
   )
   named =
     "Dividing by branch gives more to Al. Dividing by generation gives more to Cal, Cat and Cy."
-  expect verdict(heirs.compare(604, [a, b, c]), 604, :dollar)
+  expect verdict(contrasts.of_heirs(604, [a, b, c]), 604, :dollar)
     == "The choice moves $1.01 of the family’s $6.04. {named}"
-  expect verdict(heirs.compare(603, [a, c, b]), 603, :dollar)
+  expect verdict(contrasts.of_heirs(603, [a, c, b]), 603, :dollar)
     == "The choice moves $1.01 of the family’s $6.03. {named}"
 }
 

@@ -1,10 +1,10 @@
 // Things in an estate's figures that the executors should raise with their lawyer.
 import unicode
 import ../rules/apportionment { Stake }
+import ../rules/contrasts
 import ../rules/entries { Class }
 import ../rules/estate { Currency, Estate }
 import ../rules/family { Person }
-import ../rules/heirs
 import ../rules/settlement { Settlement }
 import ./names
 
@@ -64,9 +64,9 @@ fn gifts_to_the_dead(given: Estate) -> Text? {
 }
 
 fn method(given: Estate, settled: Settlement) -> Text? {
-  compared = heirs.compare(settled.remainder, given.family)
-  if not compared.any(it => it.matters()) { return none }
-  moved = given.currency.format(heirs.moved(compared))
+  compared = contrasts.of_estate(given, settled.apportioned)
+  if not compared.any(it => it.matters) { return none }
+  moved = given.currency.format(contrasts.moved(compared))
   "Dividing {names.of_method(settled.method.other())} instead would move {moved} "
     + "between the heirs. Which method applies?"
 }

@@ -1,10 +1,11 @@
 // The tables of figures, as text that's ready to draw.
 import fields
 import ../rules/apportionment { Apportionment }
+import ../rules/contrasts { Contrast }
 import ../rules/entries { Entry }
 import ../rules/estate { Currency }
 import ../rules/family { Person }
-import ../rules/heirs { Comparison, Inheritance }
+import ../rules/heirs { Inheritance }
 import ../rules/payouts { Payout }
 import ../rules/portions { Portion }
 import ../rules/settlement { Settlement }
@@ -120,25 +121,26 @@ pub fn of_outcome(settled: Settlement, currency: Currency) -> Sheet {
   Sheet { headings: ["Went to", "Due", "Short by", "Amount"], lines }
 }
 
-pub fn of_comparison(compared: [Comparison], currency: Currency) -> Sheet {
+pub fn of_comparison(compared: [Contrast], has_shares: Bool, currency: Currency) -> Sheet {
   var lines = compared.map(it => Line {
-    label: names.of_person(it.by_branch.heir),
-    note: line_of_descent(it.by_branch.parent),
+    label: names.of_person(it.person),
+    note: line_of_descent(it.parent),
     figures: [
-      currency.format(it.by_branch.cents),
-      currency.format(it.by_generation.cents),
+      currency.format(it.by_branch),
+      currency.format(it.by_generation),
       signed(it.difference(), currency),
     ],
   })
 
-  sums = [compared.sum(it => it.by_branch.cents), compared.sum(it => it.by_generation.cents)]
+  sums = [compared.sum(it => it.by_branch), compared.sum(it => it.by_generation)]
   lines.push(Line {
     label: "Total",
     figures: sums.map(it => currency.format(it)) + ["–"],
     is_total: true,
   })
 
-  Sheet { headings: ["Heir", "By branch", "By generation", "Difference"], lines }
+  who = if has_shares { "Taker" } else { "Heir" }
+  Sheet { headings: [who, "By branch", "By generation", "Difference"], lines }
 }
 
 pub fn of_heirs(inheritances: [Inheritance], portion: Portion, currency: Currency) -> Sheet {
