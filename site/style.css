@@ -88,9 +88,9 @@ h1 { font-size: 1.8rem; line-height: 1.15; overflow-wrap: anywhere }
 .entry-list p { margin: 0 }
 .entry-list > footer { display: flex; gap: 0.5rem; align-items: center; justify-content: space-between }
 .subtotal { padding-inline-end: 3.15rem; font-weight: 600; font-variant-numeric: tabular-nums }
-.class-card .sortable { gap: 0.4rem; min-height: 2rem }
+:is(.class-card, .will-shares) .sortable { gap: 0.4rem; min-height: 2rem }
 .class-card .sortable:not(:has(li))::before { content: "Nothing in this class yet."; padding: 0.35rem 0 0 3rem; color: var(--muted-foreground) }
-.class-card .sortable-row { padding: 0; border: 0 }
+:is(.class-card, .will-shares) .sortable-row { padding: 0; border: 0 }
 
 @media print {
   html, body { background: none }

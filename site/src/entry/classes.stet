@@ -97,10 +97,17 @@ view ClassHeader(class: Class, rank: Int) {
 
 pub view PaymentOrder() {
   live payouts = progress.as_entered.payouts
+  live has_shares = progress.as_entered.has_shares()
 
   <div class="panel entry-list order">
     if @payouts.is_empty() {
-      <p class="muted">"With no classes, the family divides everything."</p>
+      <p class="muted">
+        if @has_shares {
+          "With no classes, everything is in the remainder."
+        } else {
+          "With no classes, the family divides everything."
+        }
+      </p>
     }
     <Sortable
       items={@payouts}
@@ -123,7 +130,9 @@ pub view PaymentOrder() {
     </Sortable>
     <p class="order-row last for-family">
       <span class="swatch"></span>
-      <span class="order-name">"The family, always last"</span>
+      <span class="order-name">
+        if @has_shares { "The remainder, always last" } else { "The family, always last" }
+      </span>
       <span>{money(progress.as_entered.remainder - progress.as_entered.unclaimed())}</span>
     </p>
   </div>

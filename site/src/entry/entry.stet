@@ -10,6 +10,7 @@ import ../state/typing
 import ./assets { Assets }
 import ./classes { Classes, PaymentOrder }
 import ./relatives { Relatives }
+import ./will_shares { WillShares }
 
 pub view EntryScreen() {
   fn step_through() {
@@ -59,6 +60,16 @@ pub view EntryScreen() {
       }
     >
       <Relatives/>
+    </Part>
+    <Part
+      title="Shares of the remainder"
+      hint={
+        "If the will gives parts of what’s left, such as 10% or 1/3, list them here. Type each "
+          + "taker’s name, or pick them from the family. A tie for a leftover cent goes to the "
+          + "higher share."
+      }
+    >
+      <WillShares/>
     </Part>
     <footer>
       <button class="primary" on.click={step_through()}>

@@ -1,6 +1,8 @@
 import random
 import test_tabs { BrowserTab, becomes_true, css, open_blank_tab, open_tab }
-import ../helpers { fill, lines_of, open_entry }
+import ../helpers {
+  cora_eli_and_dev, fill, lines_of, open_entry, open_estate, tomas_and_the_foundation,
+}
 import ../rules/descent { Method }
 
 with test_tabs
@@ -274,4 +276,31 @@ test "with no room to keep them, the file's estate and method still last until a
   expect_opened(tab)
   fill(tab, name_field, "Sam Reyes")
   expect (tab.value(name_field), method_shown(tab)) == ("Sam Reyes", :by_generation)
+}
+
+test "a file with shares gives the same statement in another browser" {
+  mine = open_estate(each(tomas_and_the_foundation(is_living: false), cora_eli_and_dev()))
+  choose(mine, :by_generation)
+  mine.click("Save to a file")
+
+  theirs = open_tab("/", browser: "theirs")
+  theirs.click("Enter")
+  open_file(theirs, mine.downloads()[0].body)
+  expect_opened(theirs)
+  statement = from_statement(theirs, "article")
+  expect statement == from_statement(mine, "article")
+  expect statement[0].contains("Who gets the remainder")
+}
+
+test "a file with a share for a stranger, or with parts of 101%, changes nothing" {
+  good = estate_file.write(tomas_and_the_foundation(), :by_generation)
+  bad = each(
+    good.replace(`{"typed":{"name":"Tomas","is_living":true}}`, `{"picked":99}`),
+    good.replace(`"percent":50.00`, `"percent":91.00`),
+  )
+  tab = open_estate(cora_eli_and_dev())
+  tab.click("Enter")
+  open_file(tab, bad)
+  expect becomes_true(3s, () => tab.count(css(".toast", showing: "nothing has changed")) == 1)
+  expect (tab.value("Part of share 1"), method_shown(tab)) == ("1/3", :by_branch)
 }
