@@ -65,8 +65,8 @@ pub view EntryScreen() {
       title="Shares of the remainder"
       hint={
         "If the will gives parts of what’s left, such as 10% or 1/3, list them here. Type each "
-          + "taker’s name, or pick them from the family. A tie for a leftover cent goes to the "
-          + "higher share."
+          + "taker’s name, or pick them from the family. A tie for a leftover cent goes to "
+          + "whichever is listed first."
       }
     >
       <WillShares/>

@@ -1,12 +1,16 @@
 // The estates at the limits, where the sums and the fractions are largest. They're built from the
 // limits themselves, so these tests try the new extremes if one is raised.
+import ./apportionment { fraction, shares_of }
+import ./contrasts
 import ./descent { Method }
 import ./entries { Amount, Class, Entry }
 import ./estate { Estate, most_generations, most_items }
 import ./family { Person }
 import ./heirs
+import ./parts { Part }
 import ./settlement { settle }
 import ./what_if
+import ./will { Taker, most_shares }
 
 const most_amount: Amount = 999_999_999_999.99
 
@@ -91,4 +95,56 @@ test "the most debts are reduced exactly by the most assets that fall short of t
 
 test "no amount is larger than the one that these tests use" {
   expect Amount.of(most_amount + 0.01) is none
+}
+
+// Every share is for someone who has died, as have their 239 children, who leave 239 between them.
+// That makes about the most steps that there can be.
+pub fn most_steps() -> Estate {
+  pairs = (most_items - most_shares - 2) / 2
+  children = List.filled_by(pairs, i => Person {
+    id: 1_000 + i,
+    name: "Child {i}",
+    is_living: false,
+    children: if i == 0 { [] } else { [Person { id: 2_000 + i, name: "Heir {i}" }] },
+  })
+
+  var founder = Person { id: 1, name: "Founder", is_living: false, children }
+  founder.children[1].children.push(Person { id: 2_000, name: "Heir 0" })
+  Estate {
+    assets: largest_entries(0, 1),
+    classes: [],
+    family: [founder],
+    shares: shares_of(List.filled(most_shares, (Taker.picked(1), Part.percent(4.99)))),
+  }
+}
+
+test "the most shares, passing down in the most steps, add up exactly" {
+  set_time_limit(120s)
+  given = most_steps()
+  expect given.is_well_formed()
+  settled = settle(given, entries.total(given.assets), :by_branch)
+  expect settled.steps.size == 3 + 21 * 239 + 1
+  compared = contrasts.of_estate(given, settled.apportioned)
+  expect compared.size == 239 and compared.all(it => it.matters)
+  expect compared.sum(it => it.by_branch) == settled.total
+  expect compared.sum(it => it.by_generation) == settled.total
+}
+
+// The amounts were worked out separately, with exact fractions.
+test "the most assets are shared exactly in parts that have no factor in common" {
+  parts_given = [7, 9, 11, 13, 16, 17, 19].map(bottom => fraction(1, bottom)) + [:percent(0.01)]
+  given = Estate {
+    assets: largest_entries(0, most_items - 9),
+    classes: [],
+    family: [Person { id: -1 }],
+    shares: shares_of(parts_given.map(part => (Taker.picked(-1), part))),
+  }
+
+  expect given.is_well_formed()
+  total = what_if.scale(entries.total(given.assets), what_if.most_percent)
+  expect settle(given, total, :by_branch).apportioned.cents == [
+    105_214_285_714_284_66, 81_833_333_333_332_51, 66_954_545_454_544_79, 56_653_846_153_845_59,
+    46_031_249_999_999_54, 43_323_529_411_764_27, 38_763_157_894_736_45, 73_650_000_000_00,
+    297_652_402_037_484_82,
+  ]
 }
