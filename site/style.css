@@ -66,6 +66,7 @@ h1 { font-size: 1.8rem; line-height: 1.15; overflow-wrap: anywhere }
 .figures table { table-layout: auto }
 .figures :is(td, th) { max-width: none; overflow-wrap: anywhere }
 .figures thead th:first-child { width: 46% }
+.long-heading thead th:nth-child(2), .long-heading thead th:nth-child(2) * { white-space: normal }
 .figures tr:has(.total) { font-weight: 600 }
 .figures .figure { font-variant-numeric: tabular-nums }
 .figures .note { margin-inline-start: 0.35rem; color: var(--muted-foreground); font-style: italic }

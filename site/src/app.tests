@@ -1,6 +1,7 @@
 import test_server { TestRequest, TestResponse, text_response }
 import test_tabs { becomes_true, css, open_tab, wait }
-import ./helpers { fill, lines_of, open_entry }
+import ./helpers { cora_eli_and_dev, fill, lines_of, open_entry, open_estate }
+import ./rules/edits
 import ./rules/entries { Entry }
 import ./rules/estate { Estate }
 import ./rules/example
@@ -14,6 +15,28 @@ test "every screen fits a phone" {
   tab.resize(360, 740)
   tab.click(each("Enter", "Step through", "Compare", "Statement"))
   expect not tab.overflows_horizontally(css("html"))
+}
+
+test "every screen fits a phone, with shares and a long name" {
+  tab = open_estate(edits.apply(cora_eli_and_dev(), :rename(22, "W".repeat(80))))
+  tab.resize(360, 740)
+  for _ in 0..6 {
+    tab.click("Next step")
+    expect not tab.overflows_horizontally(css("html"))
+  }
+
+  for screen in ["Enter", "Compare", "Statement"] {
+    tab.click(screen)
+    expect not tab.overflows_horizontally(css("html"))
+  }
+}
+
+test "a long name in a heading doesn't push a share's figures off the printed statement" {
+  tab = open_estate(edits.apply(cora_eli_and_dev(), :rename(22, "W".repeat(80))))
+  tab.resize(800, 1000)
+  tab.click("Statement")
+  tab.set_printing(true)
+  expect tab.bounding_boxes(css(".figure")).all(box => box.x + box.width <= 800.0)
 }
 
 test "the largest estate is exact to the cent, and is printed in full" {
@@ -63,6 +86,13 @@ test "clicking and typing at random never breaks the page" {
   set_time_limit(120s)
   tab = open_tab("/")
   tab.click(each("Enter", "Step through", "Compare", "Statement"))
+  tab.run_random_steps(50)
+}
+
+test "nor does it when there are shares" {
+  set_time_limit(120s)
+  tab = open_estate(cora_eli_and_dev())
+  tab.click(each("Enter", "Step through"))
   tab.run_random_steps(50)
 }
 

@@ -172,3 +172,16 @@ test "a part or a name that's still being typed outlasts a reload" {
   tab.click("Enter")
   expect tab.value(field) == "1/7"
 }
+
+test "the taker that's shown stays the same when they're moved in the tree" {
+  tab = open_entry()
+  tab.resize(1280, 2800)
+  add_picked(tab, "Kit, child of Ivo", "25")
+  tab.click(css("[role=treeitem]", showing: "Kit"))
+  for key in ["alt+shift+up", "alt+shift+down", "alt+shift+left"] {
+    tab.press(key)
+    expect tab.value("Taker of share 1") == "27"
+  }
+
+  expect tab.texts(css(".share-row option[value='27']")) == ["Kit, child of Cora"]
+}

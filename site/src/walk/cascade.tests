@@ -1,6 +1,9 @@
 import test_tabs { BoundingBox, BrowserTab, css, open_tab }
+import ../helpers { open_estate }
+import ../rules/apportionment { shares_of, typed }
 import ../rules/entries { Class, Entry }
 import ../rules/estate { Estate }
+import ../rules/family { Person }
 
 with test_tabs
 
@@ -123,4 +126,19 @@ test "the current basin is in view at any step and any width, and the page stays
   tab.click("Step through")
   expect tab.texts(css(".basin.current .basin-name")) == ["Family"]
   expect are_in_view(tab, ".basin.current")
+}
+
+test "the remainder's basin is in view beside ten classes, while it's part full" {
+  tab = open_estate(Estate {
+    assets: [Entry { id: 1, amount: 8_500_000.00 }],
+    classes: List.filled_by(10, i => Class { id: 100 + i, name: "administration", kind: :debts }),
+    family: [Person { id: 2 }],
+    shares: shares_of([(typed("Xia"), :percent(50))]),
+  })
+
+  tab.resize(1265, 800)
+  tab.click("Step 12: Share the remainder")
+  expect tab.texts(css(".basin.current .caption")) == ["$4,250,000.00 so far"]
+  expect are_in_view(tab, ".basin")
+  expect_nothing_to_overlap(tab)
 }

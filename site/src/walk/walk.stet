@@ -2,6 +2,7 @@ import icons { Icon }
 import ../chart/family_chart { FamilyChart }
 import ../parts/figures { Figures }
 import ../parts/method_choice { MethodChoice }
+import ../rules/totals
 import ../state/estate_files
 import ../state/progress
 import ../state/saved
@@ -45,6 +46,7 @@ pub view Walk() {
       </div>
       <Picture/>
       <Working/>
+      if progress.is_at_end and progress.settled.shows_shares() { <Totals/> }
     </article>
     <div class="what-if"><WhatIf/></div>
     <aside>
@@ -108,6 +110,15 @@ view Working() {
       sheet={sheets.of_split(division, progress.settled.portions[place], @currency)}
     />
     :finish => <Figures label="Outcome" sheet={sheets.of_outcome(progress.settled, @currency)}/>
+  }
+}
+
+// With shares, this takes the place of the last step's chart.
+view Totals() {
+  live paid = totals.of_those_paid(saved.estate, progress.settled.portions)
+
+  if not @paid.is_empty() {
+    <Figures label="Who gets the remainder" sheet={sheets.of_totals(@paid, saved.estate.currency)}/>
   }
 }
 

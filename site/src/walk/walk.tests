@@ -178,6 +178,8 @@ test "the slider changes the shares, and after Show me none gets anything" {
     "Open Parser Foundation | 10% | – | $6,000.00",
     "The rest includes a leftover cent | 40% | $24,000.01 | –",
   ]
+  tab.click("Step 11: Where it all went")
+  expect lines_of(tab, "Who gets the remainder")[2] == "Ada | $8,000.01"
   tab.click("Back to $240,000.00")
   tab.click("Show me")
   tab.click("Next step")
