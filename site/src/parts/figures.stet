@@ -18,7 +18,12 @@ pub view Figures(label: Str, sheet: Sheet) {
   live all_lines = data_table.Query { page_size: max(sheet.lines.size, 1) }
   live table = data_table.table(@rows, row => "{row.number}", @columns, query: @all_lines)
 
-  <data_table.Table table={@table} label={label} cards={sheet.headings.size > 2} class={if @has_long_heading { "figures long-heading" } else { "figures" }}>
+  <data_table.Table
+    table={@table}
+    label={label}
+    cards={sheet.headings.size > 2}
+    class={if @has_long_heading { "figures long-heading" } else { "figures" }}
+  >
     view cell(row, field) {
       line = row.line
       match field.to_int() {

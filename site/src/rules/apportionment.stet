@@ -125,6 +125,23 @@ fn weights_that_count(stakes: [Stake]) -> List<Int> {
   stakes.map(stake => if stake is :rest(_, _) and stake.stands() { parts.whole } else { 0 })
 }
 
+// Each that stands is less than a cent from its exact proportion, and one that fails gets nothing.
+pub proof fn each_gets_its_due(apportioned: Apportionment, i: Size) {
+  require i < apportioned.stakes.size
+
+  spec (stake, cents) = (apportioned.stakes[i], apportioned.cents[i])
+  spec standing = apportioned.stakes.sum(standing_weight)
+  claim if not can_be_taken(stake) { cents == 0 }
+  claim if can_be_taken(stake) and standing > 0 {
+    -standing < apportioned.remainder * stake.weight() - cents * standing < standing
+  }
+
+  if standing <= 0 { return }
+  prove apportioned.weights == apportioned.stakes.map(standing_weight)
+  prove apportioned.weights.sum() == standing
+  shares.is_within_a_cent(apportioned.remainder, apportioned.weights, apportioned.cents, i)
+}
+
 pub spec fn paid_at_once(apportioned: Apportionment) -> Int {
   claim result >= 0
 

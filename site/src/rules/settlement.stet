@@ -59,6 +59,7 @@ pub type Settlement {
   claim @apportioned.remainder == @remainder and portions.are_the_portions(@portions, @apportioned)
   claim @steps == steps_for(@payouts, @apportioned, @portions)
   claim @steps.sum(paid_in) == total_paid(@payouts) + @apportioned.cents.sum()
+  claim @steps.first() == :gather and @steps.last() == :finish
 
 spec fn steps_for(classes: [Payout], apportioned: Apportionment, divided: [Portion]) -> [Step] {
   [Step.gather]
@@ -105,20 +106,45 @@ pub fn settle(given: Estate, total: Int, method: Method) -> Settlement {
   Settlement { total, method, payouts: paid, remainder, apportioned, portions: divided, steps }
 }
 
+// Changing the method never moves a cent from one share to another, or to or from the rest.
+pub proof fn the_method_moves_nothing_between_shares(given: Estate, total: Int) {
+  require total >= 0
+  claim if settle(given, total, :by_branch) returns one {
+    if settle(given, total, :by_generation) returns other {
+      one.portions.size == other.portions.size and every i, portion in one.portions {
+        portion.cents == other.portions[i].cents
+          and portion.splits.sum(paid_by) == other.portions[i].splits.sum(paid_by)
+      }
+    }
+  }
+}
+
 fn list_steps(classes: [Payout], apportioned: Apportionment, divided: [Portion]) -> List<Step> {
   claim result == steps_for(classes, apportioned, divided)
   claim result.sum(paid_in)
-    == total_paid(classes) + paid_at_once(apportioned) + portions.passed_down(divided)
+    == total_paid(classes)
+      + portions.passed_down(divided)
+      + (if is_a_step(apportioned) { paid_at_once(apportioned) } else { 0 })
 
   var steps: List<Step> = [:gather]
   for payout in classes { steps.push(:pay(payout)) }
   if is_a_step(apportioned) { steps.push(:apportion(apportioned)) }
-  for portion in divided {
-    for division in portion.splits_to_show() { steps.push(:divide(portion.place, division)) }
-  }
-
+  steps += steps_down_the_tree(divided)
   steps.push(:finish)
   steps
+}
+
+fn steps_down_the_tree(divided: [Portion]) -> List<Step> {
+  claim result == divided.flat_map(portion => steps_of(portion))
+  claim result.sum(paid_in) == portions.passed_down(divided)
+
+  divided.flat_map(portion => list_splits(portion))
+}
+
+fn list_splits(portion: Portion) -> List<Step> {
+  claim result == steps_of(portion) and result.sum(paid_in) == portion.splits.sum(paid_by)
+
+  portion.splits_to_show().map(division => Step.divide(portion.place, division))
 }
 
 // Where the money stands once the step at `position` has been taken.

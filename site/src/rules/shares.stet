@@ -48,6 +48,16 @@ pub spec fn is_in_proportion(amount: Int, weights: [Int], shares: [Int]) -> Bool
     and are_cents_in_order(losses, whole)
 }
 
+pub proof fn is_within_a_cent(amount: Int, weights: [Int], shares: [Int], i: Size) {
+  require i < weights.size and is_in_proportion(amount, weights, shares)
+
+  spec whole = weights.sum()
+  claim -whole < rounding_loss(amount, weights[i], whole, shares[i]) < whole
+
+  losses = range_list(0, shares.size).map(k => rounding_loss(amount, weights[k], whole, shares[k]))
+  prove -whole < losses[i] < whole
+}
+
 // A share in proportion is its exact proportion rounded down, or one cent more.
 pub proof fn is_rounded_up_or_down(amount: Int, weights: [Int], shares: [Int], i: Size) {
   require amount >= 0 and i < weights.size and weights[i] >= 0
