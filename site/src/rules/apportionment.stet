@@ -56,6 +56,13 @@ pub spec fn weight_that_counts(stake: Stake, stakes: [Stake]) -> Int {
   if stake is :rest(_, _) and can_be_taken(stake) { parts.whole } else { 0 }
 }
 
+// Whether anyone can take the remainder: someone in the family, or by a part above zero.
+pub spec fn has_a_taker(stakes: [Stake]) -> Bool {
+  any stake in stakes {
+    can_be_taken(stake) and (stake is :rest(_, _) or stake.weight() > 0)
+  }
+}
+
 // `weights` and `cents` have an item for each stake. The rest is the last of those.
 pub type Apportionment {
   pub readonly remainder: Int,
@@ -71,6 +78,7 @@ pub type Apportionment {
   } else {
     @cents.sum() == 0
   }
+  claim @cents.sum() == (if has_a_taker(@stakes) { @remainder } else { 0 })
   // Nobody is asked to pay in, and no cent is set aside where there's nobody alive to take it.
   claim every i, amount in @cents { amount >= 0 and (amount == 0 or can_be_taken(@stakes[i])) }
 

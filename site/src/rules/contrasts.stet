@@ -6,7 +6,9 @@ import ./estate { Estate }
 import ./family { Person }
 import ./heirs
 import ./portions { Portion }
+import ./total_table { is_for, received }
 import ./totals
+import ./will
 
 // `matters` says that the amounts differ, and not just because of leftover cents.
 pub data Contrast {
@@ -45,6 +47,12 @@ pub fn of_estate(given: Estate, apportioned: Apportionment) -> List<Contrast> {
 
 // With no shares there's a line for each heir, even if there's nothing for them.
 pub fn of_heirs(remainder: Int, people: [Person]) -> List<Contrast> {
+  claim if heirs.compare(remainder, people) returns pairs {
+    result.map(it => (it.person, it.parent, it.by_branch, it.by_generation)) == pairs.map(
+      it => (it.by_branch.heir, it.by_branch.parent, it.by_branch.cents, it.by_generation.cents)
+    )
+  }
+
   heirs.compare(remainder, people).map(it => Contrast {
     person: it.by_branch.heir,
     parent: it.by_branch.parent,
@@ -57,8 +65,43 @@ pub fn of_heirs(remainder: Int, people: [Person]) -> List<Contrast> {
 
 // With shares there's one for each person who's paid any by either method.
 fn of_totals(given: Estate, apportioned: Apportionment) -> List<Contrast> {
+  claim if will.are_sound(given.shares, given.family)
+      and apportionment.are_the_stakes(apportioned.stakes, given.shares, given.family) {
+    result.sum(it => it.by_branch) == apportioned.cents.sum()
+      and result.sum(it => it.by_generation) == apportioned.cents.sum()
+  }
+
+  // Each column has the person's total by its own method.
+  claim if portions.divide_each(apportioned, :by_branch) returns divided {
+    every it in result {
+      it.by_branch == divided.sum(portion => received(portion, it.person.id))
+    }
+  }
+
+  claim if portions.divide_each(apportioned, :by_generation) returns divided {
+    every it in result {
+      it.by_generation == divided.sum(portion => received(portion, it.person.id))
+    }
+  }
+
   by_branch = portions.divide_each(apportioned, :by_branch)
   by_generation = portions.divide_each(apportioned, :by_generation)
+  side_by_side(given, by_branch, by_generation)
+}
+
+fn side_by_side(given: Estate, by_branch: [Portion], by_generation: [Portion]) -> List<Contrast> {
+  claim every it in result {
+    it.by_branch == by_branch.sum(portion => received(portion, it.person.id))
+      and it.by_generation == by_generation.sum(portion => received(portion, it.person.id))
+  }
+
+  claim every apportioned: Apportionment {
+    if is_for(given, apportioned, by_branch) and is_for(given, apportioned, by_generation) {
+      result.sum(it => it.by_branch) == apportioned.cents.sum()
+        and result.sum(it => it.by_generation) == apportioned.cents.sum()
+    }
+  }
+
   (first, second) = (totals.of_everyone(given, by_branch), totals.of_everyone(given, by_generation))
   lines = List.filled_by(first.size, i => Contrast {
     person: first[i].person,
@@ -68,6 +111,17 @@ fn of_totals(given: Estate, apportioned: Apportionment) -> List<Contrast> {
     matters: first[i].cents != second[i].cents
       and not has_same_part(first[i].person.id, by_branch, by_generation),
   })
+
+  prove lines.map(it => it.by_branch) == first.map(it => it.cents)
+  prove lines.map(it => it.by_generation) == second.map(it => it.cents)
+  those_paid(lines)
+}
+
+fn those_paid(lines: [Contrast]) -> List<Contrast> {
+  proved require every it in lines { it.by_branch >= 0 and it.by_generation >= 0 }
+  claim every it in result { lines.has(it) }
+  claim result.sum(it => it.by_branch) == lines.sum(it => it.by_branch)
+  claim result.sum(it => it.by_generation) == lines.sum(it => it.by_generation)
 
   lines.filter(line => line.by_branch > 0 or line.by_generation > 0)
 }

@@ -29,6 +29,7 @@ pub type Edit =
 // Fails with the flaw that the change would leave in the estate, if any.
 pub fn apply(given: Estate, change: Edit) -> Estate {
   claim if succeeds { family.has_distinct_ids(result.family) }
+  claim if succeeds { will.are_sound(result.shares, result.family) }
 
   var changed = given
   match change {

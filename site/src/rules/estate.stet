@@ -40,7 +40,10 @@ pub const most_generations = 8
 
 fn Estate.ids(self) -> List<Int> {
   claim every id: Int {
-    result.count_of(id) >= @family.sum(person => family.members_with_id(person, id))
+    result.count_of(id)
+      >= will.everyone_named(@shares, @family).sum(person => family.members_with_id(person, id))
+  } by {
+    will.typed_takers_have_share_ids(@shares, @family, id)
   }
 
   @assets.map(asset => asset.id)
@@ -51,8 +54,11 @@ fn Estate.ids(self) -> List<Int> {
 
 // Whether it's within the limits, and no two things in it have the same id.
 fn Estate.is_within_limits(self) -> Bool {
-  // The heirs' figures are looked up by id.
+  // The heirs' figures and the takers' totals are looked up by id.
   claim if result { family.has_distinct_ids(@family) }
+  claim if result {
+    family.has_distinct_ids(will.everyone_named(@shares, @family))
+  }
 
   ids = @ids()
   ids.size <= most_items
@@ -64,6 +70,10 @@ fn Estate.is_within_limits(self) -> Bool {
 pub type Flaw = past_limits | too_many_shares | over_the_whole | taker_missing(Int)
 
 pub fn Estate.flaw(self) -> Flaw? {
+  claim if result is none {
+    family.has_distinct_ids(@family) and will.are_sound(@shares, @family)
+  }
+
   if not @is_within_limits() { return :past_limits }
   if @shares.size > will.most_shares { return :too_many_shares }
   if will.weight_left(@shares) < 0 { return :over_the_whole }
@@ -76,6 +86,7 @@ pub fn Estate.flaw(self) -> Flaw? {
 
 pub fn Estate.is_well_formed(self) -> Bool {
   claim if result { family.has_distinct_ids(@family) }
+  claim if result { will.are_sound(@shares, @family) }
 
   @flaw() is none
 }
@@ -90,6 +101,7 @@ pub fn Estate.unused_id(self) -> Int {
 // Reads an estate that was saved in the browser.
 pub fn read(text: Str) -> Estate? {
   claim if result is some(accepted) { family.has_distinct_ids(accepted.family) }
+  claim if result is some(accepted) { will.are_sound(accepted.shares, accepted.family) }
 
   found = try json.try_decode<Estate>(text)
   if found.is_well_formed() { found } else { none }

@@ -105,11 +105,39 @@ pub fn everyone(people: [Person]) -> List<Person> {
   people.flat_map(person => [person.alone()] + everyone(person.children))
 }
 
-// The same, each with their parent.
+// These people and their descendants, in the order of the tree, each with their parent.
+pub spec fn lineage(people: [Person], parent: Person?) -> [(Person, Person?)] {
+  people.flat_map(person => {
+    alone = Person { ..person, children: [] }
+    [(alone, parent)] + lineage(person.children, alone)
+  })
+}
+
+pub proof fn lineage_has_each_member(people: [Person], parent: Person?, id: Int) {
+  claim lineage(people, parent).sum(it => if it.0.id == id { 1 } else { 0 })
+    == people.sum(person => members_with_id(person, id))
+
+  prove every person in people {
+    lineage(person.children, Person { ..person, children: [] })
+        .sum(it => if it.0.id == id { 1 } else { 0 })
+      == person.children.sum(child => members_with_id(child, id))
+  } by {
+    lineage_has_each_member(person.children, Person { ..person, children: [] }, id)
+  }
+}
+
 pub fn with_parents(people: [Person], parent: Person?) -> List<(Person, Person?)> {
-  people.flat_map(
-    person => [(person.alone(), parent)] + with_parents(person.children, person.alone())
-  )
+  claim result == lineage(people, parent)
+
+  var listed = List<(Person, Person?)>()
+  for at, person in people {
+    invariant listed == lineage(people[..at], parent)
+
+    listed.push((person.alone(), parent))
+    listed += with_parents(person.children, person.alone())
+  }
+
+  listed
 }
 
 pub spec fn is_in_tree(wanted: Person, people: [Person]) -> Bool {
@@ -118,7 +146,9 @@ pub spec fn is_in_tree(wanted: Person, people: [Person]) -> Bool {
 
 pub fn find(people: [Person], id: Int) -> Person? {
   claim match result {
-    some(found) => found.id == id and is_in_tree(found, people)
+    some(found) => found.id == id
+      and is_in_tree(found, people)
+      and people.sum(person => members_with_id(person, id)) > 0
     none => people.sum(person => members_with_id(person, id)) == 0
   }
 

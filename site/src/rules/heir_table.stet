@@ -89,7 +89,7 @@ pub proof fn shares_make_a_table(lines: [Inheritance], people: [Person], splits:
       prove 1 <= times_paid(division, share.person.id)
     }
 
-    each_payment_has_one_line(division, lines)
+    each_payment_has_one_line(division, lines.map(line => line.heir.id))
   }
 
   sum_by_rows_or_columns(
@@ -109,7 +109,9 @@ spec fn cents_for(share: Share, id: Int) -> Int {
   if share.person.is_living and share.person.id == id { share.cents } else { 0 }
 }
 
-spec fn paid_to(division: Split, id: Int) -> Int {
+pub spec fn paid_to(division: Split, id: Int) -> Int {
+  claim result >= 0
+
   division.shares.sum(share => cents_for(share, id))
 }
 
@@ -145,30 +147,31 @@ proof fn the_only_share_is_paid(line: Inheritance, splits: [Split]) {
   prove paid_to(splits[at], id) == line.cents
 }
 
-proof fn each_payment_has_one_line(division: Split, lines: [Inheritance]) {
+pub proof fn each_payment_has_one_line(division: Split, ids: [Int]) {
   require every share in division.shares {
-    if share.person.is_living { times_listed(lines, share.person.id) == 1 }
+    if share.person.is_living {
+      ids.sum(id => if id == share.person.id { 1 } else { 0 }) == 1
+    }
   }
 
-  claim paid_by(division) == lines.sum(line => paid_to(division, line.heir.id))
+  claim paid_by(division) == ids.sum(id => paid_to(division, id))
 
   prove every share in division.shares {
-    lines.sum(line => cents_for(share, line.heir.id))
-      == (if share.person.is_living { share.cents } else { 0 })
+    ids.sum(id => cents_for(share, id)) == (if share.person.is_living { share.cents } else { 0 })
   } by {
     sum_scaled(
-      lines,
+      ids,
       if share.person.is_living { share.cents } else { 0 },
-      line => if line.heir.id == share.person.id { 1 } else { 0 },
-      line => cents_for(share, line.heir.id),
+      id => if id == share.person.id { 1 } else { 0 },
+      id => cents_for(share, id),
     )
   }
 
   sum_by_rows_or_columns(
-    lines,
+    ids,
     division.shares,
-    (line, share) => cents_for(share, line.heir.id),
-    line => paid_to(division, line.heir.id),
+    (id, share) => cents_for(share, id),
+    id => paid_to(division, id),
     share => if share.person.is_living { share.cents } else { 0 },
   )
 }

@@ -34,8 +34,47 @@ pub fn WillShare.find_taker(self, people: [Person]) -> Person? {
   }
 }
 
+spec fn typed_in(share: WillShare) -> [Person] {
+  match share.taker {
+    :typed(typed) => [Person { id: share.id, name: typed.name, is_living: typed.is_living }]
+    :picked(_) => []
+  }
+}
+
+// The typed takers, as if they were listed above the family's first generation.
+pub spec fn everyone_named(shares: [WillShare], people: [Person]) -> [Person] {
+  shares.flat_map(share => typed_in(share)) + people
+}
+
+pub proof fn typed_takers_have_share_ids(shares: [WillShare], people: [Person], id: Int) {
+  claim everyone_named(shares, people).sum(it => family.members_with_id(it, id))
+    <= shares.map(share => share.id).count_of(id) + people.sum(it => family.members_with_id(it, id))
+
+  if shares.size > 0 {
+    typed_takers_have_share_ids(shares[..shares.size - 1], people, id)
+  }
+}
+
 pub fn typed_takers(shares: [WillShare]) -> List<Person> {
-  shares.filter_map(share => if share.taker is :typed(_) { share.find_taker([]) } else { none })
+  claim result == shares.flat_map(share => typed_in(share))
+
+  var takers = List<Person>()
+  for share in shares {
+    if share.taker is :typed(_) and share.find_taker([]) is some(taker) { takers.push(taker) }
+  }
+
+  takers
+}
+
+// Whether there are at most 20 shares, their parts come to no more than the whole, each picked
+// taker is in the tree, and no two people have the same id.
+pub spec fn are_sound(shares: [WillShare], people: [Person]) -> Bool {
+  shares.size <= 20
+    and shares.sum(share => share.part.weight()) <= parts.whole
+    and (every share in shares {
+      if share.taker is :picked(id) { people.sum(it => family.members_with_id(it, id)) > 0 }
+    })
+    and family.has_distinct_ids(everyone_named(shares, people))
 }
 
 // The weight of "the rest". It's negative if the parts come to more than the whole.
