@@ -34,6 +34,8 @@ pub fn Stake.stands(self) -> Bool {
 
 // The taker, if they're alive to be paid it themselves.
 pub fn Stake.living_taker(self) -> read Person? {
+  claim (result is not none) == (self is :share(_, taker) and taker.is_living)
+
   if self is :share(_, taker) and taker.is_living { taker } else { none }
 }
 
@@ -46,7 +48,11 @@ pub fn Stake.in_line(self) -> [Person] {
 }
 
 pub spec fn standing_weight(stake: Stake) -> Int {
-  if can_be_taken(stake) { stake.weight() } else { 0 }
+  if not can_be_taken(stake) { return 0 }
+  match stake {
+    :share(share, _) => share.part.weight()
+    :rest(weight, _) => weight
+  }
 }
 
 // The parts that stand count. If those come to zero, it's all the family's, if any of them is

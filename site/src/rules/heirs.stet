@@ -4,7 +4,9 @@ import ./fraction { Fraction }
 import ./split { Split, times_set_aside }
 import ./descent { Method }
 import ./estate { Estate }
+import ./portions { Portion }
 import ./settlement
+import ./total_table
 import ./heir_table { has_every_share, is_set_aside, is_table_for, is_table_of }
 
 pub data Inheritance { heir: Person, parent: Person?, cents: Int, part: Fraction }
@@ -26,7 +28,28 @@ pub proof fn settled_heirs_make_a_table(given: Estate, total: Int, method: Metho
   claim if settlement.settle(given, total, method) returns settled {
     if inheritances(given.family, settled.rest().splits) returns lines {
       is_table_for(lines, settled.rest().cents, given.family, method)
+        and if given.shares.is_empty() {
+          is_table_for(lines, settled.remainder, given.family, method)
+        }
     }
+  }
+}
+
+// It makes such a table for the share of each person in the tree who has died, too.
+pub proof fn heirs_of_a_share_make_a_table(portion: Portion, people: [Person], method: Method) {
+  require has_distinct_ids(people) and portions.is_divided(portion, method)
+  claim if portion.stake is :share(_, taker)
+      and not taker.is_living
+      and family.is_in_tree(taker, people) {
+    if inheritances(portion.stake.in_line(), portion.splits) returns lines {
+      is_table_for(lines, portion.cents, taker.children, method)
+    }
+  }
+
+  :share(_, dead) = portion.stake else return
+  if not family.is_in_tree(dead, people) { return }
+  prove every id: Int { dead.children.sum(it => family.members_with_id(it, id)) <= 1 } by {
+    total_table.branch_is_within_tree(dead, people, id)
   }
 }
 

@@ -35,7 +35,11 @@ pub spec fn are_the_portions(portions: [Portion], apportioned: Apportionment) ->
 }
 
 pub spec fn is_divided(portion: Portion, method: Method) -> Bool {
-  methods.is_division(portion.cents, portion.stake.in_line(), method, portion.splits)
+  match portion.stake {
+    :share(_, taker) if taker.is_living => portion.splits.is_empty()
+    :share(_, taker) => methods.is_division(portion.cents, taker.children, method, portion.splits)
+    :rest(_, people) => methods.is_division(portion.cents, people, method, portion.splits)
+  }
 }
 
 pub spec fn passed_down(portions: [Portion]) -> Int {

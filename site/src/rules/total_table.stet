@@ -123,7 +123,7 @@ proof fn taker_is_named(taker: Person, i: Int, given: Estate, id: Int) {
   branch_is_within_tree(taker, given.family, id)
 }
 
-proof fn branch_is_within_tree(branch: Person, people: [Person], id: Int) {
+pub proof fn branch_is_within_tree(branch: Person, people: [Person], id: Int) {
   claim if family.is_in_tree(branch, people) { members_with_id(branch, id) <= members(people, id) }
 
   prove every person in people {
