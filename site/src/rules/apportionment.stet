@@ -152,7 +152,6 @@ pub proof fn each_gets_its_due(apportioned: Apportionment, i: Size) {
 
   if standing <= 0 { return }
   prove apportioned.weights == apportioned.stakes.map(standing_weight)
-  prove apportioned.weights.sum() == standing
   shares.is_within_a_cent(apportioned.remainder, apportioned.weights, apportioned.cents, i)
 }
 

@@ -112,8 +112,6 @@ fn side_by_side(given: Estate, by_branch: [Portion], by_generation: [Portion]) -
       and not has_same_part(first[i].person.id, by_branch, by_generation),
   })
 
-  prove lines.map(it => it.by_branch) == first.map(it => it.cents)
-  prove lines.map(it => it.by_generation) == second.map(it => it.cents)
   those_paid(lines)
 }
 

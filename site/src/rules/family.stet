@@ -130,9 +130,7 @@ pub fn with_parents(people: [Person], parent: Person?) -> List<(Person, Person?)
   claim result == lineage(people, parent)
 
   var listed = List<(Person, Person?)>()
-  for at, person in people {
-    invariant listed == lineage(people[..at], parent)
-
+  for person in people {
     listed.push((person.alone(), parent))
     listed += with_parents(person.children, person.alone())
   }

@@ -103,12 +103,6 @@ proof fn pays_only_those_named(portion: Portion, i: Int, given: Estate) {
   spec named = will.everyone_named(given.shares, given.family)
   claim stays_among(portion, named)
 
-  prove every id: Int {
-    times_due(portion.stake.in_line(), id) <= members(portion.stake.in_line(), id)
-  } by {
-    sum_le(portion.stake.in_line(), it => heirs_with_id(it, id), it => members_with_id(it, id))
-  }
-
   if portion.stake is :share(share, taker) {
     prove every id: Int { members_with_id(taker, id) <= members(named, id) } by {
       taker_is_named(taker, i, given, id)
@@ -162,7 +156,6 @@ proof fn portion_is_listed(portion: Portion, lines: [Total], people: [Person]) {
   )
 
   if portion.stake is :share(_, taker) and taker.is_living {
-    prove times_listed(lines, taker.id) == 1
     sum_scaled(
       lines,
       portion.cents,

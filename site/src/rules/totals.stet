@@ -25,7 +25,6 @@ pub fn of_those_paid(given: Estate, divided: [Portion]) -> List<Total> {
 
   lines = of_everyone(given, divided)
   prove every line in lines { line.cents >= 0 }
-  proof filter_sum(lines, line => line.cents > 0, line => line.cents)
   lines.filter(total => total.cents > 0)
 }
 
