@@ -26,7 +26,8 @@ It opens on a made-up estate, and has four screens.
 
 ## What it assumes about the law
 
-Each of these differs from place to place. The owner has settled them, and the rules below.
+Each of these differs from place to place. The owner has settled them, and the rules below, but for
+the choices that are listed after rule 24.
 
 - **By branch** is strict *per stirpes*. The first split is among the first generation, even if all
   of them have died. **By generation** is *per capita at each generation*. The shares of those in a
@@ -113,6 +114,14 @@ Each of these differs from place to place. The owner has settled them, and the r
 24. A file that breaks rule 17, or picks someone who isn't in its tree, is refused. An older file or
     kept estate has no shares. With no shares, the family divides the remainder with no extra step.
 
+The owner hasn't yet seen these choices, where the request for shares didn't say:
+
+- Two typed shares with the same name have a total each (rule 18). Should they be one person?
+- The statement also asks about a rest that fails (rule 23), though the rest isn't a share.
+- How the rest is written (rule 19).
+- The last basin is "Remainder" whenever there are shares, even if nothing reaches it.
+- With shares, the last step shows the basins and each person's total, in place of one chart.
+
 ### Limits
 
 An amount is from zero to 999,999,999,999.99, in dollars or euros. Nothing is converted, so one with
@@ -126,37 +135,51 @@ generations.
 The claims are in site/src/rules, and hold for every calculation that finishes.
 
 - **The balance.** After any step, paid plus remaining is the estate, paid is what the steps so far
-  have paid, and neither is negative. If anyone in the family is alive, the steps pay out all of it.
+  have paid, and neither is negative. If anyone in the family is alive, or a share above zero
+  stands, the steps pay out all of it.
 - **The order.** Each class is offered just what the earlier ones left. None gets a cent while an
-  earlier one is owed anything, and nor does the family.
+  earlier one is owed anything, and nor does any share or the family.
 - **Shortfalls.** A class is paid in full if the money allows. Otherwise it gets all that's left,
   each payment is less than a cent from its exact proportion, and the leftover cents go as rule 3
   says. Nobody gets more than they're due, or less than nothing.
-- **The family.** At each split, just the branches in line that have a living member take a share,
-  and the shares are equal but for the leftover cents of rule 5. By either method, each heir gets
-  exactly one share, nobody else gets any, and if there are heirs, their shares add up to the
-  remainder.
-- **The two methods.** The first split is of the whole remainder, among the first generation. By
+- **Shares of the remainder.** No part is rounded. A share or the rest that fails gets nothing, and
+  each that stands is less than a cent from its exact proportion, with leftover cents as in rule 3.
+  If the parts that stand come to zero, it's all the family's, or nobody's if none of them is alive.
+  Each share and the rest get the same by either method. Each is paid whole to its living taker, or
+  is divided by itself among the taker's children, or for the rest among the family. The steps are
+  in the order of rule 22. With no shares, the family divides the whole remainder, with no new step.
+- **The family.** This and the next two hold for each sum that passes down, whether that's the whole
+  remainder, a share or the rest. At each split, just the branches in line that have a living member
+  take a share, and the shares are equal but for the leftover cents of rule 5. By either method,
+  each heir gets exactly one share, nobody else gets any, and if there are heirs, their shares add
+  up to that sum.
+- **The two methods.** The first split is of the whole sum, among its first generation. By
   branch, the share of each person who has died is the very sum that's split among their own
   children, and each later split is of one such share. By generation, each later split is of the
   sum of all such shares in the one before, among all of those people's children, until none is
   left. Each share's fraction is exactly its part of the fraction that was split, in lowest terms.
-- **The heirs' tables.** The figures for Statement, and for each column of Compare, have one line
-  for each heir, in the order of the tree and with the right parent. A line has the cents and the
-  fraction of that heir's share by that method, and if there are heirs, the lines add up to the
-  remainder. Each difference on Compare is that of the heir's two shares, and what it says is moved
-  is all that some heirs gain, and all that the others lose.
-- **Leftover cents.** In a class or a split, those who are marked as getting one are just those who
-  get a cent more than their share rounded down.
+- **The heirs' tables.** The figures for Statement, and with no shares for each column of Compare,
+  have one line for each heir, in the order of the tree and with the right parent. A line has the
+  cents and the fraction of that heir's share by that method, and if there are heirs, the lines add
+  up to the sum.
+- **The totals.** "Who gets the remainder" has one line for each person who's paid any, in the order
+  of rule 23, with all that the shares and the rest pay them. The lines add up to the remainder
+  whenever anyone can take it. With shares, each column of Compare has those totals by its own
+  method, and adds up likewise. The order of Compare's lines is then only tested.
+- **What's moved.** Each difference on Compare is that of the line's two figures, and what it says
+  is moved is all that some gain, and all that the others lose.
+- **Leftover cents.** In a class, a split or the shares, those who are marked as getting one are
+  just those who get a cent more than their share rounded down.
 - **"Show me".** When the assets cover every class, its sum leaves the last class that's due
   anything short by a third, rounded up to a cent, and every earlier class paid in full. Its
   percentage is the nearest whole one, with a half going up, and is marked as rounded just when it
   isn't exact. Going to that class's step, and saying "about", are only tested.
 
 The proofs start from an estate and its total, and stop at figures. Handing them what was entered,
-giving each screen the right figures and turning those into text are only tested. The heirs' tables
-also rely on no two people having the same id. That's checked whenever an estate is read or changed,
-and it's proved that none which breaks it is accepted.
+giving each screen the right figures and turning those into text are only tested. The tables also
+rely on no two people having the same id. That's checked whenever an estate is read or changed, and
+it's proved that none which breaks it is accepted. Nor is one with over 20 shares, with parts above
+the whole, or with a share for someone who isn't in its tree.
 
 ## What the build checks
 
@@ -172,25 +195,29 @@ page's own style sheets. The browser still fetches the page itself.
 ## What's only tested
 
 - That the limits above keep the arithmetic from overflowing. The tests have the most assets, the
-  most debts, and 499 people in eight even generations, where the fractions are largest. If it did
-  overflow, it would stop with an error and not give a wrong figure.
+  most debts, 499 people in eight even generations, where the fractions are largest, and 20 shares
+  that pass down in 5,000 steps. If it did overflow, it would stop with an error and not give a
+  wrong figure.
 - Who is named as gaining by a method, and who as having tied for a leftover cent.
 - That rounding at each split leaves an heir less than a cent from their exact fraction by branch,
   and less than a cent for each generation by generation. That and the fractions are compared with
   an independent model, on generated families that include wide and deep ones.
+- That the totals match a second, plain model, on generated families with generated shares.
 - All that's drawn or said: the tables' text, pictures, sentences, questions and statement. Tests
   read them back, and compare them with figures worked by hand.
 - That the basins and the chart's names fit, which is measured in Chromium with one font. The room
   for a word is estimated from its letters, so in a much wider font ten classes may have to scroll.
-- Reading typed amounts, the slider's scaling, the statement's date, editing, Undo, Put back,
-  storage, files with their method, and two tabs at once. That includes accepting an estate that's
-  within the limits, and refusing one that isn't.
+- Reading typed amounts and parts, the slider's scaling, the statement's date, editing, Undo, Put
+  back, storage, files with their method, and two tabs at once. That includes accepting an estate
+  that's within the limits, and refusing one that's too large.
 
 ## The code
 
 In site/src, rules/ has the arithmetic and words/ turns it into sentences and tables. Neither knows
-about the page. state/ has the vars, and the other folders have the views. In rules/, methods.stet
-and heir_table.stet define the terms that the claims use, and aren't built into the page.
+about the page. state/ has the vars, and the other folders have the views. In rules/, methods.stet,
+heir_table.stet and total_table.stet define the terms that the claims use, and aren't built into the
+page. A share goes from will.stet, as it's entered, through apportionment.stet, which gives it its
+cents, and portions.stet, which passes those down, to totals.stet.
 
 It uses Stet's look, icons, data tables, sortable lists, tree view, zoomable frame, file button,
 tabs, dialog, toasts, tooltips, shortcuts and undo history. These parts were left out:
@@ -198,5 +225,7 @@ tabs, dialog, toasts, tooltips, shortcuts and undo history. These parts were lef
 - The tree view is used to enter the family, but not to show its division, since it can't draw
   money flowing along the branches or into a pool. That picture is an SVG.
 - The tables don't sort or filter, since the order of their lines decides the leftover cents.
+- The combobox, for a share's taker. In one field, a typed "Ada" and the Ada of the tree would look
+  alike, though they're treated differently. A plain select says which it is.
 - Panes, since no screen has columns that are worth resizing, and menus, since the four file
   commands fit in a row of buttons.
