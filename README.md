@@ -27,7 +27,7 @@ It opens on a made-up estate, and has four screens.
 ## What it assumes about the law
 
 Each of these differs from place to place. The owner has settled them, and the rules below, but for
-the choices that are listed after rule 24.
+rule 27 and the choices that are listed after rule 29.
 
 - **By branch** is strict *per stirpes*. The first split is among the first generation, even if all
   of them have died. **By generation** is *per capita at each generation*. The shares of those in a
@@ -52,7 +52,7 @@ the choices that are listed after rule 24.
 2. No class receives anything until the earlier ones are paid in full, and the remainder comes last.
 3. A class that falls short shares all that's left in proportion. Each payment is rounded down, and
    the leftover cents go one each to those who lost the most by that. In a tie, whoever is listed
-   first gets the cent.
+   first gets the cent. Rules 26 and 27 say who shares it if some of the class is already paid.
 4. A branch with no living member takes no share. An heir is someone who's alive and has no living
    ancestor in the tree.
 5. Each split in the family is equal, rounded down, and its leftover cents go one each from the top
@@ -114,13 +114,38 @@ the choices that are listed after rule 24.
 24. A file that breaks rule 17, or picks someone who isn't in its tree, is refused. An older file or
     kept estate has no shares. With no shares, the family divides the remainder with no extra step.
 
-The owner hasn't yet seen these choices, where the request for shares didn't say:
+The request for shares left these choices open, and the owner has since settled them:
 
-- Two typed shares with the same name have a total each (rule 18). Should they be one person?
+- Two typed shares with the same name have a total each (rule 18).
 - The statement also asks about a rest that fails (rule 23), though the rest isn't a share.
-- How the rest is written (rule 19).
+- The rest is written as rule 19 says.
 - The last basin is "Remainder" whenever there are shares, even if nothing reaches it.
 - With shares, the last step shows the basins and each person's total, in place of one chart.
+
+### What has already been paid
+
+25. Each debt and gift has a tick box, "Already paid", which is off at first. The tick is for the
+    whole amount, and stays when the line is edited or moved. Undo, "Put back", a reload and saved
+    files keep it. An older file or kept estate has none, and nor does the example. Assets are
+    entered as they stood before any payment.
+26. A ticked debt or gift is paid in full, at its class's step, with the slider and "Show me" too.
+    If the class falls short, the unticked ones share what's left as in rule 3. So ticks change no
+    figure in a class that has enough, and never what a class gets in all.
+27. If less reaches a class than its ticked lines come to, rules 1 and 2 outrank rule 26. The ticked
+    lines share what does reach it as in rule 3, and the unticked ones get nothing. The explanation
+    says how much more was already paid, and the statement asks the lawyer about that sum.
+28. A class's explanation names its ticked lines, and its percentage is what the others get of their
+    due. Its table notes "already paid" on each, and adds "but not covered" if rule 27 leaves that
+    line short. If anything is ticked, "How this was worked out" gives rules 26 and 27, and the
+    question about unpaid debts says "before we pay anyone else".
+29. In a class's basin, the ticked lines fill to their own level. The caption is of the whole class.
+
+The owner hasn't yet seen these choices, where the request for ticks didn't say:
+
+- **Is rule 27 right?** The request has every ticked line paid in full. Where too little reaches its
+  class, that would spend money that isn't there, or pay it ahead of an earlier class.
+- The explanation names the ticked lines even when their class has enough (rule 28).
+- A basin's caption can differ from the explanation's percentage (rule 29).
 
 ### Limits
 
