@@ -12,6 +12,7 @@ pub type Edit =
   | set_currency(Currency)
   | add_entry(id: Int, class: Int?)
   | set_amount(id: Int, amount: Amount)
+  | set_already_paid(id: Int, is_ticked: Bool)
   | move_entry(id: Int, class: Int, before: Int?)
   | add_class(id: Int, kind: Kind)
   | set_kind(id: Int, kind: Kind)
@@ -37,6 +38,8 @@ pub fn apply(given: Estate, change: Edit) -> Estate {
     :set_currency(currency) => changed.currency = currency
     :add_entry(id, class) => insert_entry(edit changed, Entry { id }, class, none)
     :set_amount(id, amount) => change_entry(edit changed, id, it => it.amount = amount)
+    :set_already_paid(id, is_ticked) =>
+      change_entry(edit changed, id, it => it.is_already_paid = is_ticked)
     :move_entry(id, class, before) => move_entry(edit changed, id, class, before)
     :add_class(id, kind) => changed.classes.push(Class { id, kind })
     :set_kind(id, kind) => change_class(edit changed, id, it => it.kind = kind)

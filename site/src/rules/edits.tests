@@ -199,3 +199,30 @@ test "a file whose shares break the rules isn't read" {
 
   expect is_refused(saved_with_shares(List.filled_by(21, i => "\{\"id\":{50 + i}}").join(",")))
 }
+
+fn ticked_ids(given: Estate) -> List<Int> {
+  given.classes.flat_map(it => it.entries).filter(it => it.is_already_paid).map(it => it.id)
+}
+
+test "a tick is off at first, and stays when its line is edited or moved" {
+  expect ticked_ids(edited(:add_entry(99, 14))).is_empty()
+  ticked = after([
+    :set_already_paid(17, true),
+    :rename(17, "Chess club"),
+    :set_amount(17, 1.00),
+    :move_entry(17, 5, 6),
+    :set_kind(5, :gifts),
+    :move_class(5, none),
+  ])
+  expect ticked_ids(ticked) == [17]
+  expect estate.read(estate.write(ticked)) == ticked
+  expect estate_file.read(estate_file.write(ticked, :by_branch)) == (ticked, :by_branch)
+  expect ticked_ids(apply(ticked, :set_already_paid(17, false))).is_empty()
+}
+
+test "an estate that was kept or saved before there were ticks has none" {
+  older = `{"assets":[],"family":[],"shares":[],"classes":[`
+    + `{"id":1,"name":"","kind":"gifts","entries":[{"id":2,"name":"Xia","amount":5.00}]}]}`
+  expect estate.read(older).map(it => ticked_ids(it).size) == 0
+  expect estate_file.read(older).map(it => ticked_ids(it.0).size) == 0
+}

@@ -6,8 +6,8 @@ pub type Money = Decimal(2)
 // With the limit on an estate's size, this keeps every sum of cents within an Int.
 pub type Amount = Money where 0 <= it <= 999_999_999_999.99, "must be from 0 to 999,999,999,999.99"
 
-// An asset, a debt or a gift.
-pub data Entry { key id: Int, name: Text = "", amount: Amount = 0 }
+// An asset, a debt or a gift. The tick is for the whole amount, and means nothing on an asset.
+pub data Entry { key id: Int, name: Text = "", amount: Amount = 0, is_already_paid: Bool = false }
 pub Entry is Json
 
 pub type Kind = debts | gifts
