@@ -1,5 +1,6 @@
 // Paying the classes of debts and gifts, in order. All amounts here are in cents.
 import ./entries { Class, Entry, cents_of }
+import ./groups { Group }
 import ./shares
 
 // What one class received. `payments` has an amount for each of the class's entries.
@@ -8,17 +9,26 @@ pub type Payout {
   pub readonly available: Int,
   pub readonly due: List<Int>,
   pub readonly payments: List<Int>,
+  pub readonly ticked: Group,
+  pub readonly unticked: Group,
 }
   claim @available >= 0 and @due == cents_of(@class.entries)
-  // A class is paid in full if the money allows, and otherwise shares all of it in proportion.
-  claim if @due.sum() <= @available {
-    @payments == @due
-  } else {
-    shares.is_in_proportion(@available, @due, @payments)
-  }
+  // Whatever is ticked, a class is paid in full if the money allows, and otherwise gets all of it.
+  claim if @due.sum() <= @available { @payments == @due } else { @payments.sum() == @available }
   // Nobody is asked to pay in, and nobody gets more than they were due.
   claim @payments.size == @due.size
   claim every i, payment in @payments { 0 <= payment <= @due[i] }
+  // The ticked lines come first, and the others share what those leave.
+  claim @ticked.available == @available
+    and @unticked.available == @available - @ticked.payments.sum()
+  claim @ticked.due.size == @due.size and @unticked.due.size == @due.size
+  claim every i, entry in @class.entries {
+    if entry.is_already_paid {
+      @ticked.due[i] == @due[i] and @unticked.due[i] == 0 and @payments[i] == @ticked.payments[i]
+    } else {
+      @unticked.due[i] == @due[i] and @ticked.due[i] == 0 and @payments[i] == @unticked.payments[i]
+    }
+  }
 
 pub fn Payout.asked(self) -> Int { @due.sum() }
 
@@ -33,30 +43,37 @@ pub fn Payout.shortfall(self) -> Int {
 // Whether the entry at `index` got one of the leftover cents of a class that was reduced.
 pub fn Payout.has_leftover_cent(self, index: Size) -> Bool {
   require index < @due.size
-  spec whole = @due.sum()
+  spec group = if @class.entries[index].is_already_paid { @ticked } else { @unticked }
+  spec whole = group.due.sum()
 
   // It's true of just those who got a cent more than their proportion rounded down.
-  claim if whole <= @available {
+  claim if whole <= group.available {
     not result
   } else {
-    @payments[index] == @available * @due[index] / whole + (if result { 1 } else { 0 })
+    @payments[index] == group.available * @due[index] / whole + (if result { 1 } else { 0 })
   }
 
-  proof shares.is_rounded_up_or_down(@available, @due, @payments, index)
-  shares.is_rounded_up(@due, @payments, index)
+  @ticked.has_leftover_cent(index) or @unticked.has_leftover_cent(index)
 }
 
 pub fn Payout.tied_for_a_cent(self) -> List<Entry> {
-  shares.tied_for_a_cent(@due, @payments).map(index => @class.entries[index])
+  (@ticked.tied_for_a_cent() + @unticked.tied_for_a_cent()).map(index => @class.entries[index])
 }
 
 fn pay_class(class: Class, available: Int) -> Payout {
   proved require available >= 0
   claim result.class == class and result.available == available
 
-  due = cents_of(class.entries)
-  payments = if due.sum() <= available { due } else { shares.split_in_proportion(available, due) }
-  Payout { class, available, due, payments }
+  // Even what's already paid can't count for more than reaches its class, since that money either
+  // isn't there or is owed to an earlier class.
+  ticked = groups.pay(due_to(class.entries, true), available)
+  unticked = groups.pay(due_to(class.entries, false), available - ticked.paid())
+  payments = List.filled_by(class.entries.size, i => ticked.payments[i] + unticked.payments[i])
+  Payout { class, available, due: cents_of(class.entries), payments, ticked, unticked }
+}
+
+fn due_to(lines: [Entry], is_ticked: Bool) -> List<Int> {
+  lines.map(line => if line.is_already_paid == is_ticked { line.amount.units } else { 0 })
 }
 
 pub spec fn total_paid(payouts: [Payout]) -> Int { payouts.sum(payout => payout.payments.sum()) }
