@@ -144,6 +144,8 @@ The owner hasn't yet seen these choices, where the request for ticks didn't say:
 
 - **Is rule 27 right?** The request has every ticked line paid in full. Where too little reaches its
   class, that would spend money that isn't there, or pay it ahead of an earlier class.
+- In a class with ticks, a tie for a cent names its winner too, as the request's "Yan and Zoe" does.
+  Elsewhere it still names only those who missed the cent. Should every tie name both?
 - The explanation names the ticked lines even when their class has enough (rule 28).
 - A basin's caption can differ from the explanation's percentage (rule 29).
 

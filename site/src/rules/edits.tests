@@ -200,6 +200,12 @@ test "a file whose shares break the rules isn't read" {
   expect is_refused(saved_with_shares(List.filled_by(21, i => "\{\"id\":{50 + i}}").join(",")))
 }
 
+pub fn with_ticks(ids: [Int], given: Estate = example) -> Estate {
+  var current = given
+  for id in ids { current = apply(current, :set_already_paid(id, true)) }
+  current
+}
+
 fn ticked_ids(given: Estate) -> List<Int> {
   given.classes.flat_map(it => it.entries).filter(it => it.is_already_paid).map(it => it.id)
 }

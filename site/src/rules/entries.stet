@@ -16,6 +16,8 @@ pub type Kind = debts | gifts
 pub data Class { key id: Int, name: Text = "", kind: Kind, entries: List<Entry> = [] }
 pub Class is Json
 
+pub fn Class.has_ticks(self) -> Bool { @entries.any(entry => entry.is_already_paid) }
+
 // The entries' amounts, in cents.
 pub fn cents_of(entries: [Entry]) -> List<Int> {
   claim result.size == entries.size

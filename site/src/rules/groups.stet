@@ -51,5 +51,3 @@ pub fn Group.has_leftover_cent(self, index: Size) -> Bool {
   proof shares.is_rounded_up_or_down(@available, @due, @payments, index)
   shares.is_rounded_up(@due, @payments, index)
 }
-
-pub fn Group.tied_for_a_cent(self) -> List<Size> { shares.tied_for_a_cent(@due, @payments) }

@@ -56,8 +56,11 @@ pub fn Payout.has_leftover_cent(self, index: Size) -> Bool {
   @ticked.has_leftover_cent(index) or @unticked.has_leftover_cent(index)
 }
 
+// With ticks this has a tie's winners too, since the line that's listed first may not be in it.
 pub fn Payout.tied_for_a_cent(self) -> List<Entry> {
-  (@ticked.tied_for_a_cent() + @unticked.tied_for_a_cent()).map(index => @class.entries[index])
+  reduced = if @ticked.shortfall() > 0 { @ticked } else { @unticked }
+  shares.tied_for_a_cent(reduced.due, reduced.payments, with_winners: @class.has_ticks())
+    .map(index => @class.entries[index])
 }
 
 fn pay_class(class: Class, available: Int) -> Payout {

@@ -77,7 +77,7 @@ test "a ticked gift that's paid in full has no leftover cent, and ties with nobo
   payout = pay_class(class_of([50_00, 50_00, 50_00], ticked: [0]), 100_01)
   expect payout.payments == [50_00, 25_01, 25_00]
   expect [0, 1, 2].map(i => payout.has_leftover_cent(i)) == [false, true, false]
-  expect payout.tied_for_a_cent().map(entry => entry.id) == [2]
+  expect payout.tied_for_a_cent().map(entry => entry.id) == [1, 2]
 }
 
 test "a tick takes nothing from an earlier class, and spends nothing that isn't there" {

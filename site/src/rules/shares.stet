@@ -108,8 +108,9 @@ pub fn is_rounded_up(weights: [Int], shares: [Int], index: Size) -> Bool {
   i128(shares[index]) * i128(weights.sum()) > i128(weights[index]) * i128(shares.sum())
 }
 
-// Those that missed a leftover cent only because one that lost as much is listed before them.
-pub fn tied_for_a_cent(weights: [Int], shares: [Int]) -> List<Size> {
+// Those that missed a leftover cent only because one that lost as much is listed before them. The
+// winners are those that got it in such a tie.
+pub fn tied_for_a_cent(weights: [Int], shares: [Int], with_winners: Bool = false) -> List<Size> {
   (whole, amount) = (i128(weights.sum()), i128(shares.sum()))
 
   // These are in parts of which `whole` make a cent. Getting one took that much off a loss.
@@ -117,6 +118,7 @@ pub fn tied_for_a_cent(weights: [Int], shares: [Int]) -> List<Size> {
   var tied = List<Size>()
   for index, loss in losses {
     if loss > 0 and losses.has(loss - whole) { tied.push(index) }
+    if with_winners and loss < 0 and losses.has(loss + whole) { tied.push(index) }
   }
 
   tied

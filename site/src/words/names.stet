@@ -47,6 +47,13 @@ pub fn list(names: [Text]) -> Text {
 
 pub fn of_people(people: [Person]) -> Text { list(people.map(of_person)) }
 
+// As in "Ada and Ben were already paid". The class has to have a tick.
+pub fn already_paid(class: Class) -> Text {
+  ticked = class.entries.filter(entry => entry.is_already_paid).map(of_entry)
+  verb = if ticked.size == 1 { "was" } else { "were" }
+  "{list(ticked)} {verb} already paid"
+}
+
 pub fn of_stake(stake: Stake) -> Text {
   if stake is :share(_, taker) { "{of_person(taker)}’s share" } else { "the rest" }
 }

@@ -1,4 +1,5 @@
 import ../rules/apportionment { fraction, shares_of, typed }
+import ../rules/edits { with_ticks }
 import ../rules/entries { Class, Entry, Money }
 import ../rules/estate { Estate }
 import ../rules/example { example }
@@ -88,7 +89,7 @@ test "every branch that's passed over is named" {
 }
 
 // The gifts are to A, B, C and so on.
-fn gifts_of(cents: [u8]) -> List<Entry> {
+fn gifts_of(cents: [Int]) -> List<Entry> {
   List.filled_by(min(cents.size, 26), i => Entry {
     id: i,
     name: "{Char(u8('A' + i))}",
@@ -116,7 +117,7 @@ test "those named as tied are just those who would get more by being listed firs
   sizes: List<u8>,
   total: u8,
 ) {
-  gifts = gifts_of(sizes.map(size => size % 7))
+  gifts = gifts_of(sizes.map(size => Int(size) % 7))
   available = u32(Int(total) % (entries.total(gifts) + 2))
   var tied = List<Text>()
   for index, paid in paid_to(gifts, available) {
@@ -167,4 +168,44 @@ test "it says where the remainder goes when no part stands" {
   )
   expect told(120_000_00, 6, given: with_shares(late, people: []))
     == "Every class is paid, but no share takes the last $0.02, and the family tree has nobody alive."
+}
+
+test "a class that falls short names its ticked lines, and gives the others' percentage" {
+  expect told(104_000_00, 4, given: with_ticks([17]))
+    == "This class is due $67,000.00, but there’s only $51,000.02, which is $15,999.98 short. "
+      + "Library code club was already paid $7,000.00, which counts in full. That leaves "
+      + "$44,000.02, so each other gift shrinks by the same proportion, to about 73.3% of what was "
+      + "due. Rounding down leaves 1 cent over, for Open Parser Foundation, who lost the most by it."
+}
+
+expect told(240_000_00, 1, given: with_ticks([6]))
+  == "This class is due $14,000.00, and there’s $240,000.00. It’s paid in full, leaving "
+    + "$226,000.00. Funeral home was already paid $8,400.00, which counts in full."
+
+// What's said after the first sentence, of gifts of $50.00 each to A, B and C.
+fn told_of_three(total: u32, ticked: [Int]) -> Text {
+  given = with_ticks(ticked, given: with_only(gifts_of([50_00, 50_00, 50_00])))
+  told(total, 1, given: given).cut_text(". ").1 else ""
+}
+
+test "a tie among the unticked gifts names both sides, and not the ticked one" {
+  expect told_of_three(100_01, [0]).ends_with(
+    "for B, who lost the most by it. B and C tied for a cent, but a tie goes to whoever is listed first."
+  )
+}
+
+test "it says how much of what was already paid isn't covered" {
+  expect told_of_three(50_00, [2])
+    == "C was already paid $50.00, which counts in full. That leaves nothing for any other gift in "
+      + "this class."
+  expect told_of_three(49_99, [2])
+    == "C was already paid $50.00, but $0.01 of that isn’t covered, so only $49.99 is counted here. "
+      + "That leaves nothing for any other gift in this class."
+  expect told_of_three(90_00, [0, 1, 2])
+    == "A, B and C were already paid $150.00, but $60.00 of that isn’t covered, so only $90.00 is "
+      + "counted here, shared in proportion."
+  expect told_of_three(1, [1, 2])
+    .contains("for B, who lost the most by it. B and C tied for a cent")
+  expect told_of_three(0, [2])
+    == "C was already paid $50.00, but none of that is covered, so it isn’t counted here."
 }

@@ -43,7 +43,7 @@ pub fn of_payout(payout: Payout, currency: Currency) -> Sheet {
   for index, entry in payout.class.entries {
     lines.push(Line {
       label: names.of_entry(entry),
-      note: if payout.has_leftover_cent(index) { leftover_note } else { "" },
+      note: note_on_payment(payout, index),
       figures: due_and_paid(payout.due[index], payout.payments[index], currency),
     })
   }
@@ -52,6 +52,17 @@ pub fn of_payout(payout: Payout, currency: Currency) -> Sheet {
   lines.push(Line { label: "Total", figures, is_total: true })
   payee = if payout.class.kind == :gifts { "Gift to" } else { "Owed to" }
   Sheet { headings: [payee, "Due", "Short by", "Paid"], lines }
+}
+
+fn note_on_payment(payout: Payout, index: Size) -> Text {
+  var notes = List<Text>()
+  if payout.class.entries[index].is_already_paid {
+    is_covered = payout.payments[index] == payout.due[index]
+    notes.push(if is_covered { "already paid" } else { "already paid, but not covered" })
+  }
+
+  if payout.has_leftover_cent(index) { notes.push(leftover_note) }
+  notes.join("; ")
 }
 
 fn due_and_paid(due: Int, paid: Int, currency: Currency) -> List<Text> {
