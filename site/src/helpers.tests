@@ -56,3 +56,13 @@ pub fn cora_eli_and_dev() -> Estate {
 pub fn ben_and_cora() -> Estate {
   example_with([(:picked(20), fraction(1, 2)), (:picked(22), fraction(1, 2))])
 }
+
+pub fn tick_box(name: Str) -> Text { "Already paid: {name}" }
+
+// Enter, with $51,000.02 reaching the gifts and the code club ticked.
+pub fn open_with_the_club_paid() -> BrowserTab {
+  tab = open_entry()
+  fill(tab, "Amount for Apartment, net of sale costs", "50,000.00")
+  tab.click(tick_box("Library code club"))
+  tab
+}

@@ -17,6 +17,11 @@ header { display: grid; grid-template-columns: auto minmax(0, 1fr) 11rem auto; g
 .order p.last { padding: 0.5rem 0.8rem 0.25rem 2.55rem }
 .swatch { flex: none; width: 0.75rem; height: 0.75rem; border-radius: 50%; background: var(--tone) }
 
+/* The subtotal stays under the amounts, which the tick boxes push aside. */
+@media (width >= 48rem) {
+  .class-card .subtotal { margin-inline-end: 8rem }
+}
+
 @media (width < 48rem) {
   header { grid-template-columns: auto minmax(0, 1fr) 5.5rem auto; gap: 0.25rem }
 }

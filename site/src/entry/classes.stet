@@ -42,6 +42,7 @@ pub view Classes() {
             entry={entry}
             noun={noun}
             placeholder={if class.kind == :gifts { "Who receives it" } else { "Who is owed" }}
+            is_owed
           />
         }
       </sortable.Column>

@@ -1,5 +1,5 @@
-import test_tabs { css, wait }
-import ../helpers { fill, lines_of, open_entry }
+import test_tabs { BrowserTab, css, wait }
+import ../helpers { fill, lines_of, open_entry, open_with_the_club_paid, tick_box }
 
 with test_tabs
 
@@ -68,4 +68,74 @@ test "a class can be changed from debts to gifts" {
   tab.click("Statement")
   expect tab.texts(css(".questions li"))[0]
     == "“Taxes” is paid before “Other debts”. May a gift come before a debt?"
+}
+
+test "each debt and gift has a tick box that's off at first, and no asset has one" {
+  tab = open_entry()
+  tab.click("Add a debt to Taxes")
+  expect tab.texts(css(".tick")) == List.filled(10, "Already paid")
+  expect tab.count(css(".class-card .tick input:not(:checked)")) == 10
+  expect tab.has_text(css(".entry"), "Enter the assets as they stood before any payment")
+}
+
+fn gifts_paid(tab: BrowserTab) -> List<Text> {
+  tab.click("Step through")
+  tab.click("Step 5: Gifts in the will")
+  found = lines_of(tab, "Payments")
+  tab.click("Enter")
+  found
+}
+
+test "a ticked gift is paid in full, and Undo takes back one tick" {
+  tab = open_with_the_club_paid()
+  with_one = gifts_paid(tab)
+  expect with_one == [
+    "Open Parser Foundation includes a leftover cent | $40,000.00 | $10,666.65 | $29,333.35",
+    "Co-maintainer Priya | $20,000.00 | $5,333.33 | $14,666.67",
+    "Library code club already paid | $7,000.00 | – | $7,000.00",
+    "Total | $67,000.00 | $15,999.98 | $51,000.02",
+  ]
+
+  tab.click(tick_box("Co-maintainer Priya"))
+  expect gifts_paid(tab)[..3] == [
+    "Open Parser Foundation | $40,000.00 | $15,999.98 | $24,000.02",
+    "Co-maintainer Priya already paid | $20,000.00 | – | $20,000.00",
+    "Library code club already paid | $7,000.00 | – | $7,000.00",
+  ]
+
+  tab.click("Undo")
+  expect not tab.is_checked(tick_box("Co-maintainer Priya"))
+  expect gifts_paid(tab) == with_one
+}
+
+test "a tick outlasts a new name, Put back, a move and a reload" {
+  tab = open_with_the_club_paid()
+  tab.resize(1280, 2000)
+  fill(tab, css("#name-17"), "Chess club")
+  tab.click("Remove Chess club")
+  tab.click("Put back")
+  tab.drag(handle("Chess club"), handle("Hospital"))
+  tab.reload()
+  tab.click("Enter")
+  expect tab.texts(css(".class-card .subtotal"))[2..] == ["$34,269.48", "$60,000.00"]
+  expect tab.is_checked(tick_box("Chess club")) and tab.count(css(".tick input:checked")) == 1
+}
+
+test "two tabs keep each other's ticks, and an amount that's still being typed" {
+  (first, second) = (open_entry(), open_entry())
+  second.type("Amount for Hospital", "5")
+  first.click(tick_box("Hospital"))
+  second.click(tick_box("Credit card"))
+  for tab in [first, second] {
+    expect tab.is_checked(tick_box("Hospital")) and tab.is_checked(tick_box("Credit card"))
+    expect tab.value("Amount for Hospital") == "5.00"
+  }
+}
+
+test "the keyboard ticks a box, and undoes that" {
+  tab = open_entry()
+  tab.press_in(tick_box("Hospital"), "space")
+  expect tab.is_checked(tick_box("Hospital"))
+  tab.press("ctrl+z")
+  expect not tab.is_checked(tick_box("Hospital"))
 }

@@ -30,14 +30,20 @@ pub view EntryScreen() {
       <Particulars/>
       <FileButtons/>
     </Part>
-    <Part title="Assets" hint="List what the estate can pay out, at what you expect it to fetch.">
+    <Part
+      title="Assets"
+      hint={
+        "List what the estate can pay out, at what you expect it to fetch. Enter the assets as "
+          + "they stood before any payment, even one that you tick as already paid."
+      }
+    >
       <Assets/>
     </Part>
     <Part
       title="Debts and gifts"
       hint={
-        "Put those that rank equally in one class. If a class can’t be paid in full, "
-          + "everything in it shrinks by the same proportion."
+        "Put those that rank equally in one class, and tick any whose whole amount is already "
+          + "paid. If a class can’t be paid in full, the unticked ones shrink by the same proportion."
       }
     >
       <Classes/>

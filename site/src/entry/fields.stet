@@ -20,7 +20,7 @@ pub view NameField(id: Int, name: Str, ...input) {
 }
 
 // `noun` is what the entry is, such as "asset".
-pub view EntryRow(entry: Entry, noun: Str, placeholder: Str) {
+pub view EntryRow(entry: Entry, noun: Str, placeholder: Str, is_owed: Bool = false) {
   live name = names.of_entry(entry)
 
   // The refusal is a toast, so that it moves nothing and is still seen if the screen changes.
@@ -35,7 +35,7 @@ pub view EntryRow(entry: Entry, noun: Str, placeholder: Str) {
     saved.change(:set_amount(entry.id, amount))
   }
 
-  <div class="entry-row">
+  <div class="entry-row" class.owed={is_owed}>
     <NameField
       id={entry.id}
       name={entry.name}
@@ -54,6 +54,17 @@ pub view EntryRow(entry: Entry, noun: Str, placeholder: Str) {
         on.change={set_amount(value)}
       />
     </span>
+    if is_owed {
+      <label class="tick">
+        <input
+          type="checkbox"
+          aria-label="Already paid: {@name}"
+          checked={entry.is_already_paid}
+          on.change={saved.change(:set_already_paid(entry.id, checked))}
+        />
+        "Already paid"
+      </label>
+    }
     <RemoveButton id={entry.id} what={@name}/>
   </div>
 }

@@ -1,5 +1,6 @@
 import test_tabs { css, open_tab }
-import ../helpers { fill, lines_of }
+import ../helpers { fill, lines_of, open_estate }
+import ../rules/edits { with_ticks }
 import ../rules/entries { Class, Entry }
 import ../rules/estate { Estate }
 
@@ -131,4 +132,45 @@ test "Show me's sum follows later edits, and never supposes more than was entere
     expect tab.texts(css(".sum dd")).last() == whole
     expect tab.texts(css("output")) == [percentage]
   }
+}
+
+test "ticks change no figure while there's enough, and apply with Show me" {
+  tab = open_estate(with_ticks([6, 17]))
+  expect tab.texts(css(".sum dd")) == ["$0.00", "$240,000.00", "$240,000.00"]
+  tab.click("Next step")
+  expect tab.texts(css(".sum dd")) == ["$14,000.00", "$226,000.00", "$240,000.00"]
+  expect lines_of(tab, "Payments")[0] == "Funeral home already paid | $8,400.00 | – | $8,400.00"
+  tab.click("Step 5: Gifts in the will")
+  expect tab.texts(css(".sum dd")) == ["$119,999.98", "$120,000.02", "$240,000.00"]
+  club = "Library code club already paid | $7,000.00 | – | $7,000.00"
+  expect lines_of(tab, "Payments")[2] == club
+
+  tab.click("Show me")
+  expect lines_of(tab, "Payments") == [
+    "Open Parser Foundation includes a leftover cent | $40,000.00 | $14,888.89 | $25,111.11",
+    "Co-maintainer Priya | $20,000.00 | $7,444.45 | $12,555.55",
+    club,
+    "Total | $67,000.00 | $22,333.34 | $44,666.66",
+  ]
+}
+
+test "a tick applies with the slider, as far as the money that reaches its class" {
+  tab = open_estate(with_ticks([13]))
+  tab.click("Step 4: Other debts")
+  tab.type(slider, "18")
+  expect lines_of(tab, "Payments") == [
+    "Hospital | $21,480.00 | $8,225.09 | $13,254.91",
+    "Credit card includes a leftover cent | $4,112.86 | $1,574.89 | $2,537.97",
+    "Cloud hosting already paid | $1,676.62 | – | $1,676.62",
+    "Total | $27,269.48 | $9,799.98 | $17,469.50",
+  ]
+
+  tab.type(slider, "11")
+  expect lines_of(tab, "Payments") == [
+    "Hospital | $21,480.00 | $21,480.00 | $0.00",
+    "Credit card | $4,112.86 | $4,112.86 | $0.00",
+    "Cloud hosting already paid, but not covered | $1,676.62 | $1,007.12 | $669.50",
+    "Total | $27,269.48 | $26,599.98 | $669.50",
+  ]
+  expect tab.texts(css(".sum dd")) == ["$26,400.00", "$0.00", "$26,400.00"]
 }
