@@ -1,6 +1,7 @@
 import test_server { TestRequest, TestResponse, text_response }
 import test_tabs { becomes_true, css, open_tab, wait }
-import ./helpers { cora_eli_and_dev, fill, lines_of, open_entry, open_estate }
+import ./helpers { cora_eli_and_dev, fill, lines_of, open_entry, open_estate, tick_box }
+import ./parts/lettering
 import ./rules/edits
 import ./rules/entries { Entry }
 import ./rules/estate { Estate }
@@ -29,6 +30,28 @@ test "every screen fits a phone, with shares and a long name" {
     tab.click(screen)
     expect not tab.overflows_horizontally(css("html"))
   }
+}
+
+test "at 380 pixels, each debt and gift can be edited, and a typed taker's choice is whole" {
+  set_time_limit(120s)
+  tab = open_entry()
+  tab.resize(380, 740)
+  tab.click("Add a share")
+  for entry in example.example.classes.flat_map(class => class.entries) {
+    (name, name_field) = ("Line {entry.id}", css("#name-{entry.id}"))
+    fill(tab, name_field, name)
+    fill(tab, "Amount for {name}", "1")
+    tab.click(tick_box(name))
+    expect tab.is_checked(tick_box(name))
+    for field in [name_field, "Amount for {name}"] { expect tab.bounding_box(field).width > 200.0 }
+  }
+
+  expect tab.texts(css(".class-card .subtotal")) == ["$2.00", "$1.00", "$3.00", "$3.00"]
+  expect not tab.overflows_horizontally(css("html"))
+
+  // A select doesn't report cut text. Its type is 14 pixels, and its padding and arrow take 44.
+  words = tab.texts(css(".share-row option[value='']"))[0]
+  expect lettering.width(words) * 14.0 + 44.0 <= tab.bounding_box("Taker of share 1").width
 }
 
 test "a long name in a heading doesn't push a share's figures off the printed statement" {

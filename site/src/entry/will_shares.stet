@@ -100,7 +100,7 @@ view ShareRow(row: Row, choices: [Choice]) {
       value={@picked_id}
       on.change={saved.change(:set_taker(@id, value.to_int()))}
     >
-      <option value="">"A name that I type"</option>
+      <option value="">"Typed name"</option>
       for choice in choices { <option value="{choice.id}">{choice.label}</option> }
     </select>
     <div class="typed">

@@ -69,7 +69,7 @@ test "people are picked from the tree, and a share can go back to a typed name" 
   expect rest(tab) == "31/60"
   expect totals(tab)[..2] == ["Ada | $21,754.39", "Eli child of Ada | $12,631.58"]
   expect tab.value("Taker of share 2") == "19"
-  tab.type("Taker of share 3", "A name that I type")
+  tab.type("Taker of share 3", "Typed name")
   expect totals(tab)[0] == "Unnamed person | $6,000.00"
 }
 
