@@ -1,7 +1,8 @@
 import random
 import test_tabs { BrowserTab, becomes_true, css, open_blank_tab, open_tab }
 import ../helpers {
-  cora_eli_and_dev, fill, lines_of, open_entry, open_estate, tomas_and_the_foundation,
+  cora_eli_and_dev, fill, lines_of, open_entry, open_estate, open_with_the_club_paid,
+  tomas_and_the_foundation,
 }
 import ../rules/descent { Method }
 
@@ -303,4 +304,20 @@ test "a file with a share for a stranger, or with parts of 101%, changes nothing
   open_file(tab, bad)
   expect becomes_true(3s, () => tab.count(css(".toast", showing: "nothing has changed")) == 1)
   expect (tab.value("Part of share 1"), method_shown(tab)) == ("1/3", :by_branch)
+}
+
+test "a file with a tick gives the same statement in another browser, and an older one has none" {
+  mine = open_with_the_club_paid()
+  mine.click("Save to a file")
+
+  theirs = open_tab("/", browser: "theirs")
+  theirs.click("Enter")
+  open_file(theirs, mine.downloads()[0].body)
+  expect_opened(theirs)
+  expect from_statement(theirs, "article") == from_statement(mine, "article")
+  expect theirs.count(css(".tick input:checked")) == 1
+
+  open_file(theirs, older_example)
+  answer(theirs, "Replace it")
+  expect theirs.count(css(".tick input:not(:checked)")) == 9
 }

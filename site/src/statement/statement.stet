@@ -189,6 +189,7 @@ view Workings() {
         "The leftover cents go one each to those who lost the most by rounding, and in a tie to "
         "whoever is listed first."
       </li>
+      if saved.estate.classes.any(class => class.has_ticks()) { <RulesForTicks/> }
       if progress.as_entered.shows_shares() { <RulesForShares/> }
       <li>"{narration.rule_of(saved.method)} A branch with no living member takes no share."</li>
       <li>
@@ -197,6 +198,18 @@ view Workings() {
       </li>
     </ul>
   </section>
+}
+
+view RulesForTicks() {
+  <li>
+    "A debt or gift that’s noted as already paid is paid in full, in its class’s turn. If that "
+    "class falls short, only the others are reduced, and they share what’s left in proportion. The "
+    "assets are as they stood before any payment."
+  </li>
+  <li>
+    "If less reaches a class than was already paid in it, only what reaches it is counted. Those "
+    "already paid share that in proportion, and the others get nothing."
+  </li>
 }
 
 view RulesForShares() {

@@ -1,8 +1,10 @@
 import test_tabs { BrowserTab, css, open_blank_tab, open_tab, wait }
 import ../helpers {
-  cora_eli_and_dev, fill, lines_of, open_entry, open_estate, tomas_and_the_foundation,
+  cora_eli_and_dev, fill, lines_of, open_entry, open_estate, open_with_the_club_paid, tick_box,
+  tomas_and_the_foundation,
 }
 import ../rules/apportionment { shares_of, typed }
+import ../rules/edits { with_ticks }
 import ../rules/entries { Entry }
 import ../rules/estate { Estate }
 import ../rules/example { example }
@@ -280,4 +282,40 @@ test "if the only share fails, the remainder is the family's, or stays in the es
 
   tab.store(:local, "estate", estate.write(with_ann(true, shares)))
   expect lines_of(tab, totals_table) == ["Ann | $100.00", "Total | $100.00"]
+}
+
+test "the statement notes what's already paid, and gives the rule only while something is ticked" {
+  tab = open_with_the_club_paid()
+  tab.click("Statement")
+  expect lines_of(tab, "Gifts in the will") == [
+    "Open Parser Foundation includes a leftover cent | $40,000.00 | $10,666.65 | $29,333.35",
+    "Co-maintainer Priya | $20,000.00 | $5,333.33 | $14,666.67",
+    "Library code club already paid | $7,000.00 | – | $7,000.00",
+    "Total | $67,000.00 | $15,999.98 | $51,000.02",
+  ]
+  expect tab.has_text(
+    css("article"),
+    "each other gift shrinks by the same proportion, to about 73.3%",
+  )
+  expect tab.has_text(css("article > section:last-child"), "already paid is paid in full")
+
+  tab.click("Enter")
+  tab.click(tick_box("Library code club"))
+  tab.click("Statement")
+  expect not tab.has_text(css("article"), "already paid")
+}
+
+test "the statement still balances when more was already paid than reaches a class" {
+  given = Estate { ..example, assets: [Entry { id: 1, amount: 62_999.98 }] }
+  tab = open_estate(with_ticks([16, 17], given: given))
+  tab.click("Statement")
+  expect lines_of(tab, "Gifts in the will") == [
+    "Open Parser Foundation | $40,000.00 | $40,000.00 | $0.00",
+    "Co-maintainer Priya already paid, but not covered; includes a leftover cent | $20,000.00 | $12,592.59 | $7,407.41",
+    "Library code club already paid, but not covered | $7,000.00 | $4,407.41 | $2,592.59",
+    "Total | $67,000.00 | $57,000.00 | $10,000.00",
+  ]
+  expect tab.texts(css(".reconciliation"))
+    == ["Paid $62,999.98 + remaining $0.00 = estate $62,999.98"]
+  expect tab.texts(css(".questions li"))[0].contains("$27,000.00, which is $17,000.00 more")
 }

@@ -5,6 +5,7 @@ import ../rules/contrasts
 import ../rules/entries { Class }
 import ../rules/estate { Currency, Estate }
 import ../rules/family { Person }
+import ../rules/payouts { Payout }
 import ../rules/settlement { Settlement }
 import ./names
 
@@ -17,16 +18,31 @@ pub fn for_lawyer(given: Estate, settled: Settlement) -> List<Text> {
     method(given, settled),
     no_heir(settled, given.currency),
   ]
-  asked.filter_map(question => question)
+  settled.payouts.filter_map(payout => not_covered(payout, given.currency))
+    + asked.filter_map(question => question)
     + settled.apportioned.stakes.filter_map(stake => failed(stake, settled))
     + ["Is this the right order of payment, and is anyone missing, such as a spouse?"]
+}
+
+fn not_covered(payout: Payout, currency: Currency) -> Text? {
+  if payout.ticked.shortfall() == 0 { return none }
+  "{names.already_paid(payout.class)} {currency.format(payout.ticked.asked())}, which is "
+    + "{currency.format(payout.ticked.shortfall())} more than reaches "
+    + "“{names.of_class(payout.class)}”. These figures leave out that excess. "
+    + "Must it be paid back, and by whom?"
 }
 
 fn shortfall(settled: Settlement, currency: Currency) -> Text? {
   short = settled.payouts.filter(payout => payout.shortfall() > 0)
   debts = short.filter(payout => payout.class.kind == :debts).sum(payout => payout.shortfall())
   if debts > 0 {
-    return "Debts of {currency.format(debts)} go unpaid. What must we do before we pay anyone?"
+    whom = if settled.payouts.any(payout => payout.class.has_ticks()) {
+      "anyone else"
+    } else {
+      "anyone"
+    }
+
+    return "Debts of {currency.format(debts)} go unpaid. What must we do before we pay {whom}?"
   }
 
   gifts = short.sum(payout => payout.shortfall())

@@ -53,3 +53,23 @@ test "whatever the names or the money, it asks about deaths just when some gift 
   asked = for_lawyer(given, settlement.settle(given, total, :by_branch))
   expect asked.count(question => question == anyone_died) == (if has_gift { 1 } else { 0 })
 }
+
+test "it asks about what was already paid just when too little reaches its class" {
+  club = [Edit.set_already_paid(17, true)]
+  expect raised(59_999_98, club) == raised(59_999_98, [])
+  expect raised(59_999_97, club)[0]
+    == "Library code club was already paid $7,000.00, which is $0.01 more than reaches “Gifts in "
+      + "the will”. These figures leave out that excess. Must it be paid back, and by whom?"
+}
+
+test "it asks about each class that was paid ahead of its turn" {
+  asked = raised(20_000_00, [12, 13, 17].map(id => Edit.set_already_paid(id, true)))
+  expect asked[0].starts_with(
+    "Credit card and Cloud hosting were already paid $5,789.48, which is $5,789.48 more"
+  )
+  expect asked[1].starts_with(
+    "Library code club was already paid $7,000.00, which is $7,000.00 more"
+  )
+  expect asked[2..]
+    == ["Debts of $32,999.98 go unpaid. What must we do before we pay anyone else?", anyone_died]
+}
