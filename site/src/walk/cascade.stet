@@ -1,5 +1,6 @@
 // The order of payment, as basins that each have to fill before they spill into the next.
 import page
+import ../rules/groups { Group }
 import ../rules/payouts { Payout }
 import ../state/progress
 import ../state/saved
@@ -64,16 +65,23 @@ fn center_current() {
   Window.scroll("cascade", left.to_int() else return, 0)
 }
 
+// A ticked line has a level of its own.
+data Compartment { due: Int, level: F64? }
+
 view ClassBasin(position: Size, payout: Payout) {
   live is_taken = position <= progress.position
-  live paid = if @is_taken { payout.paid() } else { 0 }
+  live ticked_level = level_of(payout.ticked, @is_taken)
+  live compartments = payout.class.entries.map(entry => Compartment {
+    due: entry.amount.units,
+    level: if entry.is_already_paid { @ticked_level } else { none },
+  })
 
   <Basin
     position={position}
     tone={tone.of_kind(payout.class.kind)}
     name={names.of_class(payout.class)}
-    level={level(@paid, payout.asked())}
-    compartments={payout.due}
+    level={level_of(payout.unticked, @is_taken)}
+    compartments={@compartments}
     is_reached={@is_taken and payout.available > 0}
     is_short={@is_taken and payout.shortfall() > 0}
   >
@@ -82,7 +90,7 @@ view ClassBasin(position: Size, payout: Payout) {
     } else if not @is_taken {
       <span class="caption">"{money(payout.asked())} due"</span>
     } else if payout.shortfall() > 0 {
-      <span class="caption danger">"{names.percent(@paid, payout.asked())} paid"</span>
+      <span class="caption danger">"{names.percent(payout.paid(), payout.asked())} paid"</span>
     } else {
       <span class="caption">"Paid in full"</span>
     }
@@ -115,15 +123,15 @@ view RemainderBasin() {
   </Basin>
 }
 
-// A class has a compartment for each entry, as wide as it's due. Reducing them all in proportion is
-// then the same as letting the water find one level.
+// A class has a compartment for each entry, as wide as it's due. Reducing the unticked ones in
+// proportion is then the same as letting the water find one level.
 view Basin(
   position: Size,
   tone: Literal,
   name: Str,
   level: F64,
   children: view(),
-  compartments: [Int] = [],
+  compartments: [Compartment] = [],
   is_reached: Bool = false,
   is_short: Bool = false,
 ) {
@@ -137,8 +145,13 @@ view Basin(
   >
     <span class="vessel">
       <span class="water" style.height="{level.round_to(1)}%"></span>
-      for index, due in compartments key index {
-        if due > 0 { <span class="compartment" style.flex-grow={due}></span> }
+      for index, compartment in compartments key index {
+        if compartment.due == 0 { continue }
+        <span class="compartment" style.flex-grow={compartment.due}>
+          if compartment.level is some(own) {
+            <span class="water" style.height="{own.round_to(1)}%"></span>
+          }
+        </span>
       }
     </span>
     <BasinName name={name}/>
@@ -160,6 +173,10 @@ view BasinName(name: Str) {
       <wbr/>
     }
   </span>
+}
+
+fn level_of(group: Group, is_taken: Bool) -> F64 {
+  if is_taken { level(group.paid(), group.asked()) } else { 0.0 }
 }
 
 fn level(part: Int, whole: Int) -> F64 { F64(part) * 100.0 / F64(max(whole, 1)) }

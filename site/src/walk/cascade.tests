@@ -1,5 +1,5 @@
 import test_tabs { BoundingBox, BrowserTab, css, open_tab }
-import ../helpers { open_estate }
+import ../helpers { open_estate, open_with_the_club_paid }
 import ../rules/apportionment { shares_of, typed }
 import ../rules/entries { Class, Entry }
 import ../rules/estate { Estate }
@@ -141,4 +141,19 @@ test "the remainder's basin is in view beside ten classes, while it's part full"
   expect tab.texts(css(".basin.current .caption")) == ["$4,250,000.00 so far"]
   expect are_in_view(tab, ".basin")
   expect_nothing_to_overlap(tab)
+}
+
+fn levels_of_gifts(tab: BrowserTab) -> List<Text?> {
+  [".vessel", ".compartment"].map(
+    part => tab.attribute(css(".basin.for-gifts {part} > .water"), "style")
+  )
+}
+
+test "a ticked gift's compartment fills at its step, and the others find their own level" {
+  tab = open_with_the_club_paid()
+  tab.click("Step through")
+  expect levels_of_gifts(tab) == ["height: 0%;", "height: 0%;"]
+  tab.click("Step 5: Gifts in the will")
+  expect levels_of_gifts(tab) == ["height: 73.3%;", "height: 100%;"]
+  expect tab.texts(css(".short .caption")) == ["about 76.1% paid"]
 }
