@@ -7,7 +7,7 @@ import ./rules/entries { Entry }
 import ./rules/estate { Estate }
 import ./rules/example
 import ./rules/family { Person }
-import ./rules/largest { widest_and_deepest }
+import ./rules/largest { half_ticked, widest_and_deepest }
 
 with test_tabs
 
@@ -103,6 +103,23 @@ test "the widest and deepest family has exact figures on every screen" {
     "Total | all | $999,999,999,999.99",
     "Person 8.63 child of Person 7.63 | 78125/229076266243104 | $341.04",
   ]
+}
+
+test "the most debts, with half of them ticked, have exact figures on every screen" {
+  set_time_limit(120s)
+  tab = open_estate(half_ticked())
+  tab.click("Next step")
+
+  // 167 assets pay the 166 ticked debts, and leave 166 times 602,409,638,554 cents, and 35 over.
+  unticked = "Unnamed | $999,999,999,999.99 | $993,975,903,614.45 | $6,024,096,385.54"
+  ticked = "Unnamed already paid | $999,999,999,999.99 | – | $999,999,999,999.99"
+  lines = lines_of(tab, "Payments")
+  expect lines[330..332] == [unticked, ticked]
+  expect lines.count(line => line.contains("leftover cent")) == 35
+  tab.click("Statement")
+  expect lines_of(tab, "Unnamed debts") == lines
+  tab.click("Enter")
+  expect tab.count(css(".tick input:checked")) == 166
 }
 
 test "clicking and typing at random never breaks the page" {

@@ -93,6 +93,18 @@ test "the most debts are reduced exactly by the most assets that fall short of t
     == what_if.Supposed { cents: 166_666_666_666_665_00, percent: 67, is_rounded: true }
 }
 
+// Every other debt is ticked, and the assets cover those and one more.
+pub fn half_ticked() -> Estate {
+  pairs = (most_items - 2) / 3
+  var debts = largest_entries(most_items, 2 * pairs)
+  for i, edit debt in debts { debt.is_already_paid = i % 2 == 1 }
+  Estate {
+    assets: largest_entries(0, pairs + 1),
+    classes: [Class { id: -1, kind: :debts, entries: debts }],
+    family: [],
+  }
+}
+
 test "no amount is larger than the one that these tests use" {
   expect Amount.of(most_amount + 0.01) is none
 }
