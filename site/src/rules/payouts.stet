@@ -22,6 +22,8 @@ pub type Payout {
   claim @ticked.available == @available
     and @unticked.available == @available - @ticked.payments.sum()
   claim @ticked.due.size == @due.size and @unticked.due.size == @due.size
+  claim @ticked.due.sum() == ticked_sum(@class)
+  claim @unticked.due.sum() == @due.sum() - ticked_sum(@class)
   claim every i, entry in @class.entries {
     if entry.is_already_paid {
       @ticked.due[i] == @due[i] and @unticked.due[i] == 0 and @payments[i] == @ticked.payments[i]
@@ -72,11 +74,61 @@ fn pay_class(class: Class, available: Int) -> Payout {
   ticked = groups.pay(due_to(class.entries, true), available)
   unticked = groups.pay(due_to(class.entries, false), available - ticked.paid())
   payments = List.filled_by(class.entries.size, i => ticked.payments[i] + unticked.payments[i])
-  Payout { class, available, due: cents_of(class.entries), payments, ticked, unticked }
+  due = cents_of(class.entries)
+  proof sums_add_up(ticked.due, unticked.due, due)
+  proof sums_add_up(ticked.payments, unticked.payments, payments)
+  Payout { class, available, due, payments, ticked, unticked }
 }
 
 fn due_to(lines: [Entry], is_ticked: Bool) -> List<Int> {
   lines.map(line => if line.is_already_paid == is_ticked { line.amount.units } else { 0 })
+}
+
+proof fn sums_add_up(one: [Int], other: [Int], both: [Int]) {
+  require one.size == both.size and other.size == both.size
+  require every i, cents in both { cents == one[i] + other[i] }
+  claim both.sum() == one.sum() + other.sum()
+
+  if both.size > 0 { sums_add_up(one[1..], other[1..], both[1..]) }
+}
+
+spec fn ticked_sum(class: Class) -> Int {
+  class.entries.sum(entry => if entry.is_already_paid { entry.amount.units } else { 0 })
+}
+
+// With no ticks, a class that falls short shares all that's left in proportion.
+pub proof fn without_ticks_all_shrink_alike(payout: Payout) {
+  require payout.class.entries.all(entry => not entry.is_already_paid)
+  require payout.available < payout.due.sum()
+  claim shares.is_in_proportion(payout.available, payout.due, payout.payments)
+}
+
+// If a class falls short but covers its ticked lines, those are paid in full, and each other line
+// is less than a cent from the same proportion of its due.
+pub proof fn only_the_unticked_shrink(payout: Payout, index: Size) {
+  spec spent = ticked_sum(payout.class)
+
+  require index < payout.due.size and spent <= payout.available < payout.due.sum()
+
+  spec left = payout.available - spent
+  spec owed = payout.due.sum() - spent
+  claim if payout.class.entries[index].is_already_paid {
+    payout.payments[index] == payout.due[index]
+  } else {
+    -owed < left * payout.due[index] - payout.payments[index] * owed < owed
+  }
+
+  if not payout.class.entries[index].is_already_paid {
+    shares.is_within_a_cent(left, payout.unticked.due, payout.unticked.payments, index)
+  }
+}
+
+// Nobody is promised a cent that has already gone to someone else in their class.
+pub proof fn spent_money_is_not_promised_again(payout: Payout, index: Size) {
+  require index < payout.due.size and not payout.class.entries[index].is_already_paid
+  claim payout.payments[index]
+    <= payout.unticked.payments.sum()
+    <= max(payout.available - ticked_sum(payout.class), 0)
 }
 
 pub spec fn total_paid(payouts: [Payout]) -> Int { payouts.sum(payout => payout.payments.sum()) }
