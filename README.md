@@ -17,8 +17,9 @@ server. What you enter stays in your browser, unless you save it to a file.
 It opens on a made-up estate, and has four screens.
 
 - **Enter** the assets, debts, gifts, family and any shares of the remainder, and drag the classes
-  into the order of payment. Changes can be undone, and an estate can be saved to a file for another
-  executor to open. A field is saved when you leave it or the tab.
+  into the order of payment. Tick any debt or gift that's already paid. Changes can be undone, and
+  an estate can be saved to a file for another executor to open. A field is saved when you leave it
+  or the tab.
 - **Step through** it with the buttons or the arrow keys, or click any step to rewind to it. The
   slider shows what happens if the assets fetch less or more, and affects only this screen.
 - **Compare** division by branch with division by generation, heir by heir.
@@ -167,8 +168,12 @@ The claims are in site/src/rules, and hold for every calculation that finishes.
 - **The order.** Each class is offered just what the earlier ones left. None gets a cent while an
   earlier one is owed anything, and nor does any share or the family.
 - **Shortfalls.** A class is paid in full if the money allows. Otherwise it gets all that's left,
-  each payment is less than a cent from its exact proportion, and the leftover cents go as rule 3
-  says. Nobody gets more than they're due, or less than nothing.
+  whatever is ticked. With no ticks, each payment is then less than a cent from its exact
+  proportion, and the leftover cents go as rule 3 says. Nobody gets more than they're due, or less
+  than nothing.
+- **What's already paid.** If what reaches a class covers its ticked lines, each is paid in full,
+  and otherwise they share it as in rule 3. The unticked ones never get more than the ticked amounts
+  leave. If that's too little, they share it as in rule 3, each to within a cent of one proportion.
 - **Shares of the remainder.** No part is rounded. A share or the rest that fails gets nothing, and
   each that stands is less than a cent from its exact proportion, with leftover cents as in rule 3.
   If the parts that stand come to zero, it's all the family's, or nobody's if none of them is alive.
@@ -222,9 +227,9 @@ page's own style sheets. The browser still fetches the page itself.
 ## What's only tested
 
 - That the limits above keep the arithmetic from overflowing. The tests have the most assets, the
-  most debts, 499 people in eight even generations, where the fractions are largest, and 20 shares
-  that pass down in 5,000 steps. If it did overflow, it would stop with an error and not give a
-  wrong figure.
+  most debts, with and without ticks, 499 people in eight even generations, where the fractions are
+  largest, and 20 shares that pass down in 5,000 steps. If it did overflow, it would stop with an
+  error and not give a wrong figure.
 - Who is named as gaining by a method, and who as having tied for a leftover cent.
 - That rounding at each split leaves an heir less than a cent from their exact fraction by branch,
   and less than a cent for each generation by generation. That and the fractions are compared with
@@ -235,8 +240,8 @@ page's own style sheets. The browser still fetches the page itself.
 - That the basins and the chart's names fit, which is measured in Chromium with one font. The room
   for a word is estimated from its letters, so in a much wider font ten classes may have to scroll.
 - Reading typed amounts and parts, the slider's scaling, the statement's date, editing, Undo, Put
-  back, storage, files with their method, and two tabs at once. That includes accepting an estate
-  that's within the limits, and refusing one that's too large.
+  back, storage, files with their method and ticks, and two tabs at once. That includes accepting an
+  estate that's within the limits, and refusing one that's too large.
 
 ## The code
 
