@@ -171,35 +171,36 @@ The claims are in site/src/rules, and hold for every calculation that finishes.
   whatever is ticked. With no ticks, each payment is then less than a cent from its exact
   proportion, and the leftover cents go as rule 3 says. Nobody gets more than they're due, or less
   than nothing.
-- **What's already paid.** If what reaches a class covers its ticked lines, each is paid in full,
-  and otherwise they share it as in rule 3. The unticked ones never get more than the ticked amounts
-  leave. If that's too little, they share it as in rule 3, each to within a cent of one proportion.
+- **What's already paid.** If the money that reaches a class covers its ticked lines, each is paid
+  in full. Otherwise they share that money as in rule 3. The class's unticked lines get no more than
+  is left of it after the ticked amounts. If that's too little, they all shrink by the same
+  proportion, each to within a cent, as in rule 3.
 - **Shares of the remainder.** No part is rounded. A share or the rest that fails gets nothing, and
   each that stands is less than a cent from its exact proportion, with leftover cents as in rule 3.
   If the parts that stand come to zero, it's all the family's, or nobody's if none of them is alive.
   Each share and the rest get the same by either method. Each is paid whole to its living taker, or
   is divided by itself among the taker's children, or for the rest among the family. The steps are
   in the order of rule 22. With no shares, the family divides the whole remainder, with no new step.
-- **The family.** This and the next two hold for each sum that passes down, whether that's the whole
-  remainder, a share or the rest. At each split, just the branches in line that have a living member
-  take a share, and the shares are equal but for the leftover cents of rule 5. By either method,
-  each heir gets exactly one share, nobody else gets any, and if there are heirs, their shares add
-  up to that sum.
-- **The two methods.** The first split is of the whole sum, among its first generation. By
-  branch, the share of each person who has died is the very sum that's split among their own
-  children, and each later split is of one such share. By generation, each later split is of the
-  sum of all such shares in the one before, among all of those people's children, until none is
-  left. Each share's fraction is exactly its part of the fraction that was split, in lowest terms.
-- **The heirs' tables.** The figures for Statement, and with no shares for each column of Compare,
-  have one line for each heir, in the order of the tree and with the right parent. A line has the
-  cents and the fraction of that heir's share by that method, and if there are heirs, the lines add
-  up to the sum.
+- **The family.** A sum that passes down the tree may be the whole remainder, a share or the rest.
+  At each split of it, the branches that have a living member take equal shares, but for the
+  leftover cents of rule 5, and the others take none. By either method, each heir gets exactly one
+  share of the sum, and nobody else gets any. If there are heirs, their shares add up to it.
+- **The two methods.** Each such sum is first split among its first generation. By branch, the share
+  of each person who has died is then split among their own children. By generation, those shares
+  are pooled and split among all of their children. That repeats until only the living have shares,
+  and there are no other splits. Each share's fraction is exact, and in lowest terms.
+- **The heirs' tables.** Statement's table for each such sum has one line for each heir, in the
+  order of the tree, with their parent, amount and fraction by the chosen method. If there are
+  heirs, the lines add up to the sum. With no shares, the same holds of Compare's two columns of
+  amounts.
 - **The totals.** "Who gets the remainder" has one line for each person who's paid any, in the order
   of rule 23, with all that the shares and the rest pay them. The lines add up to the remainder
-  whenever anyone can take it. With shares, each column of Compare has those totals by its own
-  method, and adds up likewise. The order of Compare's lines is then only tested.
-- **What's moved.** Each difference on Compare is that of the line's two figures, and what it says
-  is moved is all that some gain, and all that the others lose.
+  whenever anyone can take it. With shares, each amount on Compare is that person's total by that
+  method, and each column adds up likewise. That it then lists each person once, and in order, is
+  only tested.
+- **What's moved.** Each difference on Compare is the amount by generation less the amount by
+  branch. The sum that the choice of method "moves" is what the gainers gain in all, which is also
+  what the others lose. Telling a real difference from one of leftover cents is only tested.
 - **Leftover cents.** In a class, a split or the shares, those who are marked as getting one are
   just those who get a cent more than their share rounded down.
 - **"Show me".** When the assets cover every class, its sum leaves the last class that's due
@@ -207,11 +208,17 @@ The claims are in site/src/rules, and hold for every calculation that finishes.
   percentage is the nearest whole one, with a half going up, and is marked as rounded just when it
   isn't exact. Going to that class's step, and saying "about", are only tested.
 
+**It isn't proved that the money shown is still there to pay.** If more was already paid in a class
+than reaches it, the balance and the order leave out the excess (rule 27). Ticks never reduce an
+earlier class, so that class can be shown as getting money that has already been spent.
+
 The proofs start from an estate and its total, and stop at figures. Handing them what was entered,
-giving each screen the right figures and turning those into text are only tested. The tables also
-rely on no two people having the same id. That's checked whenever an estate is read or changed, and
-it's proved that none which breaks it is accepted. Nor is one with over 20 shares, with parts above
-the whole, or with a share for someone who isn't in its tree.
+giving each screen the right figures and turning those into text are only tested. So are a class's
+percentage, and the totals of unpaid debts and gifts in the questions for the lawyer.
+
+The tables rely on no two people having the same id, which is checked whenever an estate is read or
+changed. It's proved that the check refuses such an estate. It also refuses one with over 20 shares,
+with parts above the whole, or with a share for someone who isn't in its tree.
 
 ## What the build checks
 
