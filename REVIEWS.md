@@ -52,3 +52,56 @@ These follow README, but could hurt a user.
    statement pays Cora $60,000.01, says elsewhere that Cora has died, and asks nothing about it. Had
    she been picked, that money would go to her descendants. A gift with her name is questioned
    (rule 12).
+
+## 2027-01-09, of 1cf5656
+
+A second review of the same code, where the first didn't look. One bug was found, in which an entry
+is lost. No arithmetic was found to be wrong. The first review's bug wasn't tried again.
+
+### What was tried
+
+All of it was on the built page, in Chromium.
+
+- About 1,500 random actions on Enter, by mouse, keyboard and emulated touch: typing, adding,
+  removing, ticking, Undo, and dragging lines, classes, shares and people. After each, the fields
+  matched the kept estate. Seven drags in the tree, one into its own branch, came out right.
+- 848 steps down generated families, with and without shares, by both methods. Each step's chart,
+  table and "Paid so far" matched a separate model. So did whom Compare names, and the sum it moves.
+- 37 odd amounts and parts, and names with markup, a NUL, half an emoji, Arabic or Hebrew.
+- Leaving the tab or reloading in the middle of a field, blocked storage, an unreadable kept estate
+  and going offline. Cancelling, undoing and redoing an opening with its method, and a file with a
+  byte order mark.
+- Windows from 320 to 1280 pixels wide, ten classes, the date in four time zones, and the print
+  layout at A4's width with the longest names and figures. At 380 pixels a figure in the millions
+  can wrap, as "$1,120,000.0" and then "2", but none of it is lost.
+
+### Bug
+
+**1. An amount that's refused on leaving the tab is lost, and the warning is gone before it's seen.**
+
+- **Input.** In the example, click "Add a debt" under "Other debts", and name it Mortgage. Put
+  `52,300.00 USD` in its amount, as if pasted from a bank's page. With the cursor still in that
+  field, switch to another browser tab for 15 seconds, come back, and open Statement.
+- **Right answer.** On coming back, the executor is told that the amount wasn't saved, or finds
+  their text still in the field. Refusing it is fair, but README says that "a field is saved when
+  you leave it or the tab", so with no warning they'll take it as saved.
+- **What it did.** It emptied the field, and showed and removed its warning while the tab was
+  hidden. Nothing marks the field. The statement has the mortgage as due $0.00, and gives the family
+  $120,000.02, where that debt would leave $67,700.02.
+- **An edit is harder to notice.** Change Savings to `52 300.00` in the same way, and it's back at
+  41,250.37. A share's part of `33 1/3%` is emptied likewise. After only 5 seconds away, the warning
+  was still there.
+
+### For the owner to decide
+
+README doesn't rule these out, but they could hurt a user.
+
+1. **Should a share remember its typed taker when the choice of taker moves away and back?** In the
+   example, add a share of 50% for Tomas, and tick "Has died". On the choice of taker, press Down
+   and then Up, as one might to look through it. It says "Typed name" again, but the name and the
+   tick are gone. The share no longer fails, so the statement pays "Unnamed person" $60,000.01,
+   halves what the family gets, and asks nothing about it. Enter does show the empty name.
+2. **Should a change in one tab end Undo in the other without a word?** With two tabs open, remove
+   Cora's branch in one, and change an amount in the other. Neither tab can now bring the branch
+   back. "Put back" says to "use Undo", which is disabled. The code means to protect the other tab's
+   change, but README says only that "changes can be undone".
