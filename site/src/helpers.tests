@@ -1,4 +1,4 @@
-import test_tabs { BrowserTab, css, open_tab }
+import test_tabs { BrowserTab, css, open_tab, wait }
 import ./rules/apportionment { fraction, shares_of, typed }
 import ./rules/estate { Estate }
 import ./rules/example { example }
@@ -28,6 +28,17 @@ pub fn open_entry() -> BrowserTab {
 pub fn fill(tab: BrowserTab, target: Str, text: Str) {
   tab.type(target, text)
   tab.press("enter")
+}
+
+pub fn leave_for(tab: BrowserTab, time: Duration) {
+  tab.hide()
+  wait(time)
+  tab.show()
+}
+
+// The warnings that are showing, each up to the end of "wasn’t saved for Savings".
+pub fn refusals_shown(tab: BrowserTab) -> List<Text> {
+  tab.texts(css(".toast")).map(text => text.cut_text(". ").0)
 }
 
 pub fn open_estate(given: Estate) -> BrowserTab {

@@ -1,5 +1,5 @@
 import test_tabs { BrowserTab, css, wait }
-import ../helpers { fill, open_entry }
+import ../helpers { fill, leave_for, open_entry, refusals_shown }
 import ../rules/estate { Currency }
 
 with test_tabs
@@ -57,4 +57,26 @@ test "in euros, cents can be typed after a comma, and are shown after a point" {
   tab.type("Currency", Currency.euro.label)
   fill(tab, "Amount for Savings", "1250,05")
   expect tab.value("Amount for Savings") == "1,250.05"
+}
+
+test "an amount that's refused as the tab is left, or just before, is still reported on return" {
+  tab = open_entry()
+  tab.click("Add a debt to Other debts")
+  fill(tab, css("input:focus"), "Mortgage")
+  tab.type("Amount for Mortgage", "52,300.00 USD")
+  leave_for(tab, 10m)
+  expect refusals_shown(tab) == ["“52,300.00 USD” wasn’t saved for Mortgage"]
+  tab.click("Dismiss")
+  fill(tab, "Amount for Mortgage", "52,300.00")
+  expect tab.texts(css(".order .last > :last-child")) == ["$67,700.02"]
+
+  fill(tab, "Amount for Savings", "52 300.00")
+  leave_for(tab, 10m)
+  expect refusals_shown(tab) == ["“52 300.00” wasn’t saved for Savings"]
+  expect tab.value("Amount for Savings") == "41,250.37"
+
+  tab.type("Amount for Savings", "52,300.00")
+  leave_for(tab, 10m)
+  expect refusals_shown(tab) == ["“52 300.00” wasn’t saved for Savings"]
+  expect tab.texts(css("[aria-label=Assets] .subtotal")) == ["$251,049.63"]
 }

@@ -1,5 +1,5 @@
 import test_tabs { BrowserTab, css, open_tab }
-import ../helpers { fill, lines_of, open_entry }
+import ../helpers { fill, leave_for, lines_of, open_entry, refusals_shown }
 import ../rules/entries { Entry }
 import ../rules/estate { Estate }
 
@@ -110,6 +110,17 @@ test "a part that's refused stays as it was, and the page says why" {
   tab.type("Currency", "Euros (€)")
   fill(tab, "Part of share 2", "12,5")
   expect tab.value("Part of share 2") == "12.5%"
+}
+
+test "a part that's refused as the tab is left is quoted on return, with its share and the reason" {
+  (typed, reason) = each(("33 1/3%", "Write a percentage"), ("50", "more than the whole remainder"))
+  tab = open_entry()
+  add_typed(tab, "Tomas", "60")
+  add_typed(tab, "Una", "")
+  tab.type("Part of share 2", typed)
+  leave_for(tab, 1m)
+  expect refusals_shown(tab) == ["“{typed}” wasn’t saved for Una’s share"]
+  expect tab.has_text(css(".toast"), reason) and tab.value("Part of share 2") == ""
 }
 
 test "Put back restores a share, but not once another has taken its room" {
