@@ -1,5 +1,7 @@
 import test_tabs { BrowserTab, css, wait }
-import ../helpers { fill, leave_for, open_entry, refusals_shown }
+import ../helpers {
+  fill, leave_for, open_entry, open_estate, refusals_shown, tomas_and_the_foundation,
+}
 import ../rules/estate { Currency }
 
 with test_tabs
@@ -79,4 +81,52 @@ test "an amount that's refused as the tab is left, or just before, is still repo
   leave_for(tab, 10m)
   expect refusals_shown(tab) == ["“52 300.00” wasn’t saved for Savings"]
   expect tab.texts(css("[aria-label=Assets] .subtotal")) == ["$251,049.63"]
+}
+
+// What happens between typing in a field and leaving the tab.
+type Meanwhile = nothing | enter | enter_and_pause | another_screen | a_short_absence
+
+// A field of each kind that can refuse its text, for each reason, with the name of its line.
+const refusable: List<(Text, Text, Text)> = [
+  ("Amount for Savings", "lots", "Savings"),
+  ("Amount for Hospital", "€5", "Hospital"),
+  ("Amount for Library code club", "1000000000000", "Library code club"),
+  ("Part of share 1", "half", "Tomas’s share"),
+  ("Part of share 2", "2/3", "Open Parser Foundation’s share"),
+]
+
+test "whenever the tab is left, each text that was refused is there to read on return" {
+  set_time_limit(120s)
+  meanwhile = each(Meanwhile.all)
+  tab = open_estate(tomas_and_the_foundation())
+  var expected = List<Text>()
+  for (field, typed, line) in refusable {
+    tab.click("Enter")
+    tab.type(field, typed)
+    match meanwhile {
+      :nothing => {}
+      :enter => tab.press("enter")
+      :enter_and_pause => {
+        tab.press("enter")
+        wait(11s)
+      }
+      :another_screen => tab.click("Statement")
+      :a_short_absence => leave_for(tab, 2s)
+    }
+
+    leave_for(tab, 1h)
+    wait(5s)
+    expected.push("“{typed}” wasn’t saved for {line}")
+    expect refusals_shown(tab).sorted() == expected.sorted()
+  }
+}
+
+test "a refusal that's been read goes by itself or when it's dismissed, and doesn't come back" {
+  tab = open_entry()
+  fill(tab, "Amount for Savings", "lots")
+  expect refusals_shown(tab).size == 1
+  if each(false, true) { wait(13s) } else { tab.click("Dismiss") }
+  expect refusals_shown(tab).is_empty()
+  leave_for(tab, 1s)
+  expect refusals_shown(tab).is_empty()
 }
