@@ -19,7 +19,7 @@ It opens on a made-up estate, and has four screens.
 - **Enter** the assets, debts, gifts, family and any shares of the remainder, and drag the classes
   into the order of payment. Tick any debt or gift that's already paid. Changes can be undone, and
   an estate can be saved to a file for another executor to open. A field is saved when you leave it
-  or the tab.
+  or the tab, unless it's refused (rule 30).
 - **Step through** it with the buttons or the arrow keys, or click any step to rewind to it. The
   slider shows what happens if the assets fetch less or more, and affects only this screen.
 - **Compare** division by branch with division by generation, heir by heir.
@@ -150,6 +150,13 @@ The owner hasn't yet seen these choices, where the request for ticks didn't say:
 - The explanation names the ticked lines even when their class has enough (rule 28).
 - A basin's caption can differ from the explanation's percentage (rule 29).
 
+### Warnings and safeguards
+
+30. An amount or a part that's refused stays as it was, and a warning quotes the text and names the
+    line. The warning goes after 12 seconds. But if it's raised as you leave the tab, or is showing
+    then, it stays until you dismiss it. It doesn't outlast a reload or a closed tab, so it's also
+    lost if the browser reloads a tab that was left.
+
 ### Limits
 
 An amount is from zero to 999,999,999,999.99, in dollars or euros. Nothing is converted, so one with
@@ -246,6 +253,7 @@ page's own style sheets. The browser still fetches the page itself.
   read them back, and compare them with figures worked by hand.
 - That the basins and the chart's names fit, which is measured in Chromium with one font. The room
   for a word is estimated from its letters, so in a much wider font ten classes may have to scroll.
+- That a warning of a refused amount or part is still there on returning to the tab.
 - Reading typed amounts and parts, the slider's scaling, the statement's date, editing, Undo, Put
   back, storage, files with their method and ticks, and two tabs at once. That includes accepting an
   estate that's within the limits, and refusing one that's too large.

@@ -3,6 +3,7 @@ import icons { Icon }
 import widgets/toasts
 import ../rules/entries { Entry }
 import ../state/saved
+import ../state/typing
 import ../words/amounts
 import ../words/names
 
@@ -23,12 +24,11 @@ pub view NameField(id: Int, name: Str, ...input) {
 pub view EntryRow(entry: Entry, noun: Str, placeholder: Str, is_owed: Bool = false) {
   live name = names.of_entry(entry)
 
-  // The refusal is a toast, so that it moves nothing and is still seen if the screen changes.
   fn set_amount(typed: Str) {
     currency = saved.estate.currency
     amount = amounts.read(typed, currency) else {
       advice = "Write an amount such as 1,250.50, from zero to under a trillion {currency.name}s."
-      toasts.show("“{typed}” wasn’t saved for {@name}. {advice}", kind: :error, duration: 12s)
+      typing.refuse(typed, @name, advice)
       return
     }
 

@@ -1,13 +1,14 @@
 // The shares of the remainder, in the order that decides a tie for a leftover cent.
 import icons { Icon }
 import extra/sortable { Sortable }
-import widgets/toasts
 import ../rules/family { Person }
 import ../rules/parts
 import ../rules/will { WillShare }
 import ../state/progress
 import ../state/saved
+import ../state/typing
 import ../words/names
+import ../words/refusals
 import ../words/typed_parts
 import ./fields { NameField, RemoveButton }
 
@@ -78,11 +79,13 @@ view ShareRow(row: Row, choices: [Choice]) {
     part = typed_parts.read(typed, saved.estate.currency) else {
       advice = "Write a percentage with up to two decimals, such as 12.5%, or a fraction with a "
         + "denominator up to {parts.most_bottom}, such as 1/3. It can’t be more than the whole."
-      toasts.show("“{typed}” wasn’t saved for {row.name}. {advice}", kind: :error, duration: 12s)
+      typing.refuse(typed, row.name, advice)
       return
     }
 
-    saved.change(:set_part(@id, part))
+    saved.apply(:set_part(@id, part)) catch flaw {
+      typing.refuse(typed, row.name, refusals.explain(flaw, saved.estate))
+    }
   }
 
   <div class="share-row">

@@ -64,14 +64,16 @@ task catch_up_on_waking {
   }
 }
 
+// Fails with the flaw that the change would leave in the estate, if any.
+pub fn apply(wanted: Edit) { replace(edits.apply(newest(), wanted)) }
+
 // Returns false, and says why, if the change is refused.
 pub fn change(wanted: Edit) -> ignorable Bool {
-  changed = edits.apply(newest(), wanted) catch flaw {
+  apply(wanted) catch flaw {
     toasts.show(refusals.explain(flaw, @estate), kind: :warning)
     return false
   }
 
-  replace(changed)
   true
 }
 

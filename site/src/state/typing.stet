@@ -1,4 +1,6 @@
 // A field saves when the focus leaves it. This has it save before it could go with the focus in it.
+import widgets/toasts
+
 var is_unfinished = false
 
 pub fn note_input() { @is_unfinished = true }
@@ -19,4 +21,30 @@ task finish_when_left {
     await Window.wait_for(["visibilitychange", "pagehide"])
     finish()
   }
+}
+
+// Says that what was typed for `line` wasn't saved. It's a toast, so that it moves nothing and is
+// still seen if the screen changes.
+pub action refuse(typed: Text, line: Text, reason: Text) {
+  overlap if running
+
+  warning = "“{typed}” wasn’t saved for {line}. {reason}"
+
+  // A toast's time runs out in a hidden tab too, so leaving swaps it for one that has no limit.
+  if Window.is_visible() {
+    was_left = await race(
+      () => {
+        // Only a toast that has a button goes when its caller is stopped.
+        _ = await toasts.show_with_button(warning, "OK", kind: :error, duration: 12s)
+        false
+      },
+      () => {
+        await Window.wait_for(["visibilitychange"])
+        true
+      },
+    )
+    if not was_left { return }
+  }
+
+  toasts.show(warning, kind: :error, duration: 0s)
 }

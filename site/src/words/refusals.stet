@@ -10,8 +10,7 @@ pub fn explain(flaw: Flaw, given: Estate) -> Text {
     :past_limits => "An estate can have up to {estate.most_items} lines and people, "
       + "in {estate.most_generations} generations."
     :too_many_shares => "The remainder can have up to {will.most_shares} shares."
-    :over_the_whole =>
-      "That wasn’t saved, since the parts would come to more than the whole remainder."
+    :over_the_whole => "With that, the parts would come to more than the whole remainder."
     :taker_missing(id) => {
       taker = family.find(given.family, id) else return "That person is no longer in the family."
       "{names.of_person(taker)} has a share of the remainder, so neither they nor their ancestors "
