@@ -70,10 +70,31 @@ pub fn ben_and_cora() -> Estate {
 
 pub fn tick_box(name: Str) -> Text { "Already paid: {name}" }
 
+// Enter, with the apartment at $0.00 and these lines ticked. The other assets are $12,749.63.
+pub fn open_with_savings(savings: Str, ticked: [Str]) -> BrowserTab {
+  tab = open_entry()
+  fill(tab, "Amount for Apartment, net of sale costs", "0.00")
+  fill(tab, "Amount for Savings", savings)
+  for name in ticked { tab.click(tick_box(name)) }
+  tab
+}
+
 // Enter, with $51,000.02 reaching the gifts and the code club ticked.
 pub fn open_with_the_club_paid() -> BrowserTab {
   tab = open_entry()
   fill(tab, "Amount for Apartment, net of sale costs", "50,000.00")
   tab.click(tick_box("Library code club"))
   tab
+}
+
+// The sum that an explanation says isn't in hand, or "" if it says nothing of that.
+pub fn said_not_in_hand(explanation: Str) -> Text {
+  (before, some(_)) = explanation.cut_text(" isn’t in hand") else return ""
+  before.cut_last(' ').1 else before
+}
+
+// The same, of each class on the statement.
+pub fn not_in_hand_on_statement(tab: BrowserTab) -> List<Text> {
+  tab.click("Statement")
+  tab.texts(css("article section", showing: "This class is due")).map(it => said_not_in_hand(it))
 }

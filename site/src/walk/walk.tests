@@ -1,6 +1,7 @@
-import test_tabs { css, open_tab }
+import test_tabs { BrowserTab, css, open_tab }
 import ../helpers {
-  ben_and_cora, cora_eli_and_dev, lines_of, open_estate, tiles, tomas_and_the_foundation,
+  ben_and_cora, cora_eli_and_dev, lines_of, not_in_hand_on_statement, open_entry, open_estate,
+  open_with_savings, said_not_in_hand, tick_box, tiles, tomas_and_the_foundation,
 }
 
 with test_tabs
@@ -233,4 +234,46 @@ test "a rest of zero is listed but has no steps, and a new method rewinds to the
   expect not tab.texts(css(".step-title")).any(title => title.contains("the rest"))
   tab.click("Back")
   expect lines_of(tab, shares_table)[2] == "The rest | 0% | $0.00 | –"
+}
+
+// What the example's four classes say isn't in hand, and then the last step, with no remainder.
+fn not_in_hand_by_step(tab: BrowserTab) -> List<Text> {
+  tab.click("Step through")
+  var said = List<Text>()
+  for number in 2..=6 {
+    tab.click(css("button[aria-label^='Step {number}:']"))
+    said.push(said_not_in_hand(tab.texts(css(".narration p"))[0]))
+  }
+
+  said
+}
+
+test "a class says how much of its payments was already spent in a later class" {
+  (savings, paid, missing) = each(
+    ("30,250.37", "Total | $27,269.48 | $9,999.98 | $17,269.50", "$7,000.00"),
+    ("47,250.34", "Total | $27,269.48 | – | $27,269.48", "$0.01"),
+    ("47,250.35", "Total | $27,269.48 | – | $27,269.48", ""),
+  )
+  tab = open_with_savings(savings, ["Library code club"])
+  expect not_in_hand_by_step(tab) == ["", "", missing, "", missing]
+  expect not_in_hand_on_statement(tab) == ["", "", missing, ""]
+  expect lines_of(tab, "Other debts").last() == paid
+}
+
+test "the money in hand follows the slider on Step through, but not on the statement" {
+  tab = open_entry()
+  tab.click(tick_box("Open Parser Foundation"))
+  tab.click("Step through")
+  tab.type("What if the assets fetch less?", "18")
+  expect not_in_hand_by_step(tab) == ["$10,800.00", "$11,730.50", "$17,469.50", "", "$40,000.00"]
+  tab.click("Enter")
+  tab.click(tick_box("Co-maintainer Priya"))
+  expect not_in_hand_by_step(tab) == ["$14,000.00", "$11,730.50", "$17,469.50", "", "$43,200.00"]
+  tab.click("Statement")
+  expect not tab.has_text(css("article"), "in hand")
+
+  // "Show me" supposes $97,666.64, which is $15,333.34 less than the debts and the ticked gifts.
+  tab.click("Step through")
+  tab.click("Show me")
+  expect not_in_hand_by_step(tab) == ["", "", "$15,333.34", "", "$15,333.34"]
 }
