@@ -1,5 +1,6 @@
 import test_tabs { BrowserTab, css, open_tab, wait }
 import ./rules/apportionment { fraction, shares_of, typed }
+import ./rules/entries { Class, Entry, Kind, Money }
 import ./rules/estate { Estate }
 import ./rules/example { example }
 import ./rules/parts { Part }
@@ -66,6 +67,26 @@ pub fn cora_eli_and_dev() -> Estate {
 
 pub fn ben_and_cora() -> Estate {
   example_with([(:picked(20), fraction(1, 2)), (:picked(22), fraction(1, 2))])
+}
+
+// Each line is a few cents, and whether it's ticked.
+pub data SmallClass { kind: Kind, lines: List<(u8, Bool)> }
+
+// The example with these classes, and a total for it that's often too little for them.
+pub fn small_estate(drawn: [SmallClass], money: u16) -> (Estate, Int) {
+  var classes = List<Class>(), id = 100
+  for class in drawn {
+    lines = List.filled_by(class.lines.size, i => Entry {
+      id: id + 1 + i,
+      amount: Money.units(class.lines[i].0),
+      is_already_paid: class.lines[i].1,
+    })
+
+    classes.push(Class { id, kind: class.kind, entries: lines })
+    id += 1 + lines.size
+  }
+
+  (Estate { ..example, classes }, money % (classes.sum(it => entries.total(it.entries)) + 2))
 }
 
 pub fn tick_box(name: Str) -> Text { "Already paid: {name}" }

@@ -1,3 +1,4 @@
+import ../helpers { SmallClass, said_not_in_hand, small_estate }
 import ../rules/apportionment { fraction, shares_of, typed }
 import ../rules/edits { with_ticks }
 import ../rules/entries { Class, Entry, Money }
@@ -208,4 +209,40 @@ test "it says how much of what was already paid isn't covered" {
     .contains("for B, who lost the most by it. B and C tied for a cent")
   expect told_of_three(0, [2])
     == "C was already paid $50.00, but none of that is covered, so it isn’t counted here."
+}
+
+fn dollars_if_any(cents: Int) -> Text {
+  if cents == 0 { "" } else { Currency.dollar.format(cents) }
+}
+
+test "an executor who pays as the steps say is told of just the cents that they won't have" (
+  classes: List<SmallClass>,
+  money: u16,
+) {
+  (given, total) = small_estate(classes, money)
+  var purse = total
+  for line in given.classes.flat_map(class => class.entries) {
+    if line.is_already_paid { purse -= line.amount.units }
+  }
+
+  // They hand over a cent at a time, and count those that the purse doesn't have.
+  settled = settlement.settle(given, total, :by_branch)
+  var lacked_in_all = 0
+  for step in settled.steps {
+    var lacked = 0
+    if step is :pay(payout) {
+      for index, line in payout.class.entries {
+        if line.is_already_paid { continue }
+        for _ in 0..payout.payments[index] {
+          if purse > 0 { purse -= 1 } else { lacked += 1 }
+        }
+      }
+    }
+
+    lacked_in_all += lacked
+    expect said_not_in_hand(explain(step, settled, :dollar))
+      == dollars_if_any(if step == :finish { lacked_in_all } else { lacked })
+  }
+
+  expect purse >= settled.remainder or settled.remainder == 0
 }
