@@ -156,6 +156,11 @@ The owner hasn't yet seen these choices, where the request for ticks didn't say:
     line. The warning goes after 12 seconds. But if it's raised as you leave the tab, or is showing
     then, it stays until you dismiss it. It doesn't outlast a reload or a closed tab, so it's also
     lost if the browser reloads a tab that was left.
+31. The money in hand is the assets less every ticked amount, and is never below zero. On Step
+    through, the assets are as the slider or "Show me" supposes them. It's counted off against the
+    unticked lines' payments, class by class in order, and changes none of them. Each class that it
+    doesn't cover says how much isn't in hand, because it was already paid in a later class. The
+    last step gives the total, and the statement repeats that where it says that the money ran out.
 
 ### Limits
 
@@ -182,6 +187,9 @@ The claims are in site/src/rules, and hold for every calculation that finishes.
   in full. Otherwise they share that money as in rule 3. The class's unticked lines get no more than
   is left of it after the ticked amounts. If that's too little, they all shrink by the same
   proportion, each to within a cent, as in rule 3.
+- **The money in hand.** What each class lacks is just what rule 31 gives. The payments to unticked
+  lines, less what's lacking, never come to more than the money in hand. What a class lacks, with
+  all that the earlier ones do, is no more than was already paid in the classes after it.
 - **Shares of the remainder.** No part is rounded. A share or the rest that fails gets nothing, and
   each that stands is less than a cent from its exact proportion, with leftover cents as in rule 3.
   If the parts that stand come to zero, it's all the family's, or nobody's if none of them is alive.
@@ -215,9 +223,9 @@ The claims are in site/src/rules, and hold for every calculation that finishes.
   percentage is the nearest whole one, with a half going up, and is marked as rounded just when it
   isn't exact. Going to that class's step, and saying "about", are only tested.
 
-**It isn't proved that the money shown is still there to pay.** If more was already paid in a class
-than reaches it, the balance and the order leave out the excess (rule 27). Ticks never reduce an
-earlier class, so that class can be shown as getting money that has already been spent.
+**The money shown isn't always still there to pay.** If more was already paid in a class than
+reaches it, the balance and the order leave out the excess (rule 27). So an earlier class can be
+shown as getting money that has been spent. That its explanation then says so is only tested.
 
 The proofs start from an estate and its total, and stop at figures. Handing them what was entered,
 giving each screen the right figures and turning those into text are only tested. So are a class's

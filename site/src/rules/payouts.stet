@@ -92,7 +92,7 @@ proof fn sums_add_up(one: [Int], other: [Int], both: [Int]) {
   if both.size > 0 { sums_add_up(one[1..], other[1..], both[1..]) }
 }
 
-spec fn ticked_sum(class: Class) -> Int {
+pub spec fn ticked_sum(class: Class) -> Int {
   class.entries.sum(entry => if entry.is_already_paid { entry.amount.units } else { 0 })
 }
 

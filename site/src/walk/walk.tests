@@ -274,6 +274,7 @@ test "the money in hand follows the slider on Step through, but not on the state
 
   // "Show me" supposes $97,666.64, which is $15,333.34 less than the debts and the ticked gifts.
   tab.click("Step through")
+  tab.click("Back to $240,000.00")
   tab.click("Show me")
   expect not_in_hand_by_step(tab) == ["", "", "$15,333.34", "", "$15,333.34"]
 }

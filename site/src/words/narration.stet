@@ -4,6 +4,7 @@ import ../rules/contrasts { Contrast }
 import ../rules/descent { Method }
 import ../rules/estate { Currency }
 import ../rules/family { Person }
+import ../rules/in_hand
 import ../rules/parts
 import ../rules/payouts { Payout }
 import ../rules/portions { Portion }
@@ -34,11 +35,11 @@ fn title_of_split(division: Split, portion: Portion) -> Text {
 pub fn explain(step: Step, settled: Settlement, currency: Currency) -> Text {
   sentences = match step {
     :gather => gathering(settled, currency)
-    :pay(payout) => paying(payout, currency)
+    :pay(payout) => paying(payout, currency) + [lacking_in_class(payout, settled, currency)]
     :apportion(apportioned) => apportioning(apportioned, currency)
     :divide(place, division) =>
       dividing(division, settled.portions[place], settled.method, currency)
-    :finish => finishing(settled, currency)
+    :finish => finishing(settled, currency) + [lacking_in_all(settled, currency)]
   }
 
   sentences.filter(sentence => not sentence.is_empty()).join(" ")
@@ -112,6 +113,23 @@ fn shrinking(payout: Payout, currency: Currency) -> Text {
   }
 
   "That leaves {currency.format(others.available)}, so each other {noun} {shrinks}"
+}
+
+fn lacking_in_class(payout: Payout, settled: Settlement, currency: Currency) -> Text {
+  index = settled.payouts.find_where(it => it.class.id == payout.class.id)
+    else panic("a step's class is one of its settlement's")
+  whole = "the {currency.format(payout.unticked.paid())} that this class is"
+  not_in_hand(in_hand.lacking(settled)[index], whole, currency)
+}
+
+fn lacking_in_all(settled: Settlement, currency: Currency) -> Text {
+  not_in_hand(in_hand.lacking(settled).sum(), "all that the classes are", currency)
+}
+
+fn not_in_hand(cents: Int, whole: Str, currency: Currency) -> Text {
+  if cents == 0 { return "" }
+  "Of {whole} still to receive, {currency.format(cents)} isn’t in hand, because it was already "
+    + "paid in a later class."
 }
 
 fn leftover_of_class(payout: Payout) -> Text {

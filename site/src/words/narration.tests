@@ -211,6 +211,15 @@ test "it says how much of what was already paid isn't covered" {
     == "C was already paid $50.00, but none of that is covered, so it isn’t counted here."
 }
 
+test "what isn't in hand is said of a class's unticked lines, with the reason" {
+  given = with_ticks([13, 17])
+  reason =
+    "still to receive, $7,000.00 isn’t in hand, because it was already paid in a later class."
+  expect told(43_000_00, 3, given: given)
+    .ends_with(". Of the $15,592.88 that this class is {reason}")
+  expect told(43_000_00, 5, given: given).ends_with(". Of all that the classes are {reason}")
+}
+
 fn dollars_if_any(cents: Int) -> Text {
   if cents == 0 { "" } else { Currency.dollar.format(cents) }
 }
