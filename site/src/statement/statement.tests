@@ -1,7 +1,7 @@
 import test_tabs { BrowserTab, css, open_blank_tab, open_tab, wait }
 import ../helpers {
-  cora_eli_and_dev, fill, lines_of, open_entry, open_estate, open_with_the_club_paid, tick_box,
-  tomas_and_the_foundation,
+  cora_eli_and_dev, fill, lines_of, not_in_hand_on_statement, open_entry, open_estate,
+  open_with_savings, open_with_the_club_paid, tick_box, tomas_and_the_foundation,
 }
 import ../rules/apportionment { shares_of, typed }
 import ../rules/edits { with_ticks }
@@ -318,4 +318,34 @@ test "the statement still balances when more was already paid than reaches a cla
   expect tab.texts(css(".reconciliation"))
     == ["Paid $62,999.98 + remaining $0.00 = estate $62,999.98"]
   expect tab.texts(css(".questions li"))[0].contains("$27,000.00, which is $17,000.00 more")
+}
+
+fn questions_after_ticking(tab: BrowserTab, ticked: [Str]) -> List<Text> {
+  tab.click("Enter")
+  for name in ticked { tab.click(tick_box(name)) }
+  tab.click("Statement")
+  tab.texts(css(".questions li"))
+}
+
+test "a debt that's already paid isn't said to go unpaid" {
+  tab = open_with_savings("13,250.37", [])
+  asked = questions_after_ticking(tab, ["Cloud hosting"])
+  expect asked[0].contains("$1,407.12 more than reaches “Other debts”")
+  expect asked[1] == "Debts of $25,592.86 go unpaid. What must we do before we pay anyone else?"
+  expect lines_of(tab, "Other debts").last() == "Total | $27,269.48 | $26,999.98 | $269.50"
+  expect not_in_hand_on_statement(tab) == ["", "$1,407.12", "", ""]
+
+  expect questions_after_ticking(tab, ["Hospital", "Credit card"])[1]
+    == "The gifts fall $67,000.00 short. Does the will say which to reduce first?"
+  expect not tab.has_text(css("article"), "go unpaid")
+}
+
+test "a gift that's already paid isn't said to fall short" {
+  tab = open_with_savings("41,250.37", [])
+  with_one = questions_after_ticking(tab, ["Library code club"])
+  expect with_one[0].contains("$5,999.98 more than reaches")
+  expect with_one[1] == "The gifts fall $60,000.00 short. Does the will say which to reduce first?"
+
+  with_all = questions_after_ticking(tab, ["Open Parser Foundation", "Co-maintainer Priya"])
+  expect with_all[0].contains("$65,999.98 more than reaches") and with_all[1..] == with_one[2..]
 }
