@@ -1,3 +1,4 @@
+import ../helpers { SmallClass, small_estate }
 import ../rules/edits { Edit }
 import ../rules/example { example }
 import ../rules/settlement
@@ -72,4 +73,30 @@ test "it asks about each class that was paid ahead of its turn" {
   )
   expect asked[2..]
     == ["Debts of $32,999.98 go unpaid. What must we do before we pay anyone else?", anyone_died]
+}
+
+test "the sum that goes unpaid or falls short is what's owed to those who go without" (
+  classes: List<SmallClass>,
+  money: u16,
+) {
+  (given, total) = small_estate(classes, money)
+  settled = settlement.settle(given, total, :by_branch)
+  var debts = 0, gifts = 0
+  for payout in settled.payouts {
+    for index, line in payout.class.entries {
+      received = if line.is_already_paid { line.amount.units } else { payout.payments[index] }
+      owed = line.amount.units - received
+      if payout.class.kind == :debts { debts += owed } else { gifts += owed }
+    }
+  }
+
+  var expected = List<Text>()
+  if debts > 0 {
+    expected.push("Debts of {given.currency.format(debts)} go unpaid")
+  } else if gifts > 0 {
+    expected.push("The gifts fall {given.currency.format(gifts)} short")
+  }
+
+  openings = for_lawyer(given, settled).map(question => copy question.cut_text(". ").0)
+  expect openings.filter(it => it.contains("unpaid") or it.contains("short")) == expected
 }
