@@ -161,6 +161,9 @@ The owner hasn't yet seen these choices, where the request for ticks didn't say:
     unticked lines' payments, class by class in order, and changes none of them. Each class that it
     doesn't cover says how much isn't in hand, because it was already paid in a later class. The
     last step gives the total, and the statement repeats that where it says that the money ran out.
+32. The questions about debts that go unpaid, and gifts that fall short, count only unticked lines.
+    The gifts are asked about only if no unticked debt is short, and neither is if no unticked gift
+    is short either. A table's "Short by" and an explanation's shortfall are of the whole class.
 
 ### Limits
 
@@ -187,6 +190,8 @@ The claims are in site/src/rules, and hold for every calculation that finishes.
   in full. Otherwise they share that money as in rule 3. The class's unticked lines get no more than
   is left of it after the ticked amounts. If that's too little, they all shrink by the same
   proportion, each to within a cent, as in rule 3.
+- **What goes unpaid.** The sums for the lawyer, of debts that go unpaid and gifts that fall short,
+  are just what the unticked lines of that kind are due and don't get. No ticked line counts.
 - **The money in hand.** What each class lacks is just what rule 31 gives. The payments to unticked
   lines, less what's lacking, never come to more than the money in hand. What a class lacks, with
   all that the earlier ones do, is no more than was already paid in the classes after it.
@@ -229,7 +234,7 @@ shown as getting money that has been spent. That its explanation then says so is
 
 The proofs start from an estate and its total, and stop at figures. Handing them what was entered,
 giving each screen the right figures and turning those into text are only tested. So are a class's
-percentage, and the totals of unpaid debts and gifts in the questions for the lawyer.
+percentage, and which questions the lawyer is asked.
 
 The tables rely on no two people having the same id, which is checked whenever an estate is read or
 changed. It's proved that the check refuses such an estate. It also refuses one with over 20 shares,

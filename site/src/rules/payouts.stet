@@ -1,5 +1,5 @@
 // Paying the classes of debts and gifts, in order. All amounts here are in cents.
-import ./entries { Class, Entry, cents_of }
+import ./entries { Class, Entry, Kind, cents_of }
 import ./groups { Group }
 import ./shares
 
@@ -129,6 +129,27 @@ pub proof fn spent_money_is_not_promised_again(payout: Payout, index: Size) {
   claim payout.payments[index]
     <= payout.unticked.payments.sum()
     <= max(payout.available - ticked_sum(payout.class), 0)
+}
+
+// What each line of a class is still owed. One that's already paid has had all of its money.
+spec fn still_owed(payout: Payout) -> [Int] {
+  range_list(0, payout.due.size).map(i => {
+    if payout.class.entries[i].is_already_paid { 0 } else { payout.due[i] - payout.payments[i] }
+  })
+}
+
+fn Payout.left_unpaid(self) -> Int {
+  claim result == still_owed(self).sum()
+
+  proof sums_add_up(still_owed(self), @unticked.payments, @unticked.due)
+  @unticked.shortfall()
+}
+
+// What the debts, or the gifts, go without in all.
+pub fn left_unpaid(payouts: [Payout], kind: Kind) -> Int {
+  claim result == payouts.sum(it => if it.class.kind == kind { still_owed(it).sum() } else { 0 })
+
+  payouts.sum(payout => if payout.class.kind == kind { payout.left_unpaid() } else { 0 })
 }
 
 pub spec fn total_paid(payouts: [Payout]) -> Int { payouts.sum(payout => payout.payments.sum()) }

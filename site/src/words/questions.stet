@@ -33,8 +33,7 @@ fn not_covered(payout: Payout, currency: Currency) -> Text? {
 }
 
 fn shortfall(settled: Settlement, currency: Currency) -> Text? {
-  short = settled.payouts.filter(payout => payout.shortfall() > 0)
-  debts = short.filter(payout => payout.class.kind == :debts).sum(payout => payout.shortfall())
+  debts = payouts.left_unpaid(settled.payouts, :debts)
   if debts > 0 {
     whom = if settled.payouts.any(payout => payout.class.has_ticks()) {
       "anyone else"
@@ -45,7 +44,7 @@ fn shortfall(settled: Settlement, currency: Currency) -> Text? {
     return "Debts of {currency.format(debts)} go unpaid. What must we do before we pay {whom}?"
   }
 
-  gifts = short.sum(payout => payout.shortfall())
+  gifts = payouts.left_unpaid(settled.payouts, :gifts)
   if gifts == 0 { return none }
   "The gifts fall {currency.format(gifts)} short. Does the will say which to reduce first?"
 }

@@ -72,7 +72,7 @@ test "it asks about each class that was paid ahead of its turn" {
     "Library code club was already paid $7,000.00, which is $7,000.00 more"
   )
   expect asked[2..]
-    == ["Debts of $32,999.98 go unpaid. What must we do before we pay anyone else?", anyone_died]
+    == ["Debts of $27,210.50 go unpaid. What must we do before we pay anyone else?", anyone_died]
 }
 
 test "the sum that goes unpaid or falls short is what's owed to those who go without" (
