@@ -48,6 +48,11 @@ pub fn open_estate(given: Estate) -> BrowserTab {
   tab
 }
 
+pub fn open_file(tab: BrowserTab, contents: [u8]) {
+  tab.add_file("theirs.json", "application/json", contents)
+  tab.type(css("input[type=file]"), "theirs.json")
+}
+
 pub fn example_with(shares: [(Taker, Part)]) -> Estate {
   Estate { ..example, shares: shares_of(shares) }
 }

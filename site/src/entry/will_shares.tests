@@ -1,7 +1,8 @@
-import test_tabs { BrowserTab, css, open_tab }
-import ../helpers { fill, leave_for, lines_of, open_entry, refusals_shown }
+import test_tabs { BrowserTab, becomes_true, css, open_tab }
+import ../helpers { fill, leave_for, lines_of, open_entry, open_file, refusals_shown }
 import ../rules/entries { Entry }
 import ../rules/estate { Estate }
+import ../rules/will { TypedTaker }
 
 with test_tabs
 
@@ -195,4 +196,46 @@ test "the taker that's shown stays the same when they're moved in the tree" {
   }
 
   expect tab.texts(css(".share-row option[value='27']")) == ["Kit, child of Cora"]
+}
+
+const late_tomas = TypedTaker { name: "Tomas", is_living: false }
+
+fn open_with_late_tomas() -> BrowserTab {
+  tab = open_entry()
+  add_typed(tab, "Tomas", "50")
+  tab.click("Taker 1 has died")
+  tab
+}
+
+fn typed_taker(tab: BrowserTab, number: Int) -> TypedTaker? {
+  if tab.value("Taker of share {number}") != "" { return none }
+  is_living = not tab.is_checked("Taker {number} has died")
+  TypedTaker { name: tab.value("Name of taker {number}"), is_living }
+}
+
+fn saved_file(tab: BrowserTab) -> List<u8> {
+  tab.click("Save to a file")
+  tab.downloads().reversed()[0].body
+}
+
+test "looking through the takers keeps a typed one, but a file doesn't" {
+  tab = open_with_late_tomas()
+  for _ in 0..3 { tab.press_in("Taker of share 1", "down") }
+  expect tab.value("Taker of share 1") == "20"
+  for _ in 0..3 { tab.press_in("Taker of share 1", "up") }
+  expect typed_taker(tab, 1) == late_tomas
+  expect totals(tab)[0] == "Ada | $40,000.01" and totals(tab).last() == "Total | $120,000.02"
+  tab.click("Statement")
+  expect tab.has_text(css(".questions"), "Tomas’s share (50%) fails, since Tomas has died.")
+
+  tab.click("Enter")
+  tab.type("Taker of share 1", "Ada")
+  file = saved_file(tab)
+  expect not file.contains("Tomas")
+  theirs = open_tab("/", browser: "theirs")
+  theirs.click("Enter")
+  open_file(theirs, file)
+  expect becomes_true(3s, () => theirs.is_visible("Remove Ada’s share"))
+  theirs.type("Taker of share 1", "Typed name")
+  expect typed_taker(theirs, 1) == TypedTaker {}
 }

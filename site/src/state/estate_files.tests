@@ -1,7 +1,7 @@
 import random
 import test_tabs { BrowserTab, becomes_true, css, open_blank_tab, open_tab }
 import ../helpers {
-  cora_eli_and_dev, fill, lines_of, open_entry, open_estate, open_with_the_club_paid,
+  cora_eli_and_dev, fill, lines_of, open_entry, open_estate, open_file, open_with_the_club_paid,
   tomas_and_the_foundation,
 }
 import ../rules/descent { Method }
@@ -9,11 +9,6 @@ import ../rules/descent { Method }
 with test_tabs
 
 const name_field = "Name of the person who died"
-
-fn open_file(tab: BrowserTab, contents: [u8]) {
-  tab.add_file("theirs.json", "application/json", contents)
-  tab.type(css("input[type=file]"), "theirs.json")
-}
 
 test "an estate can be entered from nothing" {
   tab = open_tab("/")
