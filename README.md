@@ -164,6 +164,10 @@ The owner hasn't yet seen these choices, where the request for ticks didn't say:
 32. The questions about debts that go unpaid, and gifts that fall short, count only unticked lines.
     The gifts are asked about only if no unticked debt is short, and neither is if no unticked gift
     is short either. A table's "Short by" and an explanation's shortfall are of the whole class.
+33. While the page stays open, a share that goes back to "Typed name" gets back the name and "Has
+    died" that it last had, even after Undo, "Put back" or an edit in another tab. It never gets
+    another share's, or those of an estate that any tab has replaced, unless that's undone. With
+    none to get back, it's blank. A name that isn't showing is in no file, and a reload forgets it.
 
 ### Limits
 
@@ -267,6 +271,7 @@ page's own style sheets. The browser still fetches the page itself.
 - That the basins and the chart's names fit, which is measured in Chromium with one font. The room
   for a word is estimated from its letters, so in a much wider font ten classes may have to scroll.
 - That a warning of a refused amount or part is still there on returning to the tab.
+- That a share gets back its own typed taker and no other, which is compared with a plain model.
 - Reading typed amounts and parts, the slider's scaling, the statement's date, editing, Undo, Put
   back, storage, files with their method and ticks, and two tabs at once. That includes accepting an
   estate that's within the limits, and refusing one that's too large.

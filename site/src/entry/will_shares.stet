@@ -3,7 +3,7 @@ import icons { Icon }
 import extra/sortable { Sortable }
 import ../rules/family { Person }
 import ../rules/parts
-import ../rules/will { WillShare }
+import ../rules/will { Taker, WillShare }
 import ../state/progress
 import ../state/saved
 import ../state/typing
@@ -67,7 +67,7 @@ fn choice_of(person: Person, parent: Person?) -> Choice {
 }
 
 fn add_share() {
-  id = saved.newest().unused_id()
+  id = saved.new_share_id()
   if saved.change(:add_share(id)) { Window.focus("part-{id}") }
 }
 
@@ -88,6 +88,16 @@ view ShareRow(row: Row, choices: [Choice]) {
     }
   }
 
+  fn set_taker(person: Int?) {
+    taker: Taker = if person is some(picked) {
+      :picked(picked)
+    } else {
+      :typed(saved.last_typed(@id))
+    }
+
+    saved.change(:set_taker(@id, taker))
+  }
+
   <div class="share-row">
     <input
       id="part-{@id}"
@@ -101,7 +111,7 @@ view ShareRow(row: Row, choices: [Choice]) {
     <select
       aria-label="Taker of share {row.number}"
       value={@picked_id}
-      on.change={saved.change(:set_taker(@id, value.to_int()))}
+      on.change={set_taker(value.to_int())}
     >
       <option value="">"Typed name"</option>
       for choice in choices { <option value="{choice.id}">{choice.label}</option> }

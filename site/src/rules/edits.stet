@@ -3,10 +3,10 @@ import ./entries { Amount, Class, Entry, Kind }
 import ./estate { Currency, Estate }
 import ./family { Person }
 import ./parts { Part }
-import ./will { TypedTaker, WillShare }
+import ./will { Taker, TypedTaker, WillShare }
 
-// A `class` of none stands for the assets, a `parent` of none for the first generation, a `before`
-// of none for the end of the list, and a `person` of none for a taker whose name is typed.
+// A `class` of none stands for the assets, a `parent` of none for the first generation, and a
+// `before` of none for the end of the list.
 pub type Edit =
   | rename_estate(Text)
   | set_currency(Currency)
@@ -22,7 +22,7 @@ pub type Edit =
   | move_person(id: Int, parent: Int?, before: Int?)
   | add_share(id: Int)
   | set_part(id: Int, part: Part)
-  | set_taker(id: Int, person: Int?)
+  | set_taker(id: Int, taker: Taker)
   | move_share(id: Int, before: Int?)
   | rename(id: Int, name: Text)
   | remove(id: Int)
@@ -49,7 +49,7 @@ pub fn apply(given: Estate, change: Edit) -> Estate {
     :move_person(id, parent, before) => move_person(edit changed.family, id, parent, before)
     :add_share(id) => changed.shares.push(WillShare { id })
     :set_part(id, part) => change_share(edit changed, id, it => it.part = part)
-    :set_taker(id, person) => set_taker(edit changed, id, person)
+    :set_taker(id, taker) => change_share(edit changed, id, it => it.taker = taker)
     :move_share(id, before) => move_share(edit changed.shares, id, before)
     :rename(id, name) => rename(edit changed, id, name)
     :remove(id) => remove(edit changed, id)
@@ -120,13 +120,6 @@ fn change_share(edit given: Estate, id: Int, change: fn(edit WillShare)) {
 fn change_typed_taker(edit given: Estate, id: Int, change: fn(edit TypedTaker)) {
   change_share(edit given, id, it => {
     if edit it.taker is :typed(typed) { change(edit typed) }
-  })
-}
-
-fn set_taker(edit given: Estate, id: Int, person: Int?) {
-  change_share(edit given, id, it => match person {
-    some(picked) => it.taker = :picked(picked)
-    none => if it.taker is :picked(_) { it.taker = :typed(TypedTaker {}) }
   })
 }
 

@@ -134,7 +134,7 @@ test "the parts can't come to more than the whole, even if a taker has died" (is
 }
 
 test "a share follows the person who's picked, and keeps them and their ancestors in the tree" {
-  given = after([:add_share(50), :set_taker(50, 25), :rename(25, "Ivan")])
+  given = after([:add_share(50), :set_taker(50, :picked(25)), :rename(25, "Ivan")])
   expect takers(given) == ["Ivan"]
   expect apply(given, :remove(each(25, 22))) fails :taker_missing(25)
   expect takers(apply(given, :remove(26))) == ["Ivan"]
@@ -142,15 +142,15 @@ test "a share follows the person who's picked, and keeps them and their ancestor
   moved = apply(given, :move_person(25, 18, none))
   expect takers(apply(moved, :remove(22))) == ["Ivan"]
   expect apply(moved, :remove(18)) fails :taker_missing(25)
-  expect apply(given, :set_taker(50, 99)) fails :taker_missing(99)
+  expect apply(given, :set_taker(50, :picked(99))) fails :taker_missing(99)
 }
 
 test "shares are reordered, and a typed name lasts until someone is picked in its place" {
-  given = after([:add_share(50), :rename(50, "Xia"), :add_share(51), :set_taker(51, 18)])
+  given = after([:add_share(50), :rename(50, "Xia"), :add_share(51), :set_taker(51, :picked(18))])
   expect takers(apply(given, :move_share(51, 50))) == ["Ada", "Xia"]
   expect takers(apply(given, :move_share(50, none))) == ["Ada", "Xia"]
-  expect takers(apply(given, :set_taker(each(50, 99), none))) == ["Xia", "Ada"]
-  expect takers(apply(given, :set_taker(51, none))) == ["Xia", ""]
+  expect takers(apply(given, :set_taker(99, :typed(TypedTaker {})))) == ["Xia", "Ada"]
+  expect takers(apply(given, :set_taker(51, :typed(TypedTaker { name: "Yan" })))) == ["Xia", "Yan"]
   expect apply(given, :rename(51, "Yan")) == given
 }
 
@@ -175,7 +175,7 @@ const two_shares =
 test "shares are saved with their form, and an older estate has none" {
   given = after([
     :add_share(50), :set_part(50, :percent(12.5)), :rename(50, "Xia"), :set_living(50, false),
-    :add_share(51), :set_part(51, fraction(2, 4)), :set_taker(51, 25),
+    :add_share(51), :set_part(51, fraction(2, 4)), :set_taker(51, :picked(25)),
   ])
   expect estate.write(given) == saved_with_shares(two_shares)
   expect estate.read(estate.write(given)) == given

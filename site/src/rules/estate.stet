@@ -91,9 +91,9 @@ pub fn Estate.is_well_formed(self) -> Bool {
   @flaw() is none
 }
 
-pub fn Estate.unused_id(self) -> Int {
+pub fn Estate.unused_id(self, from: Int = 1) -> Int {
   used = Set.of(@ids())
-  var id = 1
+  var id = from
   while used.has(id) { id += 1 }
   id
 }
