@@ -1,6 +1,6 @@
 import test_tabs { BrowserTab, css, open_blank_tab, open_tab, wait }
 import ../helpers {
-  cora_eli_and_dev, fill, lines_of, not_in_hand_on_statement, open_entry, open_estate,
+  cora_eli_and_dev, example_with, fill, lines_of, not_in_hand_on_statement, open_entry, open_estate,
   open_with_savings, open_with_the_club_paid, tick_box, tomas_and_the_foundation,
 }
 import ../rules/apportionment { shares_of, typed }
@@ -348,4 +348,30 @@ test "a gift that's already paid isn't said to fall short" {
 
   with_all = questions_after_ticking(tab, ["Open Parser Foundation", "Co-maintainer Priya"])
   expect with_all[0].contains("$65,999.98 more than reaches") and with_all[1..] == with_one[2..]
+}
+
+fn questions_about_namesakes(tab: BrowserTab) -> List<Text> {
+  tab.texts(css(".questions li", showing: "same person"))
+}
+
+test "a typed taker who's paid, and has a dead person's name, is questioned" {
+  name = each("Cora", "CORA")
+  tab = statement_of(example_with([(typed(name), :percent(50))]))
+  expect lines_of(tab, totals_table)[0] == "{name} | $60,000.01"
+  expect questions_about_namesakes(tab) == [
+    "Is {name}, who is paid a share, the same person as the Cora in the family tree who has died? "
+      + "{name} is counted here as alive.",
+  ]
+
+  others: List<(Taker, Part)> = [
+    (typed("Cora Okafor"), :percent(50)),
+    (typed("Ada"), :percent(50)),
+    (typed(name), :percent(0)),
+    (typed(name, is_living: false), :percent(50)),
+    (:picked(22), :percent(50)),
+  ]
+  for share in others {
+    tab.store(:local, "estate", estate.write(example_with([share])))
+    expect questions_about_namesakes(tab).is_empty()
+  }
 }
