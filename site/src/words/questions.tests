@@ -1,7 +1,10 @@
 import ../helpers { SmallClass, small_estate }
+import ../rules/apportionment { shares_of, typed }
 import ../rules/edits { Edit }
 import ../rules/example { example }
+import ../rules/parts { Part }
 import ../rules/settlement
+import ../rules/totals
 
 const anyone_died =
   "Has anyone who is given a gift died? Each gift is counted here as if they were alive."
@@ -99,4 +102,49 @@ test "the sum that goes unpaid or falls short is what's owed to those who go wit
 
   openings = for_lawyer(given, settled).map(question => copy question.cut_text(". ").0)
   expect openings.filter(it => it.contains("unpaid") or it.contains("short")) == expected
+}
+
+// Those with the same number are one name. A blank one has none, and matches nothing.
+table Spelling | text: Str    | number: Int? {
+  zoe          | "Zoë"        | 1
+  shouted      | "ZOË"        | 1
+  two_marks    | "Zoe\u{308}" | 1
+  unaccented   | "Zoe"        | 2
+  in_full      | "Zoë Okafor" | 3
+  blank        | ""           | none
+}
+
+data Named { spelling: Spelling, is_living: Bool }
+
+test "each name that's paid as typed, and is also a dead person's, is asked about once" (
+  tree: List<Named>,
+  takers: List<(Named, Bool)>,
+  remainder: u8,
+) {
+  // The tree is one line of descent, so that names are found at any depth.
+  var people = List<Person>()
+  for id, it in tree[..min(tree.size, 8)] {
+    people = [Person { id, name: it.spelling.text, is_living: it.is_living, children: people }]
+  }
+
+  shares = shares_of(takers[..min(takers.size, 20)].map(((it, has_part)) => {
+    (typed(it.spelling.text, is_living: it.is_living), Part.percent(if has_part { 5 } else { 0 }))
+  }))
+
+  given = Estate { assets: [], classes: [], family: people, shares }
+  settled = settlement.settle(given, remainder, :by_branch)
+  paid = totals.of_those_paid(given, settled.portions).filter(it => it.person.id >= 9_000)
+  asked = for_lawyer(given, settled).filter(question => question.contains("same person"))
+  expected = Spelling.all.filter(spelling => {
+    spelling.number is not none
+      and paid.any(it => it.person.name == spelling.text)
+      and tree[..min(tree.size, 8)].any(
+        it => not it.is_living and it.spelling.number == spelling.number
+      )
+  })
+
+  expect asked.size == expected.size
+  for spelling in expected {
+    expect asked.any(it => it.starts_with("Is {spelling.text}, who"))
+  }
 }
