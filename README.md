@@ -93,8 +93,8 @@ rule 27 and the choices that are listed after rule 29.
     2/4. In euros it can have a decimal comma. A blank one is zero. The parts can't come to more
     than the whole, even counting those that fail.
 18. A taker is a typed name, or someone picked from the tree, whom the share follows. Neither a
-    picked person nor their ancestor can be removed. Names are never matched, so each typed taker is
-    a person apart, even if another share or someone in the tree has the same name.
+    picked person nor their ancestor can be removed. Each typed taker is paid as a person apart,
+    even if another share or someone in the tree has the same name (but see rule 34).
 19. What the parts leave is "the rest". It's listed last, and goes to the family, picked people
     included. It's written as a fraction in lowest terms if any part above zero is a fraction, and
     otherwise as a percentage.
@@ -168,6 +168,9 @@ The owner hasn't yet seen these choices, where the request for ticks didn't say:
     died" that it last had, even after Undo, "Put back" or an edit in another tab. It never gets
     another share's, or those of an estate that any tab has replaced, unless that's undone. With
     none to get back, it's blank. A name that isn't showing is in no file, and a reload forgets it.
+34. If a typed taker is paid anything, and has the whole name of someone in the tree who has died,
+    the statement names them, asks whether it's the same person, and says that they're counted as
+    alive. Names are compared as in rule 12. Shares that are typed alike have one question.
 
 ### Limits
 

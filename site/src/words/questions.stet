@@ -1,6 +1,6 @@
 // Things in an estate's figures that the executors should raise with their lawyer.
 import unicode
-import ../rules/apportionment { Stake }
+import ../rules/apportionment { Apportionment, Stake }
 import ../rules/contrasts
 import ../rules/entries { Class }
 import ../rules/estate { Currency, Estate }
@@ -21,6 +21,7 @@ pub fn for_lawyer(given: Estate, settled: Settlement) -> List<Text> {
   settled.payouts.filter_map(payout => not_covered(payout, given.currency))
     + asked.filter_map(question => question)
     + settled.apportioned.stakes.filter_map(stake => failed(stake, settled))
+    + shares_to_the_dead(given, settled.apportioned)
     + ["Is this the right order of payment, and is anyone missing, such as a spouse?"]
 }
 
@@ -68,14 +69,34 @@ fn any_gift(classes: [Class]) -> Text? {
 
 fn gifts_to_the_dead(given: Estate) -> Text? {
   gifts = given.classes.filter(class => class.kind == :gifts).flat_map(class => class.entries)
-  named = Set.of(gifts.map(gift => unicode.name_key(gift.name)))
-  dead = family.everyone(given.family).filter(person => {
-    not person.is_living and not person.name.is_blank() and named.has(unicode.name_key(person.name))
-  })
-
+  dead = dead_namesakes(gifts.map(gift => copy gift.name), given.family)
   if dead.is_empty() { return none }
   "A gift to someone who has died ({names.of_people(dead)}) is treated here like any other. "
     + "Does it lapse, or pass to their family?"
+}
+
+// Shares that are typed with the same name have one question between them.
+fn shares_to_the_dead(given: Estate, apportioned: Apportionment) -> List<Text> {
+  var asked = List<Text>()
+  for index, stake in apportioned.stakes {
+    :share(share, taker) = stake else continue
+    if share.taker is :picked(_) or apportioned.cents[index] == 0 { continue }
+    dead = dead_namesakes([taker.name], given.family).first() else continue
+    name = names.of_person(taker)
+    question = "Is {name}, who is paid a share, the same person as the {names.of_person(dead)} in "
+      + "the family tree who has died? {name} is counted here as alive."
+    if not asked.has(question) { asked.push(question) }
+  }
+
+  asked
+}
+
+// Those in the tree who have died, and whose whole name is one of these.
+fn dead_namesakes(typed: [Text], people: [Person]) -> List<Person> {
+  named = Set.of(typed.map(name => unicode.name_key(name)))
+  family.everyone(people).filter(person => {
+    not person.is_living and not person.name.is_blank() and named.has(unicode.name_key(person.name))
+  })
 }
 
 fn method(given: Estate, settled: Settlement) -> Text? {
