@@ -28,7 +28,7 @@ It opens on a made-up estate, and has four screens.
 ## What it assumes about the law
 
 Each of these differs from place to place. The owner has settled them, and the rules below, but for
-rule 27 and the choices that are listed after rule 29.
+the choices that are listed after rule 35.
 
 - **By branch** is strict *per stirpes*. The first split is among the first generation, even if all
   of them have died. **By generation** is *per capita at each generation*. The shares of those in a
@@ -141,12 +141,11 @@ The request for shares left these choices open, and the owner has since settled 
     question about unpaid debts says "before we pay anyone else".
 29. In a class's basin, the ticked lines fill to their own level. The caption is of the whole class.
 
-The owner hasn't yet seen these choices, where the request for ticks didn't say:
+The request for ticks left these choices open, and the owner has since settled them:
 
-- **Is rule 27 right?** The request has every ticked line paid in full. Where too little reaches its
-  class, that would spend money that isn't there, or pay it ahead of an earlier class.
-- In a class with ticks, a tie for a cent names its winner too, as the request's "Yan and Zoe" does.
-  Elsewhere it still names only those who missed the cent. Should every tie name both?
+- Rule 27 stands, though the request had every ticked line paid in full. Rule 31 warns of its cost.
+- In a class with ticks, a tie for a cent names its winner too. Elsewhere it names only those who
+  missed the cent.
 - The explanation names the ticked lines even when their class has enough (rule 28).
 - A basin's caption can differ from the explanation's percentage (rule 29).
 
@@ -171,6 +170,15 @@ The owner hasn't yet seen these choices, where the request for ticks didn't say:
 34. If a typed taker is paid anything, and has the whole name of someone in the tree who has died,
     the statement names them, asks whether it's the same person, and says that they're counted as
     alive. Names are compared as in rule 12. Shares that are typed alike have one question.
+35. A change in one tab ends Undo in the others, so that it can't erase that change. The owner has
+    settled this.
+
+The owner hasn't yet seen these choices, where the request for these rules didn't say:
+
+- A warning that was kept for your return stays until it's dismissed, even once the line is put
+  right (rule 30). One that still has its time limit has an "OK" button.
+- To tell a file's shares from those that they replace (rule 33), the browser keeps a random number
+  for the latest opening of a file, as "opening". It says nothing about the estate.
 
 ### Limits
 
@@ -285,7 +293,8 @@ In site/src, rules/ has the arithmetic and words/ turns it into sentences and ta
 about the page. state/ has the vars, and the other folders have the views. In rules/, methods.stet,
 heir_table.stet and total_table.stet define the terms that the claims use, and aren't built into the
 page. A share goes from will.stet, as it's entered, through apportionment.stet, which gives it its
-cents, and portions.stet, which passes those down, to totals.stet.
+cents, and portions.stet, which passes those down, to totals.stet. in_hand.stet reads a finished
+settlement, and can't change a payment.
 
 It uses Stet's look, icons, data tables, sortable lists, tree view, zoomable frame, file button,
 tabs, dialog, toasts, tooltips, shortcuts and undo history. These parts were left out:
