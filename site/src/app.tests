@@ -1,13 +1,15 @@
 import test_server { TestRequest, TestResponse, text_response }
 import test_tabs { becomes_true, css, open_tab, wait }
-import ./helpers { cora_eli_and_dev, fill, lines_of, open_entry, open_estate, tick_box }
+import ./helpers {
+  cora_eli_and_dev, fill, lines_of, not_in_hand_on_statement, open_entry, open_estate, tick_box,
+}
 import ./parts/lettering
 import ./rules/edits
 import ./rules/entries { Entry }
 import ./rules/estate { Estate }
 import ./rules/example
 import ./rules/family { Person }
-import ./rules/largest { half_ticked, widest_and_deepest }
+import ./rules/largest { half_ticked, most_classes, widest_and_deepest }
 
 with test_tabs
 
@@ -120,6 +122,14 @@ test "the most debts, with half of them ticked, have exact figures on every scre
   expect lines_of(tab, "Unnamed debts") == lines
   tab.click("Enter")
   expect tab.count(css(".tick input:checked")) == 166
+}
+
+test "with the most classes, the statement says just what isn't in hand" {
+  set_time_limit(120s)
+  tab = open_estate(most_classes())
+  said = not_in_hand_on_statement(tab)
+  expect said.size == 249 and said[0] == "$999,999,999,999.99" and said[1..].all(it => it == "")
+  expect not tab.has_text(css(".questions"), "go unpaid")
 }
 
 test "clicking and typing at random never breaks the page" {

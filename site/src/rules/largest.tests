@@ -105,6 +105,17 @@ pub fn half_ticked() -> Estate {
   }
 }
 
+// There's one asset, and every class has one debt of that amount. All but the first are ticked.
+pub fn most_classes() -> Estate {
+  classes = List.filled_by((most_items - 1) / 2, i => Class {
+    id: most_items + i,
+    kind: :debts,
+    entries: [Entry { id: 1 + i, amount: most_amount, is_already_paid: i > 0 }],
+  })
+
+  Estate { assets: largest_entries(0, 1), classes, family: [] }
+}
+
 test "no amount is larger than the one that these tests use" {
   expect Amount.of(most_amount + 0.01) is none
 }
