@@ -208,8 +208,8 @@ The claims are in site/src/rules, and hold for every calculation that finishes.
 - **What goes unpaid.** The sums for the lawyer, of debts that go unpaid and gifts that fall short,
   are just what the unticked lines of that kind are due and don't get. No ticked line counts.
 - **The money in hand.** What each class lacks is just what rule 31 gives. The payments to unticked
-  lines, less what's lacking, never come to more than the money in hand. What a class lacks, with
-  all that the earlier ones do, is no more than was already paid in the classes after it.
+  lines, less what's lacking, never come to more than the money in hand. If a class lacks anything,
+  then at least that much, and all that the earlier ones lack, was already paid in later classes.
 - **Shares of the remainder.** No part is rounded. A share or the rest that fails gets nothing, and
   each that stands is less than a cent from its exact proportion, with leftover cents as in rule 3.
   If the parts that stand come to zero, it's all the family's, or nobody's if none of them is alive.

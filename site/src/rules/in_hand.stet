@@ -45,7 +45,8 @@ pub fn lacking(settled: Settlement) -> List<Int> {
   lacks
 }
 
-// What a class lacks, with all that the earlier ones do, really was paid in later classes.
+// If a class lacks anything, then that and all that the earlier ones lack was paid in later
+// classes.
 pub proof fn was_paid_in_a_later_class(settled: Settlement, index: Size) {
   require index < settled.payouts.size
 
