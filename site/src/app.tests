@@ -1,15 +1,15 @@
 import test_server { TestRequest, TestResponse, text_response }
 import test_tabs { becomes_true, css, open_tab, wait }
-import ./helpers {
-  cora_eli_and_dev, fill, lines_of, not_in_hand_on_statement, open_entry, open_estate, tick_box,
-}
+import ./helpers/driving { fill, open_entry, open_estate, tick_box }
+import ./helpers/extremes { half_ticked, most_classes, widest_and_deepest }
+import ./helpers/reading { lines_of, not_in_hand_on_statement }
+import ./helpers/samples { cora_eli_and_dev }
 import ./parts/lettering
 import ./rules/edits
 import ./rules/entries { Entry }
 import ./rules/estate { Estate }
 import ./rules/example
 import ./rules/family { Person }
-import ./rules/largest { half_ticked, most_classes, widest_and_deepest }
 
 with test_tabs
 

@@ -1,6 +1,7 @@
 import test_tabs { BoundingBox, BrowserTab, css, open_tab }
-import ../helpers { open_estate, tiles }
-import ../rules/apportionment { shares_of }
+import ../helpers/driving { open_estate }
+import ../helpers/reading { tiles }
+import ../helpers/samples { shares_of }
 import ../rules/entries { Entry }
 import ../rules/estate { Estate }
 import ../rules/family { Person }

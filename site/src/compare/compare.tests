@@ -1,7 +1,7 @@
 import test_tabs { css, open_tab }
-import ../helpers {
-  ben_and_cora, cora_eli_and_dev, lines_of, open_estate, tiles, tomas_and_the_foundation,
-}
+import ../helpers/driving { open_estate }
+import ../helpers/reading { lines_of, tiles }
+import ../helpers/samples { ben_and_cora, cora_eli_and_dev, tomas_and_the_foundation }
 import ../rules/estate { Estate }
 
 with test_tabs

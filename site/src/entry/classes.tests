@@ -1,5 +1,6 @@
 import test_tabs { BrowserTab, css, wait }
-import ../helpers { fill, lines_of, open_entry, open_with_the_club_paid, tick_box }
+import ../helpers/driving { fill, open_entry, open_with_the_club_paid, tick_box }
+import ../helpers/reading { lines_of }
 
 with test_tabs
 

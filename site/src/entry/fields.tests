@@ -1,7 +1,7 @@
 import test_tabs { BrowserTab, css, wait }
-import ../helpers {
-  fill, leave_for, open_entry, open_estate, refusals_shown, tomas_and_the_foundation,
-}
+import ../helpers/driving { fill, leave_for, open_entry, open_estate }
+import ../helpers/reading { refusals_shown }
+import ../helpers/samples { tomas_and_the_foundation }
 import ../rules/estate { Currency }
 
 with test_tabs

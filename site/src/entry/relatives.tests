@@ -1,5 +1,6 @@
 import test_tabs { BrowserTab, css }
-import ../helpers { fill, lines_of, open_entry }
+import ../helpers/driving { fill, open_entry }
+import ../helpers/reading { lines_of }
 
 with test_tabs
 

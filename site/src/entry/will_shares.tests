@@ -1,6 +1,7 @@
 import random
 import test_tabs { BrowserTab, becomes_true, css, open_tab, wait }
-import ../helpers { fill, leave_for, lines_of, open_entry, open_file, refusals_shown }
+import ../helpers/driving { fill, leave_for, open_entry, open_file }
+import ../helpers/reading { lines_of, refusals_shown }
 import ../rules/entries { Entry }
 import ../rules/estate { Estate }
 import ../rules/will { TypedTaker }

@@ -1,14 +1,7 @@
+import ../helpers/samples { fraction, shares_of, typed }
 import ./example { example }
-import ./parts { Part, Ratio }
-import ./will { Taker, TypedTaker }
-
-pub fn typed(name: Str, is_living: Bool = true) -> Taker { :typed(TypedTaker { name, is_living }) }
-
-pub fn fraction(top: Int, bottom: Int) -> Part { :fraction(Ratio { top, bottom }) }
-
-pub fn shares_of(given: [(Taker, Part)]) -> List<WillShare> {
-  List.filled_by(given.size, i => WillShare { id: 9_000 + i, taker: given[i].0, part: given[i].1 })
-}
+import ./parts { Part }
+import ./will { Taker }
 
 // The cents of each share, and then of the rest.
 fn amounts(remainder: u32, given: [(Taker, Part)], people: [Person] = example.family) -> List<Int> {

@@ -1,4 +1,5 @@
-import ./apportionment { fraction, shares_of }
+import ../helpers/samples { fraction, shares_of }
+import ./apportionment
 import ./example { example }
 
 fn contrasted(given: Estate, remainder: u32) -> List<Contrast> {

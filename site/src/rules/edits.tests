@@ -1,7 +1,7 @@
+import ../helpers/samples { fraction }
 import ./descent { Method }
 import ./estate_file
 import ./example { example }
-import ./parts { Ratio }
 
 fn edited(change: Edit) -> Estate { apply(example, change) }
 
@@ -109,8 +109,6 @@ fn after(changes: [Edit]) -> Estate {
   current
 }
 
-fn fraction(top: Int, bottom: Int) -> Part { :fraction(Ratio { top, bottom }) }
-
 fn takers(given: Estate) -> List<Text> {
   given.shares.map(share => share.find_taker(given.family)?.name else "nobody")
 }
@@ -198,12 +196,6 @@ test "a file whose shares break the rules isn't read" {
   }
 
   expect is_refused(saved_with_shares(List.filled_by(21, i => "\{\"id\":{50 + i}}").join(",")))
-}
-
-pub fn with_ticks(ids: [Int], given: Estate = example) -> Estate {
-  var current = given
-  for id in ids { current = apply(current, :set_already_paid(id, true)) }
-  current
 }
 
 fn ticked_ids(given: Estate) -> List<Int> {

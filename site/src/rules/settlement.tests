@@ -1,4 +1,4 @@
-import ./apportionment { fraction, shares_of }
+import ../helpers/samples { fraction, shares_of }
 import ./example { example }
 import ./parts { Part }
 import ./will { Taker }

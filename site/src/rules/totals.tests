@@ -1,5 +1,5 @@
 import random
-import ./apportionment { fraction, shares_of, typed }
+import ../helpers/samples { fraction, shares_of, typed }
 import ./descent { Method }
 import ./example { example }
 import ./parts { Hundredths, Part }

@@ -1,9 +1,8 @@
 import random
 import test_tabs { BrowserTab, becomes_true, css, open_blank_tab, open_tab }
-import ../helpers {
-  cora_eli_and_dev, fill, lines_of, open_entry, open_estate, open_file, open_with_the_club_paid,
-  tomas_and_the_foundation,
-}
+import ../helpers/driving { fill, open_entry, open_estate, open_file, open_with_the_club_paid }
+import ../helpers/reading { lines_of }
+import ../helpers/samples { cora_eli_and_dev, tomas_and_the_foundation }
 import ../rules/descent { Method }
 
 with test_tabs

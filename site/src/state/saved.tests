@@ -1,5 +1,5 @@
 import test_tabs { BrowserTab, css }
-import ../helpers { fill, open_entry }
+import ../helpers/driving { fill, open_entry }
 
 with test_tabs
 

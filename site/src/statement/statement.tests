@@ -1,10 +1,11 @@
 import test_tabs { BrowserTab, css, open_blank_tab, open_tab, wait }
-import ../helpers {
-  cora_eli_and_dev, example_with, fill, lines_of, not_in_hand_on_statement, open_entry, open_estate,
-  open_with_savings, open_with_the_club_paid, tick_box, tomas_and_the_foundation,
+import ../helpers/driving {
+  fill, open_entry, open_estate, open_with_savings, open_with_the_club_paid, tick_box,
 }
-import ../rules/apportionment { shares_of, typed }
-import ../rules/edits { with_ticks }
+import ../helpers/reading { lines_of, not_in_hand_on_statement }
+import ../helpers/samples {
+  cora_eli_and_dev, example_with, shares_of, tomas_and_the_foundation, typed, with_ticks,
+}
 import ../rules/entries { Entry }
 import ../rules/estate { Estate }
 import ../rules/example { example }

@@ -1,6 +1,6 @@
 import test_tabs { BoundingBox, BrowserTab, css, open_tab }
-import ../helpers { open_estate, open_with_the_club_paid }
-import ../rules/apportionment { shares_of, typed }
+import ../helpers/driving { open_estate, open_with_the_club_paid }
+import ../helpers/samples { shares_of, typed }
 import ../rules/entries { Class, Entry }
 import ../rules/estate { Estate }
 import ../rules/family { Person }

@@ -1,8 +1,7 @@
 import test_tabs { BrowserTab, css, open_tab }
-import ../helpers {
-  ben_and_cora, cora_eli_and_dev, lines_of, not_in_hand_on_statement, open_entry, open_estate,
-  open_with_savings, said_not_in_hand, tick_box, tiles, tomas_and_the_foundation,
-}
+import ../helpers/driving { open_entry, open_estate, open_with_savings, tick_box }
+import ../helpers/reading { lines_of, not_in_hand_on_statement, said_not_in_hand, tiles }
+import ../helpers/samples { ben_and_cora, cora_eli_and_dev, tomas_and_the_foundation }
 
 with test_tabs
 

@@ -1,6 +1,7 @@
 import test_tabs { css, open_tab }
-import ../helpers { fill, lines_of, open_estate }
-import ../rules/edits { with_ticks }
+import ../helpers/driving { fill, open_estate }
+import ../helpers/reading { lines_of }
+import ../helpers/samples { with_ticks }
 import ../rules/entries { Class, Entry }
 import ../rules/estate { Estate }
 

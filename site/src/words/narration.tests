@@ -1,6 +1,5 @@
-import ../helpers { SmallClass, said_not_in_hand, small_estate }
-import ../rules/apportionment { fraction, shares_of, typed }
-import ../rules/edits { with_ticks }
+import ../helpers/reading { said_not_in_hand }
+import ../helpers/samples { SmallClass, fraction, shares_of, small_estate, typed, with_ticks }
 import ../rules/entries { Class, Entry, Money }
 import ../rules/estate { Estate }
 import ../rules/example { example }

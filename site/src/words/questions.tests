@@ -1,5 +1,4 @@
-import ../helpers { SmallClass, small_estate }
-import ../rules/apportionment { shares_of, typed }
+import ../helpers/samples { SmallClass, shares_of, small_estate, typed }
 import ../rules/edits { Edit }
 import ../rules/example { example }
 import ../rules/parts { Part }

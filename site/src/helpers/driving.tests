@@ -1,0 +1,51 @@
+// Opening a tab, and acting in it.
+import test_tabs { BrowserTab, css, open_tab, wait }
+import ../rules/estate { Estate }
+
+pub fn open_entry() -> BrowserTab {
+  tab = open_tab("/")
+  tab.click("Enter")
+  tab
+}
+
+pub fn open_estate(given: Estate) -> BrowserTab {
+  tab = open_tab("/")
+  tab.store(:local, "estate", estate.write(given))
+  tab
+}
+
+// Enter, with the apartment at $0.00 and these lines ticked. The other assets are $12,749.63.
+pub fn open_with_savings(savings: Str, ticked: [Str]) -> BrowserTab {
+  tab = open_entry()
+  fill(tab, "Amount for Apartment, net of sale costs", "0.00")
+  fill(tab, "Amount for Savings", savings)
+  for name in ticked { tab.click(tick_box(name)) }
+  tab
+}
+
+// Enter, with $51,000.02 reaching the gifts and the code club ticked.
+pub fn open_with_the_club_paid() -> BrowserTab {
+  tab = open_entry()
+  fill(tab, "Amount for Apartment, net of sale costs", "50,000.00")
+  tab.click(tick_box("Library code club"))
+  tab
+}
+
+// Types in a field, and presses Enter so that it's saved.
+pub fn fill(tab: BrowserTab, target: Str, text: Str) {
+  tab.type(target, text)
+  tab.press("enter")
+}
+
+pub fn leave_for(tab: BrowserTab, time: Duration) {
+  tab.hide()
+  wait(time)
+  tab.show()
+}
+
+pub fn open_file(tab: BrowserTab, contents: [u8]) {
+  tab.add_file("theirs.json", "application/json", contents)
+  tab.type(css("input[type=file]"), "theirs.json")
+}
+
+pub fn tick_box(name: Str) -> Text { "Already paid: {name}" }

@@ -1,0 +1,32 @@
+// Reading back what the page shows.
+import test_tabs { BrowserTab, css }
+
+// Reads back the table that has this label, with " | " between the cells of each line.
+pub fn lines_of(tab: BrowserTab, label: Str) -> List<Text> {
+  width = tab.count(css("table[aria-label='{label}'] thead th"))
+  cells = tab.texts(css("table[aria-label='{label}'] tbody tr:has(.figure) > *"))
+  cells.chunks(max(width, 1)).map(line => line.join(" | "))
+}
+
+// Reads back the words in each box of the family charts.
+pub fn tiles(tab: BrowserTab) -> List<Text> {
+  words = tab.texts(css(".tile text"))
+  words.chunks(3).map(tile => tile.filter(word => not word.is_empty()).join(" "))
+}
+
+// The warnings that are showing, each up to the end of "wasn’t saved for Savings".
+pub fn refusals_shown(tab: BrowserTab) -> List<Text> {
+  tab.texts(css(".toast")).map(text => text.cut_text(". ").0)
+}
+
+// The sum that an explanation says isn't in hand, or "" if it says nothing of that.
+pub fn said_not_in_hand(explanation: Str) -> Text {
+  (before, some(_)) = explanation.cut_text(" isn’t in hand") else return ""
+  before.cut_last(' ').1 else before
+}
+
+// The same, of each class on the statement.
+pub fn not_in_hand_on_statement(tab: BrowserTab) -> List<Text> {
+  tab.click("Statement")
+  tab.texts(css("article section", showing: "This class is due")).map(it => said_not_in_hand(it))
+}

@@ -1,0 +1,62 @@
+// Plain estates and their parts, for any test. Nothing here opens a tab.
+import ../rules/edits
+import ../rules/entries { Class, Entry, Kind, Money }
+import ../rules/estate { Estate }
+import ../rules/example { example }
+import ../rules/parts { Part, Ratio }
+import ../rules/will { Taker, TypedTaker, WillShare }
+
+pub fn typed(name: Str, is_living: Bool = true) -> Taker { :typed(TypedTaker { name, is_living }) }
+
+pub fn fraction(top: Int, bottom: Int) -> Part { :fraction(Ratio { top, bottom }) }
+
+pub fn shares_of(given: [(Taker, Part)]) -> List<WillShare> {
+  List.filled_by(given.size, i => WillShare { id: 9_000 + i, taker: given[i].0, part: given[i].1 })
+}
+
+pub fn example_with(shares: [(Taker, Part)]) -> Estate {
+  Estate { ..example, shares: shares_of(shares) }
+}
+
+pub fn tomas_and_the_foundation(is_living: Bool = true) -> Estate {
+  example_with([
+    (typed("Tomas", is_living: is_living), :percent(50)),
+    (typed("Open Parser Foundation"), :percent(10)),
+  ])
+}
+
+pub fn cora_eli_and_dev() -> Estate {
+  example_with([
+    (:picked(22), fraction(1, 3)), (:picked(19), :percent(10)), (:picked(28), :percent(5)),
+  ])
+}
+
+pub fn ben_and_cora() -> Estate {
+  example_with([(:picked(20), fraction(1, 2)), (:picked(22), fraction(1, 2))])
+}
+
+pub fn with_ticks(ids: [Int], given: Estate = example) -> Estate {
+  var current = given
+  for id in ids { current = edits.apply(current, :set_already_paid(id, true)) }
+  current
+}
+
+// Each line is a few cents, and whether it's ticked.
+pub data SmallClass { kind: Kind, lines: List<(u8, Bool)> }
+
+// The example with these classes, and a total for it that's often too little for them.
+pub fn small_estate(drawn: [SmallClass], money: u16) -> (Estate, Int) {
+  var classes = List<Class>(), id = 100
+  for class in drawn {
+    lines = List.filled_by(class.lines.size, i => Entry {
+      id: id + 1 + i,
+      amount: Money.units(class.lines[i].0),
+      is_already_paid: class.lines[i].1,
+    })
+
+    classes.push(Class { id, kind: class.kind, entries: lines })
+    id += 1 + lines.size
+  }
+
+  (Estate { ..example, classes }, money % (classes.sum(it => entries.total(it.entries)) + 2))
+}
