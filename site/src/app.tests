@@ -1,6 +1,6 @@
 import test_server { TestRequest, TestResponse, text_response }
 import test_tabs { becomes_true, css, open_tab, wait }
-import ./helpers/driving { fill, open_entry, open_estate, tick_box }
+import ./helpers/driving { fill, handle, open_entry, open_estate, open_file, tick_box }
 import ./helpers/extremes { half_ticked, most_classes, widest_and_deepest }
 import ./helpers/reading { lines_of, not_in_hand_on_statement }
 import ./helpers/samples { cora_eli_and_dev }
@@ -72,8 +72,7 @@ test "the largest estate is exact to the cent, and is printed in full" {
     family: List.filled_by(300, i => Person { id: 200 + i, name: "Heir {i}" }),
   }
 
-  tab = open_tab("/")
-  tab.store(:local, "estate", estate.write(largest))
+  tab = open_estate(largest)
   tab.click("Statement")
   tab.set_printing(true)
   heirs = lines_of(tab, "Heirs")
@@ -86,8 +85,7 @@ test "the largest estate is exact to the cent, and is printed in full" {
 
 test "the widest and deepest family has exact figures on every screen" {
   set_time_limit(120s)
-  tab = open_tab("/")
-  tab.store(:local, "estate", estate.write(widest_and_deepest(5)))
+  tab = open_estate(widest_and_deepest(5))
   tab.click("by generation")
   tab.click(css("button[aria-label^='Step 9: Pool']"))
   expect lines_of(tab, "Shares").last() == "Person 8.63 | 78125/229076266243104 | – | $341.04"
@@ -162,8 +160,7 @@ test "nothing is sent while an estate is entered, saved, opened and read"
   fill(tab, "Name of the person who died", "Sam Reyes")
   fill(tab, "Amount for Savings", "7.77")
   tab.click("Save to a file")
-  tab.add_file("theirs.json", "application/json", estate.write(example.blank))
-  tab.type(css("input[type=file]"), "theirs.json")
+  open_file(tab, estate.write(example.blank))
   expect becomes_true(5s, () => tab.is_visible("Replace it"))
   tab.click("Replace it")
   tab.click("Undo")

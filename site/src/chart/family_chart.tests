@@ -1,5 +1,5 @@
-import test_tabs { BoundingBox, BrowserTab, css, open_tab }
-import ../helpers/driving { open_estate }
+import test_tabs { BoundingBox, BrowserTab, css }
+import ../helpers/driving { open_estate, save_elsewhere }
 import ../helpers/reading { tiles }
 import ../helpers/samples { shares_of }
 import ../rules/entries { Entry }
@@ -8,15 +8,8 @@ import ../rules/family { Person }
 
 with test_tabs
 
-fn open_with(people: [Person]) -> BrowserTab {
-  tab = open_tab("/")
-  set_family(tab, people)
-  tab
-}
-
-fn set_family(tab: BrowserTab, people: [Person]) {
-  assets: List<Entry> = [Entry { id: -1, amount: 760_000.00 }]
-  tab.store(:local, "estate", estate.write(Estate { assets, classes: [], family: people }))
+fn with_family(people: [Person]) -> Estate {
+  Estate { assets: [Entry { id: -1, amount: 760_000.00 }], classes: [], family: people }
 }
 
 const okafors: List<Person> = [
@@ -38,7 +31,7 @@ test "each chart shows ordinary names whole" {
     "Christopher Okafor Jr 1/2 $380,000.00",
     "Alexandra Okafor-Reyes 1/2 $380,000.00",
   ]
-  tab = open_with(okafors)
+  tab = open_estate(with_family(okafors))
   tab.click("Step 4: Where it all went")
   expect tiles(tab) == chart
   tab.click("Compare")
@@ -90,17 +83,17 @@ fn expect_room_for_every_word(tab: BrowserTab) {
 test "any name of 24 characters is whole and in its box, beside a short fraction or a long one" {
   set_time_limit(120s)
   (generations, siblings) = each((1, 1), (2, 1), (7, 12))
-  tab = open_with([])
+  tab = open_estate(with_family([]))
   tab.click("Compare")
   for name in longest_names {
-    set_family(tab, descended(name, generations, siblings))
+    save_elsewhere(tab, with_family(descended(name, generations, siblings)))
     expect tab.count(css(".tile-name", text: name)) == 2 * (generations + 1)
     expect_room_for_every_word(tab)
   }
 }
 
 test "a longer name is cut, and stays in its box" {
-  tab = open_with(descended("Maximiliana Okafor-Reyes Woodward-Lindqvist", 1, 1))
+  tab = open_estate(with_family(descended("Maximiliana Okafor-Reyes Woodward-Lindqvist", 1, 1)))
   tab.click("Compare")
   expect tab.texts(css(".tile-name"))[1] == "Maximiliana Okafor-Reye…"
   expect_room_for_every_word(tab)

@@ -1,5 +1,5 @@
 import test_tabs { css, open_tab }
-import ../helpers/driving { open_estate }
+import ../helpers/driving { open_estate, save_elsewhere }
 import ../helpers/reading { lines_of, tiles }
 import ../helpers/samples { ben_and_cora, cora_eli_and_dev, tomas_and_the_foundation }
 import ../rules/estate { Estate }
@@ -84,7 +84,7 @@ test "if the rest is zero there are no charts, and with no remainder there's no 
   expect lines_of(tab, "Comparison")[0] == "Farah child of Ben | $60,000.01 | $60,000.01 | –"
   expect tab.is_visible("For this family, the two methods agree to the cent.")
 
-  tab.store(:local, "estate", estate.write(Estate { ..ben_and_cora(), assets: [] }))
+  save_elsewhere(tab, Estate { ..ben_and_cora(), assets: [] })
   expect lines_of(tab, "Comparison").is_empty()
   expect tab.is_visible(
     "Nothing is left for the shares or the family, so the method changes no payment."

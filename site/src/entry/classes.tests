@@ -1,10 +1,8 @@
 import test_tabs { BrowserTab, css, wait }
-import ../helpers/driving { fill, open_entry, open_with_the_club_paid, tick_box }
+import ../helpers/driving { fill, handle, open_entry, open_with_the_club_paid, tick_box }
 import ../helpers/reading { lines_of }
 
 with test_tabs
-
-fn handle(name: Str) -> Text { css("button[aria-label='Move {name}']") }
 
 test "a new class is paid last, and is reduced if the money runs out" {
   tab = open_entry()

@@ -1,5 +1,5 @@
 import test_tabs { BrowserTab, css, wait }
-import ../helpers/driving { fill, leave_for, open_entry, open_estate }
+import ../helpers/driving { fill, handle, leave_for, open_entry, open_estate, tree_row }
 import ../helpers/reading { refusals_shown }
 import ../helpers/samples { tomas_and_the_foundation }
 import ../rules/estate { Currency }
@@ -15,9 +15,9 @@ fn interrupt(tab: BrowserTab, how: Interruption) {
     :close => tab.close()
     :hide => tab.hide()
     :finger_drag => {
-      tab.finger_down(css("button[aria-label='Move Hospital']"), 5.0, 5.0)
+      tab.finger_down(handle("Hospital"), 5.0, 5.0)
       wait(1s)
-      tab.finger_move(css("button[aria-label='Move Funeral home']"), 5.0, 5.0)
+      tab.finger_move(handle("Funeral home"), 5.0, 5.0)
       tab.finger_up()
     }
   }
@@ -37,7 +37,7 @@ test "what's typed in any field is kept, however the typing is interrupted" {
   (field, how) = (kinds_of_field[each(0..kinds_of_field.size)], each(Interruption.all))
   tab = open_entry()
   tab.resize(1280, 2400)
-  tab.click(css("[role=treeitem]", showing: "Ada"))
+  tab.click(tree_row("Ada"))
   tab.type(css(field), "98765.43")
   interrupt(tab, how)
   expect (open_entry().stored(:local, "estate") else "").contains("98765.43")

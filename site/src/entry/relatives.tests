@@ -1,10 +1,8 @@
 import test_tabs { BrowserTab, css }
-import ../helpers/driving { fill, open_entry }
+import ../helpers/driving { fill, open_entry, tree_row }
 import ../helpers/reading { lines_of }
 
 with test_tabs
-
-fn row(name: Str) -> Text { css("[role=treeitem]", showing: name) }
 
 fn open_family() -> BrowserTab {
   tab = open_entry()
@@ -20,33 +18,33 @@ fn heirs(tab: BrowserTab) -> List<Text> {
 
 test "when someone dies, their child takes their share" {
   tab = open_family()
-  tab.click(row("Ada"))
+  tab.click(tree_row("Ada"))
   tab.click("Has died")
   expect heirs(tab)[0] == "Eli child of Ada $40,000.01"
 }
 
 test "a child brings a branch that had ended back into the division" {
   tab = open_family()
-  tab.click(row("Dev"))
+  tab.click(tree_row("Dev"))
   tab.click("Add a child of Dev")
   fill(tab, css("input:focus"), "Lu")
-  expect tab.is_visible(row("Lu"))
+  expect tab.is_visible(tree_row("Lu"))
   shares = heirs(tab)
   expect shares[0] == "Ada $30,000.01" and shares[6] == "Lu child of Dev $30,000.00"
 }
 
 test "a name that's half typed goes to the right person when another is selected" {
   tab = open_family()
-  tab.click(row("Ada"))
+  tab.click(tree_row("Ada"))
   tab.type("Name", "Adaeze")
-  tab.click(row("Gus"))
+  tab.click(tree_row("Gus"))
   expect tab.value("Name") == "Gus"
   expect heirs(tab)[0] == "Adaeze $40,000.01"
 }
 
 test "moving someone up the list moves the leftover cent" {
   tab = open_family()
-  tab.click(row("Kit"))
+  tab.click(tree_row("Kit"))
   tab.press("alt+shift+up")
   expect heirs(tab)[4..6] == ["Kit child of Ivo $6,666.67", "Jun child of Ivo $6,666.66"]
 }
@@ -56,7 +54,7 @@ test "with every living branch removed, the remainder stays in the estate" {
   for (name, others) in [
     ("Ada", "1 descendant"), ("Ben", "1 descendant"), ("Cora", "5 descendants"),
   ] {
-    tab.click(row(name))
+    tab.click(tree_row(name))
     tab.click("Remove {name} and {others}")
   }
 
@@ -74,6 +72,6 @@ test "a ninth generation is refused, with a reason" {
   tab = open_family()
   tab.click("Add to the first generation")
   for _ in 0..8 { tab.click("Add a child of Unnamed person") }
-  expect tab.count(row("Unnamed person")) == 8
+  expect tab.count(tree_row("Unnamed person")) == 8
   expect tab.is_visible("An estate can have up to 500 lines and people, in 8 generations.")
 }

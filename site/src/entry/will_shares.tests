@@ -1,9 +1,10 @@
 import random
 import test_tabs { BrowserTab, becomes_true, css, open_tab, wait }
-import ../helpers/driving { fill, leave_for, open_entry, open_file }
+import ../helpers/driving {
+  fill, handle, leave_for, open_entry, open_estate, open_file, replace_if_asked, tree_row,
+}
 import ../helpers/reading { lines_of, refusals_shown }
-import ../rules/entries { Entry }
-import ../rules/estate { Estate }
+import ../helpers/samples { with_ann }
 import ../rules/will { TypedTaker }
 
 with test_tabs
@@ -27,17 +28,6 @@ fn totals(tab: BrowserTab) -> List<Text> {
   lines = lines_of(tab, "Who gets the remainder")
   tab.click("Enter")
   lines
-}
-
-fn open_with_ann() -> BrowserTab {
-  tab = open_entry()
-  tab.store(:local, "estate", estate.write(Estate {
-    assets: [Entry { id: 1, name: "Savings", amount: 100.00 }],
-    classes: [],
-    family: [Person { id: 2, name: "Ann" }],
-  }))
-
-  tab
 }
 
 test "the example has no shares, and a new one is zero" {
@@ -77,10 +67,11 @@ test "people are picked from the tree, and a share can go back to a typed name" 
 }
 
 test "the share at the top wins a tie for a cent" {
-  tab = open_with_ann()
+  tab = open_estate(with_ann([]))
+  tab.click("Enter")
   for name in ["Xia", "Yan", "Zoe"] { add_typed(tab, name, "1/3") }
   expect totals(tab) == ["Xia | $33.34", "Yan | $33.33", "Zoe | $33.33", "Total | $100.00"]
-  tab.focus(css("button[aria-label='Move Zoe’s share']"))
+  tab.focus(handle("Zoe’s share"))
   for key in ["space", "up", "up", "space"] { tab.press(key) }
   expect totals(tab)[..3] == ["Zoe | $33.34", "Xia | $33.33", "Yan | $33.33"]
   for number in 1..=3 { fill(tab, "Part of share {number}", "33.33%") }
@@ -144,10 +135,10 @@ test "a share follows a new name, and keeps its taker and their ancestors from b
   tab = open_entry()
   tab.resize(1280, 2800)
   add_picked(tab, "Ivo, child of Cora (has died)", "25")
-  tab.click(css("[role=treeitem]", showing: "Ivo"))
+  tab.click(tree_row("Ivo"))
   fill(tab, "Name", "Ivan")
   tab.click("Remove Ivan and 2 descendants")
-  tab.click(css("[role=treeitem]", showing: "Cora"))
+  tab.click(tree_row("Cora"))
   tab.click("Remove Cora and 5 descendants")
   expect tab.count(css("[role=treeitem]")) == 11
   expect tab.has_text(css(".toasts"), "Ivan has a share of the remainder, so neither they nor")
@@ -162,7 +153,8 @@ test "a share follows a new name, and keeps its taker and their ancestors from b
 }
 
 test "a 21st share is refused, with a reason" {
-  tab = open_with_ann()
+  tab = open_estate(with_ann([]))
+  tab.click("Enter")
   for _ in 0..21 { tab.click("Add a share") }
   expect tab.count(css(".share-row")) == 20
   expect tab.is_visible("The remainder can have up to 20 shares.")
@@ -191,7 +183,7 @@ test "the taker that's shown stays the same when they're moved in the tree" {
   tab = open_entry()
   tab.resize(1280, 2800)
   add_picked(tab, "Kit, child of Ivo", "25")
-  tab.click(css("[role=treeitem]", showing: "Kit"))
+  tab.click(tree_row("Kit"))
   for key in ["alt+shift+up", "alt+shift+down", "alt+shift+left"] {
     tab.press(key)
     expect tab.value("Taker of share 1") == "27"
@@ -240,10 +232,6 @@ test "looking through the takers keeps a typed one, but a file doesn't" {
   expect becomes_true(3s, () => theirs.is_visible("Remove Ada’s share"))
   theirs.type("Taker of share 1", "Typed name")
   expect typed_taker(theirs, 1) == TypedTaker {}
-}
-
-fn replace_if_asked(tab: BrowserTab) {
-  if becomes_true(1s, () => tab.is_visible("Replace it")) { tab.click("Replace it") }
 }
 
 // The share is removed, and one for Una takes its place, and is then given to Ada too.

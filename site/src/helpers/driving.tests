@@ -1,5 +1,5 @@
 // Opening a tab, and acting in it.
-import test_tabs { BrowserTab, css, open_tab, wait }
+import test_tabs { BrowserTab, becomes_true, css, open_tab, wait }
 import ../rules/estate { Estate }
 
 pub fn open_entry() -> BrowserTab {
@@ -10,8 +10,13 @@ pub fn open_entry() -> BrowserTab {
 
 pub fn open_estate(given: Estate) -> BrowserTab {
   tab = open_tab("/")
-  tab.store(:local, "estate", estate.write(given))
+  save_elsewhere(tab, given)
   tab
+}
+
+// Keeps this estate in the browser, as another tab would. One that's asleep doesn't hear of it.
+pub fn save_elsewhere(tab: BrowserTab, given: Estate, is_heard: Bool = true) {
+  tab.store(:local, "estate", estate.write(given), is_heard: is_heard)
 }
 
 // Enter, with the apartment at $0.00 and these lines ticked. The other assets are $12,749.63.
@@ -48,4 +53,12 @@ pub fn open_file(tab: BrowserTab, contents: [u8]) {
   tab.type(css("input[type=file]"), "theirs.json")
 }
 
+pub fn replace_if_asked(tab: BrowserTab) {
+  if becomes_true(1s, () => tab.is_visible("Replace it")) { tab.click("Replace it") }
+}
+
 pub fn tick_box(name: Str) -> Text { "Already paid: {name}" }
+
+pub fn handle(name: Str) -> Text { css("button[aria-label='Move {name}']") }
+
+pub fn tree_row(name: Str) -> Text { css("[role=treeitem]", showing: name) }

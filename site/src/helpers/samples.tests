@@ -1,8 +1,9 @@
 // Plain estates and their parts, for any test. Nothing here opens a tab.
-import ../rules/edits
+import ../rules/edits { Edit }
 import ../rules/entries { Class, Entry, Kind, Money }
 import ../rules/estate { Estate }
 import ../rules/example { example }
+import ../rules/family { Person }
 import ../rules/parts { Part, Ratio }
 import ../rules/will { Taker, TypedTaker, WillShare }
 
@@ -10,8 +11,14 @@ pub fn typed(name: Str, is_living: Bool = true) -> Taker { :typed(TypedTaker { n
 
 pub fn fraction(top: Int, bottom: Int) -> Part { :fraction(Ratio { top, bottom }) }
 
+pub const first_share_id = 9_000
+
 pub fn shares_of(given: [(Taker, Part)]) -> List<WillShare> {
-  List.filled_by(given.size, i => WillShare { id: 9_000 + i, taker: given[i].0, part: given[i].1 })
+  List.filled_by(given.size, i => WillShare {
+    id: first_share_id + i,
+    taker: given[i].0,
+    part: given[i].1,
+  })
 }
 
 pub fn example_with(shares: [(Taker, Part)]) -> Estate {
@@ -35,10 +42,24 @@ pub fn ben_and_cora() -> Estate {
   example_with([(:picked(20), fraction(1, 2)), (:picked(22), fraction(1, 2))])
 }
 
-pub fn with_ticks(ids: [Int], given: Estate = example) -> Estate {
+pub fn after(changes: [Edit], given: Estate = example) -> Estate {
   var current = given
-  for id in ids { current = edits.apply(current, :set_already_paid(id, true)) }
+  for change in changes { current = edits.apply(current, change) }
   current
+}
+
+pub fn with_ticks(lines: [Int], given: Estate = example) -> Estate {
+  after(lines.map(id => Edit.set_already_paid(id, true)), given: given)
+}
+
+// $100.00, no classes, and a family of one.
+pub fn with_ann(shares: [(Taker, Part)], is_living: Bool = true) -> Estate {
+  Estate {
+    assets: [Entry { id: 1, name: "Savings", amount: 100.00 }],
+    classes: [],
+    family: [Person { id: 2, name: "Ann", is_living }],
+    shares: shares_of(shares),
+  }
 }
 
 // Each line is a few cents, and whether it's ticked.

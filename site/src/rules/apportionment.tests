@@ -1,4 +1,4 @@
-import ../helpers/samples { fraction, shares_of, typed }
+import ../helpers/samples { cora_eli_and_dev, fraction, shares_of, typed }
 import ./example { example }
 import ./parts { Part }
 import ./will { Taker }
@@ -25,11 +25,7 @@ test "a share that fails goes to the others and the rest, in proportion" {
     (typed("Foundation"), :percent(10)),
   ]) == [0, 24_000_00, 96_000_02]
 
-  // These are Cora, Eli and Dev.
-  given = shares_of([
-    (:picked(22), fraction(1, 3)), (:picked(19), :percent(10)), (:picked(28), :percent(5)),
-  ])
-  apportioned = apportion(120_000_02, given, example.family)
+  apportioned = apportion(120_000_02, cora_eli_and_dev().shares, example.family)
   expect apportioned.cents == [42_105_27, 12_631_58, 0, 65_263_17]
   expect apportioned.paid() == 12_631_58
 }

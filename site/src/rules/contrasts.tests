@@ -1,13 +1,12 @@
-import ../helpers/samples { fraction, shares_of }
+import ../helpers/samples { example_with, fraction, shares_of }
 import ./apportionment
-import ./example { example }
 
 fn contrasted(given: Estate, remainder: u32) -> List<Contrast> {
   of_estate(given, apportionment.apportion(remainder, given.shares, given.family))
 }
 
 test "someone who's paid by only one method has a line, and someone who's paid by neither has none" {
-  given = Estate { ..example, shares: shares_of([(:picked(19), fraction(1, 2))]) }
+  given = example_with([(:picked(19), fraction(1, 2))])
   expect contrasted(given, 14).map(it => "{it.person.name} {it.by_branch} {it.by_generation}")
     == ["Ada 3 3", "Eli 7 7", "Farah 2 1", "Gus 1 1", "Hana 1 1", "Jun 0 1"]
 }

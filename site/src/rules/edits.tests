@@ -1,4 +1,4 @@
-import ../helpers/samples { fraction }
+import ../helpers/samples { after, fraction }
 import ./descent { Method }
 import ./estate_file
 import ./example { example }
@@ -101,12 +101,6 @@ test "a file that's past the limits isn't read as an estate" {
 
   crowded = Estate { assets: List.filled_by(501, id => Entry { id }), classes: [], family: [] }
   expect is_refused(estate.write(crowded))
-}
-
-fn after(changes: [Edit]) -> Estate {
-  var current = example
-  for change in changes { current = apply(current, change) }
-  current
 }
 
 fn takers(given: Estate) -> List<Text> {

@@ -1,7 +1,5 @@
-import ../helpers/samples { fraction, shares_of }
+import ../helpers/samples { ben_and_cora, cora_eli_and_dev }
 import ./example { example }
-import ./parts { Part }
-import ./will { Taker }
 
 fn remaining_after_each(settled: Settlement) -> List<Int> {
   List.filled_by(settled.steps.size, position => settled.balance_after(position).remaining)
@@ -27,15 +25,8 @@ test "with no living family, the remainder stays in the estate" {
   expect settled.balance_after(settled.last_position()).remaining == 10_000_02
 }
 
-fn with_shares(given: [(Taker, Part)]) -> Estate { Estate { ..example, shares: shares_of(given) } }
-
-// These are Cora, Eli and Dev.
-const in_the_tree: List<(Taker, Part)> = [
-  (:picked(22), fraction(1, 3)), (:picked(19), :percent(10)), (:picked(28), :percent(5)),
-]
-
 test "a share is paid when it reaches the living, and the rest passes down last" {
-  settled = settle(with_shares(in_the_tree), 240_000_00, :by_branch)
+  settled = settle(cora_eli_and_dev(), 240_000_00, :by_branch)
   expect remaining_after_each(settled)[4..]
     == [120_000_02, 107_368_44, 79_298_26, 65_263_17, 43_508_78, 21_754_39, 7_251_46, 0, 0]
   expect (settled.remainder_position(), settled.family_position()) == (5, 6)
@@ -43,13 +34,12 @@ test "a share is paid when it reaches the living, and the rest passes down last"
 }
 
 test "a rest of zero has no steps, and shares are never pooled" (method: Method) {
-  given = with_shares([(:picked(20), fraction(1, 2)), (:picked(22), fraction(1, 2))])
-  expect remaining_after_each(settle(given, 240_000_00, method))[5..]
+  expect remaining_after_each(settle(ben_and_cora(), 240_000_00, method))[5..]
     == [120_000_02, 60_000_01, 20_000_00, 0, 0]
 }
 
 test "with no remainder, the shares have no step" {
-  settled = settle(with_shares(in_the_tree), 20_000_00, :by_branch)
+  settled = settle(cora_eli_and_dev(), 20_000_00, :by_branch)
   expect remaining_after_each(settled) == [20_000_00, 6_000_00, 0, 0, 0, 0]
   expect settled.family_position() == settled.last_position()
 }

@@ -1,22 +1,20 @@
 import random
-import ../helpers/samples { fraction, shares_of, typed }
+import ../helpers/samples {
+  ben_and_cora, cora_eli_and_dev, example_with, fraction, shares_of, typed,
+}
 import ./descent { Method }
-import ./example { example }
 import ./parts { Hundredths, Part }
 import ./settlement
 import ./will { Taker }
 
 // Lists each total as "name cents".
-fn paid(given: [(Taker, Part)], method: Method, total: u32 = 240_000_00) -> List<Text> {
-  shared = Estate { ..example, shares: shares_of(given) }
-  lines = of_those_paid(shared, settlement.settle(shared, total, method).portions)
+fn paid(given: Estate, method: Method, total: u32 = 240_000_00) -> List<Text> {
+  lines = of_those_paid(given, settlement.settle(given, total, method).portions)
   lines.map(line => "{line.person.name} {line.cents}")
 }
 
 test "a person's total is of every share that reaches them, and of the rest" {
-  given: List<(Taker, Part)> = [
-    (:picked(22), fraction(1, 3)), (:picked(19), :percent(10)), (:picked(28), :percent(5)),
-  ]
+  given = cora_eli_and_dev()
   expect paid(given, :by_branch) == [
     "Ada 2175439", "Eli 1263158", "Farah 2175439", "Gus 2128656", "Hana 2128655", "Jun 1064328",
     "Kit 1064327",
@@ -28,18 +26,18 @@ test "a person's total is of every share that reaches them, and of the rest" {
 }
 
 test "someone who's paid nothing has no line" (method: Method) {
-  expect paid([(:picked(20), fraction(1, 2)), (:picked(22), fraction(1, 2))], method)
+  expect paid(ben_and_cora(), method)
     == ["Farah 6000001", "Gus 2000001", "Hana 2000000", "Jun 1000000", "Kit 1000000"]
 }
 
 test "typed takers come first and are never matched by name, but a picked one has one line" {
   quarter = Part.percent(25)
-  given: List<(Taker, Part)> = [
+  given = example_with([
     (:picked(18), quarter),
     (typed("Ada"), quarter),
     (:picked(18), quarter),
     (typed("Ada"), quarter),
-  ]
+  ])
   expect paid(given, :by_branch, total: 120_000_98) == ["Ada 25", "Ada 25", "Ada 50"]
 }
 

@@ -1,6 +1,8 @@
 import random
 import test_tabs { BrowserTab, becomes_true, css, open_blank_tab, open_tab }
-import ../helpers/driving { fill, open_entry, open_estate, open_file, open_with_the_club_paid }
+import ../helpers/driving {
+  fill, open_entry, open_estate, open_file, open_with_the_club_paid, replace_if_asked,
+}
 import ../helpers/reading { lines_of }
 import ../helpers/samples { cora_eli_and_dev, tomas_and_the_foundation }
 import ../rules/descent { Method }
@@ -222,7 +224,7 @@ test "only a choice, an opening, or undoing or redoing one, changes the method" 
       :open_damaged => open_file(tab, `{"method":"by_generation"}`)
     }
 
-    if becomes_true(1s, () => tab.is_visible("Replace it")) { tab.click("Replace it") }
+    replace_if_asked(tab)
     if (next.name, next.method) != (history[at].name, history[at].method) {
       at += 1
       history.truncate(at)

@@ -1,5 +1,5 @@
 import test_tabs { BrowserTab, css }
-import ../helpers/driving { fill, open_entry }
+import ../helpers/driving { fill, open_entry, save_elsewhere }
 
 with test_tabs
 
@@ -18,7 +18,7 @@ fn carry_out(tab: BrowserTab, step: Meanwhile) {
     :toggle => tab.type("Currency", toggled.currency.label)
     :undo => tab.press_in("Add an asset", "ctrl+z")
     :redo => tab.press_in("Add an asset", "ctrl+shift+z")
-    :toggle_elsewhere => tab.store(:local, "estate", estates.write(toggled))
+    :toggle_elsewhere => save_elsewhere(tab, toggled)
   }
 }
 
@@ -41,7 +41,7 @@ const theirs = Estate { ..example, name: "Sam Reyes" }
 test "Undo can't erase a change that this tab slept through" {
   tab = open_entry()
   fill(tab, "Amount for Savings", "1")
-  tab.store(:local, "estate", estates.write(theirs), is_heard: false)
+  save_elsewhere(tab, theirs, is_heard: false)
   tab.click("Undo")
   expect kept(tab) == theirs
 }
@@ -49,7 +49,7 @@ test "Undo can't erase a change that this tab slept through" {
 // Their work includes an asset with the id that this tab would have used next.
 fn sleep_through_their_work(tab: BrowserTab) {
   busy = edits.apply(theirs, :add_entry(theirs.unused_id(), none)) catch _ { panic("there's room") }
-  tab.store(:local, "estate", estates.write(busy), is_heard: false)
+  save_elsewhere(tab, busy, is_heard: false)
 }
 
 test "in a tab that missed their work, no button erases it unasked, or is refused because of it" {

@@ -1,10 +1,11 @@
 import test_tabs { BrowserTab, css, open_blank_tab, open_tab, wait }
 import ../helpers/driving {
-  fill, open_entry, open_estate, open_with_savings, open_with_the_club_paid, tick_box,
+  fill, open_entry, open_estate, open_with_savings, open_with_the_club_paid, save_elsewhere,
+  tick_box,
 }
 import ../helpers/reading { lines_of, not_in_hand_on_statement }
 import ../helpers/samples {
-  cora_eli_and_dev, example_with, shares_of, tomas_and_the_foundation, typed, with_ticks,
+  cora_eli_and_dev, example_with, tomas_and_the_foundation, typed, with_ann, with_ticks,
 }
 import ../rules/entries { Entry }
 import ../rules/estate { Estate }
@@ -45,12 +46,7 @@ test "the statement is of the whole estate as entered, whatever the step or the 
 }
 
 test "with nobody alive, the statement shows the remainder as remaining, and lists no heirs" {
-  tab = open_tab("/")
-  tab.store(:local, "estate", estate.write(Estate {
-    ..example,
-    family: [Person { id: 18, is_living: false }],
-  }))
-
+  tab = open_estate(Estate { ..example, family: [Person { id: 18, is_living: false }] })
   tab.click("Statement")
   expect tab.texts(css(".reconciliation"))
     == ["Paid $119,999.98 + remaining $120,000.02 = estate $240,000.00"]
@@ -253,21 +249,14 @@ test "it gives the figures of each share that passes down and of the rest, and t
   expect questions_about_shares(tab).size == 1
   expect tab.has_text(css("article"), "It’s never pooled with other money.")
 
-  tab.store(:local, "estate", estate.write(example))
+  save_elsewhere(tab, example)
   expect not tab.has_text(css("article"), "It’s never pooled with other money.")
 }
 
-fn with_ann(is_living: Bool, shares: [(Taker, Part)]) -> Estate {
-  Estate {
-    assets: [Entry { id: 1, amount: 100.00 }],
-    classes: [],
-    family: [Person { id: 2, name: "Ann", is_living }],
-    shares: shares_of(shares),
-  }
-}
-
 test "with nobody alive in the tree, the shares take the rest, and the statement asks about that" {
-  tab = statement_of(with_ann(false, [(typed("Xia"), :percent(50)), (typed("Yan"), :percent(10))]))
+  tab = statement_of(
+    with_ann([(typed("Xia"), :percent(50)), (typed("Yan"), :percent(10))], is_living: false)
+  )
   expect lines_of(tab, totals_table) == ["Xia | $83.33", "Yan | $16.67", "Total | $100.00"]
   expect questions_about_shares(tab) == [
     "The rest (40%) fails, since nobody in the family tree is alive. Does the will say who takes it instead?",
@@ -276,12 +265,12 @@ test "with nobody alive in the tree, the shares take the rest, and the statement
 
 test "if the only share fails, the remainder is the family's, or stays in the estate" {
   shares: List<(Taker, Part)> = [(typed("Xia", is_living: false), :percent(100))]
-  tab = statement_of(with_ann(false, shares))
+  tab = statement_of(with_ann(shares, is_living: false))
   expect tab.texts(css(".reconciliation")) == ["Paid $0.00 + remaining $100.00 = estate $100.00"]
   expect lines_of(tab, "Summary")[1] == "Left in the estate no living heir |  |  | $100.00"
   expect lines_of(tab, totals_table).is_empty() and questions_about_shares(tab).size == 1
 
-  tab.store(:local, "estate", estate.write(with_ann(true, shares)))
+  save_elsewhere(tab, with_ann(shares))
   expect lines_of(tab, totals_table) == ["Ann | $100.00", "Total | $100.00"]
 }
 
@@ -372,7 +361,7 @@ test "a typed taker who's paid, and has a dead person's name, is questioned" {
     (:picked(22), :percent(50)),
   ]
   for share in others {
-    tab.store(:local, "estate", estate.write(example_with([share])))
+    save_elsewhere(tab, example_with([share]))
     expect questions_about_namesakes(tab).is_empty()
   }
 }

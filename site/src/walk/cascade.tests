@@ -1,5 +1,5 @@
 import test_tabs { BoundingBox, BrowserTab, css, open_tab }
-import ../helpers/driving { open_estate, open_with_the_club_paid }
+import ../helpers/driving { open_estate, open_with_the_club_paid, save_elsewhere }
 import ../helpers/samples { shares_of, typed }
 import ../rules/entries { Class, Entry }
 import ../rules/estate { Estate }
@@ -24,7 +24,7 @@ fn set_classes(tab: BrowserTab, class_names: [Text]) {
   })
 
   assets: List<Entry> = [Entry { id: 1, amount: 850_000.00 }]
-  tab.store(:local, "estate", estate.write(Estate { assets, classes, family: [] }))
+  save_elsewhere(tab, Estate { assets, classes, family: [] })
 }
 
 // Whether the matches and their names are between the sides of the picture, and of the window.

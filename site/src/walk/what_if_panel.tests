@@ -74,8 +74,7 @@ const mortgaged = Estate {
 }
 
 test "Show me shrinks a small last class, and not the large one before it" {
-  tab = open_tab("/")
-  tab.store(:local, "estate", estate.write(mortgaged))
+  tab = open_estate(mortgaged)
   expect tab.has_text(css(".what-if"), "Below $313,500.00, “Gifts” falls short.")
   tab.click("Show me")
   expect tab.texts(css(".stage h2")) == ["Gifts"]
@@ -100,11 +99,10 @@ test "Show me shrinks a small last class, and not the large one before it" {
 // The gifts' sum is $313,000.00, which is 99.8% of the first and half of the second.
 test "Show me says about just when the percentage isn't exact, even where that's 100" {
   (assets, percentage) = each((313_500, "about 100%"), (626_000, "50%"))
-  tab = open_tab("/")
-  tab.store(:local, "estate", estate.write(Estate {
+  tab = open_estate(Estate {
     ..mortgaged,
     assets: [Entry { id: 1, amount: entries.Money.units(assets * 100) }],
-  }))
+  })
 
   tab.click("Show me")
   tab.click("Step 1: Gather the assets")
@@ -119,8 +117,7 @@ test "Show me says about just when the percentage isn't exact, even where that's
 }
 
 test "Show me's sum follows later edits, and never supposes more than was entered" {
-  tab = open_tab("/")
-  tab.store(:local, "estate", estate.write(mortgaged))
+  tab = open_estate(mortgaged)
   tab.click("Show me")
   for (field, typed, whole, percentage) in [
     ("Amount for Club", "2,500", "$314,000.00", "about 37%"),

@@ -1,11 +1,11 @@
 import ../helpers/reading { said_not_in_hand }
-import ../helpers/samples { SmallClass, fraction, shares_of, small_estate, typed, with_ticks }
+import ../helpers/samples {
+  SmallClass, cora_eli_and_dev, example_with, fraction, small_estate, typed, with_ticks,
+}
 import ../rules/entries { Class, Entry, Money }
 import ../rules/estate { Estate }
 import ../rules/example { example }
-import ../rules/parts { Part }
 import ../rules/settlement
-import ../rules/will { Taker }
 
 fn told(total: u32, position: Size, method: Method = :by_branch, given: Estate = example) -> Text {
   settled = settlement.settle(given, total, method)
@@ -130,14 +130,8 @@ test "those named as tied are just those who would get more by being listed firs
   if not tied.is_empty() { expect said.contains(". {names.list(tied)} tied for a cent") }
 }
 
-fn with_shares(given: [(Taker, Part)], people: [Person] = example.family) -> Estate {
-  Estate { ..example, shares: shares_of(given), family: people }
-}
-
 test "the shares' step says what fails, and who gets a leftover cent" {
-  given = with_shares([
-    (:picked(22), fraction(1, 3)), (:picked(19), :percent(10)), (:picked(28), :percent(5)),
-  ])
+  given = cora_eli_and_dev()
   expect told(240_000_00, 5, given: given)
     == "Every class is paid, which leaves $120,000.02 to share. Dev’s share fails, since Dev’s "
       + "branch has no living member. The parts that stand come to 19/20, so they split all of it "
@@ -150,23 +144,24 @@ test "the shares' step says what fails, and who gets a leftover cent" {
   expect told(119_999_97, 5, given: given)
     .ends_with("so nothing is left for the shares or the family.")
 
-  expect told(119_999_99, 5, given: with_shares([(typed("Xia"), fraction(1, 2))])).ends_with(
+  expect told(119_999_99, 5, given: example_with([(typed("Xia"), fraction(1, 2))])).ends_with(
     "for Xia’s share, which lost the most by it. The rest tied for a cent, but a tie goes to "
       + "whoever is listed first."
   )
 }
 
 test "it says where the remainder goes when no part stands" {
-  late: List<(Taker, Part)> = [(typed("Xia", is_living: false), :percent(100))]
-  expect told(120_000_00, 5, given: with_shares(late)).ends_with(
+  late = example_with([(typed("Xia", is_living: false), :percent(100))])
+  with_nobody = Estate { ..late, family: [] }
+  expect told(120_000_00, 5, given: late).ends_with(
     "Xia’s share fails, since Xia has died. The parts that stand come to zero, so the family takes "
       + "it all as the rest. It all has yet to pass down the family tree."
   )
-  expect told(120_000_00, 5, given: with_shares(late, people: [])).ends_with(
+  expect told(120_000_00, 5, given: with_nobody).ends_with(
     "The rest fails, since nobody in the family tree is alive. The parts that stand come to zero, "
       + "so it stays in the estate."
   )
-  expect told(120_000_00, 6, given: with_shares(late, people: []))
+  expect told(120_000_00, 6, given: with_nobody)
     == "Every class is paid, but no share takes the last $0.02, and the family tree has nobody alive."
 }
 

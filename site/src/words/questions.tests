@@ -1,4 +1,4 @@
-import ../helpers/samples { SmallClass, shares_of, small_estate, typed }
+import ../helpers/samples { SmallClass, after, first_share_id, shares_of, small_estate, typed }
 import ../rules/edits { Edit }
 import ../rules/example { example }
 import ../rules/parts { Part }
@@ -10,9 +10,7 @@ const anyone_died =
 
 // The questions, apart from the last, which is always asked.
 fn raised(total: u32, changes: [Edit]) -> List<Text> {
-  var given = example
-  for change in changes { given = edits.apply(given, change) }
-
+  given = after(changes)
   all = for_lawyer(given, settlement.settle(given, total, :by_branch))
   all[..all.size - 1]
 }
@@ -132,7 +130,7 @@ test "each name that's paid as typed, and is also a dead person's, is asked abou
 
   given = Estate { assets: [], classes: [], family: people, shares }
   settled = settlement.settle(given, remainder, :by_branch)
-  paid = totals.of_those_paid(given, settled.portions).filter(it => it.person.id >= 9_000)
+  paid = totals.of_those_paid(given, settled.portions).filter(it => it.person.id >= first_share_id)
   asked = for_lawyer(given, settled).filter(question => question.contains("same person"))
   expected = Spelling.all.filter(spelling => {
     spelling.number is not none
