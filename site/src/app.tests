@@ -1,7 +1,8 @@
 import test_server { TestRequest, TestResponse, text_response }
 import test_tabs { becomes_true, css, open_tab, wait }
-import ./helpers/driving { fill, handle, open_entry, open_estate, open_file, tick_box }
+import ./helpers/driving { fill, name_field, open_entry, open_estate, open_file, tick_box }
 import ./helpers/extremes { half_ticked, most_classes, widest_and_deepest }
+import ./helpers/ids
 import ./helpers/reading { lines_of, not_in_hand_on_statement }
 import ./helpers/samples { cora_eli_and_dev }
 import ./parts/lettering
@@ -21,7 +22,7 @@ test "every screen fits a phone" {
 }
 
 test "every screen fits a phone, with shares and a long name" {
-  tab = open_estate(edits.apply(cora_eli_and_dev(), :rename(22, "W".repeat(80))))
+  tab = open_estate(edits.apply(cora_eli_and_dev(), :rename(ids.cora, "W".repeat(80))))
   tab.resize(360, 740)
   for _ in 0..6 {
     tab.click("Next step")
@@ -40,12 +41,14 @@ test "at 380 pixels, each debt and gift can be edited, and a typed taker's choic
   tab.resize(380, 740)
   tab.click("Add a share")
   for entry in example.example.classes.flat_map(class => class.entries) {
-    (name, name_field) = ("Line {entry.id}", css("#name-{entry.id}"))
-    fill(tab, name_field, name)
+    name = "Line {entry.id}"
+    fill(tab, name_field(entry.id), name)
     fill(tab, "Amount for {name}", "1")
     tab.click(tick_box(name))
     expect tab.is_checked(tick_box(name))
-    for field in [name_field, "Amount for {name}"] { expect tab.bounding_box(field).width > 200.0 }
+    for field in [name_field(entry.id), "Amount for {name}"] {
+      expect tab.bounding_box(field).width > 200.0
+    }
   }
 
   expect tab.texts(css(".class-card .subtotal")) == ["$2.00", "$1.00", "$3.00", "$3.00"]
@@ -57,7 +60,7 @@ test "at 380 pixels, each debt and gift can be edited, and a typed taker's choic
 }
 
 test "a long name in a heading doesn't push a share's figures off the printed statement" {
-  tab = open_estate(edits.apply(cora_eli_and_dev(), :rename(22, "W".repeat(80))))
+  tab = open_estate(edits.apply(cora_eli_and_dev(), :rename(ids.cora, "W".repeat(80))))
   tab.resize(800, 1000)
   tab.click("Statement")
   tab.set_printing(true)

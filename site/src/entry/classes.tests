@@ -1,5 +1,8 @@
 import test_tabs { BrowserTab, css, wait }
-import ../helpers/driving { fill, handle, open_entry, open_with_the_club_paid, tick_box }
+import ../helpers/driving {
+  fill, handle, name_field, open_entry, open_with_the_club_paid, tick_box,
+}
+import ../helpers/ids
 import ../helpers/reading { lines_of }
 
 with test_tabs
@@ -110,7 +113,7 @@ test "a ticked gift is paid in full, and Undo takes back one tick" {
 test "a tick outlasts a new name, Put back, a move and a reload" {
   tab = open_with_the_club_paid()
   tab.resize(1280, 2000)
-  fill(tab, css("#name-17"), "Chess club")
+  fill(tab, name_field(ids.code_club), "Chess club")
   tab.click("Remove Chess club")
   tab.click("Put back")
   tab.drag(handle("Chess club"), handle("Hospital"))

@@ -1,5 +1,6 @@
 import test_tabs { BrowserTab, css, wait }
 import ../helpers/driving { fill, handle, leave_for, open_entry, open_estate, tree_row }
+import ../helpers/ids
 import ../helpers/reading { refusals_shown }
 import ../helpers/samples { tomas_and_the_foundation }
 import ../rules/estate { Currency }
@@ -23,11 +24,11 @@ fn interrupt(tab: BrowserTab, how: Interruption) {
   }
 }
 
-// One field of each kind. The example's eleventh item is the hospital's bill.
+// One field of each kind.
 const kinds_of_field: List<Text> = [
   "#estate-name",
   "[aria-label='Name of class 1']",
-  "#name-11",
+  "#name-{ids.hospital}",
   "[aria-label='Amount for Hospital']",
   ".person-form input[autocomplete]",
 ]

@@ -3,8 +3,9 @@ import test_tabs { BrowserTab, becomes_true, css, open_tab, wait }
 import ../helpers/driving {
   fill, handle, leave_for, open_entry, open_estate, open_file, replace_if_asked, tree_row,
 }
+import ../helpers/ids
 import ../helpers/reading { lines_of, refusals_shown }
-import ../helpers/samples { with_ann }
+import ../helpers/samples { picked_as_saved, with_ann }
 import ../rules/will { TypedTaker }
 
 with test_tabs
@@ -61,7 +62,7 @@ test "people are picked from the tree, and a share can go back to a typed name" 
   add_picked(tab, "Dev (has died)", "5")
   expect rest(tab) == "31/60"
   expect totals(tab)[..2] == ["Ada | $21,754.39", "Eli child of Ada | $12,631.58"]
-  expect tab.value("Taker of share 2") == "19"
+  expect tab.value("Taker of share 2") == "{ids.eli}"
   tab.type("Taker of share 3", "Typed name")
   expect totals(tab)[0] == "Unnamed person | $6,000.00"
 }
@@ -149,7 +150,7 @@ test "a share follows a new name, and keeps its taker and their ancestors from b
   expect tab.count(css("[role=treeitem]")) == 5
   for _ in 0..2 { tab.click("Undo") }
   expect tab.count(css("[role=treeitem]")) == 11 and tab.is_visible("Remove Ivan’s share")
-  expect (tab.value("Part of share 1"), tab.value("Taker of share 1")) == ("25%", "25")
+  expect (tab.value("Part of share 1"), tab.value("Taker of share 1")) == ("25%", "{ids.ivo}")
 }
 
 test "a 21st share is refused, with a reason" {
@@ -186,10 +187,10 @@ test "the taker that's shown stays the same when they're moved in the tree" {
   tab.click(tree_row("Kit"))
   for key in ["alt+shift+up", "alt+shift+down", "alt+shift+left"] {
     tab.press(key)
-    expect tab.value("Taker of share 1") == "27"
+    expect tab.value("Taker of share 1") == "{ids.kit}"
   }
 
-  expect tab.texts(css(".share-row option[value='27']")) == ["Kit, child of Cora"]
+  expect tab.texts(css(".share-row option[value='{ids.kit}']")) == ["Kit, child of Cora"]
 }
 
 const late_tomas = TypedTaker { name: "Tomas", is_living: false }
@@ -215,7 +216,7 @@ fn saved_file(tab: BrowserTab) -> List<u8> {
 test "looking through the takers keeps a typed one, but a file doesn't" {
   tab = open_with_late_tomas()
   for _ in 0..3 { tab.press_in("Taker of share 1", "down") }
-  expect tab.value("Taker of share 1") == "20"
+  expect tab.value("Taker of share 1") == "{ids.ben}"
   for _ in 0..3 { tab.press_in("Taker of share 1", "up") }
   expect typed_taker(tab, 1) == late_tomas
   expect totals(tab)[0] == "Ada | $40,000.01" and totals(tab).last() == "Total | $120,000.02"
@@ -286,7 +287,7 @@ fn take_detour(tab: BrowserTab, detour: Detour) {
       undo(tab, 3)
     }
     :open_another_and_undo => {
-      open_file(tab, same.replace(`{"picked":18}`, `{"typed":{"name":"Una"}}`))
+      open_file(tab, same.replace(picked_as_saved(ids.ada), `{"typed":{"name":"Una"}}`))
       replace_if_asked(tab)
       undo(tab, 1)
     }
@@ -314,7 +315,7 @@ test "a share gets back its own typed taker, and never another share's or anothe
   tab = open_with_late_tomas()
   tab.type("Taker of share 1", "Ada")
   take_detour(tab, detour)
-  expect (tab.count(css(".share-row")), tab.value("Taker of share 1")) == (1, "18")
+  expect (tab.count(css(".share-row")), tab.value("Taker of share 1")) == (1, "{ids.ada}")
   tab.type("Taker of share 1", "Typed name")
   expect typed_taker(tab, 1) == (if detour.is_still_his { late_tomas } else { TypedTaker {} })
 }

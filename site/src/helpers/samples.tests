@@ -6,10 +6,14 @@ import ../rules/example { example }
 import ../rules/family { Person }
 import ../rules/parts { Part, Ratio }
 import ../rules/will { Taker, TypedTaker, WillShare }
+import ./ids
 
 pub fn typed(name: Str, is_living: Bool = true) -> Taker { :typed(TypedTaker { name, is_living }) }
 
 pub fn fraction(top: Int, bottom: Int) -> Part { :fraction(Ratio { top, bottom }) }
+
+// How a picked taker is written in a file, or in the browser's storage.
+pub fn picked_as_saved(person: Int) -> Text { "\{\"picked\":{person}}" }
 
 pub const first_share_id = 9_000
 
@@ -34,12 +38,14 @@ pub fn tomas_and_the_foundation(is_living: Bool = true) -> Estate {
 
 pub fn cora_eli_and_dev() -> Estate {
   example_with([
-    (:picked(22), fraction(1, 3)), (:picked(19), :percent(10)), (:picked(28), :percent(5)),
+    (:picked(ids.cora), fraction(1, 3)),
+    (:picked(ids.eli), :percent(10)),
+    (:picked(ids.dev), :percent(5)),
   ])
 }
 
 pub fn ben_and_cora() -> Estate {
-  example_with([(:picked(20), fraction(1, 2)), (:picked(22), fraction(1, 2))])
+  example_with([(:picked(ids.ben), fraction(1, 2)), (:picked(ids.cora), fraction(1, 2))])
 }
 
 pub fn after(changes: [Edit], given: Estate = example) -> Estate {

@@ -1,3 +1,4 @@
+import ../helpers/ids
 import ../helpers/samples { example_with, fraction, shares_of }
 import ./apportionment
 
@@ -6,7 +7,7 @@ fn contrasted(given: Estate, remainder: u32) -> List<Contrast> {
 }
 
 test "someone who's paid by only one method has a line, and someone who's paid by neither has none" {
-  given = example_with([(:picked(19), fraction(1, 2))])
+  given = example_with([(:picked(ids.eli), fraction(1, 2))])
   expect contrasted(given, 14).map(it => "{it.person.name} {it.by_branch} {it.by_generation}")
     == ["Ada 3 3", "Eli 7 7", "Farah 2 1", "Gus 1 1", "Hana 1 1", "Jun 0 1"]
 }

@@ -1,4 +1,5 @@
-import ../helpers/samples { after, fraction }
+import ../helpers/ids
+import ../helpers/samples { after, fraction, picked_as_saved }
 import ./descent { Method }
 import ./estate_file
 import ./example { example }
@@ -12,24 +13,30 @@ fn outline(people: [Person]) -> Text {
 }
 
 test "a person is moved or removed with their whole branch" {
-  expect outline(edited(:remove(22)).family) == "Ada(Eli) Ben(Farah) Dev"
-  expect outline(edited(:move_person(25, 18, 19)).family)
+  expect outline(edited(:remove(ids.cora)).family) == "Ada(Eli) Ben(Farah) Dev"
+  expect outline(edited(:move_person(ids.ivo, ids.ada, ids.eli)).family)
     == "Ada(Ivo(Jun Kit) Eli) Ben(Farah) Cora(Gus Hana) Dev"
-  expect edited(:move_person(22, 26, none)) == example
+  expect edited(:move_person(ids.cora, ids.jun, none)) == example
 }
 
 test "a debt moves to another class, but not to one that has gone" {
-  moved = edited(:move_entry(11, 5, 7))
-  expect moved.classes.map(it => it.entries.map(entry => entry.id))
-    == [[6, 11, 7], [9], [12, 13], [15, 16, 17]]
-  expect edited(:move_entry(11, 99, none)) == example
+  moved = edited(:move_entry(ids.hospital, ids.funeral_and_fees, ids.legal_fees))
+  expect moved.classes.map(it => it.entries.map(entry => entry.id)) == [
+    [ids.funeral_home, ids.hospital, ids.legal_fees],
+    [ids.income_tax],
+    [ids.credit_card, ids.hosting],
+    [ids.foundation, ids.priya, ids.code_club],
+  ]
+  expect edited(:move_entry(ids.hospital, 99, none)) == example
 }
 
-expect edited(:move_class(14, 8)).classes.map(it => it.id) == [5, 14, 8, 10]
-expect apply(example, :add_entry(1, none)) fails :past_limits
+expect edited(:move_class(ids.gifts, ids.taxes)).classes.map(it => it.id)
+  == [ids.funeral_and_fees, ids.gifts, ids.taxes, ids.other_debts]
+
+expect apply(example, :add_entry(ids.apartment, none)) fails :past_limits
 
 test "there can be eight generations, and 500 items" {
-  var deep = example, parent = 26
+  var deep = example, parent = ids.jun
   for id in 100..105 {
     deep = apply(deep, :add_person(id, parent))
     parent = id
@@ -83,7 +90,7 @@ test "damaged text isn't read as an estate" {
   saved = estate.write(example)
   expect is_refused("\{}")
   expect is_refused(saved.replace("8400.00", "-8400.00"))
-  expect is_refused(saved.replace(`"id":2,`, `"id":1,`))
+  expect is_refused(saved.replace("\"id\":{ids.savings},", "\"id\":{ids.apartment},"))
   expect estate_file.read(estate_file.write(example, :by_branch).replace("by_branch", "by_lot"))
     is none
 }
@@ -126,19 +133,20 @@ test "the parts can't come to more than the whole, even if a taker has died" (is
 }
 
 test "a share follows the person who's picked, and keeps them and their ancestors in the tree" {
-  given = after([:add_share(50), :set_taker(50, :picked(25)), :rename(25, "Ivan")])
+  given = after([:add_share(50), :set_taker(50, :picked(ids.ivo)), :rename(ids.ivo, "Ivan")])
   expect takers(given) == ["Ivan"]
-  expect apply(given, :remove(each(25, 22))) fails :taker_missing(25)
-  expect takers(apply(given, :remove(26))) == ["Ivan"]
+  expect apply(given, :remove(each(ids.ivo, ids.cora))) fails :taker_missing(ids.ivo)
+  expect takers(apply(given, :remove(ids.jun))) == ["Ivan"]
 
-  moved = apply(given, :move_person(25, 18, none))
-  expect takers(apply(moved, :remove(22))) == ["Ivan"]
-  expect apply(moved, :remove(18)) fails :taker_missing(25)
+  moved = apply(given, :move_person(ids.ivo, ids.ada, none))
+  expect takers(apply(moved, :remove(ids.cora))) == ["Ivan"]
+  expect apply(moved, :remove(ids.ada)) fails :taker_missing(ids.ivo)
   expect apply(given, :set_taker(50, :picked(99))) fails :taker_missing(99)
 }
 
 test "shares are reordered, and a typed name lasts until someone is picked in its place" {
-  given = after([:add_share(50), :rename(50, "Xia"), :add_share(51), :set_taker(51, :picked(18))])
+  given =
+    after([:add_share(50), :rename(50, "Xia"), :add_share(51), :set_taker(51, :picked(ids.ada))])
   expect takers(apply(given, :move_share(51, 50))) == ["Ada", "Xia"]
   expect takers(apply(given, :move_share(50, none))) == ["Ada", "Xia"]
   expect takers(apply(given, :set_taker(99, :typed(TypedTaker {})))) == ["Xia", "Ada"]
@@ -149,7 +157,7 @@ test "shares are reordered, and a typed name lasts until someone is picked in it
 test "there can be 20 shares, which count towards the 500 items" {
   most = after(List.filled_by(20, i => Edit.add_share(50 + i)))
   expect apply(most, :add_share(70)) fails :too_many_shares
-  expect apply(example, :add_share(18)) fails :past_limits
+  expect apply(example, :add_share(ids.ada)) fails :past_limits
 
   almost = Estate { assets: List.filled_by(499, id => Entry { id }), classes: [], family: [] }
   full = apply(almost, :add_share(almost.unused_id()))
@@ -162,12 +170,14 @@ fn saved_with_shares(shares: Str) -> Text {
 
 const two_shares =
   `{"id":50,"part":{"percent":12.50},"taker":{"typed":{"name":"Xia","is_living":false}}},`
-    + `{"id":51,"part":{"fraction":{"top":2,"bottom":4}},"taker":{"picked":25}}`
+    + `{"id":51,"part":{"fraction":{"top":2,"bottom":4}},"taker":`
+    + picked_as_saved(ids.ivo)
+    + "}"
 
 test "shares are saved with their form, and an older estate has none" {
   given = after([
     :add_share(50), :set_part(50, :percent(12.5)), :rename(50, "Xia"), :set_living(50, false),
-    :add_share(51), :set_part(51, fraction(2, 4)), :set_taker(51, :picked(25)),
+    :add_share(51), :set_part(51, fraction(2, 4)), :set_taker(51, :picked(ids.ivo)),
   ])
   expect estate.write(given) == saved_with_shares(two_shares)
   expect estate.read(estate.write(given)) == given
@@ -182,11 +192,15 @@ test "a file whose shares break the rules isn't read" {
   expect not is_refused(saved_with_shares(two_shares.replace("12.50", "50")))
   for (good, bad) in [
     ("12.50", "51"), ("12.50", "-1"), ("12.50", "12.345"), (`"top":2`, `"top":-2`),
-    (`"bottom":4`, `"bottom":0`), (`"bottom":4`, `"bottom":21`), (`"picked":25`, `"picked":99`),
-    (`"picked":25`, `"picked":1`), (`"picked":25`, `"picked":50`), (`"id":51`, `"id":50`),
-    (`"id":50`, `"id":18`),
+    (`"bottom":4`, `"bottom":0`), (`"bottom":4`, `"bottom":21`), (`"id":51`, `"id":50`),
   ] {
     expect is_refused(saved_with_shares(two_shares.replace(good, bad)))
+  }
+
+  expect is_refused(saved_with_shares(two_shares.replace(`"id":50`, "\"id\":{ids.ada}")))
+  for stranger in [99, ids.apartment, 50] {
+    shares = two_shares.replace(picked_as_saved(ids.ivo), picked_as_saved(stranger))
+    expect is_refused(saved_with_shares(shares))
   }
 
   expect is_refused(saved_with_shares(List.filled_by(21, i => "\{\"id\":{50 + i}}").join(",")))
@@ -197,19 +211,19 @@ fn ticked_ids(given: Estate) -> List<Int> {
 }
 
 test "a tick is off at first, and stays when its line is edited or moved" {
-  expect ticked_ids(edited(:add_entry(99, 14))).is_empty()
+  expect ticked_ids(edited(:add_entry(99, ids.gifts))).is_empty()
   ticked = after([
-    :set_already_paid(17, true),
-    :rename(17, "Chess club"),
-    :set_amount(17, 1.00),
-    :move_entry(17, 5, 6),
-    :set_kind(5, :gifts),
-    :move_class(5, none),
+    :set_already_paid(ids.code_club, true),
+    :rename(ids.code_club, "Chess club"),
+    :set_amount(ids.code_club, 1.00),
+    :move_entry(ids.code_club, ids.funeral_and_fees, ids.funeral_home),
+    :set_kind(ids.funeral_and_fees, :gifts),
+    :move_class(ids.funeral_and_fees, none),
   ])
-  expect ticked_ids(ticked) == [17]
+  expect ticked_ids(ticked) == [ids.code_club]
   expect estate.read(estate.write(ticked)) == ticked
   expect estate_file.read(estate_file.write(ticked, :by_branch)) == (ticked, :by_branch)
-  expect ticked_ids(apply(ticked, :set_already_paid(17, false))).is_empty()
+  expect ticked_ids(apply(ticked, :set_already_paid(ids.code_club, false))).is_empty()
 }
 
 test "an estate that was kept or saved before there were ticks has none" {

@@ -1,4 +1,5 @@
 import random
+import ../helpers/ids
 import ../helpers/samples {
   ben_and_cora, cora_eli_and_dev, example_with, fraction, shares_of, typed,
 }
@@ -33,9 +34,9 @@ test "someone who's paid nothing has no line" (method: Method) {
 test "typed takers come first and are never matched by name, but a picked one has one line" {
   quarter = Part.percent(25)
   given = example_with([
-    (:picked(18), quarter),
+    (:picked(ids.ada), quarter),
     (typed("Ada"), quarter),
-    (:picked(18), quarter),
+    (:picked(ids.ada), quarter),
     (typed("Ada"), quarter),
   ])
   expect paid(given, :by_branch, total: 120_000_98) == ["Ada 25", "Ada 25", "Ada 50"]

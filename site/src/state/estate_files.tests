@@ -4,18 +4,18 @@ import ../helpers/driving {
   fill, open_entry, open_estate, open_file, open_with_the_club_paid, replace_if_asked,
 }
 import ../helpers/reading { lines_of }
-import ../helpers/samples { cora_eli_and_dev, tomas_and_the_foundation }
+import ../helpers/samples { cora_eli_and_dev, picked_as_saved, tomas_and_the_foundation }
 import ../rules/descent { Method }
 
 with test_tabs
 
-const name_field = "Name of the person who died"
+const estate_name = "Name of the person who died"
 
 test "an estate can be entered from nothing" {
   tab = open_tab("/")
   tab.click("Enter your own estate")
-  expect tab.is_focused(name_field)
-  fill(tab, name_field, "Sam Reyes")
+  expect tab.is_focused(estate_name)
+  fill(tab, estate_name, "Sam Reyes")
   fill(tab, "Name of asset", "Savings")
   fill(tab, "Amount for Savings", "100")
   for name in ["Una", "Vic", "Wen"] {
@@ -31,15 +31,15 @@ test "an estate can be entered from nothing" {
 
 test "work isn't replaced without asking, and Undo brings it back" {
   tab = open_entry()
-  fill(tab, name_field, "Sam Reyes")
+  fill(tab, estate_name, "Sam Reyes")
   tab.click("Start a blank estate")
   tab.click("Cancel")
-  expect tab.value(name_field) == "Sam Reyes"
+  expect tab.value(estate_name) == "Sam Reyes"
   tab.click("Bring back the example")
   tab.click("Replace it")
-  expect tab.value(name_field) == "Marian Okafor"
+  expect tab.value(estate_name) == "Marian Okafor"
   tab.click("Undo")
-  expect tab.value(name_field) == "Sam Reyes"
+  expect tab.value(estate_name) == "Sam Reyes"
 }
 
 test "a saved file opens in another browser" {
@@ -60,7 +60,7 @@ test "a file that isn't an estate changes nothing" {
   open_file(tab, `{"name": "A shopping list"}`)
   refusal = "That file isn’t an estate that this page can read, so nothing has changed."
   expect becomes_true(3s, () => tab.is_visible(refusal))
-  expect tab.value(name_field) == "Marian Okafor"
+  expect tab.value(estate_name) == "Marian Okafor"
 }
 
 test "damaged storage is reported" {
@@ -131,16 +131,16 @@ test "an older file opens by branch" {
 test "the method goes with the estate when an opening is canceled, undone or redone" {
   file = example_saved(:by_generation)
   tab = open_entry()
-  fill(tab, name_field, "Sam Reyes")
+  fill(tab, estate_name, "Sam Reyes")
   open_file(tab, file)
   answer(tab, "Cancel")
-  expect (tab.value(name_field), method_shown(tab)) == ("Sam Reyes", :by_branch)
+  expect (tab.value(estate_name), method_shown(tab)) == ("Sam Reyes", :by_branch)
   open_file(tab, file)
   answer(tab, "Replace it")
   tab.click("Undo")
-  expect (tab.value(name_field), method_shown(tab)) == ("Sam Reyes", :by_branch)
+  expect (tab.value(estate_name), method_shown(tab)) == ("Sam Reyes", :by_branch)
   tab.click("Redo")
-  expect (tab.value(name_field), method_shown(tab)) == ("Marian Okafor", :by_generation)
+  expect (tab.value(estate_name), method_shown(tab)) == ("Marian Okafor", :by_generation)
 }
 
 // What the browser that opens a file had in it before.
@@ -157,7 +157,7 @@ test "a file gives the same statement in any browser, whatever was there before"
   choose(theirs, each(Method.all))
   earlier = each(Earlier.all)
   if earlier == :the_same_estate { fill(theirs, "Amount for Savings", "7.77") }
-  if earlier == :another_estate { fill(theirs, name_field, "Sam Reyes") }
+  if earlier == :another_estate { fill(theirs, estate_name, "Sam Reyes") }
   open_file(theirs, mine.downloads()[0].body)
   if earlier == :another_estate { answer(theirs, "Replace it") }
   expect_opened(theirs)
@@ -178,7 +178,7 @@ data Version { name: Text, method: Method, is_opened: Bool }
 test "only a choice, an opening, or undoing or redoing one, changes the method" {
   set_time_limit(120s)
   tab = open_entry()
-  fill(tab, name_field, "Sam Reyes")
+  fill(tab, estate_name, "Sam Reyes")
   open_file(tab, example_saved(:by_generation))
   answer(tab, "Replace it")
 
@@ -211,7 +211,7 @@ test "only a choice, an opening, or undoing or redoing one, changes the method" 
       }
       :rename => {
         next.name = "Name {index}"
-        fill(tab, name_field, next.name)
+        fill(tab, estate_name, next.name)
       }
       :start_blank => {
         next.name = ""
@@ -231,7 +231,7 @@ test "only a choice, an opening, or undoing or redoing one, changes the method" 
       history.push(next)
     }
 
-    expect (tab.value(name_field), method_shown(tab)) == (next.name, next.method)
+    expect (tab.value(estate_name), method_shown(tab)) == (next.name, next.method)
   }
 }
 
@@ -271,8 +271,8 @@ test "with no room to keep them, the file's estate and method still last until a
   tab.set_storage_full(true)
   open_file(tab, example_saved(:by_generation))
   expect_opened(tab)
-  fill(tab, name_field, "Sam Reyes")
-  expect (tab.value(name_field), method_shown(tab)) == ("Sam Reyes", :by_generation)
+  fill(tab, estate_name, "Sam Reyes")
+  expect (tab.value(estate_name), method_shown(tab)) == ("Sam Reyes", :by_generation)
 }
 
 test "a file with shares gives the same statement in another browser" {
@@ -292,7 +292,7 @@ test "a file with shares gives the same statement in another browser" {
 test "a file with a share for a stranger, or with parts of 101%, changes nothing" {
   good = estate_file.write(tomas_and_the_foundation(), :by_generation)
   bad = each(
-    good.replace(`{"typed":{"name":"Tomas","is_living":true}}`, `{"picked":99}`),
+    good.replace(`{"typed":{"name":"Tomas","is_living":true}}`, picked_as_saved(99)),
     good.replace(`"percent":50.00`, `"percent":91.00`),
   )
   tab = open_estate(cora_eli_and_dev())

@@ -1,8 +1,9 @@
 import test_tabs { BrowserTab, css, open_blank_tab, open_tab, wait }
 import ../helpers/driving {
-  fill, open_entry, open_estate, open_with_savings, open_with_the_club_paid, save_elsewhere,
-  tick_box,
+  fill, name_field, open_entry, open_estate, open_with_savings, open_with_the_club_paid,
+  save_elsewhere, tick_box,
 }
+import ../helpers/ids
 import ../helpers/reading { lines_of, not_in_hand_on_statement }
 import ../helpers/samples {
   cora_eli_and_dev, example_with, tomas_and_the_foundation, typed, with_ann, with_ticks,
@@ -46,7 +47,7 @@ test "the statement is of the whole estate as entered, whatever the step or the 
 }
 
 test "with nobody alive, the statement shows the remainder as remaining, and lists no heirs" {
-  tab = open_estate(Estate { ..example, family: [Person { id: 18, is_living: false }] })
+  tab = open_estate(Estate { ..example, family: [Person { id: ids.ada, is_living: false }] })
   tab.click("Statement")
   expect tab.texts(css(".reconciliation"))
     == ["Paid $119,999.98 + remaining $120,000.02 = estate $240,000.00"]
@@ -168,14 +169,11 @@ test "a gift to someone who has died is questioned, whether or not the names mat
   named = "A gift to someone who has died (Dev) is treated here like any other. "
     + "Does it lapse, or pass to their family?"
   tab = open_entry()
-  fill(tab, css("#name-16"), "Dev Okafor")
+  fill(tab, name_field(ids.priya), "Dev Okafor")
   expect questions_about_deaths(tab) == [general]
-  fill(tab, css("#name-16"), "Dev")
+  fill(tab, name_field(ids.priya), "Dev")
   expect questions_about_deaths(tab) == [general, named]
-  for id in 15..=17 {
-    tab.click(css(".entry-row:has(#name-{id}) button[aria-label^=Remove]"))
-  }
-
+  for name in ["Open Parser Foundation", "Dev", "Library code club"] { tab.click("Remove {name}") }
   expect questions_about_deaths(tab).is_empty()
 }
 
@@ -297,7 +295,7 @@ test "the statement notes what's already paid, and gives the rule only while som
 
 test "the statement still balances when more was already paid than reaches a class" {
   given = Estate { ..example, assets: [Entry { id: 1, amount: 62_999.98 }] }
-  tab = open_estate(with_ticks([16, 17], given: given))
+  tab = open_estate(with_ticks([ids.priya, ids.code_club], given: given))
   tab.click("Statement")
   expect lines_of(tab, "Gifts in the will") == [
     "Open Parser Foundation | $40,000.00 | $40,000.00 | $0.00",
@@ -358,7 +356,7 @@ test "a typed taker who's paid, and has a dead person's name, is questioned" {
     (typed("Ada"), :percent(50)),
     (typed(name), :percent(0)),
     (typed(name, is_living: false), :percent(50)),
-    (:picked(22), :percent(50)),
+    (:picked(ids.cora), :percent(50)),
   ]
   for share in others {
     save_elsewhere(tab, example_with([share]))

@@ -1,5 +1,6 @@
 import test_tabs { css, open_tab }
 import ../helpers/driving { fill, open_estate }
+import ../helpers/ids
 import ../helpers/reading { lines_of }
 import ../helpers/samples { with_ticks }
 import ../rules/entries { Class, Entry }
@@ -133,7 +134,7 @@ test "Show me's sum follows later edits, and never supposes more than was entere
 }
 
 test "ticks change no figure while there's enough, and apply with Show me" {
-  tab = open_estate(with_ticks([6, 17]))
+  tab = open_estate(with_ticks([ids.funeral_home, ids.code_club]))
   expect tab.texts(css(".sum dd")) == ["$0.00", "$240,000.00", "$240,000.00"]
   tab.click("Next step")
   expect tab.texts(css(".sum dd")) == ["$14,000.00", "$226,000.00", "$240,000.00"]
@@ -153,7 +154,7 @@ test "ticks change no figure while there's enough, and apply with Show me" {
 }
 
 test "a tick applies with the slider, as far as the money that reaches its class" {
-  tab = open_estate(with_ticks([13]))
+  tab = open_estate(with_ticks([ids.hosting]))
   tab.click("Step 4: Other debts")
   tab.type(slider, "18")
   expect lines_of(tab, "Payments") == [

@@ -1,3 +1,4 @@
+import ../helpers/ids
 import ../helpers/reading { said_not_in_hand }
 import ../helpers/samples {
   SmallClass, cora_eli_and_dev, example_with, fraction, small_estate, typed, with_ticks,
@@ -83,7 +84,7 @@ test "the verdict doesn't name someone whose only difference is a leftover cent"
 }
 
 test "every branch that's passed over is named" {
-  family = example.family + [Person { id: 29, name: "Eve", is_living: false }]
+  family = example.family + [Person { id: example.unused_id(), name: "Eve", is_living: false }]
   expect told(240_000_00, 5, given: Estate { ..example, family })
     .contains("The branches of Dev and Eve have no living members, and take no share.")
 }
@@ -166,14 +167,14 @@ test "it says where the remainder goes when no part stands" {
 }
 
 test "a class that falls short names its ticked lines, and gives the others' percentage" {
-  expect told(104_000_00, 4, given: with_ticks([17]))
+  expect told(104_000_00, 4, given: with_ticks([ids.code_club]))
     == "This class is due $67,000.00, but there’s only $51,000.02, which is $15,999.98 short. "
       + "Library code club was already paid $7,000.00, which counts in full. That leaves "
       + "$44,000.02, so each other gift shrinks by the same proportion, to about 73.3% of what was "
       + "due. Rounding down leaves 1 cent over, for Open Parser Foundation, who lost the most by it."
 }
 
-expect told(240_000_00, 1, given: with_ticks([6]))
+expect told(240_000_00, 1, given: with_ticks([ids.funeral_home]))
   == "This class is due $14,000.00, and there’s $240,000.00. It’s paid in full, leaving "
     + "$226,000.00. Funeral home was already paid $8,400.00, which counts in full."
 
@@ -206,7 +207,7 @@ test "it says how much of what was already paid isn't covered" {
 }
 
 test "what isn't in hand is said of a class's unticked lines, with the reason" {
-  given = with_ticks([13, 17])
+  given = with_ticks([ids.hosting, ids.code_club])
   reason =
     "still to receive, $7,000.00 isn’t in hand, because it was already paid in a later class."
   expect told(43_000_00, 3, given: given)

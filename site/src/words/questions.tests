@@ -1,3 +1,4 @@
+import ../helpers/ids
 import ../helpers/samples { SmallClass, after, first_share_id, shares_of, small_estate, typed }
 import ../rules/edits { Edit }
 import ../rules/example { example }
@@ -20,23 +21,30 @@ expect raised(240_000_00, []) == [
   "Dividing by generation instead would move $20,000.00 between the heirs. Which method applies?",
 ]
 
-expect raised(240_000_00, [:set_living(20, true)]) == [anyone_died]
+expect raised(240_000_00, [:set_living(ids.ben, true)]) == [anyone_died]
 
 expect raised(100_000_00, [])
   == ["The gifts fall $19,999.98 short. Does the will say which to reduce first?", anyone_died]
 
-expect raised(100_000_00, [:move_class(14, 10)]) == [
+expect raised(100_000_00, [:move_class(ids.gifts, ids.other_debts)]) == [
   "Debts of $19,999.98 go unpaid. What must we do before we pay anyone?",
   "“Gifts in the will” is paid before “Other debts”. May a gift come before a debt?",
   anyone_died,
 ]
 
-expect raised(119_999_98, [:rename(16, "DEV"), :rename(17, "Ada"), :rename(11, "Ben")]) == [
-  anyone_died,
-  "A gift to someone who has died (Dev) is treated here like any other. Does it lapse, or pass to their family?",
-]
+test "a gift is asked about by name if that's a dead person's, but a debt isn't" {
+  renamed = [
+    Edit.rename(ids.priya, "DEV"),
+    :rename(ids.code_club, "Ada"),
+    :rename(ids.hospital, "Ben"),
+  ]
+  expect raised(119_999_98, renamed) == [
+    anyone_died,
+    "A gift to someone who has died (Dev) is treated here like any other. Does it lapse, or pass to their family?",
+  ]
+}
 
-expect raised(120_000_00, [:remove(18), :remove(20), :remove(22)])
+expect raised(120_000_00, [:remove(ids.ada), :remove(ids.ben), :remove(ids.cora)])
   == [anyone_died, "Nobody in the family tree is alive. Who takes the remaining $0.02?"]
 
 test "whatever the names or the money, it asks about deaths just when some gift is above zero" (
@@ -56,7 +64,7 @@ test "whatever the names or the money, it asks about deaths just when some gift 
 }
 
 test "it asks about what was already paid just when too little reaches its class" {
-  club = [Edit.set_already_paid(17, true)]
+  club = [Edit.set_already_paid(ids.code_club, true)]
   expect raised(59_999_98, club) == raised(59_999_98, [])
   expect raised(59_999_97, club)[0]
     == "Library code club was already paid $7,000.00, which is $0.01 more than reaches “Gifts in "
@@ -64,7 +72,10 @@ test "it asks about what was already paid just when too little reaches its class
 }
 
 test "it asks about each class that was paid ahead of its turn" {
-  asked = raised(20_000_00, [12, 13, 17].map(id => Edit.set_already_paid(id, true)))
+  asked = raised(
+    20_000_00,
+    [ids.credit_card, ids.hosting, ids.code_club].map(id => Edit.set_already_paid(id, true)),
+  )
   expect asked[0].starts_with(
     "Credit card and Cloud hosting were already paid $5,789.48, which is $5,789.48 more"
   )
