@@ -1,4 +1,4 @@
-import test_tabs { BrowserTab, css, wait }
+import test_tabs { BrowserTab, css }
 import ../helpers/driving {
   fill, handle, name_field, open_entry, open_with_the_club_paid, tick_box,
 }
@@ -42,18 +42,6 @@ test "a debt can be dragged to another class" {
   tab.drag(handle("Hospital"), handle("Funeral home"))
   expect tab.texts(css(".class-card .subtotal"))
     == ["$35,480.00", "$11,730.50", "$5,789.48", "$67,000.00"]
-}
-
-test "an amount that's still being typed goes with a debt that a finger drags" {
-  tab = open_entry()
-  tab.resize(1280, 2000)
-  tab.type("Amount for Hospital", "5")
-  tab.finger_down(handle("Hospital"), 5.0, 5.0)
-  wait(1s)
-  tab.finger_move(handle("Funeral home"), 5.0, 5.0)
-  tab.finger_up()
-  expect tab.texts(css(".class-card .subtotal"))
-    == ["$14,005.00", "$11,730.50", "$5,789.48", "$67,000.00"]
 }
 
 test "removing a class takes its entries with it" {

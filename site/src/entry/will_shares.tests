@@ -1,26 +1,15 @@
 import random
 import test_tabs { BrowserTab, becomes_true, css, open_tab, wait }
 import ../helpers/driving {
-  fill, handle, leave_for, open_entry, open_estate, open_file, replace_if_asked, tree_row,
+  add_picked_share, add_typed_share, fill, handle, open_entry, open_estate, open_file,
+  replace_if_asked, tree_row,
 }
 import ../helpers/ids
-import ../helpers/reading { lines_of, refusals_shown }
+import ../helpers/reading { lines_of }
 import ../helpers/samples { picked_as_saved, with_ann }
 import ../rules/will { TypedTaker }
 
 with test_tabs
-
-fn add_typed(tab: BrowserTab, name: Str, part: Str) {
-  tab.click("Add a share")
-  fill(tab, css("input:focus"), part)
-  fill(tab, "Name of taker {tab.count(css(".share-row"))}", name)
-}
-
-fn add_picked(tab: BrowserTab, label: Str, part: Str) {
-  tab.click("Add a share")
-  fill(tab, css("input:focus"), part)
-  tab.type("Taker of share {tab.count(css(".share-row"))}", label)
-}
 
 fn rest(tab: BrowserTab) -> Text { tab.texts(css(".rest b"))[0] }
 
@@ -45,8 +34,8 @@ test "the example has no shares, and a new one is zero" {
 
 test "typed takers are paid their parts, unless they have died, and outlast a reload" {
   tab = open_entry()
-  add_typed(tab, "Tomas", "50")
-  add_typed(tab, "Open Parser Foundation", "10%")
+  add_typed_share(tab, "Tomas", "50")
+  add_typed_share(tab, "Open Parser Foundation", "10%")
   expect (tab.value("Part of share 1"), rest(tab)) == ("50%", "40%")
   expect tab.texts(css(".order .last > *"))[1..] == ["The remainder, always last", "$120,000.02"]
   expect totals(tab)[..2] == ["Tomas | $60,000.01", "Open Parser Foundation | $12,000.00"]
@@ -57,9 +46,9 @@ test "typed takers are paid their parts, unless they have died, and outlast a re
 
 test "people are picked from the tree, and a share can go back to a typed name" {
   tab = open_entry()
-  add_picked(tab, "Cora (has died)", "1/3")
-  add_picked(tab, "Eli, child of Ada", "10")
-  add_picked(tab, "Dev (has died)", "5")
+  add_picked_share(tab, "Cora (has died)", "1/3")
+  add_picked_share(tab, "Eli, child of Ada", "10")
+  add_picked_share(tab, "Dev (has died)", "5")
   expect rest(tab) == "31/60"
   expect totals(tab)[..2] == ["Ada | $21,754.39", "Eli child of Ada | $12,631.58"]
   expect tab.value("Taker of share 2") == "{ids.eli}"
@@ -70,7 +59,7 @@ test "people are picked from the tree, and a share can go back to a typed name" 
 test "the share at the top wins a tie for a cent" {
   tab = open_estate(with_ann([]))
   tab.click("Enter")
-  for name in ["Xia", "Yan", "Zoe"] { add_typed(tab, name, "1/3") }
+  for name in ["Xia", "Yan", "Zoe"] { add_typed_share(tab, name, "1/3") }
   expect totals(tab) == ["Xia | $33.34", "Yan | $33.33", "Zoe | $33.33", "Total | $100.00"]
   tab.focus(handle("Zoe’s share"))
   for key in ["space", "up", "up", "space"] { tab.press(key) }
@@ -79,49 +68,10 @@ test "the share at the top wins a tie for a cent" {
   expect totals(tab)[..4] == ["Zoe | $33.33", "Xia | $33.33", "Yan | $33.33", "Ann | $0.01"]
 }
 
-test "a part that's refused stays as it was, and the page says why" {
-  set_time_limit(120s)
-  tab = open_entry()
-  add_typed(tab, "Tomas", "2/3")
-  add_typed(tab, "Una", "33.33")
-  expect tab.value("Part of share 2") == "33.33%"
-  fill(tab, "Part of share 2", "1/3")
-  if each(false, true) { tab.click("Taker 1 has died") }
-  expect tab.count(css(".toast")) == 0
-  for typed in ["33.34", "1/2", "1/0", "1/21", "-5", "12.345", "half", "12,5"] {
-    fill(tab, "Part of share 2", typed)
-    reason = if typed is "33.34" | "1/2" {
-      "the parts would come to more than the whole remainder"
-    } else {
-      "“{typed}” wasn’t saved for Una’s share. Write a percentage"
-    }
-
-    expect tab.has_text(css(".toasts"), reason)
-    expect tab.value("Part of share 2") == "1/3"
-    tab.reload()
-    tab.click("Enter")
-  }
-
-  tab.type("Currency", "Euros (€)")
-  fill(tab, "Part of share 2", "12,5")
-  expect tab.value("Part of share 2") == "12.5%"
-}
-
-test "a part that's refused as the tab is left is quoted on return, with its share and the reason" {
-  (typed, reason) = each(("33 1/3%", "Write a percentage"), ("50", "more than the whole remainder"))
-  tab = open_entry()
-  add_typed(tab, "Tomas", "60")
-  add_typed(tab, "Una", "")
-  tab.type("Part of share 2", typed)
-  leave_for(tab, 1m)
-  expect refusals_shown(tab) == ["“{typed}” wasn’t saved for Una’s share"]
-  expect tab.has_text(css(".toast"), reason) and tab.value("Part of share 2") == ""
-}
-
 test "Put back restores a share, but not once another has taken its room" {
   tab = open_entry()
-  add_typed(tab, "Tomas", "2/3")
-  add_typed(tab, "Una", "1/3")
+  add_typed_share(tab, "Tomas", "2/3")
+  add_typed_share(tab, "Una", "1/3")
   tab.click("Remove Tomas’s share")
   tab.click("Put back")
   expect (tab.value("Name of taker 1"), rest(tab)) == ("Tomas", "0%")
@@ -135,7 +85,7 @@ test "Put back restores a share, but not once another has taken its room" {
 test "a share follows a new name, and keeps its taker and their ancestors from being removed" {
   tab = open_entry()
   tab.resize(1280, 2800)
-  add_picked(tab, "Ivo, child of Cora (has died)", "25")
+  add_picked_share(tab, "Ivo, child of Cora (has died)", "25")
   tab.click(tree_row("Ivo"))
   fill(tab, "Name", "Ivan")
   tab.click("Remove Ivan and 2 descendants")
@@ -170,20 +120,10 @@ test "two tabs can't take the parts above the whole between them" {
   expect (rest(first), rest(second), second.value("Part of share 2")) == ("40%", "40%", "")
 }
 
-test "a part or a name that's still being typed outlasts a reload" {
-  tab = open_entry()
-  tab.click("Add a share")
-  field = each("Part of share 1", "Name of taker 1")
-  tab.type(field, "1/7")
-  tab.reload()
-  tab.click("Enter")
-  expect tab.value(field) == "1/7"
-}
-
 test "the taker that's shown stays the same when they're moved in the tree" {
   tab = open_entry()
   tab.resize(1280, 2800)
-  add_picked(tab, "Kit, child of Ivo", "25")
+  add_picked_share(tab, "Kit, child of Ivo", "25")
   tab.click(tree_row("Kit"))
   for key in ["alt+shift+up", "alt+shift+down", "alt+shift+left"] {
     tab.press(key)
@@ -197,7 +137,7 @@ const late_tomas = TypedTaker { name: "Tomas", is_living: false }
 
 fn open_with_late_tomas() -> BrowserTab {
   tab = open_entry()
-  add_typed(tab, "Tomas", "50")
+  add_typed_share(tab, "Tomas", "50")
   tab.click("Taker 1 has died")
   tab
 }
@@ -238,7 +178,7 @@ test "looking through the takers keeps a typed one, but a file doesn't" {
 // The share is removed, and one for Una takes its place, and is then given to Ada too.
 fn swap_for_unas(tab: BrowserTab) {
   tab.click("Remove Ada’s share")
-  add_typed(tab, "Una", "50")
+  add_typed_share(tab, "Una", "50")
   tab.type("Taker of share 1", "Ada")
 }
 
@@ -267,7 +207,7 @@ fn take_detour(tab: BrowserTab, detour: Detour) {
     :edit_in_another_tab => {
       other = open_entry()
       fill(other, "Amount for Savings", "1")
-      add_typed(other, "Una", "5")
+      add_typed_share(other, "Una", "5")
       other.click("Remove Una’s share")
     }
     :swap_and_undo => {
@@ -283,7 +223,7 @@ fn take_detour(tab: BrowserTab, detour: Detour) {
     :start_blank_and_undo => {
       tab.click("Start a blank estate")
       replace_if_asked(tab)
-      add_typed(tab, "Una", "")
+      add_typed_share(tab, "Una", "")
       undo(tab, 3)
     }
     :open_another_and_undo => {

@@ -42,6 +42,18 @@ pub fn fill(tab: BrowserTab, target: Str, text: Str) {
   tab.press("enter")
 }
 
+pub fn add_typed_share(tab: BrowserTab, name: Str, part: Str) {
+  tab.click("Add a share")
+  fill(tab, css("input:focus"), part)
+  fill(tab, "Name of taker {tab.count(css(".share-row"))}", name)
+}
+
+pub fn add_picked_share(tab: BrowserTab, label: Str, part: Str) {
+  tab.click("Add a share")
+  fill(tab, css("input:focus"), part)
+  tab.type("Taker of share {tab.count(css(".share-row"))}", label)
+}
+
 pub fn leave_for(tab: BrowserTab, time: Duration) {
   tab.hide()
   wait(time)

@@ -14,6 +14,10 @@ pub fn tiles(tab: BrowserTab) -> List<Text> {
   words.chunks(3).map(tile => tile.filter(word => not word.is_empty()).join(" "))
 }
 
+pub fn assets_total(tab: BrowserTab) -> Text {
+  tab.texts(css("[aria-label=Assets] .subtotal")).join(" ")
+}
+
 // The warnings that are showing, each up to the end of "wasn’t saved for Savings".
 pub fn refusals_shown(tab: BrowserTab) -> List<Text> {
   tab.texts(css(".toast")).map(text => text.cut_text(". ").0)
