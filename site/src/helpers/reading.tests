@@ -23,6 +23,14 @@ pub fn refusals_shown(tab: BrowserTab) -> List<Text> {
   tab.texts(css(".toast")).map(text => text.cut_text(". ").0)
 }
 
+// The statement's "Who gets the remainder". It leaves the tab on Enter.
+pub fn totals_on_statement(tab: BrowserTab) -> List<Text> {
+  tab.click("Statement")
+  lines = lines_of(tab, "Who gets the remainder")
+  tab.click("Enter")
+  lines
+}
+
 // The sum that an explanation says isn't in hand, or "" if it says nothing of that.
 pub fn said_not_in_hand(explanation: Str) -> Text {
   (before, some(_)) = explanation.cut_text(" isn’t in hand") else return ""
