@@ -58,6 +58,17 @@ pub fn with_ticks(lines: [Int], given: Estate = example) -> Estate {
   after(lines.map(id => Edit.set_already_paid(id, true)), given: given)
 }
 
+pub fn club_ticked_and_edited() -> Estate {
+  after([
+    :set_already_paid(ids.code_club, true),
+    :rename(ids.code_club, "Chess club"),
+    :set_amount(ids.code_club, 1.00),
+    :move_entry(ids.code_club, ids.funeral_and_fees, ids.funeral_home),
+    :set_kind(ids.funeral_and_fees, :gifts),
+    :move_class(ids.funeral_and_fees, none),
+  ])
+}
+
 // $100.00, no classes, and a family of one.
 pub fn with_ann(shares: [(Taker, Part)], is_living: Bool = true) -> Estate {
   Estate {
