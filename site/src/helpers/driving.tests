@@ -69,6 +69,8 @@ pub fn replace_if_asked(tab: BrowserTab) {
   if becomes_true(1s, () => tab.is_visible("Replace it")) { tab.click("Replace it") }
 }
 
+pub const estate_name = "Name of the person who died"
+
 pub fn name_field(id: Int) -> Text { css("#name-{id}") }
 
 pub fn tick_box(name: Str) -> Text { "Already paid: {name}" }

@@ -1,5 +1,6 @@
 // Reading back what the page shows.
 import test_tabs { BrowserTab, css }
+import ../rules/estate { Estate }
 
 // Reads back the table that has this label, with " | " between the cells of each line.
 pub fn lines_of(tab: BrowserTab, label: Str) -> List<Text> {
@@ -17,6 +18,9 @@ pub fn tiles(tab: BrowserTab) -> List<Text> {
 pub fn assets_total(tab: BrowserTab) -> Text {
   tab.texts(css("[aria-label=Assets] .subtotal")).join(" ")
 }
+
+// The estate that a reload would show.
+pub fn kept(tab: BrowserTab) -> Estate? { estate.read(try tab.stored(:local, "estate")) }
 
 // The warnings that are showing, each up to the end of "wasn’t saved for Savings".
 pub fn refusals_shown(tab: BrowserTab) -> List<Text> {

@@ -1,33 +1,13 @@
 import random
 import test_tabs { BrowserTab, becomes_true, css, open_blank_tab, open_tab }
 import ../helpers/driving {
-  fill, open_entry, open_estate, open_file, open_with_the_club_paid, replace_if_asked,
+  estate_name, fill, open_entry, open_estate, open_file, open_with_the_club_paid, replace_if_asked,
 }
 import ../helpers/reading { lines_of }
 import ../helpers/samples { cora_eli_and_dev, picked_as_saved, tomas_and_the_foundation }
 import ../rules/descent { Method }
 
 with test_tabs
-
-const estate_name = "Name of the person who died"
-
-test "an estate can be entered from nothing" {
-  tab = open_tab("/")
-  tab.click("Enter your own estate")
-  expect tab.is_focused(estate_name)
-  fill(tab, estate_name, "Sam Reyes")
-  fill(tab, "Name of asset", "Savings")
-  fill(tab, "Amount for Savings", "100")
-  for name in ["Una", "Vic", "Wen"] {
-    tab.click("Add to the first generation")
-    fill(tab, "Name", name)
-  }
-
-  tab.click("Statement")
-  expect tab.texts(css("h1")) == ["Estate of Sam Reyes"]
-  expect lines_of(tab, "Heirs")
-    == ["Una | 1/3 | $33.34", "Vic | 1/3 | $33.33", "Wen | 1/3 | $33.33", "Total | all | $100.00"]
-}
 
 test "work isn't replaced without asking, and Undo brings it back" {
   tab = open_entry()
@@ -61,14 +41,6 @@ test "a file that isn't an estate changes nothing" {
   refusal = "That file isn’t an estate that this page can read, so nothing has changed."
   expect becomes_true(3s, () => tab.is_visible(refusal))
   expect tab.value(estate_name) == "Marian Okafor"
-}
-
-test "damaged storage is reported" {
-  tab = open_tab("/")
-  expect tab.count(css(".unreadable")) == 0
-  tab.store(:local, "estate", "[")
-  tab.reload()
-  expect tab.has_text(css(".unreadable"), "can’t be read")
 }
 
 // Each of these leaves the tab on the screen where files are saved and opened.

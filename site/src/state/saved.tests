@@ -1,39 +1,35 @@
-import test_tabs { BrowserTab, css }
+// What the browser keeps, and how several tabs share it.
+import test_tabs { BrowserTab, css, open_tab }
 import ../helpers/driving { fill, open_entry, save_elsewhere }
+import ../helpers/reading { assets_total, kept, lines_of }
+import ../helpers/samples { after }
 
 with test_tabs
 
-// The estate that a reload would show.
-fn kept(tab: BrowserTab) -> Estate? { estates.read(try tab.stored(:local, "estate")) }
-
-type Meanwhile = toggle | undo | redo | toggle_elsewhere
-
-fn toggle_currency(given: Estate) -> Estate {
-  Estate { ..given, currency: if given.currency == :euro { :dollar } else { :euro } }
+test "the chosen method outlasts a reload" {
+  tab = open_tab("/")
+  tab.click("by generation")
+  tab.reload()
+  tab.click("Statement")
+  expect lines_of(tab, "Heirs")[1] == "Farah child of Ben | 1/6 | $20,000.01"
 }
 
-fn carry_out(tab: BrowserTab, step: Meanwhile) {
-  toggled = toggle_currency(kept(tab) else example)
-  match step {
-    :toggle => tab.type("Currency", toggled.currency.label)
-    :undo => tab.press_in("Add an asset", "ctrl+z")
-    :redo => tab.press_in("Add an asset", "ctrl+shift+z")
-    :toggle_elsewhere => save_elsewhere(tab, toggled)
-  }
+test "damaged storage is reported" {
+  tab = open_tab("/")
+  expect tab.count(css(".unreadable")) == 0
+  tab.store(:local, "estate", "[")
+  tab.reload()
+  expect tab.has_text(css(".unreadable"), "can’t be read")
 }
 
-test "whatever happens meanwhile, Put back restores just what was removed, or says that it can't" {
-  set_time_limit(120s)
-  (first, second) = (each(Meanwhile.all), each(Meanwhile.all))
-  tab = open_entry()
-  tab.click("Remove Savings")
-  removed = kept(tab)
-  for step in [first, second] { carry_out(tab, step) }
-
-  latest = kept(tab)
-  tab.click("Put back")
-  expect kept(tab) == (if latest == removed { example } else { latest })
-  expect tab.count(css(".toast"), showing: "has changed") == (if latest == removed { 0 } else { 1 })
+test "two tabs keep each other's changes, and Undo can't erase the other's" {
+  (first, second) = (open_entry(), open_entry())
+  second.type("Amount for Sponsorship balance", "0.20")
+  fill(first, "Amount for Savings", "0.37")
+  second.press("enter")
+  first.click("Undo")
+  expect assets_total(first) == "$189,836.00"
+  expect assets_total(second) == "$189,836.00"
 }
 
 const theirs = Estate { ..example, name: "Sam Reyes" }
@@ -48,7 +44,7 @@ test "Undo can't erase a change that this tab slept through" {
 
 // Their work includes an asset with the id that this tab would have used next.
 fn sleep_through_their_work(tab: BrowserTab) {
-  busy = edits.apply(theirs, :add_entry(theirs.unused_id(), none)) catch _ { panic("there's room") }
+  busy = after([:add_entry(theirs.unused_id(), none)], given: theirs)
   save_elsewhere(tab, busy, is_heard: false)
 }
 

@@ -86,14 +86,6 @@ test "a printout has the statement, and none of the controls" {
   expect tab.is_visible("Provisional statement · a made-up example")
 }
 
-test "the chosen method outlasts a reload" {
-  tab = open_tab("/")
-  tab.click("by generation")
-  tab.reload()
-  tab.click("Statement")
-  expect lines_of(tab, "Heirs")[1] == "Farah child of Ben | 1/6 | $20,000.01"
-}
-
 test "the statement explains each class, each split and the method that it used" {
   tab = open_tab("/")
   tab.click("Statement")
