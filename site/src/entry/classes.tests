@@ -3,7 +3,8 @@ import ../helpers/driving {
   fill, handle, name_field, open_entry, open_with_the_club_paid, tick_box,
 }
 import ../helpers/ids
-import ../helpers/reading { lines_of }
+import ../helpers/reading { explanation_of, lines_of }
+import ../rules/example { example }
 
 with test_tabs
 
@@ -49,6 +50,21 @@ test "removing a class takes its entries with it" {
   tab.click("Remove the class Other debts")
   expect tab.texts(css(".order-row > :last-child"))
     == ["$14,000.00", "$11,730.50", "$67,000.00", "$147,269.50"]
+}
+
+test "a class that's due nothing says so, and with no classes everything is left over" {
+  tab = open_entry()
+  fill(tab, "Amount for Final income tax", "0.00")
+  expect explanation_of(tab, "Taxes") == "Nothing is due in this class, so $226,000.00 carries on."
+  expect tab.texts(css(".basin.current .caption")) == ["Nothing due"]
+
+  tab.click("Enter")
+  for class in example.classes { tab.click("Remove the class {class.name}") }
+  expect tab.texts(css(".order .muted")) == ["With no classes, the family divides everything."]
+  expect tab.texts(css(".order .last > *"))[1..] == ["The family, always last", "$240,000.00"]
+  tab.click("Add a share")
+  expect tab.texts(css(".order .muted")) == ["With no classes, everything is in the remainder."]
+  expect tab.texts(css(".order .last > *"))[1..] == ["The remainder, always last", "$240,000.00"]
 }
 
 test "a class can be changed from debts to gifts" {

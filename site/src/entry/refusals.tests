@@ -123,6 +123,51 @@ test "a part that's refused as the tab is left is quoted on return, with its sha
   expect tab.has_text(css(".toast"), reason) and tab.value("Part of share 2") == ""
 }
 
+test "a warning lasts 12 seconds or until OK, but once the tab is left it lasts until a reload" {
+  warning: List<Text> = ["“50” wasn’t saved for Unnamed person’s share"]
+  tab = open_entry()
+  for _ in 0..2 { tab.click("Add a share") }
+  fill(tab, "Part of share 1", "60%")
+  fill(tab, "Part of share 2", "50")
+  wait(11s)
+  expect refusals_shown(tab) == warning
+  wait(2s)
+  expect refusals_shown(tab).is_empty()
+
+  fill(tab, "Part of share 2", "50")
+  tab.click("OK")
+  expect refusals_shown(tab).is_empty()
+  leave_for(tab, 1m)
+  expect refusals_shown(tab).is_empty()
+
+  fill(tab, "Part of share 2", "50")
+  leave_for(tab, 1m)
+  fill(tab, "Part of share 2", "40")
+  wait(1m)
+  expect tab.value("Part of share 2") == "40%" and refusals_shown(tab) == warning
+  tab.reload()
+  expect refusals_shown(tab).is_empty()
+}
+
+test "a warning says what to write instead, or why there's no room" {
+  tab = open_estate(tomas_and_the_foundation())
+  tab.click("Enter")
+  tab.type("Currency", Currency.euro.label)
+  fill(tab, "Amount for Savings", "lots")
+  for typed in ["half", "2/3"] { fill(tab, "Part of share 2", typed) }
+  for warning in [
+    "“lots” wasn’t saved for Savings. Write an amount such as 1,250.50, from zero to under a "
+      + "trillion euros.",
+    "“half” wasn’t saved for Open Parser Foundation’s share. Write a percentage with up to two "
+      + "decimals, such as 12.5%, or a fraction with a denominator up to 20, such as 1/3. It can’t "
+      + "be more than the whole.",
+    "“2/3” wasn’t saved for Open Parser Foundation’s share. With that, the parts would come to "
+      + "more than the whole remainder.",
+  ] {
+    expect tab.is_visible(warning)
+  }
+}
+
 // What happens between typing in a field and leaving the tab.
 type Meanwhile = nothing | enter | enter_and_pause | another_screen | a_short_absence
 

@@ -35,6 +35,13 @@ pub fn totals_on_statement(tab: BrowserTab) -> List<Text> {
   lines
 }
 
+// Goes to the step that has this title, and reads its explanation.
+pub fn explanation_of(tab: BrowserTab, title: Str) -> Text {
+  tab.click("Step through")
+  tab.click(css(".step-title", text: title))
+  tab.texts(css(".narration p")).join(" ")
+}
+
 // The sum that an explanation says isn't in hand, or "" if it says nothing of that.
 pub fn said_not_in_hand(explanation: Str) -> Text {
   (before, some(_)) = explanation.cut_text(" isn’t in hand") else return ""

@@ -115,6 +115,17 @@ test "the method goes with the estate when an opening is canceled, undone or red
   expect (tab.value(estate_name), method_shown(tab)) == ("Marian Okafor", :by_generation)
 }
 
+test "opening a file that changes nothing isn't a step, so Undo passes it and leaves the method" {
+  tab = open_entry()
+  fill(tab, "Amount for Savings", "7.77")
+  tab.click("Save to a file")
+  open_file(tab, tab.downloads()[0].body)
+  expect_opened(tab)
+  choose(tab, :by_generation)
+  tab.click("Undo")
+  expect (tab.value("Amount for Savings"), method_shown(tab)) == ("41,250.37", :by_generation)
+}
+
 // What the browser that opens a file had in it before.
 type Earlier = the_example | the_same_estate | another_estate
 

@@ -14,12 +14,17 @@ test "the chosen method outlasts a reload" {
   expect lines_of(tab, "Heirs")[1] == "Farah child of Ben | 1/6 | $20,000.01"
 }
 
-test "damaged storage is reported" {
+test "damaged storage is reported, and is left as it is until the next change sets it aside" {
   tab = open_tab("/")
   expect tab.count(css(".unreadable")) == 0
   tab.store(:local, "estate", "[")
   tab.reload()
   expect tab.has_text(css(".unreadable"), "can’t be read")
+  expect (tab.stored(:local, "estate"), tab.stored(:local, "estate.unread")) == ("[", none)
+
+  tab.click("Enter")
+  fill(tab, "Amount for Savings", "1.00")
+  expect tab.count(css(".unreadable")) == 0 and tab.stored(:local, "estate.unread") == "["
 }
 
 test "two tabs keep each other's changes, and Undo can't erase the other's" {

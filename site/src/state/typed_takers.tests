@@ -52,6 +52,36 @@ test "looking through the takers keeps a typed one, but a file doesn't" {
   expect typed_taker(theirs, 1) == TypedTaker {}
 }
 
+test "a typed taker who isn't showing isn't kept in the browser, and a reload forgets them" {
+  tab = open_with_late_tomas()
+  expect tab.stored(:local, "estate")?.contains("Tomas") == true
+  tab.type("Taker of share 1", "Ada")
+  expect tab.stored(:local, "estate")?.contains("Tomas") == false
+  tab.reload()
+  tab.click("Enter")
+  tab.type("Taker of share 1", "Typed name")
+  expect typed_taker(tab, 1) == TypedTaker {}
+}
+
+test "a hidden tab remembers a name that another tab typed, and then picked someone in place of" {
+  (tab, other) = (open_with_late_tomas(), open_entry())
+  tab.hide()
+  fill(other, "Name of taker 1", "Una")
+  other.type("Taker of share 1", "Ada")
+  tab.show()
+  tab.type("Taker of share 1", "Typed name")
+  expect typed_taker(tab, 1) == TypedTaker { ..late_tomas, name: "Una" }
+}
+
+test "a tab that slept through a new name still remembers it on picking someone" {
+  tab = open_with_late_tomas()
+  renamed = tab.stored(:local, "estate")?.replace("Tomas", "Una")
+  tab.store(:local, "estate", renamed, is_heard: false)
+  tab.type("Taker of share 1", "Ada")
+  tab.type("Taker of share 1", "Typed name")
+  expect typed_taker(tab, 1) == TypedTaker { ..late_tomas, name: "Una" }
+}
+
 // The share is removed, and one for Una takes its place, and is then given to Ada too.
 fn swap_for_unas(tab: BrowserTab) {
   tab.click("Remove Ada’s share")

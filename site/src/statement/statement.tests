@@ -1,10 +1,10 @@
 import test_tabs { BrowserTab, css, open_blank_tab, open_tab, wait }
 import ../helpers/driving {
-  fill, name_field, open_entry, open_estate, open_with_savings, open_with_the_club_paid,
-  save_elsewhere, tick_box,
+  add_typed_share, fill, name_field, open_entry, open_estate, open_with_savings,
+  open_with_the_club_paid, save_elsewhere, tick_box,
 }
 import ../helpers/ids
-import ../helpers/reading { lines_of, not_in_hand_on_statement }
+import ../helpers/reading { explanation_of, lines_of, not_in_hand_on_statement }
 import ../helpers/samples {
   cora_eli_and_dev, example_with, tomas_and_the_foundation, typed, with_ann, with_ticks,
 }
@@ -264,6 +264,27 @@ test "if the only share fails, the remainder is the family's, or stays in the es
   expect lines_of(tab, totals_table) == ["Ann | $100.00", "Total | $100.00"]
 }
 
+const family_heading = "The family, by branch (per stirpes)"
+
+test "a share has its step and its sections only once a cent remains" {
+  tab = open_entry()
+  add_typed_share(tab, "Tomas", "50%")
+  fill(tab, "Amount for Apartment, net of sale costs", "65,999.98")
+  expect explanation_of(tab, "Where it all went")
+    == "Nothing is owed, and nothing is left for the shares or the family."
+  expect tab.count(css(".step-title")) == 6 and tab.texts(css(".basin-name")).last() == "Remainder"
+  tab.click("Statement")
+  expect tab.is_visible(family_heading) and not tab.has_text(css("article"), totals_table)
+
+  tab.click("Enter")
+  fill(tab, "Amount for Apartment, net of sale costs", "65,999.99")
+  tab.click("Step through")
+  expect tab.count(css(".step-title")) == 7
+  tab.click("Statement")
+  expect tab.count(css(".family h2")) == 0 and tab.has_text(css("article"), totals_table)
+  expect lines_of(tab, totals_table) == ["Tomas | $0.01", "Total | $0.01"]
+}
+
 test "the statement notes what's already paid, and gives the rule only while something is ticked" {
   tab = open_with_the_club_paid()
   tab.click("Statement")
@@ -298,6 +319,25 @@ test "the statement still balances when more was already paid than reaches a cla
   expect tab.texts(css(".reconciliation"))
     == ["Paid $62,999.98 + remaining $0.00 = estate $62,999.98"]
   expect tab.texts(css(".questions li"))[0].contains("$27,000.00, which is $17,000.00 more")
+}
+
+fn said_of_the_family(tab: BrowserTab) -> List<Text> {
+  tab.click("Statement")
+  tab.texts(css(".family > *"))
+}
+
+test "where it says that the money ran out, it gives all that isn't in hand" {
+  ran_out = "The money ran out $76,999.98 short of the debts and gifts"
+  not_in_hand = "Of all that the classes are still to receive, $7,000.00 isn’t in hand, because it "
+    + "was already paid in a later class."
+  tab = open_with_savings("30,250.37", ["Library code club"])
+  expect said_of_the_family(tab)
+    == [family_heading, "{ran_out}, so the family gets nothing. {not_in_hand}"]
+
+  tab.click("Enter")
+  add_typed_share(tab, "Tomas", "50%")
+  expect said_of_the_family(tab)
+    == [family_heading, "{ran_out}, so nothing is left for the shares or the family. {not_in_hand}"]
 }
 
 fn questions_after_ticking(tab: BrowserTab, ticked: [Str]) -> List<Text> {

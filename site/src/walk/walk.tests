@@ -1,6 +1,8 @@
 import test_tabs { BrowserTab, css, open_tab }
-import ../helpers/driving { open_entry, open_estate, open_with_savings, tick_box }
-import ../helpers/reading { lines_of, not_in_hand_on_statement, said_not_in_hand, tiles }
+import ../helpers/driving { add_typed_share, open_entry, open_estate, open_with_savings, tick_box }
+import ../helpers/reading {
+  explanation_of, lines_of, not_in_hand_on_statement, said_not_in_hand, tiles,
+}
 import ../helpers/samples { ben_and_cora, cora_eli_and_dev, tomas_and_the_foundation }
 
 with test_tabs
@@ -167,6 +169,32 @@ test "one step gives each share's part and amount, and pays those who are alive"
     "Shares of the remainder |  |  | $120,000.02",
     "Whole estate |  |  | $240,000.00",
   ]
+}
+
+fn first_column_of_compare(tab: BrowserTab) -> Text {
+  tab.click("Compare")
+  tab.texts(css("thead th"))[0]
+}
+
+test "with a share, the first and last steps and Compare no longer speak of the family alone" {
+  tab = open_tab("/")
+  expect explanation_of(tab, "Gather the assets")
+    .ends_with("and the family divides whatever is left.")
+  expect explanation_of(tab, "Where it all went")
+    == "Every class is paid, and the family has divided $120,000.02 by branch."
+  expect first_column_of_compare(tab) == "Heir"
+
+  tab.click("Enter")
+  add_typed_share(tab, "Tomas", "50%")
+  expect explanation_of(tab, "Gather the assets")
+    .ends_with("and whatever is left is shared as the will says.")
+  expect explanation_of(tab, "Where it all went")
+    == "Every class is paid, and the remainder of $120,000.02 has been shared."
+  expect first_column_of_compare(tab) == "Taker"
+  expect explanation_of(tab, "Share the remainder")
+    == "Every class is paid, which leaves $120,000.02 to share. Each share takes its part, and the "
+      + "rest is what they leave. That pays $60,000.01 now, and $60,000.01 has yet to pass down the "
+      + "family tree."
 }
 
 test "the slider changes the shares, and after Show me none gets anything" {
