@@ -6,6 +6,7 @@ import widgets/toasts
 import widgets/tooltips
 import ./compare/compare { Compare }
 import ./entry/entry { EntryScreen }
+import ./state/history
 import ./state/progress
 import ./state/saved
 import ./state/screens { Screen }
@@ -33,8 +34,8 @@ fn run(shortcut: Shortcut) {
   match shortcut {
     :back => progress.go_back()
     :forward => progress.go_forward()
-    :undo => saved.undo_change()
-    :redo => saved.redo_change()
+    :undo => history.undo_change()
+    :redo => history.redo_change()
   }
 }
 

@@ -2,6 +2,7 @@
 import icons { Icon }
 import extra/sortable { Sortable }
 import ../rules/entries { Class, Entry, Kind }
+import ../state/editing
 import ../state/progress
 import ../state/saved { money }
 import ../state/typing
@@ -64,12 +65,12 @@ pub view Classes() {
 }
 
 fn add_class(kind: Kind) {
-  id = saved.newest().unused_id()
-  if saved.change(:add_class(id, kind)) { fields.focus_name(id) }
+  id = editing.unused_id()
+  if editing.change(:add_class(id, kind)) { fields.focus_name(id) }
 }
 
 fn move_entry(move: sortable.Move<Int>) {
-  saved.change(:move_entry(move.id, saved.estate.classes[move.to.list].id, move.before))
+  editing.change(:move_entry(move.id, saved.estate.classes[move.to.list].id, move.before))
 }
 
 view ClassHeader(class: Class, rank: Int) {
@@ -87,7 +88,7 @@ view ClassHeader(class: Class, rank: Int) {
     <select
       aria-label="Kind of {@name}"
       value={class.kind}
-      on.change={saved.change(:set_kind(class.id, value))}
+      on.change={editing.change(:set_kind(class.id, value))}
     >
       <option value="debts">"Debts"</option>
       <option value="gifts">"Gifts"</option>
@@ -115,7 +116,7 @@ pub view PaymentOrder() {
       id={payout => payout.class.id}
       name={payout => names.of_class(payout.class)}
       label="Order of payment"
-      on.move={saved.change(:move_class(value.id, value.before))}
+      on.move={editing.change(:move_class(value.id, value.before))}
     >
       view row(payout) {
         <span class="order-row {tone.of_kind(payout.class.kind)}">

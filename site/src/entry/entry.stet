@@ -2,7 +2,9 @@
 import icons { Icon }
 import uploads
 import ../rules/estate { Currency }
+import ../state/editing
 import ../state/estate_files
+import ../state/history
 import ../state/progress
 import ../state/saved
 import ../state/screens
@@ -88,10 +90,10 @@ pub view EntryScreen() {
 view Toolbar() {
   <header class="toolbar">
     <h1>"Enter the estate"</h1>
-    <button class="ghost" aria-disabled={not saved.can_undo} on.click={saved.undo_change()}>
+    <button class="ghost" aria-disabled={not history.can_undo} on.click={history.undo_change()}>
       <Icon name={icons.undo_2}/><span class="tool-name">"Undo"</span>
     </button>
-    <button class="ghost" aria-disabled={not saved.can_redo} on.click={saved.redo_change()}>
+    <button class="ghost" aria-disabled={not history.can_redo} on.click={history.redo_change()}>
       <Icon name={icons.redo_2}/><span class="tool-name">"Redo"</span>
     </button>
   </header>
@@ -113,12 +115,12 @@ view Particulars() {
         autocomplete="off"
         maxlength="80"
         value={saved.estate.name}
-        on.change={saved.change(:rename_estate(value.trim()))}
+        on.change={editing.change(:rename_estate(value.trim()))}
       />
     </label>
     <label>
       "Currency"
-      <select value={saved.estate.currency} on.change={saved.change(:set_currency(value))}>
+      <select value={saved.estate.currency} on.change={editing.change(:set_currency(value))}>
         for currency in Currency.all { <option value={currency.name}>{currency.label}</option> }
       </select>
     </label>

@@ -2,6 +2,8 @@
 import icons { Icon }
 import widgets/toasts
 import ../rules/entries { Entry }
+import ../state/editing
+import ../state/history
 import ../state/saved
 import ../state/typing
 import ../words/amounts
@@ -15,7 +17,7 @@ pub view NameField(id: Int, name: Str, ...input) {
     autocomplete="off"
     maxlength="80"
     value={name}
-    on.change={saved.change(:rename(id, value.trim()))}
+    on.change={editing.change(:rename(id, value.trim()))}
     ...
   />
 }
@@ -32,7 +34,7 @@ pub view EntryRow(entry: Entry, noun: Str, placeholder: Str, is_owed: Bool = fal
       return
     }
 
-    saved.change(:set_amount(entry.id, amount))
+    editing.change(:set_amount(entry.id, amount))
   }
 
   <div class="entry-row" class.owed={is_owed}>
@@ -60,7 +62,7 @@ pub view EntryRow(entry: Entry, noun: Str, placeholder: Str, is_owed: Bool = fal
           type="checkbox"
           aria-label="Already paid: {@name}"
           checked={entry.is_already_paid}
-          on.change={saved.change(:set_already_paid(entry.id, checked))}
+          on.change={editing.change(:set_already_paid(entry.id, checked))}
         />
         "Already paid"
       </label>
@@ -83,12 +85,12 @@ pub view RemoveButton(id: Int, what: Str) {
 pub action remove(id: Int, what: Text) {
   overlap if running
 
-  before = saved.newest()
-  if not saved.change(:remove(id)) { return }
+  before = saved.newest().estate
+  if not editing.change(:remove(id)) { return }
   after = saved.estate
   if not await toasts.show_with_button("Removed {what}.", "Put back") { return }
-  if saved.newest() == after {
-    saved.replace(before)
+  if saved.newest().estate == after {
+    history.replace(before)
   } else {
     toasts.show("The estate has changed since then, so use Undo to go back a change at a time.")
   }
@@ -97,8 +99,8 @@ pub action remove(id: Int, what: Text) {
 // Adds to a class, or to the assets if `class` is none.
 pub view AddEntryButton(class: Int?, children: view(), ...button) {
   fn add() {
-    id = saved.newest().unused_id()
-    if saved.change(:add_entry(id, class)) { focus_name(id) }
+    id = editing.unused_id()
+    if editing.change(:add_entry(id, class)) { focus_name(id) }
   }
 
   <button class="ghost small" on.click={add()} ...><Icon name={icons.plus}/>children()</button>

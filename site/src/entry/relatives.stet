@@ -4,6 +4,7 @@ import extra/tree_view
 import extra/tree_view/movable
 import extra/viewers/trees
 import ../rules/family { Person }
+import ../state/editing
 import ../state/saved
 import ../words/names
 import ./fields { NameField }
@@ -23,8 +24,8 @@ pub view Relatives() {
   )
 
   fn add_person(parent: Int?) {
-    id = saved.newest().unused_id()
-    if not saved.change(:add_person(id, parent)) { return }
+    id = editing.unused_id()
+    if not editing.change(:add_person(id, parent)) { return }
     @chosen_id = id
     fields.focus_name(id)
   }
@@ -64,7 +65,7 @@ fn item_of(person: Person) -> trees.Item {
 
 fn move_person(move: movable.Move) {
   id = move.id.to_int() else panic("an item's id is a person's")
-  saved.change(:move_person(id, move.parent?.to_int(), move.before?.to_int()))
+  editing.change(:move_person(id, move.parent?.to_int(), move.before?.to_int()))
 }
 
 view PersonForm(person: Person, on.add_child) {
@@ -82,7 +83,7 @@ view PersonForm(person: Person, on.add_child) {
       <input
         type="checkbox"
         checked={not person.is_living}
-        on.change={saved.change(:set_living(person.id, not checked))}
+        on.change={editing.change(:set_living(person.id, not checked))}
       />
       "Has died"
     </label>

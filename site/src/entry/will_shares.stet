@@ -3,9 +3,11 @@ import icons { Icon }
 import extra/sortable { Sortable }
 import ../rules/family { Person }
 import ../rules/parts
-import ../rules/will { Taker, WillShare }
+import ../rules/will { WillShare }
+import ../state/editing
 import ../state/progress
 import ../state/saved
+import ../state/typed_takers
 import ../state/typing
 import ../words/names
 import ../words/refusals
@@ -42,7 +44,7 @@ pub view WillShares() {
         name={row => row.name}
         label="Order of the shares"
         by_handle_only
-        on.move={saved.change(:move_share(value.id, value.before))}
+        on.move={editing.change(:move_share(value.id, value.before))}
       >
         view row(row) { <ShareRow row={row} choices={@choices}/> }
       </Sortable>
@@ -67,8 +69,8 @@ fn choice_of(person: Person, parent: Person?) -> Choice {
 }
 
 fn add_share() {
-  id = saved.new_share_id()
-  if saved.change(:add_share(id)) { Window.focus("part-{id}") }
+  id = typed_takers.new_share_id()
+  if editing.change(:add_share(id)) { Window.focus("part-{id}") }
 }
 
 view ShareRow(row: Row, choices: [Choice]) {
@@ -83,19 +85,13 @@ view ShareRow(row: Row, choices: [Choice]) {
       return
     }
 
-    saved.apply(:set_part(@id, part)) catch flaw {
+    editing.apply(:set_part(@id, part)) catch flaw {
       typing.refuse(typed, row.name, refusals.explain(flaw, saved.estate))
     }
   }
 
-  fn set_taker(person: Int?) {
-    taker: Taker = if person is some(picked) {
-      :picked(picked)
-    } else {
-      :typed(saved.last_typed(@id))
-    }
-
-    saved.change(:set_taker(@id, taker))
+  fn set_taker(picked: Int?) {
+    editing.change(:set_taker(@id, typed_takers.taker_for(@id, picked)))
   }
 
   <div class="share-row">
@@ -129,7 +125,7 @@ view ShareRow(row: Row, choices: [Choice]) {
             type="checkbox"
             aria-label="Taker {row.number} has died"
             checked={not typed.is_living}
-            on.change={saved.change(:set_living(@id, not checked))}
+            on.change={editing.change(:set_living(@id, not checked))}
           />
           "Has died"
         </label>

@@ -7,6 +7,7 @@ import ../rules/estate { Estate }
 import ../rules/estate_file
 import ../rules/example
 import ../words/names
+import ./history
 import ./progress
 import ./saved
 import ./screens
@@ -52,7 +53,7 @@ pub action show_example() {
 
 // Asks first if there's work to lose, since Undo doesn't outlast a reload.
 fn replace_with(next: Estate, method_of_file: Method? = none) -> Bool {
-  current = saved.newest()
+  current = saved.newest().estate
   if current != next and current != example.example and current != example.blank {
     is_sure = await dialog.confirm(
       "Replace what you’ve entered?",
@@ -64,7 +65,11 @@ fn replace_with(next: Estate, method_of_file: Method? = none) -> Bool {
     if not is_sure { return false }
   }
 
-  saved.replace(next, method_of_file: method_of_file)
+  match method_of_file {
+    some(method) => history.replace_from_file(next, method)
+    none => history.replace(next)
+  }
+
   progress.start_over()
   true
 }

@@ -1,158 +1,79 @@
-// The estate and the method that the page is working on, which are kept in the browser, the undo
-// history, and the takers that were typed for shares.
+// The estate and the method that the page is working on, which every tab keeps in the browser.
 import storage
-import extra/undo
-import widgets/toasts
 import ../rules/descent { Method }
-import ../rules/edits { Edit }
 import ../rules/entries
 import ../rules/estate as estates
 import ../rules/estate { Estate }
 import ../rules/example { example }
-import ../rules/will { TypedTaker }
-import ../words/refusals
+import ./history
 
-// Choosing a method isn't a change to undo, but opening a file is, along with the method that it
-// chose. `files_opened` tells which steps those are, and `opening` is as in `opening_slot`.
-data Version { estate: Estate, method: Method, files_opened: Int, opening: Int }
-
-var history = undo.History<Version>.new(max_steps: 200)
-var files_opened = 0
-
-// What each share last had as a typed taker, by its opening and its id. It's never saved.
-var typed_takers = Map<(Int, Int), TypedTaker>()
+// A file may use the ids of the estate that it replaces. So each opening of a file draws a new
+// `origin`, by which every tab can tell the two apart.
+pub data Kept { estate: Estate, origin: Int }
 
 // Undoing past another tab's change would erase it.
-live slot = storage.slot(
+live estate_slot = storage.slot(
   "estate",
   example,
   from_text: estates.read,
   to_text: estates.write,
   on.outside_change: {
-    @history.clear()
-    catch_up()
+    history.clear()
+    read_again()
   },
 )
 
+live origin_slot = storage.slot("opening", 0)
 live method_slot = storage.slot("method", Method.by_branch)
 
-// A file's shares may have the ids of those that they replace. So each opening of a file draws a
-// number, by which every tab can tell them apart.
-live opening_slot = storage.slot("opening", 0)
+// What this tab last read or saved. The slots hear of another tab's saves one at a time, but these
+// two always belong together.
+pub var latest = Kept { estate: @estate_slot.value, origin: @origin_slot.value }
 
-pub live estate = @slot.value
+pub live estate = @estate_slot.value
 pub live method = @method_slot.value
 pub live total = entries.total(@estate.assets)
 pub live is_example = @estate == example
-pub live is_unreadable = @slot.is_unreadable
-pub live can_undo = @history.can_undo()
-pub live can_redo = @history.can_redo()
+pub live is_unreadable = @estate_slot.is_unreadable
 
 pub fn money(cents: Int) -> Text { @estate.currency.format(cents) }
 
-// The estate, with any change by another tab that this one hasn't heard of yet. Whatever saves has
-// to start from this.
-pub fn newest() -> Estate {
-  catch_up()
-  @estate
+// This has any change by another tab that this one hasn't heard of yet. Whatever saves has to start
+// from it.
+pub fn newest() -> Kept {
+  read_again()
+  @latest
 }
 
-fn newest_version() -> Version {
-  catch_up()
-  Version {
-    estate: @estate,
-    method: @method,
-    files_opened: @files_opened,
-    opening: @opening_slot.value,
-  }
-}
-
-fn catch_up() {
-  @slot.read_again()
+fn read_again() {
+  @estate_slot.read_again()
   @method_slot.read_again()
-  @opening_slot.read_again()
-  note_typed_takers()
+  @origin_slot.read_again()
+  @latest = Kept { estate: @estate, origin: @origin_slot.value }
 }
-
-fn note_typed_takers() {
-  for share in @estate.shares {
-    if share.taker is :typed(typed) { @typed_takers[(@opening_slot.value, share.id)] = typed }
-  }
-}
-
-// The name and tick that a share last had while this page was open, or else blank ones.
-pub fn last_typed(share: Int) -> TypedTaker {
-  catch_up()
-  @typed_takers.get((@opening_slot.value, share)) else TypedTaker {}
-}
-
-// It's drawn, so that it isn't that of a removed share, whose typed taker some tab may remember.
-pub fn new_share_id() -> Int { newest().unused_id(from: draw_number()) }
-
-fn draw_number() -> Int { 1 + Random.below(1_000_000_000) }
 
 // A tab that the browser has frozen may not be told what the others save.
-task catch_up_on_waking {
+task read_on_waking {
   loop {
-    catch_up()
+    read_again()
     await Window.wait_for(["visibilitychange", "pageshow"])
   }
 }
 
-// Fails with the flaw that the change would leave in the estate, if any.
-pub fn apply(wanted: Edit) { replace(edits.apply(newest(), wanted)) }
-
-// Returns false, and says why, if the change is refused.
-pub fn change(wanted: Edit) -> ignorable Bool {
-  apply(wanted) catch flaw {
-    toasts.show(refusals.explain(flaw, @estate), kind: :warning)
-    return false
-  }
-
-  true
+pub fn set_estate(next: Estate) {
+  @estate_slot.set(next)
+  @latest = Kept { estate: next, origin: @origin_slot.value }
 }
 
 pub fn set_method(chosen: Method) { @method_slot.set(chosen) }
 
-// A file brings its own method. Anything else leaves the method as it is.
-pub fn replace(next: Estate, method_of_file: Method? = none) {
-  before = newest_version()
-  after = match method_of_file {
-    some(method) => Version {
-      estate: next,
-      method,
-      files_opened: before.files_opened + 1,
-      opening: draw_number(),
-    }
-    none => Version { ..before, estate: next }
-  }
+// An origin is always saved before its estate, since other tabs read it on hearing of the estate.
+pub fn draw_new_origin() { @origin_slot.set(draw_number()) }
 
-  // A file that changes nothing leaves nothing to undo, but its shares are still its own.
-  set_opening(after.opening)
-  if after.estate == before.estate and after.method == before.method { return }
-  @history.record(before)
-  switch_to(after)
+pub fn restore(earlier: Kept) {
+  if earlier.origin != @origin_slot.value { @origin_slot.set(earlier.origin) }
+  set_estate(earlier.estate)
 }
 
-pub fn undo_change() {
-  var current = newest_version()
-  if @history.undo(edit current) { switch_to(current) }
-}
-
-pub fn redo_change() {
-  var current = newest_version()
-  if @history.redo(edit current) { switch_to(current) }
-}
-
-fn switch_to(version: Version) {
-  // This comes first, so that no other tab takes the estate's shares for those of another opening.
-  set_opening(version.opening)
-  @slot.set(version.estate)
-  if version.files_opened != @files_opened { set_method(version.method) }
-  @files_opened = version.files_opened
-  note_typed_takers()
-}
-
-fn set_opening(opening: Int) {
-  if opening != @opening_slot.value { @opening_slot.set(opening) }
-}
+// No other tab is likely to draw the same.
+pub fn draw_number() -> Int { 1 + Random.below(1_000_000_000) }
