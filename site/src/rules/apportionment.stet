@@ -2,7 +2,7 @@
 // method of dividing a family plays no part in it.
 import ./family { Person, has_survivor, living_members }
 import ./parts
-import ./shares
+import ./rounding
 import ./will { WillShare }
 
 // A share with its taker, or the weight that the shares leave, with the family that it's for.
@@ -80,7 +80,7 @@ pub type Apportionment {
   claim @weights == @stakes.map(stake => weight_that_counts(stake, @stakes))
   claim every weight in @weights { weight >= 0 }
   claim if @weights.sum() > 0 {
-    shares.is_in_proportion(@remainder, @weights, @cents)
+    rounding.is_in_proportion(@remainder, @weights, @cents)
   } else {
     @cents.sum() == 0
   }
@@ -110,7 +110,7 @@ pub fn apportion(remainder: Int, given: [WillShare], people: [Person]) -> Apport
   stakes = stakes_of(given, people)
   weights = weights_that_count(stakes)
   cents = if weights.sum() > 0 {
-    shares.split_in_proportion(remainder, weights)
+    rounding.split_in_proportion(remainder, weights)
   } else {
     List.filled(stakes.size, 0)
   }
@@ -152,7 +152,7 @@ pub proof fn each_gets_its_due(apportioned: Apportionment, i: Size) {
 
   if standing <= 0 { return }
   prove apportioned.weights == apportioned.stakes.map(standing_weight)
-  shares.is_within_a_cent(apportioned.remainder, apportioned.weights, apportioned.cents, i)
+  rounding.is_within_a_cent(apportioned.remainder, apportioned.weights, apportioned.cents, i)
 }
 
 pub spec fn paid_at_once(apportioned: Apportionment) -> Int {
@@ -186,10 +186,10 @@ pub fn Apportionment.has_leftover_cent(self, index: Size) -> Bool {
     not result
   }
 
-  proof shares.is_rounded_up_or_down(@remainder, @weights, @cents, index)
-  shares.is_rounded_up(@weights, @cents, index)
+  proof rounding.is_rounded_up_or_down(@remainder, @weights, @cents, index)
+  rounding.is_rounded_up(@weights, @cents, index)
 }
 
 pub fn Apportionment.tied_for_a_cent(self) -> List<Stake> {
-  shares.tied_for_a_cent(@weights, @cents).map(index => @stakes[index])
+  rounding.tied_for_a_cent(@weights, @cents).map(index => @stakes[index])
 }

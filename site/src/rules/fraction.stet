@@ -9,17 +9,17 @@ pub type Fraction { pub readonly top: Int, pub readonly bottom: Int }
 
 pub const whole = Fraction { top: 1, bottom: 1 }
 
-// Whether this is exactly `count` out of `shares` equal parts of `larger`.
-pub spec fn Fraction.is_part_of(self, larger: Fraction, count: Int, shares: Int) -> Bool {
-  @top * (larger.bottom * shares) == @bottom * (larger.top * count)
+// Whether this is exactly `count` out of `pieces` equal parts of `larger`.
+pub spec fn Fraction.is_part_of(self, larger: Fraction, count: Int, pieces: Int) -> Bool {
+  @top * (larger.bottom * pieces) == @bottom * (larger.top * count)
 }
 
-// Returns `count` out of `shares` equal parts of this fraction, in lowest terms.
-pub fn Fraction.part(self, count: Int, shares: Int) -> Fraction {
-  proved require 0 < count <= shares
-  claim result.is_part_of(self, count, shares)
+// Returns `count` out of `pieces` equal parts of this fraction, in lowest terms.
+pub fn Fraction.part(self, count: Int, pieces: Int) -> Fraction {
+  proved require 0 < count <= pieces
+  claim result.is_part_of(self, count, pieces)
 
-  (top, bottom) = (@top * count, @bottom * shares)
+  (top, bottom) = (@top * count, @bottom * pieces)
   divisor = greatest_common_divisor(top, bottom)
   prove every d: Int {
     if d > 1 { top / divisor % d != 0 or bottom / divisor % d != 0 }
@@ -59,9 +59,9 @@ expect whole.part(3, 3).text() == "all"
 // Compare takes two parts to be the same only if they're written alike.
 test "a part is in lowest terms" {
   first = whole.part(each(1, 2, 3, 4), each(4, 6, 9))
-  for shares in 1..=12 {
-    for count in 1..=shares {
-      part = first.part(count, shares)
+  for pieces in 1..=12 {
+    for count in 1..=pieces {
+      part = first.part(count, pieces)
       for divisor in 2..=part.top { expect part.top % divisor != 0 or part.bottom % divisor != 0 }
     }
   }

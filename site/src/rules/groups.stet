@@ -1,5 +1,5 @@
 // Debts or gifts that shrink together if the money runs short. All amounts here are in cents.
-import ./shares
+import ./rounding
 
 // What the ticked lines of a class received, or the unticked ones. Its lists have an amount for
 // each line of the class, which is zero for those that aren't in the group.
@@ -13,7 +13,7 @@ pub type Group {
   claim if @due.sum() <= @available {
     @payments == @due
   } else {
-    shares.is_in_proportion(@available, @due, @payments)
+    rounding.is_in_proportion(@available, @due, @payments)
   }
   claim @payments.size == @due.size
   claim every i, payment in @payments { 0 <= payment <= @due[i] }
@@ -23,7 +23,7 @@ pub fn pay(due: [Int], available: Int) -> Group {
   claim result.due == due and result.available == available
 
   if due.sum() <= available { return Group { available, due, payments: due } }
-  Group { available, due, payments: shares.split_in_proportion(available, due) }
+  Group { available, due, payments: rounding.split_in_proportion(available, due) }
 }
 
 pub fn Group.asked(self) -> Int { @due.sum() }
@@ -48,6 +48,6 @@ pub fn Group.has_leftover_cent(self, index: Size) -> Bool {
     @payments[index] == @available * @due[index] / whole + (if result { 1 } else { 0 })
   }
 
-  proof shares.is_rounded_up_or_down(@available, @due, @payments, index)
-  shares.is_rounded_up(@due, @payments, index)
+  proof rounding.is_rounded_up_or_down(@available, @due, @payments, index)
+  rounding.is_rounded_up(@due, @payments, index)
 }

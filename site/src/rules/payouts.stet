@@ -1,7 +1,7 @@
 // Paying the classes of debts and gifts, in order. All amounts here are in cents.
 import ./entries { Class, Entry, Kind, cents_of }
 import ./groups { Group }
-import ./shares
+import ./rounding
 
 // What one class received. `payments` has an amount for each of the class's entries.
 pub type Payout {
@@ -61,7 +61,7 @@ pub fn Payout.has_leftover_cent(self, index: Size) -> Bool {
 // With ticks this has a tie's winners too, since the line that's listed first may not be in it.
 pub fn Payout.tied_for_a_cent(self) -> List<Entry> {
   reduced = if @ticked.shortfall() > 0 { @ticked } else { @unticked }
-  shares.tied_for_a_cent(reduced.due, reduced.payments, with_winners: @class.has_ticks())
+  rounding.tied_for_a_cent(reduced.due, reduced.payments, with_winners: @class.has_ticks())
     .map(index => @class.entries[index])
 }
 
@@ -100,7 +100,7 @@ pub spec fn ticked_sum(class: Class) -> Int {
 pub proof fn without_ticks_all_shrink_alike(payout: Payout) {
   require payout.class.entries.all(entry => not entry.is_already_paid)
   require payout.available < payout.due.sum()
-  claim shares.is_in_proportion(payout.available, payout.due, payout.payments)
+  claim rounding.is_in_proportion(payout.available, payout.due, payout.payments)
 }
 
 // If a class falls short but covers its ticked lines, those are paid in full, and each other line
@@ -119,7 +119,7 @@ pub proof fn only_the_unticked_shrink(payout: Payout, index: Size) {
   }
 
   if not payout.class.entries[index].is_already_paid {
-    shares.is_within_a_cent(left, payout.unticked.due, payout.unticked.payments, index)
+    rounding.is_within_a_cent(left, payout.unticked.due, payout.unticked.payments, index)
   }
 }
 

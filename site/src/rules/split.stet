@@ -1,7 +1,7 @@
 // One equal split of money among the branches of a family. All amounts here are in cents.
 import ./family { Person, has_survivor, living_members, times_due, times_sharing }
 import ./fraction { Fraction }
-import ./shares
+import ./rounding
 
 // Money on its way down the tree. It's the shares of the people in `through`, who have died, and
 // `in_line` are their children. For the first generation, `through` is empty.
@@ -28,7 +28,7 @@ pub fn Split.new(pot: Pot) -> Split {
   claim result.pot == pot
 
   takers = pot.in_line.filter(person => person.has_living_member())
-  cents = shares.split_equally(pot.amount, takers.size)
+  cents = rounding.split_equally(pot.amount, takers.size)
   Split {
     pot,
     shares: List.filled_by(takers.size, i => Share { person: takers[i], cents: cents[i] }),

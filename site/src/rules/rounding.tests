@@ -2,8 +2,8 @@ expect split_equally(100, 3) == [34, 33, 33]
 expect split_equally(2, 3) == [1, 1, 0]
 expect split_equally(0, 2) == [0, 0]
 
-test "a leftover cent goes to the share that lost the most by rounding down" {
-  // The exact shares are 14.29, 28.57 and 57.14.
+test "a leftover cent goes to the piece that lost the most by rounding down" {
+  // The exact pieces are 14.29, 28.57 and 57.14.
   expect split_in_proportion(100, [100, 200, 400]) == [14, 29, 57]
 }
 
