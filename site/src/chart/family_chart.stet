@@ -74,7 +74,9 @@ fn name_of_source(portion: Portion) -> Text {
 }
 
 fn has_ribbon_from_parent(id: Int, splits: [Split]) -> Bool {
-  splits.any(it => it.pot.through.size <= 1 and it.shares.any(share => share.person.id == id))
+  splits.any(
+    division => division.pot.through.size <= 1 and division.allotments.any(it => it.person.id == id)
+  )
 }
 
 view Ribbons(flow: Flow) {
@@ -109,7 +111,7 @@ view Member(place: Place, width: F64, splits: [Split]) {
   (person, at) = (place.person, place.at)
   name = names.of_person(person)
 
-  if heirs.share_of(person.id, splits) is some((cents, part)) {
+  if heirs.allotment_of(person.id, splits) is some((cents, part)) {
     if person.is_living {
       <Tile at={at} width={width} look="heir" name={name} detail={money(cents)} part={part.text()}/>
     } else {
@@ -184,8 +186,8 @@ fn box_width_for(source: Str, people: [Person], splits: [Split]) -> F64 {
 
   for division in splits {
     part = part_width(division.part_each().text())
-    for share in division.shares {
-      widest = max(widest, name_width(shorten(names.of_person(share.person))) + part)
+    for allotment in division.allotments {
+      widest = max(widest, name_width(shorten(names.of_person(allotment.person))) + part)
     }
   }
 

@@ -20,7 +20,7 @@ pub data Layout { width: F64, height: F64, box_width: F64, root: Point, places: 
 // Money that moves from one point to another. Its thickness is its part of the sum that's divided.
 pub data Ribbon { from: Point, to: Point, thickness: F64 }
 
-// Where pooled shares meet on their way.
+// Where pooled allotments meet on their way.
 pub data Pool { at: Point, thickness: F64 }
 
 // How one split is drawn.
@@ -72,7 +72,7 @@ pub fn Layout.right_edge(self, box: Point) -> Point { Point { ..box, x: box.x + 
 pub fn Layout.flow(self, division: Split) -> Flow {
   thickness = full_ribbon * F64(division.pot.part.top) / F64(division.pot.part.bottom)
   sources = division.pot.through.map(person => @right_edge(@find(person)))
-  takers = division.shares.map(share => @find(share.person))
+  takers = division.allotments.map(it => @find(it.person))
   if sources.size <= 1 {
     source = sources.first() else @right_edge(@root)
     return Flow { ribbons: fan_out(source, takers, thickness), pool: none }

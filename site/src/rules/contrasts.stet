@@ -135,7 +135,7 @@ fn has_same_part(id: Int, one: [Portion], other: [Portion]) -> Bool {
 fn weight_passed_to(id: Int, divided: [Portion]) -> (Nat, Nat) {
   var top = Nat.zero(), bottom = nat(1)
   for portion in divided {
-    (_, part) = heirs.share_of(id, portion.splits) else continue
+    (_, part) = heirs.allotment_of(id, portion.splits) else continue
     top = top.mul(nat(part.bottom)).add(bottom.mul(nat(part.top)).mul(nat(portion.weight)))
     bottom = bottom.mul(nat(part.bottom))
   }

@@ -2,8 +2,8 @@
 import json { Json }
 import ./family { Person, has_survivor, living_members, times_due, times_sharing }
 import ./fraction
-import ./methods { is_made_of, shares_of_the_dead }
-import ./split { Pot, Share, Split, can_be_split, paid_by, times_paid, times_set_aside }
+import ./methods { allotments_of_the_dead, is_made_of }
+import ./split { Allotment, Pot, Split, can_be_split, paid_by, times_paid, times_set_aside }
 
 pub type Method = by_branch | by_generation
 pub Method is Json
@@ -27,8 +27,8 @@ pub fn divide(remainder: Int, people: [Person], method: Method) -> List<Split> {
   pass_down(pot, method)
 }
 
-// Each heir is paid exactly one share, and nobody else is paid any. One is also set aside for each
-// ancestor that it passes through, and for nobody else.
+// Each heir is paid exactly one allotment, and nobody else is paid any. One is also set aside for
+// each ancestor that it passes through, and for nobody else.
 pub spec fn reach_each_person_once(splits: [Split], people: [Person]) -> Bool {
   every id: Int {
     splits.sum(it => times_paid(it, id)) == times_due(people, id)
@@ -47,7 +47,7 @@ fn pass_down(pot: Pot, method: Method) -> List<Split> {
   spec top = first
   var splits: List<Split> = [first]
   for at, next in pots {
-    // The pots so far have been paid out in full, and their heirs have had one share each.
+    // The pots so far have been paid out in full, and their heirs have had one allotment each.
     invariant splits.sum(paid_by) == paid_by(top) + pots[..at].sum(it => it.amount)
     invariant every id: Int {
       splits.sum(it => times_paid(it, id))
@@ -59,13 +59,13 @@ fn pass_down(pot: Pot, method: Method) -> List<Split> {
         == times_set_aside(top, id) + pots[..at].sum(it => times_sharing(it.in_line, id))
     }
 
-    // They've also been split by the method. Only the first split has shares that are still
+    // They've also been split by the method. Only the first split has allotments that are still
     // waiting.
     invariant splits.size > 0 and splits[0] == top
     invariant every done in pots[..at] { splits.any(it => it.pot == done) }
     invariant match method {
       :by_branch => methods.every_pot_comes_down(splits)
-        and every earlier in splits[1..] { methods.passes_shares_down(earlier, splits) }
+        and every earlier in splits[1..] { methods.passes_allotments_down(earlier, splits) }
       :by_generation => if at == 0 { splits == [top] } else { methods.are_pooled_in_turn(splits) }
     }
 
@@ -75,10 +75,10 @@ fn pass_down(pot: Pot, method: Method) -> List<Split> {
   splits
 }
 
-// The two methods differ only here. By branch, the share of each person who has died stays with
-// their own children. By generation, those shares are pooled for all of their children alike.
+// The two methods differ only here. By branch, the allotment of each person who has died stays with
+// their own children. By generation, those allotments are pooled for all of their children alike.
 fn pots_after(previous: Split, method: Method) -> List<Pot> {
-  spec dead = shares_of_the_dead(previous)
+  spec dead = allotments_of_the_dead(previous)
   claim match method {
     :by_branch => result.size == dead.size
       and every i, pot in result { is_made_of(pot, previous, [dead[i]]) }
@@ -108,51 +108,50 @@ fn pots_after(previous: Split, method: Method) -> List<Pot> {
   }
 }
 
-spec fn can_be_passed_on(share: Share) -> Bool {
-  share.cents >= 0 and not share.person.is_living and living_members(share.person) > 0
+spec fn can_be_passed_on(allotment: Allotment) -> Bool {
+  allotment.cents >= 0 and not allotment.person.is_living and living_members(allotment.person) > 0
 }
 
-fn one_pot_each(previous: Split, unpaid: [Share]) -> List<Pot> {
-  proved require unpaid.size <= previous.shares.size
-  proved require every share in unpaid { can_be_passed_on(share) }
+fn one_pot_each(previous: Split, unpaid: [Allotment]) -> List<Pot> {
+  proved require unpaid.size <= previous.allotments.size
+  proved require every allotment in unpaid { can_be_passed_on(allotment) }
   claim result.size == unpaid.size
   claim every i, pot in result { is_made_of(pot, previous, [unpaid[i]]) and can_be_split(pot) }
 
-  claim result.sum(pot => pot.amount) == unpaid.sum(share => share.cents)
+  claim result.sum(pot => pot.amount) == unpaid.sum(it => it.cents)
   claim every id: Int {
     result.sum(pot => times_due(pot.in_line, id))
-      == unpaid.sum(share => times_due(share.person.children, id))
+      == unpaid.sum(it => times_due(it.person.children, id))
   }
 
   claim every id: Int {
     result.sum(pot => times_sharing(pot.in_line, id))
-      == unpaid.sum(share => times_sharing(share.person.children, id))
+      == unpaid.sum(it => times_sharing(it.person.children, id))
   }
 
   var pots = List<Pot>()
-  for share in unpaid { pots.push(pool(previous, [share])) }
+  for allotment in unpaid { pots.push(pool(previous, [allotment])) }
   pots
 }
 
-// Puts shares together, for the children of those who had them.
-fn pool(previous: Split, unpaid: [Share]) -> Pot {
-  proved require 0 < unpaid.size <= previous.shares.size
-  proved require every share in unpaid { can_be_passed_on(share) }
+// Puts allotments together, for the children of those who had them.
+fn pool(previous: Split, unpaid: [Allotment]) -> Pot {
+  proved require 0 < unpaid.size <= previous.allotments.size
+  proved require every allotment in unpaid { can_be_passed_on(allotment) }
   claim is_made_of(result, previous, unpaid) and can_be_split(result)
   claim every id: Int {
-    times_due(result.in_line, id) == unpaid.sum(share => times_due(share.person.children, id))
+    times_due(result.in_line, id) == unpaid.sum(it => times_due(it.person.children, id))
   }
 
   claim every id: Int {
-    times_sharing(result.in_line, id)
-      == unpaid.sum(share => times_sharing(share.person.children, id))
+    times_sharing(result.in_line, id) == unpaid.sum(it => times_sharing(it.person.children, id))
   }
 
   prove has_survivor(unpaid[0].person.children)
   Pot {
-    amount: unpaid.sum(share => share.cents),
-    part: previous.pot.part.part(unpaid.size, previous.shares.size),
-    through: unpaid.map(share => share.person),
-    in_line: unpaid.flat_map(share => share.person.children),
+    amount: unpaid.sum(it => it.cents),
+    part: previous.pot.part.part(unpaid.size, previous.allotments.size),
+    through: unpaid.map(it => it.person),
+    in_line: unpaid.flat_map(it => it.person.children),
   }
 }

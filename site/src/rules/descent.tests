@@ -9,8 +9,8 @@ fn dead(name: Str, children: List<Person> = []) -> Person {
 // Lists each living heir as "name cents part".
 fn heirs(remainder: u32, people: [Person], method: Method) -> List<Text> {
   divide(remainder, people, method).flat_map(step => {
-    paid = step.shares.filter(share => share.person.is_living)
-    paid.map(share => "{share.person.name} {share.cents} {step.part_each().text()}")
+    paid = step.allotments.filter(it => it.person.is_living)
+    paid.map(it => "{it.person.name} {it.cents} {step.part_each().text()}")
   })
 }
 
@@ -99,8 +99,8 @@ fn expect_the_model(remainder: Int, relatives: [Relative], method: Method) {
   lines = heirs_lines(relatives)
   var paid = List<Int>()
   for step in divide(remainder, tree_of(relatives, none), method) {
-    for share in step.shares.filter(it => it.person.is_living) {
-      line = lines.first_where(it => it.last() == share.person.id) else panic("not an heir")
+    for allotment in step.allotments.filter(it => it.person.is_living) {
+      line = lines.first_where(it => it.last() == allotment.person.id) else panic("not an heir")
       part = model_part(lines, line, method)
 
       // The error is relative, since a part can be far smaller than any fixed allowance.
@@ -108,8 +108,8 @@ fn expect_the_model(remainder: Int, relatives: [Relative], method: Method) {
 
       // A pool can carry the rounding of one generation into the next.
       cents_allowed = if method == :by_branch { 1 } else { line.size }
-      expect (F64(share.cents) - F64(remainder) * part).abs() < F64(cents_allowed)
-      paid.push(share.person.id)
+      expect (F64(allotment.cents) - F64(remainder) * part).abs() < F64(cents_allowed)
+      paid.push(allotment.person.id)
     }
   }
 

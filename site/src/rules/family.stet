@@ -32,7 +32,7 @@ pub spec fn heirs_with_id(person: Person, id: Int) -> Int {
   person.children.sum(child => heirs_with_id(child, id))
 }
 
-// How many shares these people's branches hold for the person with this id.
+// How many allotments these people's branches hold for the person with this id.
 pub spec fn times_due(people: [Person], id: Int) -> Int {
   people.sum(person => heirs_with_id(person, id))
 }
@@ -46,7 +46,7 @@ pub spec fn heirs_among(people: [Person], parent: Person?) -> [(Person, Person?)
   })
 }
 
-// A share is set aside for each heir, and for each ancestor that it passes through on its way.
+// An allotment is set aside for each heir, and for each ancestor that it passes through on its way.
 pub spec fn sharers_with_id(person: Person, id: Int) -> Int {
   claim heirs_with_id(person, id) <= result <= members_with_id(person, id)
 
@@ -60,7 +60,7 @@ pub spec fn sharers_with_id(person: Person, id: Int) -> Int {
   (if person.id == id { 1 } else { 0 }) + below
 }
 
-// How many shares are set aside in these people's branches for the person with this id.
+// How many allotments are set aside in these people's branches for the person with this id.
 pub spec fn times_sharing(people: [Person], id: Int) -> Int {
   people.sum(person => sharers_with_id(person, id))
 }

@@ -8,7 +8,7 @@ import ./family {
 import ./fraction { Fraction }
 import ./heirs { Inheritance }
 import ./methods
-import ./split { Share, Split, paid_by, times_paid, times_set_aside }
+import ./split { Allotment, Split, paid_by, times_paid, times_set_aside }
 
 // Whether `lines` show the division of `remainder` by this method, and add up to it.
 pub spec fn is_table_for(
@@ -33,25 +33,27 @@ pub spec fn is_table_of(lines: [Inheritance], people: [Person], splits: [Split])
     and lines.sum(line => line.cents) == splits.sum(paid_by)
 }
 
-// Whether one of the splits has a share of these cents and this part for the person with this id.
+// Whether one of the splits allots these cents and this part to the person with this id.
 pub spec fn is_set_aside(id: Int, cents: Int, part: Fraction, splits: [Split]) -> Bool {
   any division in splits {
-    part.is_part_of(division.pot.part, 1, division.shares.size)
-      and any share in division.shares { share.person.id == id and share.cents == cents }
+    part.is_part_of(division.pot.part, 1, division.allotments.size)
+      and any allotment in division.allotments {
+        allotment.person.id == id and allotment.cents == cents
+      }
   }
 }
 
-// Whether there's a share to look up for each heir, and for each ancestor on the way to them.
-pub spec fn has_every_share(people: [Person], splits: [Split]) -> Bool {
+// Whether there's an allotment to look up for each heir, and for each ancestor on the way to them.
+pub spec fn has_every_allotment(people: [Person], splits: [Split]) -> Bool {
   every id: Int {
     times_sharing(people, id) <= splits.sum(it => times_set_aside(it, id))
   }
 }
 
-// If no two people have the same id, looking up each heir's share by id finds every payment once.
-pub proof fn shares_make_a_table(lines: [Inheritance], people: [Person], splits: [Split]) {
+// If no two people have the same id, looking up each heir by id finds every payment once.
+pub proof fn allotments_make_a_table(lines: [Inheritance], people: [Person], splits: [Split]) {
   require every line in lines { is_set_aside(line.heir.id, line.cents, line.part, splits) }
-  require if has_every_share(people, splits) {
+  require if has_every_allotment(people, splits) {
     lines.map(line => (line.heir, line.parent)) == heirs_among(people, none)
   }
 
@@ -77,16 +79,16 @@ pub proof fn shares_make_a_table(lines: [Inheritance], people: [Person], splits:
 
   // Adding up the money by lines or by splits comes to the same.
   prove every line in lines { line.cents == splits.sum(it => paid_to(it, line.heir.id)) } by {
-    the_only_share_is_paid(line, splits)
+    the_only_allotment_is_paid(line, splits)
   }
 
   prove every division in splits {
     paid_by(division) == lines.sum(line => paid_to(division, line.heir.id))
   } by {
-    prove every share in division.shares {
-      if share.person.is_living { times_listed(lines, share.person.id) == 1 }
+    prove every allotment in division.allotments {
+      if allotment.person.is_living { times_listed(lines, allotment.person.id) == 1 }
     } by {
-      prove 1 <= times_paid(division, share.person.id)
+      prove 1 <= times_paid(division, allotment.person.id)
     }
 
     each_payment_has_one_line(division, lines.map(line => line.heir.id))
@@ -105,17 +107,17 @@ spec fn times_listed(lines: [Inheritance], id: Int) -> Int {
   lines.sum(line => if line.heir.id == id { 1 } else { 0 })
 }
 
-spec fn cents_for(share: Share, id: Int) -> Int {
-  if share.person.is_living and share.person.id == id { share.cents } else { 0 }
+spec fn cents_for(allotment: Allotment, id: Int) -> Int {
+  if allotment.person.is_living and allotment.person.id == id { allotment.cents } else { 0 }
 }
 
 pub spec fn paid_to(division: Split, id: Int) -> Int {
   claim result >= 0
 
-  division.shares.sum(share => cents_for(share, id))
+  division.allotments.sum(it => cents_for(it, id))
 }
 
-proof fn the_only_share_is_paid(line: Inheritance, splits: [Split]) {
+proof fn the_only_allotment_is_paid(line: Inheritance, splits: [Split]) {
   spec id = line.heir.id
 
   require is_set_aside(id, line.cents, line.part, splits)
@@ -124,55 +126,55 @@ proof fn the_only_share_is_paid(line: Inheritance, splits: [Split]) {
 
   claim line.cents == splits.sum(it => paid_to(it, id))
 
-  // Take that share out, and no other has this id.
+  // Take that allotment out, and no other has this id.
   at = splits.find_where(
-    it => it.shares.any(share => share.person.id == id and share.cents == line.cents)
+    division => division.allotments.any(it => it.person.id == id and it.cents == line.cents)
   ) else return
-  shares = splits[at].shares
-  place =
-    shares.find_where(share => share.person.id == id and share.cents == line.cents) else return
+  allotments = splits[at].allotments
+  place = allotments.find_where(it => it.person.id == id and it.cents == line.cents) else return
   sum_without(splits, at, it => times_set_aside(it, id))
   prove every other in splits.without(at) { times_set_aside(other, id) == 0 }
   prove every other in splits.without(at) { times_paid(other, id) == 0 and paid_to(other, id) == 0 }
   prove times_paid(splits[at], id) == 1 and times_set_aside(splits[at], id) == 1
-  sum_without(shares, place, share => if share.person.id == id { 1 } else { 0 })
-  sum_without(shares, place, share => if share.person.is_living and share.person.id == id {
+  sum_without(allotments, place, it => if it.person.id == id { 1 } else { 0 })
+  sum_without(allotments, place, it => if it.person.is_living and it.person.id == id {
     1
   } else {
     0
   })
 
-  sum_without(shares, place, share => cents_for(share, id))
-  prove every other in shares.without(place) { other.person.id != id }
+  sum_without(allotments, place, it => cents_for(it, id))
+  prove every other in allotments.without(place) { other.person.id != id }
   prove paid_to(splits[at], id) == line.cents
 }
 
 pub proof fn each_payment_has_one_line(division: Split, ids: [Int]) {
-  require every share in division.shares {
-    if share.person.is_living {
-      ids.sum(id => if id == share.person.id { 1 } else { 0 }) == 1
+  require every allotment in division.allotments {
+    if allotment.person.is_living {
+      ids.sum(id => if id == allotment.person.id { 1 } else { 0 }) == 1
     }
   }
 
   claim paid_by(division) == ids.sum(id => paid_to(division, id))
 
-  prove every share in division.shares {
-    ids.sum(id => cents_for(share, id)) == (if share.person.is_living { share.cents } else { 0 })
+  prove every allotment in division.allotments {
+    ids.sum(id => cents_for(allotment, id))
+      == (if allotment.person.is_living { allotment.cents } else { 0 })
   } by {
     sum_scaled(
       ids,
-      if share.person.is_living { share.cents } else { 0 },
-      id => if id == share.person.id { 1 } else { 0 },
-      id => cents_for(share, id),
+      if allotment.person.is_living { allotment.cents } else { 0 },
+      id => if id == allotment.person.id { 1 } else { 0 },
+      id => cents_for(allotment, id),
     )
   }
 
   sum_by_rows_or_columns(
     ids,
-    division.shares,
-    (id, share) => cents_for(share, id),
+    division.allotments,
+    (id, allotment) => cents_for(allotment, id),
     id => paid_to(division, id),
-    share => if share.person.is_living { share.cents } else { 0 },
+    it => if it.person.is_living { it.cents } else { 0 },
   )
 }
 

@@ -7,18 +7,18 @@ import ./estate { Estate }
 import ./portions { Portion }
 import ./settlement
 import ./total_table
-import ./heir_table { has_every_share, is_set_aside, is_table_for, is_table_of }
+import ./heir_table { has_every_allotment, is_set_aside, is_table_for, is_table_of }
 
 pub data Inheritance { heir: Person, parent: Person?, cents: Int, part: Fraction }
 
-// The shares that `splits` pay to the living, in the order of the family tree.
+// The allotments that `splits` pay to the living, in the order of the family tree.
 pub fn inheritances(people: [Person], splits: [Split]) -> List<Inheritance> {
   claim if has_distinct_ids(people) and descent.reach_each_person_once(splits, people) {
     is_table_of(result, people, splits)
   }
 
   found = inheritances_below(none, people, splits)
-  proof heir_table.shares_make_a_table(found, people, splits)
+  proof heir_table.allotments_make_a_table(found, people, splits)
   found
 }
 
@@ -55,22 +55,22 @@ pub proof fn heirs_of_a_share_make_a_table(portion: Portion, people: [Person], m
 
 fn inheritances_below(parent: Person?, people: [Person], splits: [Split]) -> List<Inheritance> {
   claim every it in result { is_set_aside(it.heir.id, it.cents, it.part, splits) }
-  claim if has_every_share(people, splits) {
+  claim if has_every_allotment(people, splits) {
     result.map(it => (it.heir, it.parent)) == heirs_among(people, parent)
   }
 
   var found = List<Inheritance>()
   for at, person in people {
-    invariant if has_every_share(people, splits) {
+    invariant if has_every_allotment(people, splits) {
       found.map(it => (it.heir, it.parent)) == heirs_among(people[..at], parent)
     }
 
     proof heir_table.no_heirs_in_an_ended_branch(person)
-    prove if has_every_share(people, splits) and not person.is_living {
-      has_every_share(person.children, splits)
+    prove if has_every_allotment(people, splits) and not person.is_living {
+      has_every_allotment(person.children, splits)
     }
 
-    (cents, part) = share_of(person.id, splits) else continue
+    (cents, part) = allotment_of(person.id, splits) else continue
     if person.is_living {
       found.push(Inheritance { heir: person.alone(), parent, cents, part })
     } else {
@@ -81,23 +81,23 @@ fn inheritances_below(parent: Person?, people: [Person], splits: [Split]) -> Lis
   found
 }
 
-// The share that's set aside for someone, whether it's paid to them or passes down.
-pub fn share_of(id: Int, splits: [Split]) -> (Int, Fraction)? {
+// The allotment that's set aside for someone, whether it's paid to them or passes down.
+pub fn allotment_of(id: Int, splits: [Split]) -> (Int, Fraction)? {
   claim match result {
     some((cents, part)) => is_set_aside(id, cents, part, splits)
     none => splits.sum(it => times_set_aside(it, id)) == 0
   }
 
   for division in splits {
-    if division.shares.first_where(it => it.person.id == id) is some(share) {
-      return (share.cents, division.part_each())
+    if division.allotments.first_where(it => it.person.id == id) is some(allotment) {
+      return (allotment.cents, division.part_each())
     }
   }
 
   none
 }
 
-// One heir's share under each method.
+// What one heir gets by each method.
 pub data Comparison { by_branch: Inheritance, by_generation: Inheritance }
 
 // Both methods have the same heirs, so the two lists line up.
@@ -108,7 +108,7 @@ pub fn compare(remainder: Int, people: [Person]) -> List<Comparison> {
       and is_table_for(result.map(it => it.by_generation), remainder, people, :by_generation)
   }
 
-  // No line sets one heir's share beside another's.
+  // No line sets one heir's allotment beside another's.
   claim every it in result { it.by_branch.heir == it.by_generation.heir }
 
   by_branch = inheritances(people, descent.divide(remainder, people, :by_branch))

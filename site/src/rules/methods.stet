@@ -2,7 +2,7 @@
 // definitions, and none of them is built into the page.
 import ./descent { Method }
 import ./family { Person, has_survivor }
-import ./split { Pot, Share, Split }
+import ./split { Allotment, Pot, Split }
 
 // Whether `splits` are all the splits that divide `remainder` among a family by this method.
 pub spec fn is_division(remainder: Int, people: [Person], method: Method, splits: [Split]) -> Bool {
@@ -23,19 +23,19 @@ spec fn is_first_pot(pot: Pot, remainder: Int, people: [Person]) -> Bool {
 pub spec fn are_called_for(method: Method, splits: [Split]) -> Bool {
   match method {
     :by_branch => every_pot_comes_down(splits)
-      and every earlier in splits { passes_shares_down(earlier, splits) }
+      and every earlier in splits { passes_allotments_down(earlier, splits) }
     :by_generation => are_pooled_in_turn(splits)
   }
 }
 
-// By branch, the share of each person who has died is split among their own children.
-pub spec fn passes_shares_down(earlier: Split, splits: [Split]) -> Bool {
-  every share in shares_of_the_dead(earlier) {
-    any next in splits { is_made_of(next.pot, earlier, [share]) }
+// By branch, the allotment of each person who has died is split among their own children.
+pub spec fn passes_allotments_down(earlier: Split, splits: [Split]) -> Bool {
+  every allotment in allotments_of_the_dead(earlier) {
+    any next in splits { is_made_of(next.pot, earlier, [allotment]) }
   }
 }
 
-// And each split but the first is of one such share, from an earlier split.
+// And each split but the first is of one such allotment, from an earlier split.
 pub spec fn every_pot_comes_down(splits: [Split]) -> Bool {
   every i in 1..splits.size {
     any earlier in splits[..i] { comes_from(splits[i].pot, earlier) }
@@ -43,29 +43,29 @@ pub spec fn every_pot_comes_down(splits: [Split]) -> Bool {
 }
 
 spec fn comes_from(pot: Pot, earlier: Split) -> Bool {
-  any share in shares_of_the_dead(earlier) { is_made_of(pot, earlier, [share]) }
+  any allotment in allotments_of_the_dead(earlier) { is_made_of(pot, earlier, [allotment]) }
 }
 
-// By generation, the shares of all who have died make the next split's pool, until there are none.
+// By generation, the allotments of the dead make the next split's pool, until there are none.
 pub spec fn are_pooled_in_turn(splits: [Split]) -> Bool {
   every i, earlier in splits {
     if i + 1 < splits.size {
-      is_made_of(splits[i + 1].pot, earlier, shares_of_the_dead(earlier))
+      is_made_of(splits[i + 1].pot, earlier, allotments_of_the_dead(earlier))
     } else {
-      shares_of_the_dead(earlier).size == 0
+      allotments_of_the_dead(earlier).size == 0
     }
   }
 }
 
-pub spec fn shares_of_the_dead(division: Split) -> [Share] {
-  division.shares.filter(share => not share.person.is_living)
+pub spec fn allotments_of_the_dead(division: Split) -> [Allotment] {
+  division.allotments.filter(it => not it.person.is_living)
 }
 
-// Whether a pot holds just these shares of an earlier split, for the children of those who had
+// Whether a pot holds just these allotments of an earlier split, for the children of those who had
 // them.
-pub spec fn is_made_of(pot: Pot, earlier: Split, shares: [Share]) -> Bool {
-  pot.amount == shares.sum(share => share.cents)
-    and pot.through == shares.map(share => share.person)
-    and pot.in_line == shares.flat_map(share => share.person.children)
-    and pot.part.is_part_of(earlier.pot.part, shares.size, earlier.shares.size)
+pub spec fn is_made_of(pot: Pot, earlier: Split, allotments: [Allotment]) -> Bool {
+  pot.amount == allotments.sum(it => it.cents)
+    and pot.through == allotments.map(it => it.person)
+    and pot.in_line == allotments.flat_map(it => it.person.children)
+    and pot.part.is_part_of(earlier.pot.part, allotments.size, earlier.allotments.size)
 }

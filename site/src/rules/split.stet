@@ -3,24 +3,28 @@ import ./family { Person, has_survivor, living_members, times_due, times_sharing
 import ./fraction { Fraction }
 import ./rounding
 
-// Money on its way down the tree. It's the shares of the people in `through`, who have died, and
-// `in_line` are their children. For the first generation, `through` is empty.
+// Money on its way down the tree. It's the allotments of the people in `through`, who have died,
+// and `in_line` are their children. For the first generation, `through` is empty.
 pub data Pot { amount: Int, part: Fraction, through: List<Person>, in_line: List<Person> }
 
 pub spec fn can_be_split(pot: Pot) -> Bool { pot.amount >= 0 and has_survivor(pot.in_line) }
 
-// The share of someone who has died is passed on, and isn't paid to them.
-pub data Share { person: Person, cents: Int }
+// What a split sets aside for one branch, which the page also calls a share. If `person` has died,
+// it's passed on, and isn't paid to them.
+pub data Allotment { person: Person, cents: Int }
 
 // A pot, split equally among the branches in line for it that have a living member.
-pub type Split { pub readonly pot: Pot, pub readonly shares: List<Share> }
-  claim @shares.size > 0 and @shares.sum(share => share.cents) == @pot.amount
-  // A branch with no living member takes no share, and every other branch takes one.
-  claim @shares.map(share => share.person) == @pot.in_line.filter(it => living_members(it) > 0)
-  claim every share in @shares { share.cents >= 0 and living_members(share.person) > 0 }
-  // The shares are equal, except that the first ones each have one of the leftover cents.
-  claim every i, share in @shares {
-    share.cents == @pot.amount / @shares.size + (if i < @pot.amount % @shares.size { 1 } else { 0 })
+pub type Split { pub readonly pot: Pot, pub readonly allotments: List<Allotment> }
+  claim @allotments.size > 0 and @allotments.sum(it => it.cents) == @pot.amount
+  // A branch with no living member takes no allotment, and every other branch takes one.
+  claim @allotments.map(it => it.person) == @pot.in_line.filter(it => living_members(it) > 0)
+  claim every allotment in @allotments {
+    allotment.cents >= 0 and living_members(allotment.person) > 0
+  }
+  // The allotments are equal, except that the first ones each have one of the leftover cents.
+  claim every i, allotment in @allotments {
+    allotment.cents
+      == @pot.amount / @allotments.size + (if i < @pot.amount % @allotments.size { 1 } else { 0 })
   }
 
 pub fn Split.new(pot: Pot) -> Split {
@@ -31,61 +35,64 @@ pub fn Split.new(pot: Pot) -> Split {
   cents = rounding.split_equally(pot.amount, takers.size)
   Split {
     pot,
-    shares: List.filled_by(takers.size, i => Share { person: takers[i], cents: cents[i] }),
+    allotments: List.filled_by(takers.size, i => Allotment { person: takers[i], cents: cents[i] }),
   }
 }
 
 pub spec fn paid_by(split: Split) -> Int {
   claim result >= 0
 
-  split.shares.sum(share => if share.person.is_living { share.cents } else { 0 })
+  split.allotments.sum(it => if it.person.is_living { it.cents } else { 0 })
 }
 
 // What this split pays to the living.
 pub fn Split.paid(self) -> Int {
   claim result == paid_by(self)
 
-  @shares.sum(share => if share.person.is_living { share.cents } else { 0 })
+  @allotments.sum(it => if it.person.is_living { it.cents } else { 0 })
 }
 
 pub spec fn times_paid(split: Split, id: Int) -> Int {
   claim result >= 0
 
-  split.shares.sum(share => if share.person.is_living and share.person.id == id { 1 } else { 0 })
+  split.allotments.sum(it => if it.person.is_living and it.person.id == id { 1 } else { 0 })
 }
 
-// How many shares this split sets aside for the person with this id, whether they're alive or not.
+// How many allotments this split sets aside for the person with this id, alive or not.
 pub spec fn times_set_aside(split: Split, id: Int) -> Int {
   claim result >= times_paid(split, id)
 
-  split.shares.sum(share => if share.person.id == id { 1 } else { 0 })
+  split.allotments.sum(it => if it.person.id == id { 1 } else { 0 })
 }
 
-// The shares of those who have died, which go on to their descendants.
-pub fn Split.unpaid(self) -> List<Share> {
-  claim every share in result { @shares.has(share) and not share.person.is_living }
-  claim paid_by(self) + result.sum(share => share.cents) == @pot.amount
+// The allotments of those who have died, which go on to their descendants.
+pub fn Split.unpaid(self) -> List<Allotment> {
+  claim every allotment in result {
+    @allotments.has(allotment) and not allotment.person.is_living
+  }
+
+  claim paid_by(self) + result.sum(it => it.cents) == @pot.amount
   claim every id: Int {
-    times_paid(self, id) + result.sum(share => times_due(share.person.children, id))
+    times_paid(self, id) + result.sum(it => times_due(it.person.children, id))
       == times_due(@pot.in_line, id)
   } by {
     heirs_are_paid_or_below(self, id)
   }
 
   claim every id: Int {
-    times_set_aside(self, id) + result.sum(share => times_sharing(share.person.children, id))
+    times_set_aside(self, id) + result.sum(it => times_sharing(it.person.children, id))
       == times_sharing(@pot.in_line, id)
   } by {
     sharers_are_here_or_below(self, id)
   }
 
-  @shares.filter(share => not share.person.is_living)
+  @allotments.filter(it => not it.person.is_living)
 }
 
 // Leaving out the branches that have no living member leaves out no heir.
 proof fn heirs_are_paid_or_below(split: Split, id: Int) {
-  spec unpaid = split.shares.filter(share => not share.person.is_living)
-  claim times_paid(split, id) + unpaid.sum(share => times_due(share.person.children, id))
+  spec unpaid = split.allotments.filter(it => not it.person.is_living)
+  claim times_paid(split, id) + unpaid.sum(it => times_due(it.person.children, id))
     == times_due(split.pot.in_line, id)
 
   prove times_due(split.pot.in_line.filter(it => living_members(it) > 0), id)
@@ -93,27 +100,29 @@ proof fn heirs_are_paid_or_below(split: Split, id: Int) {
 }
 
 proof fn sharers_are_here_or_below(split: Split, id: Int) {
-  spec unpaid = split.shares.filter(share => not share.person.is_living)
-  claim times_set_aside(split, id) + unpaid.sum(share => times_sharing(share.person.children, id))
+  spec unpaid = split.allotments.filter(it => not it.person.is_living)
+  claim times_set_aside(split, id) + unpaid.sum(it => times_sharing(it.person.children, id))
     == times_sharing(split.pot.in_line, id)
 
   prove times_sharing(split.pot.in_line.filter(it => living_members(it) > 0), id)
     == times_sharing(split.pot.in_line, id)
 }
 
-// The part of the whole sum being divided that each share stands for.
+// The part of the whole sum being divided that each allotment stands for.
 pub fn Split.part_each(self) -> Fraction {
-  claim result.is_part_of(@pot.part, 1, @shares.size)
+  claim result.is_part_of(@pot.part, 1, @allotments.size)
 
-  @pot.part.part(1, @shares.size)
+  @pot.part.part(1, @allotments.size)
 }
 
-// How many of the shares, from the first on, have a leftover cent.
+// How many of the allotments, from the first on, have a leftover cent.
 pub fn Split.leftover_cents(self) -> Int {
-  claim 0 <= result < @shares.size
-  claim every i, share in @shares { (share.cents > @pot.amount / @shares.size) == (i < result) }
+  claim 0 <= result < @allotments.size
+  claim every i, allotment in @allotments {
+    (allotment.cents > @pot.amount / @allotments.size) == (i < result)
+  }
 
-  @pot.amount % @shares.size
+  @pot.amount % @allotments.size
 }
 
 // The branches that were in line, but have no living member.

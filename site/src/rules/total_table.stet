@@ -137,11 +137,11 @@ proof fn portion_is_listed(portion: Portion, lines: [Total], people: [Person]) {
   prove every division in portion.splits {
     paid_by(division) == lines.sum(line => paid_to(division, line.person.id))
   } by {
-    prove every share in division.shares {
-      if share.person.is_living { times_listed(lines, share.person.id) == 1 }
+    prove every allotment in division.allotments {
+      if allotment.person.is_living { times_listed(lines, allotment.person.id) == 1 }
     } by {
-      prove 1 <= times_paid(division, share.person.id)
-      prove 1 <= portion.splits.sum(it => times_paid(it, share.person.id))
+      prove 1 <= times_paid(division, allotment.person.id)
+      prove 1 <= portion.splits.sum(it => times_paid(it, allotment.person.id))
     }
 
     heir_table.each_payment_has_one_line(division, lines.map(line => line.person.id))

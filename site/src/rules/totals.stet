@@ -69,7 +69,7 @@ fn paid_from(portion: Portion, id: Int) -> Int {
     return if taker.id == id { portion.cents } else { 0 }
   }
 
-  portion.splits.sum(division => division.shares.sum(share => {
-    if share.person.is_living and share.person.id == id { share.cents } else { 0 }
+  portion.splits.sum(division => division.allotments.sum(allotment => {
+    if allotment.person.is_living and allotment.person.id == id { allotment.cents } else { 0 }
   }))
 }

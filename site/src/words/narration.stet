@@ -206,7 +206,7 @@ fn passing_down(apportioned: Apportionment, currency: Currency) -> Text {
 }
 
 fn dividing(division: Split, portion: Portion, method: Method, currency: Currency) -> List<Text> {
-  first = division.shares[..division.leftover_cents()].map(share => names.of_person(share.person))
+  first = division.allotments[..division.leftover_cents()].map(it => names.of_person(it.person))
   [
     source_of(division, portion, currency),
     passing_over(division),
@@ -243,14 +243,14 @@ fn passing_over(division: Split) -> Text {
 }
 
 fn sharing(division: Split, currency: Currency) -> Text {
-  who = names.of_people(division.shares.map(share => share.person))
-  count = division.shares.size
+  who = names.of_people(division.allotments.map(it => it.person))
+  count = division.allotments.size
   if count == 1 { return "It all goes to {who}." }
   "It makes {count} equal shares of {currency.format(division.pot.amount / count)}, for {who}."
 }
 
 fn passing_on(division: Split, method: Method) -> Text {
-  dead = division.unpaid().map(share => share.person)
+  dead = division.unpaid().map(it => it.person)
   who = names.of_people(dead)
   if dead.is_empty() { return "" }
   if dead.size == 1 { return "{who} has died, so that share will pass down." }

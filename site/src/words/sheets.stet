@@ -99,11 +99,11 @@ pub fn of_apportionment(apportioned: Apportionment, currency: Currency) -> Sheet
 
 pub fn of_split(division: Split, portion: Portion, currency: Currency) -> Sheet {
   var lines = List<Line>()
-  for index, share in division.shares {
-    cents = currency.format(share.cents)
-    (passed, paid) = if share.person.is_living { ("–", cents) } else { (cents, "–") }
+  for index, allotment in division.allotments {
+    cents = currency.format(allotment.cents)
+    (passed, paid) = if allotment.person.is_living { ("–", cents) } else { (cents, "–") }
     lines.push(Line {
-      label: names.of_person(share.person),
+      label: names.of_person(allotment.person),
       note: if index < division.leftover_cents() { leftover_note } else { "" },
       figures: [division.part_each().text(), passed, paid],
     })
