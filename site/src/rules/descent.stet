@@ -1,4 +1,5 @@
-// Passing the remainder down the family tree, one split at a time. All amounts here are in cents.
+// Passing a sum down the family tree, one split at a time. It may be the whole remainder, one share
+// of it or the rest. All amounts here are in cents.
 import json { Json }
 import ./family { Person, has_survivor, living_members, times_due, times_sharing }
 import ./fraction
@@ -12,18 +13,18 @@ pub fn Method.other(self) -> Method {
   if self == :by_branch { :by_generation } else { :by_branch }
 }
 
-// Divides `remainder` among a family. If nobody in it is alive, there are no splits.
-pub fn divide(remainder: Int, people: [Person], method: Method) -> List<Split> {
-  proved require remainder >= 0
-  claim methods.is_division(remainder, people, method, result)
+// Divides `amount` among a family. If nobody in it is alive, there are no splits.
+pub fn divide(amount: Int, people: [Person], method: Method) -> List<Split> {
+  proved require amount >= 0
+  claim methods.is_division(amount, people, method, result)
 
   // If anyone is alive, every cent ends up with someone who is.
-  claim if has_survivor(people) { result.sum(paid_by) == remainder } else { result.is_empty() }
+  claim if has_survivor(people) { result.sum(paid_by) == amount } else { result.is_empty() }
 
   claim reach_each_person_once(result, people)
 
   if not people.any(person => person.has_living_member()) { return [] }
-  pot = Pot { amount: remainder, part: fraction.whole, through: [], in_line: people }
+  pot = Pot { amount, part: fraction.whole, through: [], in_line: people }
   pass_down(pot, method)
 }
 

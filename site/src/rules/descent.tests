@@ -7,8 +7,8 @@ fn dead(name: Str, children: List<Person> = []) -> Person {
 }
 
 // Lists each living heir as "name cents part".
-fn heirs(remainder: u32, people: [Person], method: Method) -> List<Text> {
-  divide(remainder, people, method).flat_map(step => {
+fn heirs(amount: u32, people: [Person], method: Method) -> List<Text> {
+  divide(amount, people, method).flat_map(step => {
     paid = step.allotments.filter(it => it.person.is_living)
     paid.map(it => "{it.person.name} {it.cents} {step.part_each().text()}")
   })
@@ -95,10 +95,10 @@ fn model_part(lines: [List<Int>], line: [Int], method: Method) -> F64 {
   part
 }
 
-fn expect_the_model(remainder: Int, relatives: [Relative], method: Method) {
+fn expect_the_model(amount: Int, relatives: [Relative], method: Method) {
   lines = heirs_lines(relatives)
   var paid = List<Int>()
-  for step in divide(remainder, tree_of(relatives, none), method) {
+  for step in divide(amount, tree_of(relatives, none), method) {
     for allotment in step.allotments.filter(it => it.person.is_living) {
       line = lines.first_where(it => it.last() == allotment.person.id) else panic("not an heir")
       part = model_part(lines, line, method)
@@ -108,7 +108,7 @@ fn expect_the_model(remainder: Int, relatives: [Relative], method: Method) {
 
       // A pool can carry the rounding of one generation into the next.
       cents_allowed = if method == :by_branch { 1 } else { line.size }
-      expect (F64(allotment.cents) - F64(remainder) * part).abs() < F64(cents_allowed)
+      expect (F64(allotment.cents) - F64(amount) * part).abs() < F64(cents_allowed)
       paid.push(allotment.person.id)
     }
   }
@@ -117,11 +117,11 @@ fn expect_the_model(remainder: Int, relatives: [Relative], method: Method) {
 }
 
 test "both methods match a model that follows each heir's line" (
-  remainder: u32,
+  amount: u32,
   choices: List<(u8, u8)>,
   method: Method,
 ) {
-  expect_the_model(remainder, relatives_from(choices), method)
+  expect_the_model(amount, relatives_from(choices), method)
 }
 
 // Eight generations of up to 62 people. Anyone may have died, and a child's parent is nearly
@@ -147,10 +147,10 @@ fn wide_and_deep(seed: u64) -> List<Relative> {
 }
 
 test "they match it for families that are both wide and deep" (
-  remainder: u32,
+  amount: u32,
   seed: u64,
   method: Method,
 ) {
   set_time_limit(120s)
-  expect_the_model(remainder, wide_and_deep(seed), method)
+  expect_the_model(amount, wide_and_deep(seed), method)
 }

@@ -10,16 +10,16 @@ import ./heirs { Inheritance }
 import ./methods
 import ./split { Allotment, Split, paid_by, times_paid, times_set_aside }
 
-// Whether `lines` show the division of `remainder` by this method, and add up to it.
+// Whether `lines` show the division of `amount` by this method, and add up to it.
 pub spec fn is_table_for(
   lines: [Inheritance],
-  remainder: Int,
+  amount: Int,
   people: [Person],
   method: Method,
 ) -> Bool {
-  lines.sum(line => line.cents) == (if has_survivor(people) { remainder } else { 0 })
+  lines.sum(line => line.cents) == (if has_survivor(people) { amount } else { 0 })
     and any splits: List<Split> {
-      methods.is_division(remainder, people, method, splits) and is_table_of(lines, people, splits)
+      methods.is_division(amount, people, method, splits) and is_table_of(lines, people, splits)
     }
 }
 

@@ -4,16 +4,14 @@ import ./descent { Method }
 import ./family { Person, has_survivor }
 import ./split { Allotment, Pot, Split }
 
-// Whether `splits` are all the splits that divide `remainder` among a family by this method.
-pub spec fn is_division(remainder: Int, people: [Person], method: Method, splits: [Split]) -> Bool {
+// Whether `splits` are all the splits that divide `amount` among a family by this method.
+pub spec fn is_division(amount: Int, people: [Person], method: Method, splits: [Split]) -> Bool {
   if not has_survivor(people) { return splits.size == 0 }
-  splits.size > 0
-    and is_first_pot(splits[0].pot, remainder, people)
-    and are_called_for(method, splits)
+  splits.size > 0 and is_first_pot(splits[0].pot, amount, people) and are_called_for(method, splits)
 }
 
-spec fn is_first_pot(pot: Pot, remainder: Int, people: [Person]) -> Bool {
-  pot.amount == remainder
+spec fn is_first_pot(pot: Pot, amount: Int, people: [Person]) -> Bool {
+  pot.amount == amount
     and pot.in_line == people
     and pot.through.is_empty()
     and pot.part.top == pot.part.bottom

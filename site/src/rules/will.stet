@@ -1,4 +1,12 @@
 // The shares of the remainder that a will gives, as the executors enter them.
+//
+// This is how one gets from there to a person's total:
+// 1. A `WillShare`, here, is a part and a taker, just as they're entered and saved.
+// 2. apportionment.stet makes a `Stake` of each, with its taker looked up, and one more for the
+//    rest. It then splits the remainder among the stakes, whatever the method.
+// 3. portions.stet makes a `Portion` of each stake and its cents. That's paid to a living taker, or
+//    else descent.stet passes it down, and each `Split` on the way gives a branch an `Allotment`.
+// 4. totals.stet adds up all that the portions pay each person, which is their `Total`.
 import json { Json }
 import ./family { Person }
 import ./parts { Part }
