@@ -31,7 +31,7 @@ test "a debt moves to another class, but not to one that has gone" {
 expect edited(:move_class(ids.gifts, ids.taxes)).classes.map(it => it.id)
   == [ids.funeral_and_fees, ids.gifts, ids.taxes, ids.other_debts]
 
-expect apply(example, :add_entry(ids.apartment, none)) fails :past_limits
+expect apply(example, :add_entry(ids.apartment, none)) fails :repeated_id
 
 test "there can be eight generations, and 500 items" {
   var deep = example, parent = ids.jun
@@ -119,7 +119,7 @@ test "a new taker goes to just that share, and a picked one can't be renamed thr
 test "there can be 20 shares, which count towards the 500 items" {
   most = after(List.filled_by(20, i => Edit.add_share(50 + i)))
   expect apply(most, :add_share(70)) fails :too_many_shares
-  expect apply(example, :add_share(ids.ada)) fails :past_limits
+  expect apply(example, :add_share(ids.ada)) fails :repeated_id
 
   almost = Estate { assets: List.filled_by(499, id => Entry { id }), classes: [], family: [] }
   full = apply(almost, :add_share(almost.unused_id()))

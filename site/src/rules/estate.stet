@@ -52,29 +52,28 @@ fn Estate.ids(self) -> List<Int> {
     + family.everyone(@family).map(person => person.id)
 }
 
-// Whether it's within the limits, and no two things in it have the same id.
-fn Estate.is_within_limits(self) -> Bool {
+// Why an estate can't be accepted. `taker_missing` has the id that a share is for.
+pub type Flaw = past_limits | repeated_id | too_many_shares | over_the_whole | taker_missing(Int)
+
+fn Estate.flaw_in_size_or_ids(self) -> Flaw? {
   // The heirs' figures and the takers' totals are looked up by id.
-  claim if result { family.has_distinct_ids(@family) }
-  claim if result {
+  claim if result is none { family.has_distinct_ids(@family) }
+  claim if result is none {
     family.has_distinct_ids(will.everyone_named(@shares, @family))
   }
 
   ids = @ids()
-  ids.size <= most_items
-    and Set.of(ids).size == ids.size
-    and family.generations(@family) <= most_generations
+  if ids.size > most_items or family.generations(@family) > most_generations { return :past_limits }
+  if Set.of(ids).size != ids.size { return :repeated_id }
+  none
 }
-
-// Why an estate can't be accepted. `taker_missing` has the id that a share is for.
-pub type Flaw = past_limits | too_many_shares | over_the_whole | taker_missing(Int)
 
 pub fn Estate.flaw(self) -> Flaw? {
   claim if result is none {
     family.has_distinct_ids(@family) and will.are_sound(@shares, @family)
   }
 
-  if not @is_within_limits() { return :past_limits }
+  if @flaw_in_size_or_ids() is some(flaw) { return flaw }
   if @shares.size > will.most_shares { return :too_many_shares }
   if will.weight_left(@shares) < 0 { return :over_the_whole }
   for share in @shares {

@@ -7,7 +7,8 @@ import ./names
 // `given` is the estate as it stays.
 pub fn explain(flaw: Flaw, given: Estate) -> Text {
   match flaw {
-    :past_limits => "An estate can have up to {estate.most_items} lines and people, "
+    // The page gives each new thing an unused id, so a repeated one has no words of its own.
+    :past_limits | :repeated_id => "An estate can have up to {estate.most_items} lines and people, "
       + "in {estate.most_generations} generations."
     :too_many_shares => "The remainder can have up to {will.most_shares} shares."
     :over_the_whole => "With that, the parts would come to more than the whole remainder."
