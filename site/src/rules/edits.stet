@@ -43,14 +43,14 @@ pub fn apply(given: Estate, change: Edit) -> Estate {
     :move_entry(id, class, before) => move_entry(edit changed, id, class, before)
     :add_class(id, kind) => changed.classes.push(Class { id, kind })
     :set_kind(id, kind) => change_class(edit changed, id, it => it.kind = kind)
-    :move_class(id, before) => move_class(edit changed.classes, id, before)
+    :move_class(id, before) => move_before(edit changed.classes, id, before, it => it.id)
     :add_person(id, parent) => insert_person(edit changed.family, Person { id }, parent, none)
     :set_living(id, is_living) => set_living(edit changed, id, is_living)
     :move_person(id, parent, before) => move_person(edit changed.family, id, parent, before)
     :add_share(id) => changed.shares.push(WillShare { id })
     :set_part(id, part) => change_share(edit changed, id, it => it.part = part)
     :set_taker(id, taker) => change_share(edit changed, id, it => it.taker = taker)
-    :move_share(id, before) => move_share(edit changed.shares, id, before)
+    :move_share(id, before) => move_before(edit changed.shares, id, before, it => it.id)
     :rename(id, name) => rename(edit changed, id, name)
     :remove(id) => remove(edit changed, id)
   }
@@ -92,11 +92,8 @@ fn change_class(edit given: Estate, id: Int, change: fn(edit Class)) {
 
 fn insert_entry(edit given: Estate, entry: Entry, class: Int?, before: Int?) {
   id = class else return given.assets.push(entry)
-  change_class(edit given, id, it => {
-    it.entries.insert(
-      it.entries.find_where(other => other.id == before) else it.entries.size,
-      entry,
-    )
+  change_class(edit given, id, found => {
+    insert_before(edit found.entries, entry, before, it => it.id)
   })
 }
 
@@ -108,11 +105,6 @@ fn move_entry(edit given: Estate, id: Int, class: Int, before: Int?) {
   insert_entry(edit given, entry, class, before)
 }
 
-fn move_class(edit classes: List<Class>, id: Int, before: Int?) {
-  moved = classes.remove(classes.find_where(it => it.id == id) else return)
-  classes.insert(classes.find_where(it => it.id == before) else classes.size, moved)
-}
-
 fn change_share(edit given: Estate, id: Int, change: fn(edit WillShare)) {
   if edit given.shares.first_where(it => it.id == id) is some(share) { change(edit share) }
 }
@@ -121,11 +113,6 @@ fn change_typed_taker(edit given: Estate, id: Int, change: fn(edit TypedTaker)) 
   change_share(edit given, id, it => {
     if edit it.taker is :typed(typed) { change(edit typed) }
   })
-}
-
-fn move_share(edit shares: List<WillShare>, id: Int, before: Int?) {
-  moved = shares.remove(shares.find_where(it => it.id == id) else return)
-  shares.insert(shares.find_where(it => it.id == before) else shares.size, moved)
 }
 
 fn change_person(edit people: List<Person>, id: Int, change: fn(edit Person)) {
@@ -144,15 +131,10 @@ fn remove_person(edit people: List<Person>, id: Int) {
 }
 
 fn insert_person(edit people: List<Person>, person: Person, parent: Int?, before: Int?) {
-  match parent {
-    some(id) =>
-      change_person(edit people, id, it => insert_sibling(edit it.children, person, before))
-    none => insert_sibling(edit people, person, before)
-  }
-}
-
-fn insert_sibling(edit siblings: List<Person>, person: Person, before: Int?) {
-  siblings.insert(siblings.find_where(it => it.id == before) else siblings.size, person)
+  id = parent else return insert_before(edit people, person, before, it => it.id)
+  change_person(edit people, id, found => {
+    insert_before(edit found.children, person, before, it => it.id)
+  })
 }
 
 // Nobody can be moved into their own branch, since that branch moves with them.
@@ -163,4 +145,14 @@ fn move_person(edit people: List<Person>, id: Int, parent: Int?, before: Int?) {
   if parent is some(parent_id) and family.find(rest, parent_id) is none { return }
   insert_person(edit rest, moved, parent, before)
   people = rest
+}
+
+// Puts `item` before the one with that id, or else last.
+fn insert_before<T>(edit items: List<T>, take item: T, before: Int?, id_of: fn(T) -> Int) {
+  items.insert(items.find_where(it => id_of(it) == before) else items.size, item)
+}
+
+fn move_before<T>(edit items: List<T>, id: Int, before: Int?, id_of: fn(T) -> Int) {
+  moved = items.remove(items.find_where(it => id_of(it) == id) else return)
+  insert_before(edit items, moved, before, id_of)
 }

@@ -28,8 +28,7 @@ pub fn of_assets(assets: [Entry], currency: Currency, supposed: Supposed? = none
     figures: [currency.format(asset.amount.units)],
   })
 
-  total = entries.total(assets)
-  lines.push(Line { label: "Total", figures: [currency.format(total)], is_total: true })
+  lines.push(total_line([currency.format(entries.total(assets))]))
   if supposed is some(fetched) and not fetched.is_as_entered() {
     label = "If they fetch {names.of_supposed(fetched)}"
     lines.push(Line { label, figures: [currency.format(fetched.cents)], is_total: true })
@@ -48,8 +47,7 @@ pub fn of_payout(payout: Payout, currency: Currency) -> Sheet {
     })
   }
 
-  figures = due_and_paid(payout.asked(), payout.paid(), currency)
-  lines.push(Line { label: "Total", figures, is_total: true })
+  lines.push(total_line(due_and_paid(payout.asked(), payout.paid(), currency)))
   payee = if payout.class.kind == :gifts { "Gift to" } else { "Owed to" }
   Sheet { headings: [payee, "Due", "Short by", "Paid"], lines }
 }
@@ -86,14 +84,8 @@ pub fn of_apportionment(apportioned: Apportionment, currency: Currency) -> Sheet
     })
   }
 
-  sums = [apportioned.cents.sum() - apportioned.paid(), apportioned.paid()]
-  figures: List<Text> = ["all"]
-  lines.push(Line {
-    label: "Total",
-    figures: figures + sums.map(it => currency.format(it)),
-    is_total: true,
-  })
-
+  waiting = apportioned.cents.sum() - apportioned.paid()
+  lines.push(total_line(["all", currency.format(waiting), currency.format(apportioned.paid())]))
   Sheet { headings: ["Share for", "Part of remainder", "Passes down", "Paid"], lines }
 }
 
@@ -144,12 +136,7 @@ pub fn of_comparison(compared: [Contrast], has_shares: Bool, currency: Currency)
   })
 
   sums = [compared.sum(it => it.by_branch), compared.sum(it => it.by_generation)]
-  lines.push(Line {
-    label: "Total",
-    figures: sums.map(it => currency.format(it)) + ["–"],
-    is_total: true,
-  })
-
+  lines.push(total_line(sums.map(it => currency.format(it)) + ["–"]))
   who = if has_shares { "Taker" } else { "Heir" }
   Sheet { headings: [who, "By branch", "By generation", "Difference"], lines }
 }
@@ -161,8 +148,7 @@ pub fn of_heirs(inheritances: [Inheritance], portion: Portion, currency: Currenc
     figures: [it.part.text(), currency.format(it.cents)],
   })
 
-  total = currency.format(inheritances.sum(it => it.cents))
-  lines.push(Line { label: "Total", figures: ["all", total], is_total: true })
+  lines.push(total_line(["all", currency.format(inheritances.sum(it => it.cents))]))
   Sheet { headings: ["Heir", "Part of {names.of_sum(portion)}", "Paid"], lines }
 }
 
@@ -173,10 +159,11 @@ pub fn of_totals(paid: [Total], currency: Currency) -> Sheet {
     figures: [currency.format(it.cents)],
   })
 
-  total = currency.format(paid.sum(it => it.cents))
-  lines.push(Line { label: "Total", figures: [total], is_total: true })
+  lines.push(total_line([currency.format(paid.sum(it => it.cents))]))
   Sheet { headings: ["Taker", "Paid"], lines }
 }
+
+fn total_line(take figures: List<Text>) -> Line { Line { label: "Total", figures, is_total: true } }
 
 fn line_of_descent(parent: Person?) -> Text {
   if parent is some(person) { "child of {names.of_person(person)}" } else { "" }
