@@ -27,13 +27,8 @@ pub view EntryRow(entry: Entry, noun: Str, placeholder: Str, is_owed: Bool = fal
   live name = names.of_entry(entry)
 
   fn set_amount(typed: Str) {
-    currency = saved.estate.currency
-    amount = amounts.read(typed, currency) else {
-      advice = "Write an amount such as 1,250.50, from zero to under a trillion {currency.name}s."
-      typing.refuse(typed, @name, advice)
-      return
-    }
-
+    amount = amounts.read(typed, saved.estate.currency)
+      else return typing.refuse(typed, @name, :not_an_amount)
     editing.change(:set_amount(entry.id, amount))
   }
 

@@ -2,7 +2,6 @@
 import icons { Icon }
 import extra/sortable { Sortable }
 import ../rules/family { Person }
-import ../rules/parts
 import ../rules/will { WillShare }
 import ../state/editing
 import ../state/progress
@@ -10,7 +9,6 @@ import ../state/saved
 import ../state/typed_takers
 import ../state/typing
 import ../words/names
-import ../words/refusals
 import ../words/typed_parts
 import ./fields { NameField, RemoveButton }
 
@@ -78,15 +76,10 @@ view ShareRow(row: Row, choices: [Choice]) {
   live picked_id: Text = if row.share.taker is :picked(person) { "{person}" } else { "" }
 
   fn set_part(typed: Str) {
-    part = typed_parts.read(typed, saved.estate.currency) else {
-      advice = "Write a percentage with up to two decimals, such as 12.5%, or a fraction with a "
-        + "denominator up to {parts.most_bottom}, such as 1/3. It can’t be more than the whole."
-      typing.refuse(typed, row.name, advice)
-      return
-    }
-
+    part = typed_parts.read(typed, saved.estate.currency)
+      else return typing.refuse(typed, row.name, :not_a_part)
     editing.apply(:set_part(@id, part)) catch flaw {
-      typing.refuse(typed, row.name, refusals.explain(flaw, saved.estate))
+      typing.refuse(typed, row.name, :would_leave(flaw))
     }
   }
 

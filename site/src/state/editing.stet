@@ -13,7 +13,7 @@ pub fn apply(wanted: Edit) { history.replace(edits.apply(saved.newest().estate, 
 // Returns false, and says why, if the change is refused.
 pub fn change(wanted: Edit) -> ignorable Bool {
   apply(wanted) catch flaw {
-    toasts.show(refusals.explain(flaw, saved.estate), kind: :warning)
+    toasts.show(refusals.of_flaw(flaw, saved.estate), kind: :warning)
     return false
   }
 

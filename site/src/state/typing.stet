@@ -1,5 +1,7 @@
 // A field saves when the focus leaves it. This has it save before it could go with the focus in it.
 import widgets/toasts
+import ../words/refusals { Reason }
+import ./saved
 
 var is_unfinished = false
 
@@ -25,10 +27,10 @@ task finish_when_left {
 
 // Says that what was typed for `line` wasn't saved. It's a toast, so that it moves nothing and is
 // still seen if the screen changes.
-pub action refuse(typed: Text, line: Text, reason: Text) {
+pub action refuse(typed: Text, line: Text, reason: Reason) {
   overlap if running
 
-  warning = "“{typed}” wasn’t saved for {line}. {reason}"
+  warning = refusals.of_typed(typed, line, reason, saved.estate)
 
   // A toast's time runs out in a hidden tab too, so leaving swaps it for one that has no limit.
   if Window.is_visible() {
