@@ -7,26 +7,20 @@ import ../rules/settlement
 import ../state/progress
 import ../state/saved
 import ../state/screens
+import ../words/comparison
 import ../words/names
-import ../words/narration
 import ../words/sheets
 
 // Both methods side by side, for the figures as they were entered.
 pub view Compare() {
   live settled = progress.as_entered
-  live has_shares = @settled.has_shares()
   live compared = contrasts.of_estate(saved.estate, @settled.apportioned)
 
   <div class="compare">
     <hgroup>
       <h1>"By branch, or by generation?"</h1>
       <p class="verdict">
-        {narration.verdict(
-          @compared,
-          @settled.remainder,
-          saved.estate.currency,
-          has_shares: @has_shares,
-        )}
+        {comparison.verdict(@compared, @settled.apportioned, saved.estate.currency)}
       </p>
       <WhatIfNotice/>
     </hgroup>
@@ -37,7 +31,7 @@ pub view Compare() {
       <div class="panel">
         <Figures
           label="Comparison"
-          sheet={sheets.of_comparison(@compared, @has_shares, saved.estate.currency)}
+          sheet={sheets.of_comparison(@compared, @settled.has_shares(), saved.estate.currency)}
         />
       </div>
     }
@@ -62,7 +56,7 @@ view MethodCard(method: Method) {
         </button>
       }
     </header>
-    <p>{narration.rule_of(method)}</p>
+    <p>{comparison.rule_of(method)}</p>
     if not @settled.has_shares() or @settled.rest().cents > 0 {
       <FamilyChart
         label="The family tree, divided {@name}"

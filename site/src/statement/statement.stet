@@ -10,6 +10,7 @@ import ../rules/portions { Portion }
 import ../rules/totals
 import ../state/progress
 import ../state/saved { money }
+import ../words/comparison
 import ../words/names
 import ../words/narration
 import ../words/questions
@@ -191,7 +192,7 @@ view Workings() {
       </li>
       if saved.estate.classes.any(class => class.has_ticks()) { <RulesForTicks/> }
       if progress.as_entered.shows_shares() { <RulesForShares/> }
-      <li>"{narration.rule_of(saved.method)} A branch with no living member takes no share."</li>
+      <li>"{comparison.rule_of(saved.method)} A branch with no living member takes no share."</li>
       <li>
         "At each split in the family, the shares are rounded down, and the leftover cents go "
         "one each in the order of the family tree, from the top."

@@ -1,9 +1,7 @@
 // Explains each step in plain sentences.
 import ../rules/apportionment { Apportionment, Stake }
-import ../rules/contrasts { Contrast }
 import ../rules/descent { Method }
 import ../rules/estate { Currency }
-import ../rules/family { Person }
 import ../rules/in_hand
 import ../rules/parts
 import ../rules/payouts { Payout }
@@ -295,55 +293,4 @@ fn finishing(settled: Settlement, currency: Currency) -> List<Text> {
   }
 
   ["Every class is paid, and the family has divided {remainder} {names.of_method(settled.method)}."]
-}
-
-pub fn rule_of(method: Method) -> Text {
-  match method {
-    :by_branch => "Each branch gets an equal share. The share of someone who has died goes to "
-      + "their own children, so cousins can get different amounts."
-    :by_generation => "The shares of those in a generation who have died are pooled for all of "
-      + "their children alike, so cousins who inherit get the same."
-  }
-}
-
-// Says whom the choice of method matters to.
-pub fn verdict(
-  compared: [Contrast],
-  remainder: Int,
-  currency: Currency,
-  has_shares: Bool = false,
-) -> Text {
-  if has_shares and remainder == 0 {
-    return "Nothing is left for the shares or the family, so the method changes no payment."
-  }
-
-  if compared.is_empty() {
-    return "The family tree has nobody alive, so there’s nothing to compare."
-  }
-
-  if remainder == 0 {
-    return "Nothing is left for the family, so the method changes no payment."
-  }
-
-  affected = compared.filter(it => it.matters)
-  if affected.is_empty() {
-    if compared.all(it => it.difference() == 0) {
-      return "For this family, the two methods agree to the cent."
-    }
-
-    return "For this family, the two methods differ only in who gets the leftover cents."
-  }
-
-  moved = currency.format(contrasts.moved(compared))
-  losers = affected.filter(it => it.difference() < 0).map(it => it.person)
-  gainers = affected.filter(it => it.difference() > 0).map(it => it.person)
-  whose = if has_shares { "the remainder’s" } else { "the family’s" }
-  "The choice moves {moved} of {whose} {currency.format(remainder)}."
-    + favors(losers, :by_branch)
-    + favors(gainers, :by_generation)
-}
-
-fn favors(people: [Person], method: Method) -> Text {
-  if people.is_empty() { return "" }
-  " Dividing {names.of_method(method)} gives more to {names.of_people(people)}."
 }

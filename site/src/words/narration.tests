@@ -7,6 +7,7 @@ import ../rules/entries { Class, Entry, Money }
 import ../rules/estate { Estate }
 import ../rules/example { example }
 import ../rules/settlement
+import ../rules/family
 
 fn told(total: u32, position: Size, method: Method = :by_branch, given: Estate = example) -> Text {
   settled = settlement.settle(given, total, method)
@@ -48,43 +49,9 @@ test "the last step says how the estate ended" {
     == "Every class is paid, but the family tree has nobody alive to take the last $0.02."
 }
 
-test "the verdict tells a real difference from one of leftover cents" {
-  a = Person { id: 1, is_living: false, children: [Person { id: 2 }, Person { id: 3 }] }
-  b = Person { id: 4, is_living: false, children: [Person { id: 5 }, Person { id: 6 }] }
-  expect verdict(contrasts.of_heirs(400, [a, b]), 400, :dollar)
-    == "For this family, the two methods agree to the cent."
-  expect verdict(contrasts.of_heirs(402, [a, b]), 402, :dollar)
-    == "For this family, the two methods differ only in who gets the leftover cents."
-  expect verdict(contrasts.of_heirs(0, [a, b]), 0, :dollar)
-    == "Nothing is left for the family, so the method changes no payment."
-}
-
-fn dead_parent(id: Int, children: [Str]) -> Person {
-  Person {
-    id,
-    is_living: false,
-    children: List.filled_by(children.size, i => Person { id: id + 1 + i, name: children[i] }),
-  }
-}
-
-// Bea and Bob have a sixth by either method, but Bob gains a cent in one order, and Bea loses one
-// in the other.
-test "the verdict doesn't name someone whose only difference is a leftover cent" {
-  (a, b, c) = (
-    dead_parent(10, ["Al"]),
-    dead_parent(20, ["Bea", "Bob"]),
-    dead_parent(30, ["Cal", "Cat", "Cy"]),
-  )
-  named =
-    "Dividing by branch gives more to Al. Dividing by generation gives more to Cal, Cat and Cy."
-  expect verdict(contrasts.of_heirs(604, [a, b, c]), 604, :dollar)
-    == "The choice moves $1.01 of the family’s $6.04. {named}"
-  expect verdict(contrasts.of_heirs(603, [a, c, b]), 603, :dollar)
-    == "The choice moves $1.01 of the family’s $6.03. {named}"
-}
-
 test "every branch that's passed over is named" {
-  family = example.family + [Person { id: example.unused_id(), name: "Eve", is_living: false }]
+  family =
+    example.family + [family.Person { id: example.unused_id(), name: "Eve", is_living: false }]
   expect told(240_000_00, 5, given: Estate { ..example, family })
     .contains("The branches of Dev and Eve have no living members, and take no share.")
 }

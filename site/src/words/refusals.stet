@@ -1,5 +1,5 @@
-// Why a change to an estate, or what was typed in a field, was refused. In each of these, `given` is
-// the estate as it stays.
+// Why a change to an estate, or what was typed in a field, was refused. In each of these, `given`
+// is the estate as it stays.
 import ../rules/estate { Estate, Flaw }
 import ../rules/family
 import ../rules/parts
