@@ -3,11 +3,12 @@ import ../helpers/reading { said_not_in_hand }
 import ../helpers/samples {
   SmallClass, cora_eli_and_dev, example_with, fraction, small_estate, typed, with_ticks,
 }
+import ../rules/descent { Method }
 import ../rules/entries { Class, Entry, Money }
 import ../rules/estate { Estate }
 import ../rules/example { example }
-import ../rules/settlement
 import ../rules/family
+import ../rules/settlement
 
 fn told(total: u32, position: Size, method: Method = :by_branch, given: Estate = example) -> Text {
   settled = settlement.settle(given, total, method)
