@@ -9,7 +9,7 @@ pub table of_kind(kind: Kind) -> Literal {
 
 pub fn of_step(step: Step) -> Literal {
   match step {
-    :pay(payout) => of_kind(payout.class.kind)
+    :pay(_, payout) => of_kind(payout.class.kind)
     :apportion(_) | :divide(_, _) => "for-family"
     :gather | :finish => "for-estate"
   }

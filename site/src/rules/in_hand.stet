@@ -6,35 +6,35 @@ import ./settlement { Settlement }
 
 spec fn spent_in(classes: [Payout]) -> Int { classes.sum(payout => ticked_sum(payout.class)) }
 
-spec fn money_in_hand(settled: Settlement) -> Int {
-  max(settled.total - spent_in(settled.payouts), 0)
-}
+spec fn money_in_hand(total: Int, classes: [Payout]) -> Int { max(total - spent_in(classes), 0) }
 
 // The payments that are shown for the unticked lines.
 spec fn still_to_pay(classes: [Payout]) -> Int {
   classes.sum(payout => payout.unticked.payments.sum())
 }
 
-// For each class, how much of its unticked lines' payments isn't in hand.
-pub fn lacking(settled: Settlement) -> List<Int> {
-  claim result.size == settled.payouts.size
-  claim every i, cents in result { 0 <= cents <= settled.payouts[i].unticked.payments.sum() }
-
-  // The money in hand goes to the classes in order, and nothing is lacking until it runs out.
-  claim every count in 0..=result.size {
-    result[..count].sum() == max(still_to_pay(settled.payouts[..count]) - money_in_hand(settled), 0)
+// The money in hand goes to the classes in order, and nothing is lacking until it runs out.
+pub spec fn is_counted_off(lacks: [Int], total: Int, classes: [Payout]) -> Bool {
+  lacks.size == classes.size and every count in 0..=lacks.size {
+    lacks[..count].sum() == max(still_to_pay(classes[..count]) - money_in_hand(total, classes), 0)
   }
+}
+
+// For each class, how much of its unticked lines' payments isn't in hand.
+pub fn lacking(total: Int, classes: [Payout]) -> List<Int> {
+  claim result.size == classes.size
+  claim every i, cents in result { 0 <= cents <= classes[i].unticked.payments.sum() }
+  claim is_counted_off(result, total, classes)
 
   // Executors who pay the rest of what's shown never run out.
-  claim still_to_pay(settled.payouts) - result.sum() <= money_in_hand(settled)
+  claim still_to_pay(classes) - result.sum() <= money_in_hand(total, classes)
 
-  var held = max(settled.total - settled.payouts.sum(payout => payout.ticked.asked()), 0)
+  var held = max(total - classes.sum(payout => payout.ticked.asked()), 0)
   var lacks = List<Int>()
-  for at, payout in settled.payouts {
-    invariant held == max(money_in_hand(settled) - still_to_pay(settled.payouts[..at]), 0)
+  for at, payout in classes {
+    invariant held == max(money_in_hand(total, classes) - still_to_pay(classes[..at]), 0)
     invariant every count in 0..=at {
-      lacks[..count].sum()
-        == max(still_to_pay(settled.payouts[..count]) - money_in_hand(settled), 0)
+      lacks[..count].sum() == max(still_to_pay(classes[..count]) - money_in_hand(total, classes), 0)
     }
 
     covered = min(payout.unticked.paid(), held)
@@ -50,13 +50,15 @@ pub fn lacking(settled: Settlement) -> List<Int> {
 pub proof fn was_paid_in_a_later_class(settled: Settlement, index: Size) {
   require index < settled.payouts.size
 
-  lacks = lacking(settled)
+  lacks = settled.lacking
   claim if lacks[index] > 0 {
     lacks[..index + 1].sum() <= spent_in(settled.payouts[index + 1..])
   }
 
   if lacks[index] <= 0 { return }
   classes = settled.payouts
+  prove lacks[..index + 1].sum() == lacks[..index].sum() + lacks[index]
+  prove classes[index].unticked.payments.sum() > 0
   prove classes[index].payments.sum() > 0
   ticks_are_covered_so_far(classes, index + 1)
   prove spent_in(classes) == spent_in(classes[..index + 1]) + spent_in(classes[index + 1..])

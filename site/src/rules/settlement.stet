@@ -3,15 +3,16 @@ import ./apportionment { Apportionment, paid_at_once }
 import ./descent { Method }
 import ./estate { Estate }
 import ./family { has_survivor }
+import ./in_hand
 import ./methods
 import ./payouts { Payout, total_paid }
 import ./portions { Portion }
 import ./split { Split, paid_by }
 
-// A split is of the portion at `place`.
+// A `place` is that of the class among the payouts, or of the split's portion among the portions.
 pub type Step =
   | gather
-  | pay(Payout)
+  | pay(place: Size, payout: Payout)
   | apportion(Apportionment)
   | divide(place: Size, division: Split)
   | finish
@@ -20,7 +21,7 @@ pub spec fn paid_in(step: Step) -> Int {
   claim result >= 0
 
   match step {
-    :pay(payout) => payout.payments.sum()
+    :pay(_, payout) => payout.payments.sum()
     :apportion(apportioned) => paid_at_once(apportioned)
     :divide(_, division) => paid_by(division)
     :gather | :finish => 0
@@ -31,7 +32,7 @@ pub fn Step.paid(self) -> Int {
   claim result == paid_in(self)
 
   match self {
-    :pay(payout) => payout.paid()
+    :pay(_, payout) => payout.paid()
     :apportion(apportioned) => apportioned.paid()
     :divide(_, division) => division.paid()
     :gather | :finish => 0
@@ -40,11 +41,13 @@ pub fn Step.paid(self) -> Int {
 
 pub data Balance { paid: Int, remaining: Int }
 
-// `total` is what there was to pay out, and `remainder` is what the classes left.
+// `total` is what there was to pay out, and `remainder` is what the classes left. `lacking` has,
+// for each class, how much of its payments isn't in hand.
 pub type Settlement {
   pub readonly total: Int,
   pub readonly method: Method,
   pub readonly payouts: List<Payout>,
+  pub readonly lacking: List<Int>,
   pub readonly remainder: Int,
   pub readonly apportioned: Apportionment,
   pub readonly portions: List<Portion>,
@@ -52,6 +55,7 @@ pub type Settlement {
 }
   claim @remainder >= 0 and total_paid(@payouts) + @remainder == @total
   claim payouts.nobody_jumps_the_queue(@payouts)
+  claim in_hand.is_counted_off(@lacking, @total, @payouts)
   // The shares and the family get nothing until every class is paid in full.
   claim if @remainder > 0 {
     every payout in @payouts { payout.payments == payout.due }
@@ -63,7 +67,7 @@ pub type Settlement {
 
 spec fn steps_for(classes: [Payout], apportioned: Apportionment, divided: [Portion]) -> [Step] {
   [Step.gather]
-    + classes.map(payout => Step.pay(payout))
+    + range_list(0, classes.size).map(place => Step.pay(place, classes[place]))
     + (if is_a_step(apportioned) { [Step.apportion(apportioned)] } else { [] })
     + divided.flat_map(portion => steps_of(portion))
     + [Step.finish]
@@ -103,7 +107,16 @@ pub fn settle(given: Estate, total: Int, method: Method) -> Settlement {
   apportioned = apportionment.apportion(remainder, given.shares, given.family)
   divided = portions.divide_each(apportioned, method)
   steps = list_steps(paid, apportioned, divided)
-  Settlement { total, method, payouts: paid, remainder, apportioned, portions: divided, steps }
+  Settlement {
+    total,
+    method,
+    payouts: paid,
+    lacking: in_hand.lacking(total, paid),
+    remainder,
+    apportioned,
+    portions: divided,
+    steps,
+  }
 }
 
 // Changing the method never moves a cent from one share to another, or to or from the rest.
@@ -127,7 +140,7 @@ fn list_steps(classes: [Payout], apportioned: Apportionment, divided: [Portion])
       + (if is_a_step(apportioned) { paid_at_once(apportioned) } else { 0 })
 
   var steps: List<Step> = [:gather]
-  for payout in classes { steps.push(:pay(payout)) }
+  for place, payout in classes { steps.push(:pay(place, payout)) }
   if is_a_step(apportioned) { steps.push(:apportion(apportioned)) }
   steps += steps_down_the_tree(divided)
   steps.push(:finish)

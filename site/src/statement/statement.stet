@@ -99,7 +99,7 @@ view Payments() {
     name = names.of_class(payout.class)
     <section>
       <h2>"Class {index + 1}: {name}"</h2>
-      <p>{narration.explain(:pay(payout), progress.as_entered, saved.estate.currency)}</p>
+      <p>{narration.explain(:pay(index, payout), progress.as_entered, saved.estate.currency)}</p>
       if not payout.class.entries.is_empty() {
         <Figures label={name} sheet={sheets.of_payout(payout, saved.estate.currency)}/>
       }

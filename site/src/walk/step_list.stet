@@ -22,7 +22,7 @@ pub view StepList(on.choose) {
         >
           <span class="dot"></span>
           <span class="step-title">{title}</span>
-          if is_taken and step is :pay(_) | :apportion(_) | :divide(_, _) {
+          if is_taken and step is :pay(_, _) | :apportion(_) | :divide(_, _) {
             <span class="step-paid" class.short={is_short(step)}>{money(step.paid())}</span>
           }
         </button>
@@ -31,4 +31,4 @@ pub view StepList(on.choose) {
   </ol>
 }
 
-fn is_short(step: Step) -> Bool { step is :pay(payout) and payout.shortfall() > 0 }
+fn is_short(step: Step) -> Bool { step is :pay(_, payout) and payout.shortfall() > 0 }

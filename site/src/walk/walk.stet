@@ -100,7 +100,7 @@ view Working() {
       label="Assets"
       sheet={sheets.of_assets(saved.estate.assets, @currency, supposed: progress.supposed)}
     />
-    :pay(payout) => <Figures label="Payments" sheet={sheets.of_payout(payout, @currency)}/>
+    :pay(_, payout) => <Figures label="Payments" sheet={sheets.of_payout(payout, @currency)}/>
     :apportion(apportioned) => <Figures
       label="Shares of the remainder"
       sheet={sheets.of_apportionment(apportioned, @currency)}

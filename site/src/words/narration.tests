@@ -202,7 +202,7 @@ test "an executor who pays as the steps say is told of just the cents that they 
   var lacked_in_all = 0
   for step in settled.steps {
     var lacked = 0
-    if step is :pay(payout) {
+    if step is :pay(_, payout) {
       for index, line in payout.class.entries {
         if line.is_already_paid { continue }
         for _ in 0..payout.payments[index] {

@@ -2,6 +2,7 @@
 import ../../rules/estate { Currency }
 import ../../rules/settlement { Settlement }
 import ../names
+import ./not_in_hand
 
 type Outcome = ran_out | nothing_left | unclaimed | paid_out
 
@@ -12,7 +13,7 @@ pub fn sentences(settled: Settlement, currency: Currency) -> List<Text> {
     without_shares(settled, currency)
   }
 
-  [summary]
+  [summary, not_in_hand.of_all(settled.lacking.sum(), currency)]
 }
 
 fn outcome_of(settled: Settlement) -> Outcome {

@@ -3,8 +3,10 @@ import ../../rules/estate { Currency }
 import ../../rules/payouts { Payout }
 import ../names
 import ./leftovers
+import ./not_in_hand
 
-pub fn sentences(payout: Payout, currency: Currency) -> List<Text> {
+// `lacking` is how much of its payments isn't in hand.
+pub fn sentences(payout: Payout, lacking: Int, currency: Currency) -> List<Text> {
   (asked, available) = (currency.format(payout.asked()), currency.format(payout.available))
   if payout.asked() == 0 {
     return ["Nothing is due in this class, so {available} carries on."]
@@ -22,6 +24,7 @@ pub fn sentences(payout: Payout, currency: Currency) -> List<Text> {
     return [
       "This class is due {asked}, and there’s {available}. It’s paid in full, leaving {left}.",
       paid_early(payout, currency),
+      not_in_hand.of_class(payout, lacking, currency),
     ]
   }
 
@@ -32,6 +35,7 @@ pub fn sentences(payout: Payout, currency: Currency) -> List<Text> {
     shrinking(payout, currency),
     leftover_of_class(payout),
     tie_in_class(payout),
+    not_in_hand.of_class(payout, lacking, currency),
   ]
 }
 
