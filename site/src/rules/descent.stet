@@ -1,7 +1,7 @@
 // Passing a sum down the family tree, one split at a time. It may be the whole remainder, one share
 // of it or the rest. All amounts here are in cents.
 import json { Json }
-import ./family { Person, has_survivor, living_members, times_due, times_sharing }
+import ./family { Person, has_survivor, living_members, times_due, times_allotted }
 import ./fraction
 import ./methods { allotments_of_the_dead, is_made_of }
 import ./split { Allotment, Pot, Split, can_be_split, paid_by, times_paid, times_set_aside }
@@ -33,7 +33,7 @@ pub fn divide(amount: Int, people: [Person], method: Method) -> List<Split> {
 pub spec fn reach_each_person_once(splits: [Split], people: [Person]) -> Bool {
   every id: Int {
     splits.sum(it => times_paid(it, id)) == times_due(people, id)
-      and splits.sum(it => times_set_aside(it, id)) == times_sharing(people, id)
+      and splits.sum(it => times_set_aside(it, id)) == times_allotted(people, id)
   }
 }
 
@@ -57,7 +57,7 @@ fn pass_down(pot: Pot, method: Method) -> List<Split> {
 
     invariant every id: Int {
       splits.sum(it => times_set_aside(it, id))
-        == times_set_aside(top, id) + pots[..at].sum(it => times_sharing(it.in_line, id))
+        == times_set_aside(top, id) + pots[..at].sum(it => times_allotted(it.in_line, id))
     }
 
     // They've also been split by the method. Only the first split has allotments that are still
@@ -98,8 +98,8 @@ fn pots_after(previous: Split, method: Method) -> List<Pot> {
   }
 
   claim every id: Int {
-    times_set_aside(previous, id) + result.sum(pot => times_sharing(pot.in_line, id))
-      == times_sharing(previous.pot.in_line, id)
+    times_set_aside(previous, id) + result.sum(pot => times_allotted(pot.in_line, id))
+      == times_allotted(previous.pot.in_line, id)
   }
 
   unpaid = previous.unpaid()
@@ -126,8 +126,8 @@ fn one_pot_each(previous: Split, unpaid: [Allotment]) -> List<Pot> {
   }
 
   claim every id: Int {
-    result.sum(pot => times_sharing(pot.in_line, id))
-      == unpaid.sum(it => times_sharing(it.person.children, id))
+    result.sum(pot => times_allotted(pot.in_line, id))
+      == unpaid.sum(it => times_allotted(it.person.children, id))
   }
 
   var pots = List<Pot>()
@@ -145,7 +145,7 @@ fn pool(previous: Split, unpaid: [Allotment]) -> Pot {
   }
 
   claim every id: Int {
-    times_sharing(result.in_line, id) == unpaid.sum(it => times_sharing(it.person.children, id))
+    times_allotted(result.in_line, id) == unpaid.sum(it => times_allotted(it.person.children, id))
   }
 
   prove has_survivor(unpaid[0].person.children)

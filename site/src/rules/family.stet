@@ -47,22 +47,22 @@ pub spec fn heirs_among(people: [Person], parent: Person?) -> [(Person, Person?)
 }
 
 // An allotment is set aside for each heir, and for each ancestor that it passes through on its way.
-pub spec fn sharers_with_id(person: Person, id: Int) -> Int {
+pub spec fn allottees_with_id(person: Person, id: Int) -> Int {
   claim heirs_with_id(person, id) <= result <= members_with_id(person, id)
 
   if living_members(person) == 0 { return 0 }
   below = if person.is_living {
     0
   } else {
-    person.children.sum(child => sharers_with_id(child, id))
+    person.children.sum(child => allottees_with_id(child, id))
   }
 
   (if person.id == id { 1 } else { 0 }) + below
 }
 
 // How many allotments are set aside in these people's branches for the person with this id.
-pub spec fn times_sharing(people: [Person], id: Int) -> Int {
-  people.sum(person => sharers_with_id(person, id))
+pub spec fn times_allotted(people: [Person], id: Int) -> Int {
+  people.sum(person => allottees_with_id(person, id))
 }
 
 pub spec fn members_with_id(person: Person, id: Int) -> Int {

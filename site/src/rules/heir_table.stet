@@ -2,8 +2,8 @@
 // and Compare are. None of this is built into the page.
 import ./descent { Method, reach_each_person_once }
 import ./family {
-  Person, has_distinct_ids, has_survivor, heirs_among, heirs_with_id, sharers_with_id,
-  members_with_id, living_members, times_due, times_sharing,
+  Person, has_distinct_ids, has_survivor, heirs_among, heirs_with_id, allottees_with_id,
+  members_with_id, living_members, times_due, times_allotted,
 }
 import ./fraction { Fraction }
 import ./heirs { Inheritance }
@@ -46,7 +46,7 @@ pub spec fn is_set_aside(id: Int, cents: Int, part: Fraction, splits: [Split]) -
 // Whether there's an allotment to look up for each heir, and for each ancestor on the way to them.
 pub spec fn has_every_allotment(people: [Person], splits: [Split]) -> Bool {
   every id: Int {
-    times_sharing(people, id) <= splits.sum(it => times_set_aside(it, id))
+    times_allotted(people, id) <= splits.sum(it => times_set_aside(it, id))
   }
 }
 
@@ -66,13 +66,13 @@ pub proof fn allotments_make_a_table(lines: [Inheritance], people: [Person], spl
     heirs_are_listed_once(people, none, id)
   }
 
-  prove every id: Int { times_due(people, id) <= times_sharing(people, id) <= 1 } by {
-    sum_le(people, person => heirs_with_id(person, id), person => sharers_with_id(person, id))
-    sum_le(people, person => sharers_with_id(person, id), person => members_with_id(person, id))
+  prove every id: Int { times_due(people, id) <= times_allotted(people, id) <= 1 } by {
+    sum_le(people, person => heirs_with_id(person, id), person => allottees_with_id(person, id))
+    sum_le(people, person => allottees_with_id(person, id), person => members_with_id(person, id))
   }
 
   prove every line in lines {
-    times_due(people, line.heir.id) == 1 and times_sharing(people, line.heir.id) == 1
+    times_due(people, line.heir.id) == 1 and times_allotted(people, line.heir.id) == 1
   } by {
     prove times_listed(lines, line.heir.id) >= 1
   }

@@ -1,5 +1,5 @@
 // One equal split of money among the branches of a family. All amounts here are in cents.
-import ./family { Person, has_survivor, living_members, times_due, times_sharing }
+import ./family { Person, has_survivor, living_members, times_due, times_allotted }
 import ./fraction { Fraction }
 import ./rounding
 
@@ -80,10 +80,10 @@ pub fn Split.unpaid(self) -> List<Allotment> {
   }
 
   claim every id: Int {
-    times_set_aside(self, id) + result.sum(it => times_sharing(it.person.children, id))
-      == times_sharing(@pot.in_line, id)
+    times_set_aside(self, id) + result.sum(it => times_allotted(it.person.children, id))
+      == times_allotted(@pot.in_line, id)
   } by {
-    sharers_are_here_or_below(self, id)
+    allottees_are_here_or_below(self, id)
   }
 
   @allotments.filter(it => not it.person.is_living)
@@ -99,13 +99,13 @@ proof fn heirs_are_paid_or_below(split: Split, id: Int) {
     == times_due(split.pot.in_line, id)
 }
 
-proof fn sharers_are_here_or_below(split: Split, id: Int) {
+proof fn allottees_are_here_or_below(split: Split, id: Int) {
   spec unpaid = split.allotments.filter(it => not it.person.is_living)
-  claim times_set_aside(split, id) + unpaid.sum(it => times_sharing(it.person.children, id))
-    == times_sharing(split.pot.in_line, id)
+  claim times_set_aside(split, id) + unpaid.sum(it => times_allotted(it.person.children, id))
+    == times_allotted(split.pot.in_line, id)
 
-  prove times_sharing(split.pot.in_line.filter(it => living_members(it) > 0), id)
-    == times_sharing(split.pot.in_line, id)
+  prove times_allotted(split.pot.in_line.filter(it => living_members(it) > 0), id)
+    == times_allotted(split.pot.in_line, id)
 }
 
 // The part of the whole sum being divided that each allotment stands for.

@@ -7,7 +7,7 @@ import ../rules/descent { Method }
 import ../rules/entries { Class, Entry, Money }
 import ../rules/estate { Estate }
 import ../rules/example { example }
-import ../rules/family
+import ../rules/family { Person }
 import ../rules/settlement
 
 fn told(total: u32, position: Size, method: Method = :by_branch, given: Estate = example) -> Text {
@@ -51,8 +51,7 @@ test "the last step says how the estate ended" {
 }
 
 test "every branch that's passed over is named" {
-  family =
-    example.family + [family.Person { id: example.unused_id(), name: "Eve", is_living: false }]
+  family = example.family + [Person { id: example.unused_id(), name: "Eve", is_living: false }]
   expect told(240_000_00, 5, given: Estate { ..example, family })
     .contains("The branches of Dev and Eve have no living members, and take no share.")
 }
